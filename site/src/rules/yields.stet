@@ -1,0 +1,45 @@
+// The table of what each side or primal can yield. Primals and cuts are known by their names.
+
+import unicode
+
+pub data Primal { other_names: List<Text> = [], cuts: List<Text> = [] }
+
+// A cut that's made from trim, such as mince, usually comes from several pieces at once.
+pub data Cut { other_names: List<Text> = [], is_from_trim: Bool = false }
+
+pub data Yields { primals: Map<Text, Primal> = Map(), cuts: Map<Text, Cut> = Map() }
+
+pub type BadName = blank | taken(Text)
+
+pub fn Yields.allows(self, primal: Str, cut: Str) -> Bool {
+  @cuts.has(cut) and @primals.get(primal) is some(entry) and entry.cuts.has(cut)
+}
+
+pub fn Yields.sources_of(self, cut: Str) -> List<Text> {
+  @primals.keys().filter(primal => @allows(primal, cut))
+}
+
+pub fn Yields.is_from_trim(self, cut: Str) -> Bool { @cuts.get(cut)?.is_from_trim else false }
+
+pub fn Yields.add_primal(edit self, name: Str) {
+  @primals[new_name(name, @primals.keys())] = Primal {}
+}
+
+pub fn Yields.add_cut(edit self, name: Str) { @cuts[new_name(name, @cuts.keys())] = Cut {} }
+
+pub fn Yields.remove_primal(edit self, name: Str) { @primals.retain((other, _) => other != name) }
+
+pub fn Yields.remove_cut(edit self, name: Str) {
+  @cuts.retain((other, _) => other != name)
+  for _, edit primal in @primals { primal.cuts.retain(other => other != name) }
+}
+
+fn new_name(typed: Str, existing: [Text]) -> Text {
+  name = unicode.trim(typed)
+  if name.is_empty() { fail BadName.blank }
+  for other in existing {
+    if unicode.name_key(other) == unicode.name_key(name) { fail BadName.taken(other) }
+  }
+
+  name
+}
