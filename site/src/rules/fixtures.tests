@@ -1,0 +1,22 @@
+// A small week for the rules' tests, in which nothing is matched yet.
+
+import ./beef
+import ./meat { Piece }
+import ./week { Week }
+
+pub const rump = 0
+pub const brisket = 1
+
+pub const steak = 0
+pub const joint = 1
+pub const mince = 2
+
+pub fn small_week() -> Week {
+  var week = Week(beef.standard)
+  week.add_piece(Piece { label: "Rump", primal: "Rump", weight: 6000 })
+  week.add_piece(Piece { label: "Brisket", primal: "Brisket", weight: 4000 })
+  week.add_tray("Steaks", "Rump steak", 3500)
+  week.add_tray("Joints", "Rolled brisket", 2800)
+  week.add_tray("Mince", "Mince", 2000)
+  week
+}

@@ -1,0 +1,40 @@
+// The two things that get weighed: the pieces that were delivered, and the trays that were filled.
+
+import ./weight { Grams, Weight }
+
+// Each is numbered from 0 as it's added, and keeps its number when others are removed.
+pub type PieceId = Size
+pub type TrayId = Size
+
+// `label` is the docket's wording, and `primal` is its row in the yield table, if that's known.
+// Bone and fat are none until they've been weighed.
+pub data Piece {
+  label: Text,
+  primal: Text?,
+  weight: Weight,
+  bone: Grams? = none,
+  fat: Grams? = none,
+}
+
+// The part of a tray that came from one piece.
+pub data Share { piece: PieceId, grams: Weight }
+
+pub data Tray { label: Text, cut: Text?, weight: Weight, shares: List<Share> = [] }
+
+pub fn total(shares: [Share]) -> Int { shares.sum(share => share.grams) }
+
+// The weight that hasn't been put down to any piece yet.
+pub fn Tray.unplaced(self) -> Int { @weight - total(@shares) }
+
+// The piece that the whole tray came from, if there's just one.
+pub fn Tray.only_source(self) -> PieceId? {
+  if @shares.size == 1 and @shares[0].grams == @weight { @shares[0].piece } else { none }
+}
+
+// Pieces are lettered as a spreadsheet's columns are, so that two rumps can be told apart.
+pub fn letter(piece: PieceId) -> Text {
+  last = Char(u8(65 + piece % 26))
+  if piece < 26 { "{last}" } else { "{letter(piece / 26 - 1)}{last}" }
+}
+
+expect [0, 25, 26, 52].map(piece => letter(piece)) == ["A", "Z", "AA", "BA"]

@@ -1,0 +1,96 @@
+// One week's work. Only the methods here can change it, and each keeps the type's claims.
+
+import ./meat { Piece, PieceId, Share, Tray, TrayId, total }
+import ./weight { Grams, Weight }
+import ./yields { Yields }
+
+pub type Week {
+  pub readonly yields: Yields,
+  pub readonly pieces: Map<PieceId, Piece> = Map(),
+  pub readonly trays: Map<TrayId, Tray> = Map(),
+  next_piece: PieceId = 0,
+  next_tray: TrayId = 0,
+}
+  // A tray's shares never exceed what it weighed.
+  claim every _, tray in @trays { total(tray.shares) <= tray.weight }
+  // Every share is of a piece that's on the docket, and that can yield the tray's cut.
+  claim every _, tray in @trays {
+    every share in tray.shares {
+      @pieces.get(share.piece) is some(piece) and can_yield(@yields, piece, tray)
+    }
+  }
+  claim every id, _ in @pieces { id < @next_piece }
+  claim every id, _ in @trays { id < @next_tray }
+
+pub type Refusal =
+  | cannot_yield(piece: PieceId, tray: TrayId)
+  | over_shared(shared: Int, weight: Int)
+  // The piece or the tray has been removed, as it may have been in another tab.
+  | gone
+
+pub fn can_yield(yields: Yields, piece: Piece, tray: Tray) -> Bool {
+  piece.primal is some(primal) and tray.cut is some(cut) and yields.allows(primal, cut)
+}
+
+pub fn Week.new(take yields: Yields) -> Week { Week { yields } }
+
+pub fn Week.can_supply(self, id: PieceId, tray: Tray) -> Bool {
+  @pieces.get(id) is some(piece) and can_yield(@yields, piece, tray)
+}
+
+pub fn Week.add_piece(edit self, take piece: Piece) {
+  claim @pieces.size == old @pieces.size + 1
+  claim every id, other in old @pieces { @pieces.get(id) == other }
+
+  @pieces[@next_piece] = piece
+  @next_piece += 1
+}
+
+pub fn Week.add_tray(edit self, label: Str, cut: Text?, weight: Weight) {
+  claim @trays.size == old @trays.size + 1
+  claim every id, other in old @trays { @trays.get(id) == other }
+
+  @trays[@next_tray] = Tray { label, cut, weight }
+  @next_tray += 1
+}
+
+// Says where a tray came from, in place of whatever was said before.
+pub fn Week.share_tray(edit self, id: TrayId, shares: [Share]) {
+  claim succeeds
+    == ((old @trays).get(id) is some(tray)
+      and total(shares) <= tray.weight
+      and shares.all(share => (old self).can_supply(share.piece, tray)))
+  claim if fails { identical(self, old self) }
+  claim if succeeds { @trays.get(id) is some(tray) and tray.shares == shares }
+  claim identical(@pieces, old @pieces)
+  claim every other: TrayId { other == id or @trays.get(other) == (old @trays).get(other) }
+
+  tray = @trays.get(id) else fail Refusal.gone
+  if shares.first_where(share => not @can_supply(share.piece, tray)) is some(wrong) {
+    fail Refusal.cannot_yield(wrong.piece, id)
+  }
+
+  if total(shares) > tray.weight { fail Refusal.over_shared(total(shares), tray.weight) }
+
+  @trays[id] = Tray { ..tray, shares }
+}
+
+// Puts a whole tray down to one piece.
+pub fn Week.match_tray(edit self, id: TrayId, piece: PieceId) {
+  claim succeeds == ((old @trays).get(id) is some(tray) and (old self).can_supply(piece, tray))
+  claim if fails { identical(self, old self) }
+  claim if succeeds { @trays.get(id) is some(tray) and tray.only_source() == piece }
+
+  grams = @trays.get(id)?.weight else fail Refusal.gone
+  @share_tray(id, [Share { piece, grams }])
+}
+
+pub type Waste = bone | fat
+
+pub fn Week.weigh_waste(edit self, id: PieceId, waste: Waste, grams: Grams?) {
+  edit piece = @pieces.get(id) else fail Refusal.gone
+  match waste {
+    :bone => piece.bone = grams
+    :fat => piece.fat = grams
+  }
+}

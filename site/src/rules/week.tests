@@ -1,0 +1,35 @@
+import ./fixtures { brisket, mince, rump, small_week, steak }
+
+test "a cut is refused by a primal that can't yield it, and keeps its earlier match" {
+  var week = small_week()
+  week.match_tray(steak, rump)
+  before = copy week
+  expect week.match_tray(steak, brisket) fails Refusal.cannot_yield(1, 0)
+  expect week == before
+}
+
+test "mince can be shared to the last gram, and no further" {
+  var week = small_week()
+  week.share_tray(mince, [Share { piece: rump, grams: 1200 }, Share { piece: brisket, grams: 800 }])
+  expect week.trays[mince].unplaced() == 0
+
+  too_much = [Share { piece: rump, grams: 1201 }, Share { piece: brisket, grams: 800 }]
+  expect week.share_tray(mince, too_much) fails Refusal.over_shared(2001, 2000)
+  expect week.trays[mince].shares.map(share => share.grams) == [1200, 800]
+}
+
+test "a tray that's partly shared has no only source" {
+  var week = small_week()
+  week.share_tray(mince, [Share { piece: rump, grams: 1200 }])
+  expect week.trays[mince].unplaced() == 800
+  expect week.trays[mince].only_source() is none
+}
+
+test "nothing matches a name that isn't known" {
+  var week = small_week()
+  week.add_tray("Special", none, 500)
+  week.add_piece(Piece { label: "Box", primal: none, weight: 500 })
+  expect week.match_tray(3, rump) fails Refusal.cannot_yield(0, 3)
+  expect week.match_tray(mince, 2) fails Refusal.cannot_yield(2, 2)
+  expect week.match_tray(9, rump) fails Refusal.gone
+}
