@@ -31,6 +31,13 @@ pub fn Tray.only_source(self) -> PieceId? {
   if @shares.size == 1 and @shares[0].grams == @weight { @shares[0].piece } else { none }
 }
 
+pub fn Tray.drop_share(edit self, piece: PieceId) {
+  claim @shares.sum(share => share.grams) <= (old @shares).sum(share => share.grams)
+  claim every share in @shares { share.piece != piece and (old @shares).has(share) }
+
+  @shares.retain(share => share.piece != piece)
+}
+
 // Pieces are lettered as a spreadsheet's columns are, so that two rumps can be told apart.
 pub fn letter(piece: PieceId) -> Text {
   last = Char(u8(65 + piece % 26))

@@ -12,30 +12,34 @@ pub type Week {
   next_tray: TrayId = 0,
 }
   // A tray's shares never exceed what it weighed.
-  claim every _, tray in @trays { total(tray.shares) <= tray.weight }
-  // Every share is of a piece that's on the docket, and that can yield the tray's cut.
-  claim every _, tray in @trays {
-    every share in tray.shares {
-      @pieces.get(share.piece) is some(piece) and can_yield(@yields, piece, tray)
-    }
-  }
+  claim every _, tray in @trays { tray.shares.sum(share => share.grams) <= tray.weight }
+  claim are_possible(@yields, @pieces, @trays)
   claim every id, _ in @pieces { id < @next_piece }
   claim every id, _ in @trays { id < @next_tray }
 
+// Every share is of a piece that's on the docket, and that can yield the tray's cut.
+fn are_possible(yields: Yields, pieces: Map<PieceId, Piece>, trays: Map<TrayId, Tray>) -> Bool {
+  trays.all((_, tray) => tray.shares.all(share => is_possible(yields, pieces, share.piece, tray)))
+}
+
+fn is_possible(yields: Yields, pieces: Map<PieceId, Piece>, id: PieceId, tray: Tray) -> Bool {
+  pieces.get(id) is some(piece)
+    and piece.primal is some(primal)
+    and tray.cut is some(cut)
+    and yields.allows(primal, cut)
+}
+
 pub type Refusal =
   | cannot_yield(piece: PieceId, tray: TrayId)
+  | breaks_match(piece: PieceId, tray: TrayId)
   | over_shared(shared: Int, weight: Int)
   // The piece or the tray has been removed, as it may have been in another tab.
   | gone
 
-pub fn can_yield(yields: Yields, piece: Piece, tray: Tray) -> Bool {
-  piece.primal is some(primal) and tray.cut is some(cut) and yields.allows(primal, cut)
-}
-
 pub fn Week.new(take yields: Yields) -> Week { Week { yields } }
 
 pub fn Week.can_supply(self, id: PieceId, tray: Tray) -> Bool {
-  @pieces.get(id) is some(piece) and can_yield(@yields, piece, tray)
+  is_possible(@yields, @pieces, id, tray)
 }
 
 pub fn Week.add_piece(edit self, take piece: Piece) {
@@ -94,3 +98,72 @@ pub fn Week.weigh_waste(edit self, id: PieceId, waste: Waste, grams: Grams?) {
     :fat => piece.fat = grams
   }
 }
+
+pub fn Week.reweigh_piece(edit self, id: PieceId, weight: Weight) {
+  edit piece = @pieces.get(id) else fail Refusal.gone
+  piece.weight = weight
+}
+
+// A tray that came from one piece still does. One that's shared keeps its shares, since only the
+// butcher knows which of them was wrong.
+pub fn Week.reweigh_tray(edit self, id: TrayId, weight: Weight) {
+  claim if fails { identical(self, old self) }
+
+  tray = @trays.get(id) else fail Refusal.gone
+  var shares = copy tray.shares
+  if tray.only_source() is some(piece) { shares = [Share { piece, grams: weight }] }
+  if total(shares) > weight { fail Refusal.over_shared(total(shares), weight) }
+
+  @trays[id] = Tray { ..tray, weight, shares }
+}
+
+pub fn Week.set_primal(edit self, id: PieceId, primal: Str) {
+  claim if fails { identical(self, old self) }
+
+  var pieces = copy @pieces
+  edit piece = pieces.get(id) else fail Refusal.gone
+  piece.primal = primal
+  check_matches(@yields, pieces, @trays)
+  @pieces = pieces
+}
+
+pub fn Week.set_cut(edit self, id: TrayId, cut: Str) {
+  claim if fails { identical(self, old self) }
+
+  var trays = copy @trays
+  edit tray = trays.get(id) else fail Refusal.gone
+  tray.cut = cut
+  check_matches(@yields, @pieces, trays)
+  @trays = trays
+}
+
+pub fn Week.set_yields(edit self, take yields: Yields) {
+  claim if fails { identical(self, old self) }
+
+  check_matches(yields, @pieces, @trays)
+  @yields = yields
+}
+
+// Refuses a correction that would make a confirmed match impossible.
+fn check_matches(yields: Yields, pieces: Map<PieceId, Piece>, trays: Map<TrayId, Tray>) {
+  claim succeeds == are_possible(yields, pieces, trays)
+
+  for id, tray in trays {
+    broken = tray.shares.first_where(share => not is_possible(yields, pieces, share.piece, tray))
+    if broken is some(share) { fail Refusal.breaks_match(share.piece, id) }
+  }
+}
+
+// Whatever was put down to the piece is left to be placed again.
+pub fn Week.remove_piece(edit self, id: PieceId) {
+  for _, edit tray in @trays { tray.drop_share(id) }
+  prove every _, tray in @trays {
+    every share in tray.shares {
+      share.piece != id and is_possible(@yields, @pieces, share.piece, tray)
+    }
+  }
+
+  @pieces.retain((other, _) => other != id)
+}
+
+pub fn Week.remove_tray(edit self, id: TrayId) { @trays.retain((other, _) => other != id) }

@@ -33,3 +33,48 @@ test "nothing matches a name that isn't known" {
   expect week.match_tray(mince, 2) fails Refusal.cannot_yield(2, 2)
   expect week.match_tray(9, rump) fails Refusal.gone
 }
+
+test "a reweighed tray takes its only share with it, but can't go under several" {
+  var week = small_week()
+  week.match_tray(steak, rump)
+  week.reweigh_tray(steak, 3000)
+  expect week.trays[steak].shares == [Share { piece: rump, grams: 3000 }]
+
+  week.share_tray(mince, [Share { piece: rump, grams: 1200 }, Share { piece: brisket, grams: 800 }])
+  expect week.reweigh_tray(mince, 1999) fails Refusal.over_shared(2000, 1999)
+  week.reweigh_tray(mince, 2100)
+  expect week.trays[mince].unplaced() == 100
+}
+
+test "no correction can leave a match that's impossible" {
+  var week = small_week()
+  week.match_tray(steak, rump)
+  before = copy week
+  var yields = copy week.yields
+  yields.remove_cut("Rump steak")
+
+  expect week.set_primal(rump, "Brisket") fails Refusal.breaks_match(0, 0)
+  expect week.set_cut(steak, "Shin") fails Refusal.breaks_match(0, 0)
+  expect week.set_yields(yields) fails Refusal.breaks_match(0, 0)
+  expect week == before
+
+  week.set_primal(rump, "Hindquarter")
+  week.set_cut(steak, "Picanha")
+  week.set_yields(yields)
+  expect week.trays[steak].only_source() == rump
+}
+
+test "removing a piece frees its shares, and nobody else's" {
+  var week = small_week()
+  week.share_tray(mince, [Share { piece: rump, grams: 1200 }, Share { piece: brisket, grams: 800 }])
+  week.remove_piece(rump)
+  expect week.trays[mince].shares == [Share { piece: brisket, grams: 800 }]
+  expect week.pieces.keys() == [brisket]
+}
+
+test "the other trays keep their numbers and their order when one is removed" {
+  var week = small_week()
+  week.remove_tray(steak)
+  week.add_tray("Burgers", "Burgers", 500)
+  expect week.trays.keys() == [1, 2, 3]
+}
