@@ -26,6 +26,10 @@ pub fn total(shares: [Share]) -> Int { shares.sum(share => share.grams) }
 // The weight that hasn't been put down to any piece yet.
 pub fn Tray.unplaced(self) -> Int { @weight - total(@shares) }
 
+pub fn Tray.share_of(self, piece: PieceId) -> Int {
+  @shares.sum(share => if share.piece == piece { share.grams } else { 0 })
+}
+
 // The piece that the whole tray came from, if there's just one.
 pub fn Tray.only_source(self) -> PieceId? {
   if @shares.size == 1 and @shares[0].grams == @weight { @shares[0].piece } else { none }

@@ -1,0 +1,67 @@
+import ./fixtures { brisket, joint, mince, rump, small_week, steak }
+import ./meat { Share }
+
+test "a ticket lists its own trays and its part of the mince" {
+  var week = small_week()
+  week.match_tray(steak, rump)
+  week.match_tray(joint, brisket)
+  week.share_tray(mince, [Share { piece: rump, grams: 1200 }, Share { piece: brisket, grams: 800 }])
+  week.weigh_waste(rump, :bone, 300)
+  week.weigh_waste(rump, :fat, 450)
+  week.weigh_waste(brisket, :fat, 500)
+
+  tickets = for_week(week)
+  expect tickets[0].lines == [
+    CutLine { tray: steak, label: "Steaks", grams: 3500, is_part: false },
+    CutLine { tray: mince, label: "Mince", grams: 1200, is_part: true },
+  ]
+  expect tickets.map(ticket => ticket.unexplained) == [550, -100]
+  expect totals(week) == Totals { delivered: 10_000, trays: 8300, waste: 1250, missing: 450 }
+}
+
+type Id = Int where 0 <= it <= 3
+type Small = Int where 1 <= it <= 3000
+
+type Step =
+  | match_tray(Id, Id)
+  | share(Id, List<(Id, Small)>)
+  | reweigh_tray(Id, Small)
+  | reweigh_piece(Id, Small)
+  | weigh_fat(Id, Small)
+  | call_it_mince(Id)
+  | call_it_shin(Id)
+  | strike_out_mince
+  | remove_piece(Id)
+  | remove_tray(Id)
+
+fn take_step(edit week: Week, step: Step) {
+  match step {
+    :match_tray(tray, piece) => week.match_tray(tray, piece)
+    :share(tray, parts) =>
+      week.share_tray(tray, parts.map(((piece, grams)) => Share { piece, grams }))
+    :reweigh_tray(tray, grams) => week.reweigh_tray(tray, grams)
+    :reweigh_piece(piece, grams) => week.reweigh_piece(piece, grams)
+    :weigh_fat(piece, grams) => week.weigh_waste(piece, :fat, grams)
+    :call_it_mince(tray) => week.set_cut(tray, "Mince")
+    :call_it_shin(piece) => week.set_primal(piece, "Shin")
+    :strike_out_mince => {
+      var yields = copy week.yields
+      yields.remove_cut("Mince")
+      week.set_yields(yields)
+    }
+    :remove_piece(piece) => week.remove_piece(piece)
+    :remove_tray(tray) => week.remove_tray(tray)
+  }
+}
+
+test "after any steps, the tickets agree with the week's totals" (steps: List<Step>) {
+  var week = small_week()
+  for step in steps {
+    before = copy week
+    take_step(edit week, step) catch _ { expect week == before }
+
+    unexplained = for_week(week).sum(ticket => ticket.unexplained)
+    unplaced = week.trays.values().sum(tray => tray.unplaced())
+    expect unexplained - unplaced == totals(week).missing
+  }
+}
