@@ -1,0 +1,67 @@
+// Recognizes loose names, such as "RMP STKS" or "briskit, rolled". Where a label could mean two
+// things it gives no answer, since the butcher would rather be asked than be told wrongly.
+
+import ./words
+import ./yields { Yields }
+
+// A shop's sheet may list other meats too, and "lamb rump" mustn't be put down to a beef rump.
+const other_meats: List<Text> = [
+  "pork", "lamb", "mutton", "hogget", "veal", "venison", "goat", "chicken", "turkey", "duck",
+]
+
+// Shorter words are too easily one slip from another, as "skin" is from "shin".
+const shortest_corrected_word = 5
+
+// One of the names that a row of the table goes by.
+data Name { row: Text, words: List<Text> }
+
+pub fn primal_in(label: Str, yields: Yields) -> Text? {
+  names = yields.primals.keys().flat_map(row => names_of(row, yields.primals[row].other_names))
+  only(rows_named_in(label, names))
+}
+
+pub fn cut_in(label: Str, yields: Yields) -> Text? {
+  names = yields.cuts.keys().flat_map(row => names_of(row, yields.cuts[row].other_names))
+  rows = rows_named_in(label, names)
+
+  // "Rump steak mince" names two cuts, and is mince.
+  if rows.size > 1 { only(rows.filter(row => yields.is_from_trim(row))) } else { only(rows) }
+}
+
+fn names_of(row: Text, other_names: [Text]) -> List<Name> {
+  var names = other_names.map(name => Name { row, words: words.of(name) })
+  names.push(Name { row, words: words.of(row) })
+  names.filter(name => not name.words.is_empty())
+}
+
+// A name is found if the label has all its words, in any order. It gives way to a longer name that
+// includes it, as "rump" does to "rump cap".
+fn rows_named_in(label: Str, names: [Name]) -> List<Text> {
+  vocabulary = distinct(names.flat_map(name => name.words))
+  written = words.of(label).map(word => corrected(word, vocabulary))
+  meats = written.filter(word => other_meats.has(word))
+  found = names.filter(name => has_all(written, name.words) and has_all(name.words, meats))
+  longest = found.filter(name => not found.any(other => other.extends(name)))
+  distinct(longest.map(name => name.row))
+}
+
+fn Name.extends(self, other: Name) -> Bool {
+  @words.size > other.words.size and has_all(@words, other.words)
+}
+
+fn corrected(word: Str, vocabulary: [Text]) -> Text {
+  if vocabulary.has(word) { return word }
+
+  near = vocabulary.filter(
+    known => known.size >= shortest_corrected_word and words.is_one_slip_from(word, known)
+  )
+  only(near) else word
+}
+
+fn has_all(texts: [Text], wanted: [Text]) -> Bool { wanted.all(text => texts.has(text)) }
+
+fn distinct(texts: [Text]) -> List<Text> { Map.of(texts, text => (text, true)).keys() }
+
+fn only(texts: [Text]) -> Text? {
+  if texts is [text] { text } else { none }
+}

@@ -1,0 +1,47 @@
+import ./beef { standard }
+
+test "every name in the standard table finds its own row" {
+  for row, primal in standard.primals {
+    expect primal_in(row, standard) == row
+    for name in primal.other_names { expect primal_in(name, standard) == row }
+  }
+
+  for row, cut in standard.cuts {
+    expect cut_in(row, standard) == row
+    for name in cut.other_names { expect cut_in(name, standard) == row }
+  }
+}
+
+test "case, order, plurals, extra words and one slip don't matter" {
+  expect cut_in("RMP STKS lot 4471", standard) == "Rump steak"
+  expect cut_in("briskit, rolled", standard) == "Rolled brisket"
+  expect cut_in("joints of sirlion", standard) == "Sirloin joint"
+  expect primal_in("BEEF FORE-QUARTER (Hereford)", standard) == "Forequarter"
+}
+
+test "the longer name wins" {
+  expect cut_in("rump cap", standard) == "Picanha"
+  expect cut_in("scotch fillet", standard) == "Ribeye steak"
+  expect primal_in("top rump", standard) == "Thick flank"
+  expect primal_in("Sirloin, bone in", standard) == "Loin"
+}
+
+test "what's made from trim isn't mistaken for what went into it" {
+  expect cut_in("rump steak mince", standard) == "Mince"
+  expect cut_in("diced chuck", standard) == "Diced beef"
+}
+
+test "a label that's unknown, could be two cuts or isn't beef has no answer" {
+  expect cut_in(each("", "steak", "skin", "rump and sirloin", "lamb rump", "pork mince"), standard)
+    is none
+}
+
+test "another meat is recognized once the table has it" {
+  var yields = copy standard
+  yields.add_cut("Lamb rump")
+  expect cut_in("rumps of lamb", yields) == "Lamb rump"
+}
+
+test "no label makes it panic" (label: Text) {
+  expect if cut_in(label, standard) is some(cut) { standard.cuts.has(cut) } else { true }
+}
