@@ -1,0 +1,54 @@
+test "the weight is found wherever it's written" {
+  expect parse(
+    each(
+      "Rump 6.42kg",
+      "6.42 kg Rump",
+      "Rump\t6.42",
+      "Rump,6.42",
+      "Rump; 6,42 KG",
+      "Rump - 6420 g",
+      "Rump......6.42 kg.",
+      "\"Rump\",\"6.42\"",
+      "Rump: (6.420)",
+      "Rump\u{a0}6.42\u{a0}kg",
+    )
+  ) == Line { label: "Rump", weight: 6420 }
+}
+
+test "prices, dates, counts and lot numbers aren't weights" {
+  expect parse("Rump 6.42 kg @ 12.50 £80.25") == Line { label: "Rump", weight: 6420 }
+  expect parse("Rump $ 80.25 6.42").weight == 6420
+  expect parse("Rump 12,50 € 6,42").weight == 6420
+  expect parse("Rump 12.50/kg 6.42").weight == 6420
+  expect parse("08.01.2027 Rump lot 4471 6.42").weight == 6420
+  expect parse("8oz sirloin x6 1.4kg") == Line { label: "8oz sirloin x6", weight: 1400 }
+}
+
+test "packs are multiplied out" {
+  expect parse(each("Mince 4 x 500g", "Mince 4x500g", "Mince 4×500 g"))
+    == Line { label: "Mince 4 x 500g", weight: 2000 }
+}
+
+test "a whole number needs a unit, unless it's a spreadsheet's last cell" {
+  expect parse("Mince\t5") == Line { label: "Mince", weight: 5000 }
+  expect parse(each("Week 2", "Mince\t450", "Docket 20417")) fails Unread.no_weight
+}
+
+test "a doubtful line is refused with its reason" {
+  expect parse("Rump 3.5 lb") fails Unread.no_weight
+  expect parse(each("Rump 6.42 12.50", "Mince 500g packs 4kg")) fails Unread.several_weights
+  expect parse(each("Rump 0kg", "Rump 6420 kg", "Rump 6.4205")) fails Unread.bad_weight
+  expect parse("6.42 kg") fails Unread.no_name
+  expect parse("Rump returned -6.42 kg") fails Unread.credit
+  expect parse("TOTAL: 94.02 kg") fails Unread.total
+}
+
+test "any weight is read back from a line" (grams: Weight) {
+  line = each("Rump #2 {weight.kg(grams)}", "Rump #2\t{weight.kilos(grams)}", "{grams}g Rump #2")
+  expect parse(line) == Line { label: "Rump #2", weight: grams }
+}
+
+test "any text is read or refused, without a panic" (text: Text) {
+  line = parse(each(text, "{text} 2kg")) catch _ { return }
+  expect not line.label.is_empty()
+}
