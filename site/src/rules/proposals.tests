@@ -1,0 +1,62 @@
+import ./beef
+import ./pasting
+
+fn pasted(docket: Str, sheet: Str) -> Week {
+  var week = Week(beef.standard)
+  pasting.add(edit week, :docket, pasting.scan(:docket, docket, beef.standard).entries)
+  pasting.add(edit week, :sheet, pasting.scan(:sheet, sheet, beef.standard).entries)
+  week
+}
+
+fn in_order(week: Week) -> List<Proposal> {
+  proposals = for_week(week)
+  week.trays.keys().filter_map(tray => proposals.get(tray))
+}
+
+test "a tray with one source, several or none" {
+  week = pasted("Rump 6kg\nBrisket 4kg", "brisket 3kg\nmince 1kg\nfillet 1kg\nspecial 1kg")
+  expect in_order(week) == [:from(1, :only_source), :share_it, :no_source, :unknown_cut]
+}
+
+test "a lot number settles which rump it was, even for mince" {
+  week = pasted("Rump lot no. 7 6kg\nRump 4472 5kg", "rump steak #4472 2kg\nmince tag #7 1kg")
+  expect in_order(week) == [:from(1, :same_lot), :from(0, :same_lot)]
+}
+
+test "a tray from another lot is only a guess, even with one source" {
+  week = pasted("Rump 4471 6kg\nBrisket 4399 4kg", "rump steak 4399 2kg")
+  expect in_order(week) == [:from(0, :other_lot)]
+}
+
+test "guesses stay with one piece until it's used up" {
+  week = pasted("Rump 5kg\nRump 6kg", "rump steak 3kg\npicanha 2kg\nrump steak 2kg")
+  expect in_order(week) == [:from(1, :most_left), :from(1, :line_above), :from(0, :most_left)]
+}
+
+test "a guess leaves room for a sure match further down" {
+  week = pasted("Rump #1 5kg\nRump #2 6kg", "rump steak 3kg\nrump steak #2 4kg")
+  expect matches(for_week(week), false) == [(0, 0)]
+  expect matches(for_week(week), true) == [(1, 1)]
+}
+
+type Name = side | rump | brisket | sirloin | mince | special
+type Digit = Int where 1 <= it <= 3
+
+fn written(rows: [(Name, Digit?, Digit)]) -> Text {
+  rows
+    .map(((name, lot, kilos)) => "{name.name} {lot.map(it => "#{it}") else ""} {kilos}kg")
+    .join("\n")
+}
+
+test "no proposal is refused, or changed by confirming the sure ones" (
+  docket: List<(Name, Digit?, Digit)>,
+  sheet: List<(Name, Digit?, Digit)>,
+) {
+  var week = pasted(written(docket), written(sheet))
+  guesses = matches(for_week(week), false)
+  for (tray, piece) in matches(for_week(week), true) { week.match_tray(tray, piece) }
+  expect matches(for_week(week), false) == guesses
+
+  for (tray, piece) in guesses { week.match_tray(tray, piece) }
+  expect in_order(week).all(proposal => proposal is not :from(_, _))
+}
