@@ -1,0 +1,86 @@
+// The answer to the butcher's question: is the shortfall a little everywhere, or all in one place?
+
+import ./meat { PieceId }
+import ./tickets { Ticket }
+import ./week { Week }
+
+pub type Percent = Decimal(1)
+
+// How much of a piece may go to drip and the saw before it's worth asking about.
+pub type Allowance = Percent where 0 <= it <= 100, "Give a percentage from 0 to 100."
+
+pub type Standing = overdrawn | unfinished | high | fine
+
+pub fn standing(week: Week, ticket: Ticket, allowance: Allowance) -> Standing {
+  // A negative figure is always flagged, however small it is and whatever is left to do.
+  claim (result == :overdrawn) == (ticket.unexplained < 0)
+
+  if ticket.unexplained < 0 { return :overdrawn }
+  if lacks_waste(ticket) or may_gain_a_tray(week, ticket.id) { return :unfinished }
+  if ticket.unexplained > allowed_grams(ticket, allowance) { :high } else { :fine }
+}
+
+pub fn allowed_grams(ticket: Ticket, allowance: Allowance) -> Int {
+  ticket.piece.weight * allowance.units / 1000
+}
+
+fn lacks_waste(ticket: Ticket) -> Bool { ticket.piece.bone is none or ticket.piece.fat is none }
+
+fn may_gain_a_tray(week: Week, piece: PieceId) -> Bool {
+  week.trays.is_empty()
+    or week.trays.any(
+      (_, tray) => tray.unplaced() > 0 and (tray.cut is none or week.can_supply(piece, tray))
+    )
+}
+
+pub type Verdict =
+  | no_pieces
+  | no_trays
+  | overdrawn(List<PieceId>)
+  | trays_to_place(count: Int, grams: Int)
+  | waste_to_weigh(List<PieceId>)
+  | nothing_missing
+  | mostly_in(pieces: List<PieceId>, grams: Int, of_all: Int)
+  | a_little_everywhere
+  // No few pieces hold most of it, but these are over the allowance.
+  | spread(List<PieceId>)
+
+pub fn for_week(week: Week, allowance: Allowance) -> Verdict {
+  all = tickets.for_week(week)
+  whats_in_the_way(week, all) else where_it_went(all, allowance)
+}
+
+// A tray that isn't placed, or bone that isn't weighed, would be blamed on the wrong piece.
+fn whats_in_the_way(week: Week, all: [Ticket]) -> Verdict? {
+  overdrawn = all.filter(ticket => ticket.unexplained < 0)
+  unplaced = week.trays.values().map(tray => tray.unplaced()).filter(grams => grams > 0)
+  unweighed = all.filter(ticket => lacks_waste(ticket))
+
+  if all.is_empty() { return :no_pieces }
+  if not overdrawn.is_empty() { return :overdrawn(ids(overdrawn)) }
+  if week.trays.is_empty() { return :no_trays }
+  if not unplaced.is_empty() { return :trays_to_place(unplaced.size, unplaced.sum()) }
+  if not unweighed.is_empty() { return :waste_to_weigh(ids(unweighed)) }
+  none
+}
+
+fn where_it_went(all: [Ticket], allowance: Allowance) -> Verdict {
+  missing = all.sum(ticket => ticket.unexplained)
+  delivered = all.sum(ticket => ticket.piece.weight)
+  if missing == 0 { return :nothing_missing }
+
+  worst = all.filter(ticket => loses_twice_as_fast(ticket, missing, delivered))
+  in_worst = worst.sum(ticket => ticket.unexplained)
+  if in_worst * 2 > missing { return :mostly_in(ids(worst), in_worst, missing) }
+
+  high = all.filter(ticket => ticket.unexplained > allowed_grams(ticket, allowance))
+  if high.is_empty() { :a_little_everywhere } else { :spread(ids(high)) }
+}
+
+// This compares a piece with all the others, kilo for kilo, so a side isn't blamed for being big.
+fn loses_twice_as_fast(ticket: Ticket, missing: Int, delivered: Int) -> Bool {
+  (lost, weight) = (ticket.unexplained, ticket.piece.weight)
+  lost * (delivered - weight) >= 2 * (missing - lost) * weight
+}
+
+fn ids(some_tickets: [Ticket]) -> List<PieceId> { some_tickets.map(ticket => ticket.id) }

@@ -1,0 +1,55 @@
+import ./beef
+import ./meat { Piece }
+
+// A finished week, from each piece's delivered and unexplained grams.
+fn losing(pieces: [(Int, Int)]) -> Week {
+  var week = Week(beef.standard)
+  for id, (weight, lost) in pieces {
+    week.add_piece(Piece { label: "Rump", primal: "Rump", weight, bone: 0, fat: 0 })
+    week.add_tray("Steaks", "Rump steak", weight - lost)
+    week.match_tray(id, id)
+  }
+
+  week
+}
+
+fn standings(week: Week) -> List<Standing> {
+  tickets.for_week(week).map(ticket => standing(week, ticket, 2.0))
+}
+
+test "the shortfall is in one piece, or in two" {
+  expect for_week(losing([(6000, 60), (6000, 900), (6000, 40)]), 2.0) == :mostly_in([1], 900, 1000)
+  two = losing([(6000, 500), (6000, 0), (6000, 500), (6000, 10)])
+  expect for_week(two, 2.0) == :mostly_in([0, 2], 1000, 1010)
+}
+
+test "a side isn't blamed for being big" {
+  expect for_week(losing([(150_000, 1500), (6000, 60)]), 2.0) == :a_little_everywhere
+}
+
+test "a piece with a high rate isn't said to hold most of it, unless it does" {
+  expect for_week(losing([(150_000, 1500), (6000, 1500)]), 2.0) == :spread([1])
+  expect for_week(losing([(6000, 600), (6000, 500)]), 2.0) == :spread([0, 1])
+}
+
+test "a gain in one piece doesn't cancel a loss in another" {
+  expect for_week(losing([(6000, 1), (6000, -1)]), 2.0) == :overdrawn([1])
+  expect for_week(losing([(6000, 0), (6000, 0)]), 2.0) == :nothing_missing
+}
+
+test "a piece is high only once it's past the allowance" {
+  expect standings(losing([(6000, 120), (6000, 121), (6000, -1)])) == [:fine, :high, :overdrawn]
+}
+
+test "nothing is blamed until the trays are placed and the waste is weighed" {
+  expect for_week(losing([]), 2.0) == :no_pieces
+
+  var week = losing([(6000, 60), (6000, 900)])
+  week.weigh_waste(1, :bone, none)
+  expect for_week(week, 2.0) == :waste_to_weigh([1])
+  expect standings(week) == [:fine, :unfinished]
+
+  week.add_tray("Mince", "Mince", 800)
+  expect for_week(week, 2.0) == :trays_to_place(1, 800)
+  expect standings(week) == [:unfinished, :unfinished]
+}
