@@ -1,5 +1,6 @@
 // One week's work. Only the methods here can change it, and each keeps the type's claims.
 
+import json { Json }
 import ./meat { Piece, PieceId, Share, Tray, TrayId, total }
 import ./weight { Grams, Weight }
 import ./yields { Yields }
@@ -16,6 +17,8 @@ pub type Week {
   claim are_possible(@yields, @pieces, @trays)
   claim every id, _ in @pieces { id < @next_piece }
   claim every id, _ in @trays { id < @next_tray }
+
+pub Week is Json
 
 // Every share is of a piece that's on the docket, and that can yield the tray's cut.
 fn are_possible(yields: Yields, pieces: Map<PieceId, Piece>, trays: Map<TrayId, Tray>) -> Bool {

@@ -1,0 +1,79 @@
+// The cutting tickets: a ruled box for each piece, with its unexplained weight at the foot.
+
+import ../desk
+import ../rules/meat { PieceId, letter }
+import ../rules/tickets { Ticket }
+import ../rules/verdict { Standing }
+import ../rules/week { Waste }
+import ../rules/weight { kilos, percent }
+import ./weight_field { WeightField }
+
+table stamp(standing: Standing) -> Str {
+  :overdrawn  => "More than delivered"
+  :unfinished => "Not finished"
+  :high       => "Over allowance"
+  :fine       => "Within allowance"
+}
+
+pub view Tickets() {
+  if desk.week.pieces.is_empty() {
+    <p class="empty">"Each piece gets a ticket here once you've pasted the docket."</p>
+  }
+  <div class="tickets">
+    for ticket in tickets.for_week(desk.week) key ticket.id { <TicketBox ticket={ticket}/> }
+  </div>
+}
+
+view TicketBox(ticket: Ticket) {
+  live standing = verdict.standing(desk.week, ticket, desk.form.allowance)
+
+  <article
+    class="ticket {@standing.name}"
+    id="ticket-{ticket.id}"
+    aria-label="Ticket {letter(ticket.id)}"
+  >
+    <header>
+      <span class="letter">{letter(ticket.id)}</span>
+      <hgroup>
+        <h3>{ticket.piece.primal else "Unknown primal"}</h3>
+        <p>{ticket.piece.label}</p>
+      </hgroup>
+    </header>
+    <dl>
+      <Row class="delivered" grams={ticket.piece.weight}>"Delivered, kg"</Row>
+      for line in ticket.lines {
+        <Row class="cut" grams={line.grams}>
+          <span class="tray figure">"{line.tray + 1} "</span>
+          <span>
+            {line.label} if line.is_part { <em>" (share)"</em> }
+          </span>
+        </Row>
+      }
+      <Row class="cuts" grams={ticket.cuts}>"Cuts"</Row>
+      <WasteRow piece={ticket.id} waste={:bone} name="Bone" grams={ticket.piece.bone}/>
+      <WasteRow piece={ticket.id} waste={:fat} name="Fat" grams={ticket.piece.fat}/>
+      <Row class="unexplained" grams={ticket.unexplained}>"Unexplained"</Row>
+    </dl>
+    <footer>
+      <strong class="stamp">{stamp(@standing)}</strong>
+      <span class="figure">{percent(ticket.unexplained, ticket.piece.weight)}</span>
+    </footer>
+  </article>
+}
+
+view Row(grams: Int, children: view(), ...div) {
+  <div ...><dt>children()</dt><dd class="figure">{kilos(grams)}</dd></div>
+}
+
+view WasteRow(piece: PieceId, waste: Waste, name: Str, grams: Int?) {
+  <div class="waste">
+    <dt>{name}</dt>
+    <dd>
+      <WeightField
+        grams={grams}
+        label="{name} from {letter(piece)}"
+        on.weigh={desk.change(week => week.weigh_waste(piece, waste, value))}
+      />
+    </dd>
+  </div>
+}

@@ -1,0 +1,42 @@
+import test_tabs { css, open_tab }
+import ./reading { enter, sample_feet, was_told }
+
+with test_tabs
+
+test "each piece has a ticket whose figures add up" {
+  tab = open_tab("/")
+  expect tab.texts(css(".unexplained dd")) == sample_feet
+  expect tab.texts(css("#ticket-2 .cut dt"))
+    == ["14 Rump steak 4472", "15 Rump cap 4472", "16 Tri-tip", "27 Steak mince 16 x 500g (share)"]
+  expect tab.texts(css("#ticket-2 dd.figure"))
+    == ["6.880", "2.260", "1.275", "0.720", "0.650", "4.905", "1.395"]
+  expect tab.value("Bone from C") == "0.000" and tab.value("Fat from C") == "0.580"
+  expect tab.texts(css("#ticket-2 footer > *")) == ["Over allowance", "20.3%"]
+  expect tab.texts(css("#ticket-1 footer > *")) == ["Within allowance", "1.2%"]
+}
+
+test "bone and fat come off the foot, which is flagged if it goes negative" {
+  tab = open_tab("/")
+  enter(tab, "Bone from C", "1,2")
+  expect tab.texts(css("#ticket-2 .unexplained dd")) == ["0.195"]
+  enter(tab, "Fat from C", "800g")
+  expect tab.value("Fat from C") == "0.800"
+  expect tab.texts(css("#ticket-2 .unexplained dd")) == ["−0.025"]
+  expect tab.texts(css("#ticket-2 .stamp")) == ["More than delivered"]
+}
+
+test "a weight that can't be read is turned down, and the old one stays" {
+  tab = open_tab("/")
+  enter(tab, "Fat from C", "-3")
+  expect was_told(tab, "“-3” isn't a weight")
+  expect tab.value("Fat from C") == "0.580"
+}
+
+test "a blank leaves its ticket unfinished, and is still blank after a reload" {
+  tab = open_tab("/")
+  enter(tab, "Fat from C", "")
+  tab.reload()
+  expect tab.value("Fat from C") == ""
+  expect tab.texts(css("#ticket-2 .unexplained dd")) == ["1.975"]
+  expect tab.texts(css("#ticket-2 .stamp")) == ["Not finished"]
+}
