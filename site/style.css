@@ -23,6 +23,8 @@ body {
   color: var(--ink);
 }
 
+h2, h3 { font-family: var(--font-heading) }
+
 .figure {
   font-family: var(--font-figures);
   white-space: nowrap;

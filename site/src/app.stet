@@ -1,10 +1,14 @@
 import widgets/toasts
+import ./views/summary { Summary }
 import ./views/tickets { Tickets }
 
 view Page() {
-  <main class="flow">
+  <div class="page">
     <h1>"Cutting Room Weight Check"</h1>
-    <Tickets/>
+    <main>
+      <div class="glance"><Summary/></div>
+      <div class="work"><Tickets/></div>
+    </main>
     <toasts.ToastList/>
-  </main>
+  </div>
 }

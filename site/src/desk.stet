@@ -32,3 +32,5 @@ pub fn change(make_change: pure fn(edit Week) fails Refusal) -> ignorable Bool {
 
   true
 }
+
+pub fn set_allowance(allowance: Allowance) { @saved.change(it => it.allowance = allowance) }

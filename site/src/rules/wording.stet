@@ -1,6 +1,7 @@
 // The sentences that the page builds from the week's figures.
 
 import ./meat { PieceId, TrayId, letter }
+import ./verdict { Verdict }
 import ./week { Refusal, Week }
 import ./weight { kg }
 
@@ -39,4 +40,43 @@ pub fn tray_name(week: Week, id: TrayId) -> Text {
 fn listed(items: [Text], conjunction: Str) -> Text {
   if items.size < 2 { return items.join("") }
   "{items[..items.size - 1].join(", ")} {conjunction} {items[items.size - 1]}"
+}
+
+// Returns a headline, and a sentence to go under it.
+pub fn finding(found: Verdict, week: Week) -> (Text, Text) {
+  match found {
+    :no_pieces => ("Start with the docket", "Paste in the pieces that the supplier delivered.")
+    :no_trays => ("Now the cutting sheet", "Paste in the trays that reached the counter.")
+    :overdrawn(pieces) => (
+      "More came out than went in",
+      "Cuts and waste outweigh {piece_names(week, pieces)}. Look for a wrong match or a wrong weight.",
+    )
+    :trays_to_place(count, grams) => (
+      "{count.with_noun("tray", "trays")} still to place",
+      "The bars and tickets show {kg(grams)} too much until the cutting sheet is done.",
+    )
+    :waste_to_weigh(pieces) => (
+      "Bone and fat to enter",
+      "Fill in the blanks on the tickets for {listed(pieces.map(piece => letter(piece)), "and")}.",
+    )
+    :nothing_missing => ("Nothing is missing", "Every piece adds up to the gram.")
+    :mostly_in(pieces, grams, missing) => (
+      "{if grams == missing { "All" } else { "Most" }} of it is in {how_many(week, pieces)}",
+      "{kg(grams)} of the missing {kg(missing)} went from {piece_names(week, pieces)}.",
+    )
+    :a_little_everywhere => ("It's a little everywhere", "No piece lost more than the allowance.")
+    :spread(pieces) => (
+      "It's spread over several pieces",
+      "More than the allowance went from {piece_names(week, pieces)}.",
+    )
+  }
+}
+
+fn how_many(week: Week, pieces: [PieceId]) -> Text {
+  [only] = pieces else return "{pieces.size} pieces"
+  "one {(week.pieces[only].primal else "piece").lower_ascii()}"
+}
+
+fn piece_names(week: Week, pieces: [PieceId]) -> Text {
+  listed(pieces.map(piece => piece_name(week, piece)), "and")
 }

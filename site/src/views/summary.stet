@@ -1,0 +1,75 @@
+// The week at a glance: where the missing weight went, and how much of it there is.
+
+import ../desk
+import ../rules/bars { Bar }
+import ../rules/meat { letter }
+import ../rules/tickets
+import ../rules/verdict
+import ../rules/weight { kg, percent }
+import ../rules/wording
+
+pub view Summary() {
+  live found = verdict.for_week(desk.week, desk.form.allowance)
+
+  <aside class="summary" aria-label="Where the weight went">
+    <div class="finding" role="status">
+      (headline, detail) = wording.finding(@found, desk.week)
+      <h2>{headline}</h2>
+      <p>{detail}</p>
+    </div>
+    if not desk.week.pieces.is_empty() { <Chart/> }
+    <Sums/>
+  </aside>
+}
+
+view Chart() {
+  live all = tickets.for_week(desk.week)
+  live allowance = desk.form.allowance
+  live scale = bars.scale_for(
+    @all.map(it => it.unexplained) + @all.map(it => verdict.allowed_grams(it, @allowance))
+  )
+
+  <div class="chart">
+    <ul aria-label="Unexplained weight in each piece">
+      for ticket in @all key ticket.id {
+        <li class="loss {verdict.standing(desk.week, ticket, @allowance).name}">
+          <span class="letter">{letter(ticket.id)}</span>
+          <span class="name">{ticket.piece.primal else ticket.piece.label}</span>
+          <span class="figure">{kg(ticket.unexplained)}</span>
+          <div class="track">
+            <Stripe class="allowed" bar={@scale.bar(verdict.allowed_grams(ticket, @allowance))}/>
+            <Stripe class="lost" bar={@scale.bar(ticket.unexplained)}/>
+          </div>
+          <small class="figure">{percent(ticket.unexplained, ticket.piece.weight)}</small>
+        </li>
+      }
+    </ul>
+    <p class="key">
+      <span class="allowed"></span>
+      <label for="allowance">"Allowance for drip and saw"</label>
+      <input
+        id="allowance"
+        class="figure"
+        inputmode="decimal"
+        value={@allowance}
+        on.change={desk.set_allowance(value)}
+      />
+      "%"
+    </p>
+  </div>
+}
+
+view Stripe(bar: Bar, ...div) {
+  <div style.left="{bar.left.round_to(1)}%" style.width="{bar.width.round_to(1)}%" ...></div>
+}
+
+view Sums() {
+  totals = tickets.totals(desk.week)
+
+  <dl class="sums">
+    <div><dt>"Delivered"</dt><dd class="figure">{kg(totals.delivered)}</dd></div>
+    <div><dt>"Less trays"</dt><dd class="figure">{kg(totals.trays)}</dd></div>
+    <div><dt>"Less bone and fat"</dt><dd class="figure">{kg(totals.waste)}</dd></div>
+    <div><dt>"Missing"</dt><dd class="figure">{kg(totals.missing)}</dd></div>
+  </dl>
+}

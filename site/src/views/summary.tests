@@ -1,0 +1,37 @@
+import test_tabs { css, open_tab }
+import ./reading { enter, sample_feet }
+
+with test_tabs
+
+test "the summary points at the rump, and gives the week's sums" {
+  tab = open_tab("/")
+  expect tab.texts(css(".finding > *")) == [
+    "Most of it is in one rump",
+    "1.395 kg of the missing 2.190 kg went from C (Rump lot 4472).",
+  ]
+  expect tab.texts(css(".sums dd")) == ["94.020 kg", "71.725 kg", "20.105 kg", "2.190 kg"]
+  expect tab.texts(css(".loss span.figure")) == sample_feet.map(foot => "{foot} kg")
+  expect tab.texts(css(".loss small")) == ["0.8%", "1.2%", "20.3%", "1.1%", "1.0%", "1.1%"]
+  expect tab.texts(css(".loss.high .letter")) == ["C"]
+}
+
+test "once the rump is explained, the finding follows the allowance" {
+  tab = open_tab("/")
+  enter(tab, "Bone from C", "1.32")
+  expect tab.is_visible("It's a little everywhere")
+  enter(tab, "Allowance for drip and saw", "1.1")
+  expect tab.is_visible("More than the allowance went from B (Rump lot 4471).")
+  enter(tab, "Allowance for drip and saw", "-4")
+  expect tab.texts(css(".loss.high .letter")) == ["B"]
+}
+
+test "the bars share one scale, and a negative one points the other way" {
+  tab = open_tab("/")
+  enter(tab, "Bone from B", "0.54")
+  expect tab.is_visible("More came out than went in")
+
+  // The chart runs from B's −465 g to C's 1,395 g, and C is allowed 137 g.
+  expect tab.attribute(css(".overdrawn .lost"), "style") == "left: 0%; width: 25%;"
+  expect tab.attribute(css(".high .lost"), "style") == "left: 25%; width: 75%;"
+  expect tab.attribute(css(".high .allowed"), "style") == "left: 25%; width: 7.4%;"
+}
