@@ -1,14 +1,38 @@
+import widgets/dialog
+import widgets/shortcuts
 import widgets/toasts
+import widgets/tooltips
+import ./desk
+import ./views/masthead { Masthead }
 import ./views/summary { Summary }
 import ./views/tickets { Tickets }
 
+type Shortcut = undo | redo
+
+const commands = [
+  shortcuts.Command { id: Shortcut.undo, label: "Undo", keys: "mod+z" },
+  shortcuts.Command { id: Shortcut.redo, label: "Redo", keys: "mod+shift+z" },
+]
+
 view Page() {
-  <div class="page">
-    <h1>"Cutting Room Weight Check"</h1>
+  var listener = shortcuts.Listener()
+
+  fn press(key: KeyEvent) {
+    shortcut = @listener.press(key, commands) else return
+    match shortcut {
+      :undo => desk.go_back()
+      :redo => desk.go_forward()
+    }
+  }
+
+  <div class="page" on.keydown={press(event)}>
+    <Masthead/>
     <main>
       <div class="glance"><Summary/></div>
       <div class="work"><Tickets/></div>
     </main>
     <toasts.ToastList/>
+    <dialog.ConfirmDialog/>
+    <tooltips.Tooltips/>
   </div>
 }

@@ -1,7 +1,9 @@
-// The form that's being worked on. Every change to it goes through here, and is saved at once.
+// The form that's being worked on. Every change to it goes through here, is saved at once, and can
+// be undone.
 
 import json { Json }
 import storage
+import extra/undo { History }
 import widgets/toasts
 import ./rules/sample
 import ./rules/verdict { Allowance }
@@ -18,19 +20,52 @@ const sample_form = Form {
   is_sample: true,
 }
 
-live saved = storage.slot("cutting-room", sample_form, area: :unsent)
+var history = History<Form>.new(max_steps: 200)
+
+// Undo would wipe out another tab's work, so a change from there ends the history.
+live saved =
+  storage.slot("cutting-room", sample_form, area: :unsent, on.outside_change: @history.clear())
 
 pub live form = @saved.value
 pub live week = @form.week
+pub live is_unreadable = @saved.is_unreadable
+pub live can_undo = @history.can_undo()
+pub live can_redo = @history.can_redo()
+pub live has_own_work = @week != sample_form.week and @week.pieces.size + @week.trays.size > 0
 
 // A change that's refused is explained, and returns false.
-pub fn change(make_change: pure fn(edit Week) fails Refusal) -> ignorable Bool {
-  @saved.change(it => make_change(edit it.week)) catch refusal {
+pub fn change(make_change: fn(edit Week) fails Refusal) -> ignorable Bool {
+  var changed = copy @week
+  make_change(edit changed) catch refusal {
     toasts.show(wording.refusal(refusal, @week), kind: :error, duration: 12s)
     return false
   }
 
+  keep(Form { ..@form, week: changed })
   true
 }
 
-pub fn set_allowance(allowance: Allowance) { @saved.change(it => it.allowance = allowance) }
+pub fn set_allowance(allowance: Allowance) { keep(Form { ..@form, allowance }) }
+
+pub fn set_title(title: Str) { keep(Form { ..@form, title: title.trim() }) }
+
+// The yield table and the allowance belong to the shop, so they carry over.
+pub fn start_new_week() {
+  keep(Form { ..@form, title: "", week: Week(@week.yields), is_sample: false })
+}
+
+pub fn go_back() {
+  var shown = copy @form
+  if @history.undo(edit shown) { @saved.set(shown) }
+}
+
+pub fn go_forward() {
+  var shown = copy @form
+  if @history.redo(edit shown) { @saved.set(shown) }
+}
+
+fn keep(next: Form) {
+  if next == @form { return }
+  @history.record(@form)
+  @saved.set(next)
+}

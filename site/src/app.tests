@@ -1,0 +1,65 @@
+import test_tabs { css, open_tab }
+import ./views/reading { enter, sample_feet }
+
+with test_tabs
+
+test "changes are undone and redone, by button or by key" {
+  tab = open_tab("/")
+  expect tab.is_disabled("Undo")
+  enter(tab, "Fat from C", "1")
+  enter(tab, "Fat from C", "2")
+  tab.click("Undo")
+  expect tab.value("Fat from C") == "1.000"
+  tab.press("ctrl+z")
+  expect tab.value("Fat from C") == "0.580"
+  tab.click("Redo")
+  tab.reload()
+  expect tab.value("Fat from C") == "1.000"
+}
+
+test "the untouched sample gives way to an empty form without a question" {
+  tab = open_tab("/")
+  tab.click("Start my own week")
+  expect tab.is_visible("Start with the docket") and not tab.is_visible("Start my own week")
+  expect tab.texts(css(".sums dd")) == ["0.000 kg", "0.000 kg", "0.000 kg", "0.000 kg"]
+  enter(tab, "Week and supplier", "9 January")
+  tab.reload()
+  expect tab.value("Week and supplier") == "9 January"
+}
+
+test "work is cleared only after asking, and Undo brings it back" {
+  tab = open_tab("/")
+  enter(tab, "Fat from C", "1")
+  tab.click("New week")
+  tab.click("Cancel")
+  expect tab.count(css(".loss")) == 6
+  tab.click("New week")
+  tab.click("Clear the form")
+  expect tab.count(css(".loss")) == 0
+  tab.click("Undo")
+  expect tab.texts(css(".loss.high span.figure")) == ["0.975 kg"]
+}
+
+test "two tabs keep each other's work, and neither can undo it" {
+  first = open_tab("/")
+  second = open_tab("/")
+  first.type("Fat from B", "0.5")
+  enter(second, "Fat from C", "0.6")
+  first.press("enter")
+  for tab in [first, second] {
+    expect tab.value("Fat from B") == "0.500" and tab.value("Fat from C") == "0.600"
+  }
+
+  expect second.is_disabled("Undo")
+}
+
+test "a saved week that breaks a rule isn't believed" {
+  tab = open_tab("/")
+  enter(tab, "Fat from C", "1")
+  saved = tab.stored(:unsent, "cutting-room") else panic("it was saved")
+  broken = each(`"piece":2,"grams":2261`, `"piece":4,"grams":2260`, `"piece":9,"grams":2260`)
+  tab.store(:unsent, "cutting-room", saved.replace(`"piece":2,"grams":2260`, broken))
+  tab.reload()
+  expect tab.has_text(css(".alert"), "couldn't be read")
+  expect tab.texts(css(".unexplained dd")) == sample_feet
+}

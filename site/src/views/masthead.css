@@ -1,0 +1,31 @@
+.masthead {
+  display: flex;
+  flex-wrap: wrap;
+  gap: 0.5rem 2rem;
+  align-items: center;
+}
+
+.naming { flex: 1 1 20rem }
+.tools { --gap: 0.4rem }
+h1 { font-size: clamp(1.5rem, 6vw, 2.1rem); line-height: 1.1 }
+
+/* The week's name is written on a dotted line, as on a paper form. */
+input {
+  width: min(26rem, 100%);
+  padding-inline: 0;
+  border: 0;
+  border-bottom: 1px dotted var(--ink);
+  border-radius: 0;
+  background: none;
+  box-shadow: none;
+  font-family: var(--font-figures);
+}
+
+.alert, .sample { margin-top: 1rem }
+
+.sample {
+  padding: 0.5rem 0.5rem 0.5rem 1rem;
+  border: 1px dashed var(--blue);
+}
+
+.sample p { flex: 1 1 20rem; margin: 0 }

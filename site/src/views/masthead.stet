@@ -1,0 +1,71 @@
+import icons { Icon }
+import widgets/dialog
+import ../desk
+
+action start_new_week() {
+  skip if running
+
+  if desk.has_own_work {
+    detail = "This clears the docket and the cutting sheet, so print the tickets first if you want a record. Your yield table stays."
+    is_agreed = await dialog.confirm(
+      "Start a new week?",
+      detail: detail,
+      accept: "Clear the form",
+      is_destructive: true,
+    )
+    if not is_agreed { return }
+  }
+
+  desk.start_new_week()
+}
+
+pub view Masthead() {
+  <header class="masthead">
+    <div class="naming">
+      <h1>"Cutting Room Weight Check"</h1>
+      <input
+        aria-label="Week and supplier"
+        placeholder="Week ending, supplier, docket number"
+        value={desk.form.title}
+        on.change={desk.set_title(value)}
+      />
+    </div>
+    <div class="row tools">
+      <button
+        class="ghost icon"
+        aria-label="Undo"
+        data-tip="Undo"
+        disabled={not desk.can_undo}
+        on.click={desk.go_back()}
+      >
+        <Icon name={icons.undo_2}/>
+      </button>
+      <button
+        class="ghost icon"
+        aria-label="Redo"
+        data-tip="Redo"
+        disabled={not desk.can_redo}
+        on.click={desk.go_forward()}
+      >
+        <Icon name={icons.redo_2}/>
+      </button>
+      <button on.click={start_new_week()}>"New week"</button>
+    </div>
+  </header>
+  if desk.is_unreadable {
+    <p class="alert danger" role="alert">
+      "The week that was saved here couldn't be read, so the sample is shown instead."
+    </p>
+  }
+  if desk.form.is_sample { <SampleNote/> }
+}
+
+view SampleNote() {
+  <div class="row sample">
+    <p>
+      <strong>"This is a sample week. "</strong>
+      "Paste in a docket and a cutting sheet to see where your own weight went."
+    </p>
+    <button class="primary" on.click={start_new_week()}>"Start my own week"</button>
+  </div>
+}
