@@ -41,3 +41,19 @@ h2, h3 { font-family: var(--font-heading) }
   border-radius: 1em;
   font: 700 0.95em/1 var(--font-figures);
 }
+
+/* A letter or a number, and then a label. */
+.named { display: inline-flex; align-items: center; gap: 0.5rem; overflow-wrap: anywhere }
+
+/* The data tables are dressed as pages of a ledger. */
+.ledger {
+  --row-background: var(--paper);
+  border: 1.5px solid var(--ink);
+  border-radius: 0;
+  background: var(--paper);
+}
+
+.ledger th { border-bottom: 4px double var(--ink); background: var(--paper) }
+.ledger td { padding-block: 0.35rem }
+.ledger .words { text-align: start }
+.ledger input.figure { height: 2rem }

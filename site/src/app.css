@@ -19,3 +19,7 @@
   main { grid-template-columns: 20.5rem minmax(0, 1fr) }
   .glance { position: sticky; top: 1rem; max-height: calc(100dvh - 2rem); overflow-y: auto }
 }
+
+.work :global([role="tablist"]) { margin-bottom: 1rem }
+.work :global([role="tab"]) { font: 600 1.1rem var(--font-heading) }
+.panel { display: grid; grid-template-columns: minmax(0, 1fr); gap: 1rem; padding: 0 }

@@ -1,9 +1,12 @@
 import widgets/dialog
 import widgets/shortcuts
+import widgets/tabs
 import widgets/toasts
 import widgets/tooltips
 import ./desk
+import ./views/docket { Docket }
 import ./views/masthead { Masthead }
+import ./views/steps { Step }
 import ./views/summary { Summary }
 import ./views/tickets { Tickets }
 
@@ -29,10 +32,30 @@ view Page() {
     <Masthead/>
     <main>
       <div class="glance"><Summary/></div>
-      <div class="work"><Tickets/></div>
+      <Work/>
     </main>
     <toasts.ToastList/>
     <dialog.ConfirmDialog/>
     <tooltips.Tooltips/>
+  </div>
+}
+
+view Work() {
+  <div class="work">
+    <tabs.Tabs
+      id="steps"
+      aria-label="Parts of the form"
+      items={Step.all}
+      selected={steps.current}
+      on.select={steps.open(value)}
+    >
+      view label(step) { {step.title} }
+    </tabs.Tabs>
+    <tabs.Panel id="steps" class="panel">
+      match steps.current {
+        :docket => <Docket/>
+        :tickets => <Tickets/>
+      }
+    </tabs.Panel>
   </div>
 }

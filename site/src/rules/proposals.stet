@@ -66,7 +66,7 @@ fn without_guessing(week: Week, tray: Tray) -> Proposal? {
 // A sheet is written as the meat is cut, so neighboring trays tend to come from one piece.
 fn guess(week: Week, tray: Tray, above: PieceId?, left: Map<PieceId, Int>) -> (PieceId, Reason) {
   in_lot = sources_in_lot(week, tray)
-  possible = if in_lot.is_empty() { sources(week, tray) } else { in_lot }
+  possible = if in_lot.is_empty() { sources(week, tray) } else { copy in_lot }
   roomiest =
     possible.max_by(piece => left[piece]) else panic("a tray with no source needs no guess")
 

@@ -1,6 +1,7 @@
 import icons { Icon }
 import widgets/dialog
 import ../desk
+import ./steps
 
 action start_new_week() {
   skip if running
@@ -17,6 +18,7 @@ action start_new_week() {
   }
 
   desk.start_new_week()
+  steps.open(:docket)
 }
 
 pub view Masthead() {

@@ -1,5 +1,5 @@
 import widgets/toasts
-import ../rules/weight { Grams }
+import ../rules/weight { Grams, Weight }
 
 // A field of kilograms, which sends none when it's emptied. Text that isn't a weight is turned
 // down, and the field goes back to `grams`.
@@ -25,4 +25,17 @@ pub view WeightField(grams: Int?, label: Str, on.weigh: Grams?) {
     value={grams.map(it => weight.kilos(it)) else ""}
     on.change={enter(value)}
   />
+}
+
+// The same for a piece or a tray, which has to weigh something.
+pub view RequiredWeightField(grams: Int, label: Str, on.weigh: Weight) {
+  fn enter(entered: Grams?) {
+    if Weight.of(entered else 0) is some(above_nothing) {
+      on.weigh(above_nothing)
+    } else {
+      toasts.show("It has to weigh something. If it doesn't belong here, remove it.", kind: :error)
+    }
+  }
+
+  <WeightField grams={grams} label={label} on.weigh={enter(value)}/>
 }

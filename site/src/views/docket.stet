@@ -1,0 +1,58 @@
+// The supplier's docket: the pieces that were delivered.
+
+import fields
+import extra/data_table
+import ../desk
+import ../rules/meat { PieceId, letter }
+import ./controls { NameSelect, RemoveButton }
+import ./paste_box { PasteBox }
+import ./weight_field { RequiredWeightField }
+
+data Row { id: PieceId, label: Text, primal: Text?, weight: Int }
+pub Row is fields.Fields
+
+// This outlasts the view, so that a look at another tab doesn't lose what was typed.
+var pasted = ""
+
+pub view Docket() {
+  live rows = desk.week.pieces.map((id, piece) => Row {
+    id,
+    label: piece.label,
+    primal: piece.primal,
+    weight: piece.weight,
+  })
+
+  live columns = [
+    data_table.column("id", "Piece", cell_class: "wrap words"),
+    data_table.column("primal", "Primal"),
+    data_table.column("weight", "Weight, kg"),
+    data_table.actions_column("Remove"),
+  ]
+  live table = data_table.table(@rows, row => "{row.id}", @columns, is_paged: false)
+
+  <PasteBox paper={:docket} text={edit @pasted} offers_sample={@rows.is_empty()}/>
+  if not @rows.is_empty() {
+    <data_table.Table table={@table} label="Delivered pieces" class="ledger" cell={Cell}/>
+  }
+}
+
+view Cell(row: Row, field: Text) {
+  match field {
+    "id" => <span class="named"><span class="letter">{letter(row.id)}</span>" {row.label}"</span>
+    "primal" => <NameSelect
+      label="Primal of {letter(row.id)}"
+      chosen={row.primal}
+      names={desk.week.yields.primals.keys()}
+      on.choose={desk.change(week => week.set_primal(row.id, value))}
+    />
+    "weight" => <RequiredWeightField
+      label="Weight of {letter(row.id)}"
+      grams={row.weight}
+      on.weigh={desk.change(week => week.reweigh_piece(row.id, value))}
+    />
+    else => <RemoveButton
+      name="piece {letter(row.id)}"
+      on.remove={desk.change(week => week.remove_piece(row.id))}
+    />
+  }
+}

@@ -1,0 +1,54 @@
+import test_tabs { css, open_tab }
+import ./reading { docket_box, enter, open_step, sample_feet, unexplained, was_told }
+
+with test_tabs
+
+test "a docket is previewed and added, and what couldn't be read stays in the box" {
+  tab = open_tab("/")
+  tab.click("Start my own week")
+  tab.type(docket_box, "HQ 61.5kg £400\nBox 7  900 g\nTotal 62.4kg")
+  expect tab.texts(css(".entry > span"))
+    == ["HQ", "Hindquarter", "61.500 kg", "Box 7", "Unknown name, to choose later", "0.900 kg"]
+  expect tab.has_text(css(".skipped"), "looks like a total") and tab.is_visible("62.400 kg in all")
+
+  tab.click("Add 2 pieces")
+  expect tab.texts(css(".ledger .named")) == ["A HQ", "B Box 7"]
+  expect tab.value("Primal of A") == "Hindquarter" and tab.value("Primal of B") == ""
+  expect unexplained(tab) == ["61.500", "0.900"]
+  expect tab.value(docket_box) == "Total 62.4kg" and tab.is_disabled("Add 0 pieces")
+  expect tab.is_visible("Now the cutting sheet")
+}
+
+test "a line that's pasted twice is pointed out, and a draft outlasts a look at the tickets" {
+  tab = open_tab("/")
+  open_step(tab, "Docket")
+  tab.type(docket_box, "Rump lot 4471 6.42kg\nRump lot 4473 6.42kg")
+  open_step(tab, "Tickets")
+  open_step(tab, "Docket")
+  expect tab.texts(css(".entry > :first-child")) == ["Rump lot 4471 already added", "Rump lot 4473"]
+}
+
+test "a piece can be reweighed, but not to nothing" {
+  tab = open_tab("/")
+  open_step(tab, "Docket")
+  enter(tab, "Weight of C", "5.88")
+  enter(tab, "Weight of C", "0")
+  expect was_told(tab, "It has to weigh something") and tab.value("Weight of C") == "5.880"
+  expect unexplained(tab)[2] == "0.395"
+}
+
+test "a piece can't become a primal that wouldn't yield its trays" {
+  tab = open_tab("/")
+  open_step(tab, "Docket")
+  tab.type("Primal of C", "Brisket")
+  expect was_told(tab, "Tray 14 (Rump steak 4472) is matched to C (Rump lot 4472)")
+  expect tab.value("Primal of C") == "Rump" and unexplained(tab) == sample_feet
+}
+
+test "removing a piece leaves its trays to be placed again" {
+  tab = open_tab("/")
+  open_step(tab, "Docket")
+  tab.click("Remove piece C")
+  expect tab.texts(css(".loss .letter")) == ["A", "B", "D", "E", "F"]
+  expect tab.is_visible("4 trays still to place") and tab.has_text(css(".finding"), " 4.905 kg")
+}

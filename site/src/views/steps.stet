@@ -1,0 +1,10 @@
+// Which part of the form is open.
+
+pub table Step | title: Str {
+  docket       | "Docket"
+  tickets      | "Tickets"
+}
+
+pub var current = Step.tickets
+
+pub fn open(step: Step) { @current = step }
