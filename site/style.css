@@ -16,9 +16,12 @@
   --red: light-dark(#a31f24, #ff9088);
   --amber: light-dark(#8a5200, #f0bc62);
   --green: light-dark(#2c6639, #8fce9d);
+
+  --border: var(--rule);
+  --secondary: light-dark(#e4dac6, #39342e);
 }
 
-body {
+html, body {
   background: var(--bench);
   color: var(--ink);
 }
@@ -48,6 +51,7 @@ h2, h3 { font-family: var(--font-heading) }
 /* The data tables are dressed as pages of a ledger. */
 .ledger {
   --row-background: var(--paper);
+  margin-inline: 0;
   border: 1.5px solid var(--ink);
   border-radius: 0;
   background: var(--paper);
@@ -55,5 +59,4 @@ h2, h3 { font-family: var(--font-heading) }
 
 .ledger th { border-bottom: 4px double var(--ink); background: var(--paper) }
 .ledger td { padding-block: 0.35rem }
-.ledger .words { text-align: start }
 .ledger input.figure { height: 2rem }

@@ -6,6 +6,7 @@ import widgets/tooltips
 import ./desk
 import ./views/docket { Docket }
 import ./views/masthead { Masthead }
+import ./views/sheet { Sheet }
 import ./views/steps { Step }
 import ./views/summary { Summary }
 import ./views/tickets { Tickets }
@@ -54,6 +55,7 @@ view Work() {
     <tabs.Panel id="steps" class="panel">
       match steps.current {
         :docket => <Docket/>
+        :sheet => <Sheet/>
         :tickets => <Tickets/>
       }
     </tabs.Panel>

@@ -1,11 +1,13 @@
 // The supplier's docket: the pieces that were delivered.
 
 import fields
+import icons { Icon }
 import extra/data_table
 import ../desk
 import ../rules/meat { PieceId, letter }
 import ./controls { NameSelect, RemoveButton }
 import ./paste_box { PasteBox }
+import ./steps
 import ./weight_field { RequiredWeightField }
 
 data Row { id: PieceId, label: Text, primal: Text?, weight: Int }
@@ -23,7 +25,7 @@ pub view Docket() {
   })
 
   live columns = [
-    data_table.column("id", "Piece", cell_class: "wrap words"),
+    data_table.column("label", "Piece", cell_class: "wrap"),
     data_table.column("primal", "Primal"),
     data_table.column("weight", "Weight, kg"),
     data_table.actions_column("Remove"),
@@ -33,12 +35,17 @@ pub view Docket() {
   <PasteBox paper={:docket} text={edit @pasted} offers_sample={@rows.is_empty()}/>
   if not @rows.is_empty() {
     <data_table.Table table={@table} label="Delivered pieces" class="ledger" cell={Cell}/>
+    <div class="row">
+      <button class="end" on.click={steps.open(:sheet)}>
+        "On to the cutting sheet"<Icon name={icons.arrow_right}/>
+      </button>
+    </div>
   }
 }
 
 view Cell(row: Row, field: Text) {
   match field {
-    "id" => <span class="named"><span class="letter">{letter(row.id)}</span>" {row.label}"</span>
+    "label" => <span class="named"><span class="letter">{letter(row.id)}</span>" {row.label}"</span>
     "primal" => <NameSelect
       label="Primal of {letter(row.id)}"
       chosen={row.primal}

@@ -7,7 +7,7 @@
 
 .naming { flex: 1 1 20rem }
 .tools { --gap: 0.4rem }
-h1 { font-size: clamp(1.5rem, 6vw, 2.1rem); line-height: 1.1 }
+h1 { margin: 0; font-size: clamp(1.5rem, 6vw, 2.1rem); line-height: 1.1 }
 
 /* The week's name is written on a dotted line, as on a paper form. */
 input {

@@ -2,6 +2,7 @@
 
 pub table Step | title: Str {
   docket       | "Docket"
+  sheet        | "Cutting sheet"
   tickets      | "Tickets"
 }
 

@@ -1,0 +1,65 @@
+import test_tabs { css, open_tab }
+import ./reading { enter, open_step, paste_week, pick_source, sample_feet, unexplained, was_told }
+
+with test_tabs
+
+const docket = "Rump #1 6kg\nRump #2 5kg\nBrisket 4kg"
+const sheet = "briskit 3kg\nrump stks #2 2kg\npicanha 1kg\nmince 900g\nfillet 1kg\nspecial 100g"
+
+test "each tray gets a proposal with its reason, which counts only once it's confirmed" {
+  tab = paste_week(docket, sheet)
+  expect tab.texts(css(".shown"))
+    == ["C · Brisket?", "B · Rump?", "B · Rump?", "Not matched", "Not matched", "Not matched"]
+  expect tab.texts(css(".note")) == [
+    "the only piece that yields it",
+    "same lot number",
+    "a guess, from the tray above",
+    "made from trim, so yours to share",
+    "nothing on the docket yields it",
+    "choose its cut first",
+  ]
+  expect unexplained(tab) == ["6.000", "5.000", "4.000"]
+
+  tab.click("Confirm 2 sure matches")
+  expect unexplained(tab) == ["6.000", "3.000", "1.000"]
+  tab.click(each("Confirm tray 3", "Accept 1 guess"))
+  expect unexplained(tab) == ["6.000", "2.000", "1.000"]
+  expect tab.texts(css(".tally")) == ["3 of 6 trays placed"]
+  tab.click("Hide placed trays")
+  expect tab.texts(css(".named")) == ["4 mince", "5 fillet", "6 special"]
+}
+
+test "a tray can be moved to the other rump, or unmatched" {
+  tab = open_tab("/")
+  open_step(tab, "Cutting sheet")
+  pick_source(tab, 13, "C · Rump lot 4472")
+  expect unexplained(tab)[1..3] == ["1.265", "0.205"]
+  pick_source(tab, 13, "Unmatch")
+  expect unexplained(tab)[1..3] == ["1.265", "1.395"]
+  expect tab.is_visible("1 tray still to place")
+}
+
+test "an impossible match is refused with its reason, and earlier work stays" {
+  tab = open_tab("/")
+  open_step(tab, "Cutting sheet")
+  pick_source(tab, 13, "E · Topside lot 4480 (can't yield it)")
+  expect was_told(
+    tab,
+    "Topside can't yield Picanha. In the yield table, that comes from Side, Hindquarter or Rump.",
+  )
+  tab.type("Cut in tray 13", "Shin")
+  expect was_told(tab, "Tray 13 (Picanha 4471) is matched to B (Rump lot 4471)")
+
+  expect tab.value("Cut in tray 13") == "Picanha"
+  expect tab.texts(css("#source-13 .shown")) == ["B · Rump"]
+  expect unexplained(tab) == sample_feet and tab.is_disabled("Undo")
+}
+
+test "a tray's ticket follows when it's reweighed or removed" {
+  tab = open_tab("/")
+  open_step(tab, "Cutting sheet")
+  enter(tab, "Weight of tray 14", "3.26")
+  expect unexplained(tab)[2] == "0.395"
+  tab.click("Remove tray 16")
+  expect unexplained(tab)[2] == "1.115"
+}
