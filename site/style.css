@@ -46,7 +46,7 @@ h2, h3 { font-family: var(--font-heading) }
 }
 
 /* A letter or a number, and then a label. */
-.named { display: inline-flex; align-items: center; gap: 0.5rem; overflow-wrap: anywhere }
+.named { display: inline-flex; align-items: baseline; gap: 0.5rem; overflow-wrap: anywhere }
 
 /* The data tables are dressed as pages of a ledger. */
 .ledger {

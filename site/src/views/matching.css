@@ -3,7 +3,7 @@
 
 .source {
   display: grid;
-  grid-template-columns: 10rem 4.6rem;
+  grid-template-columns: minmax(0, 10rem) 4.6rem;
   gap: 0.1rem 0.4rem;
   align-items: center;
 }

@@ -16,7 +16,7 @@ const columns = [
   data_table.column("label", "Tray", cell_class: "wrap"),
   data_table.column("cut", "Cut"),
   data_table.column("weight", "Weight, kg"),
-  data_table.column("is_placed", "Came from", width: 260),
+  data_table.column("is_placed", "Came from", width: 296),
   data_table.actions_column("Remove"),
 ]
 
