@@ -18,6 +18,7 @@
   --green: light-dark(#2c6639, #8fce9d);
 
   --border: var(--rule);
+  --muted-foreground: light-dark(#615749, #b8ae9f);
   --secondary: light-dark(#e4dac6, #39342e);
 }
 

@@ -6,6 +6,7 @@ import ../desk
 import ../rules/meat { PieceId, Tray, TrayId, letter }
 import ../rules/proposals { Proposal }
 import ../rules/weight { kg }
+import ./sharing
 import ./steps
 
 live proposed = proposals.for_week(desk.week)
@@ -46,6 +47,10 @@ pub view Source(id: TrayId, tray: Tray) {
       </button>
     } else if tray.unplaced() == 0 {
       <span class="tick"><Icon name={icons.check}/><span class="sr-only">"Placed"</span></span>
+    } else if @proposal is none | some(:share_it) {
+      <button class="small" aria-label="Share tray {id + 1}" on.click={sharing.open(id, tray)}>
+        "Share…"
+      </button>
     }
     if tray.unplaced() > 0 {
       <small class="note" class.doubtful={not is_sure(@proposal)}>{note(tray, @proposal)}</small>
@@ -73,7 +78,12 @@ view SourceMenu(id: TrayId, tray: Tray, shown: Str) {
         }
       </menus.RadioItem>
     }
-    <hr/>
+    if desk.week.pieces.is_empty() {
+      <menus.MenuItem on.click={steps.open(:docket)}>"Paste the docket first"</menus.MenuItem>
+    }
+    if proposals.sources(desk.week, tray).size > 1 {
+      <menus.MenuItem on.click={sharing.open(id, tray)}>"Share among several…"</menus.MenuItem>
+    }
     if not tray.shares.is_empty() {
       <menus.MenuItem on.click={desk.change(week => week.share_tray(id, []))}>
         "Unmatch"

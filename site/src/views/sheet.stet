@@ -7,6 +7,7 @@ import ../rules/meat { TrayId }
 import ./controls { NameSelect, RemoveButton }
 import ./matching { ConfirmButtons, Source }
 import ./paste_box { PasteBox }
+import ./sharing { SharingDialog }
 import ./weight_field { RequiredWeightField }
 
 data Row { id: TrayId, label: Text, cut: Text?, weight: Int, is_placed: Bool }
@@ -54,6 +55,7 @@ pub view Sheet() {
       cell={Cell}
     />
   }
+  <SharingDialog/>
 }
 
 view Cell(row: Row, field: Text) {

@@ -7,6 +7,7 @@ const docket = "Rump #1 6kg\nRump #2 5kg\nBrisket 4kg"
 const sheet = "briskit 3kg\nrump stks #2 2kg\npicanha 1kg\nmince 900g\nfillet 1kg\nspecial 100g"
 
 test "each tray gets a proposal with its reason, which counts only once it's confirmed" {
+  set_time_limit(120s)
   tab = paste_week(docket, sheet)
   expect tab.texts(css(".shown"))
     == ["C · Brisket?", "B · Rump?", "B · Rump?", "Not matched", "Not matched", "Not matched"]

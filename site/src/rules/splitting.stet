@@ -1,0 +1,23 @@
+// Suggests shares for a tray, for when nobody weighed the trim that went into it.
+
+import decimal
+import ./meat { Piece }
+import ./weight { Weight }
+
+// There's no split by what's unexplained, since that would hide the loss that's being looked for.
+pub type Split = equally | by_size
+
+// Returns each piece's grams.
+pub fn split(weight: Weight, pieces: [Piece], how: Split) -> List<Int> {
+  require not pieces.is_empty()
+  claim result.size == pieces.size and result.sum() == weight
+
+  sizes = pieces.map(piece => if how == :equally { 1 } else { Int(piece.weight) })
+  decimal.split_by_weights(weight, sizes) else panic("every piece weighs something")
+}
+
+test "an odd gram isn't lost" {
+  pieces = [6000, 3000, 1000].map(weight => Piece { label: "Rump", primal: none, weight })
+  expect split(1000, pieces, :equally) == [334, 333, 333]
+  expect split(1001, pieces, :by_size) == [601, 300, 100]
+}

@@ -1,0 +1,133 @@
+// The dialog that shares one tray, such as the mince, among several pieces.
+
+import widgets/dialog
+import ../desk
+import ../rules/meat { Share, Tray, TrayId, letter, total }
+import ../rules/splitting { Split }
+import ../rules/tickets { Ticket }
+import ../rules/weight { Weight, kg, kilos }
+
+// One piece's row. `before` is its unexplained weight without this tray, and `typed` is its share.
+data Part { ticket: Ticket, before: Int, is_ticked: Bool, typed: Text }
+
+// This is none if what's typed isn't a weight.
+fn Part.grams(self) -> Int? {
+  if @typed.is_blank() { 0 } else { try weight.parse(@typed) }
+}
+
+fn Part.share(self) -> Share? {
+  Share { piece: @ticket.id, grams: try Weight.of(try @grams()) }
+}
+
+fn parts_for(tray: Tray) -> List<Part> {
+  possible = tickets.for_week(desk.week).filter(ticket => desk.week.can_supply(ticket.id, tray))
+  possible.map(ticket => {
+    grams = tray.share_of(ticket.id)
+    typed = if grams > 0 { kilos(grams) } else { "" }
+    Part {
+      ticket,
+      before: ticket.unexplained + grams,
+      is_ticked: grams > 0 or tray.shares.is_empty(),
+      typed,
+    }
+  })
+}
+
+var opened: (TrayId, Tray)? = none
+
+pub fn open(id: TrayId, tray: Tray) { @opened = (id, tray) }
+
+// If another tab changes the tray, the shares that are being typed no longer apply to it.
+task close_if_changed {
+  run while @opened is some((id, tray)) and desk.week.trays.get(id) != tray
+
+  @opened = none
+}
+
+pub view SharingDialog() {
+  if @opened is some((id, tray)) {
+    <dialog.Dialog class="sharing" aria-label="Share a tray" on.close={@opened = none}>
+      <SharingForm id={id} tray={tray}/>
+    </dialog.Dialog>
+  }
+}
+
+view SharingForm(id: TrayId, tray: Tray) {
+  var parts = parts_for(tray)
+
+  live shares = @parts.filter_map(part => part.share())
+  live left = tray.weight - total(@shares)
+  live unreadable = @parts.first_where(part => part.grams() is none)
+  live none_ticked = @parts.all(part => not part.is_ticked)
+
+  fn split(how: Split) {
+    ticked = @parts.filter(part => part.is_ticked).map(part => part.ticket.piece)
+    var amounts = splitting.split(tray.weight, ticked, how)
+    for edit part in @parts {
+      part.typed = if part.is_ticked { kilos(amounts.remove(0)) } else { "" }
+    }
+  }
+
+  fn save() {
+    if desk.change(week => week.share_tray(id, @shares)) { @opened = none }
+  }
+
+  <form on.submit={save()}>
+    <hgroup>
+      <h2>"Share tray {id + 1}"</h2>
+      <p>
+        "{tray.label}, {kg(tray.weight)}. Type each share, or split it among the ticked pieces."
+      </p>
+    </hgroup>
+    <div class="row">
+      <button type="button" disabled={@none_ticked} on.click={split(:by_size)}>
+        "Split by size of piece"
+      </button>
+      <button type="button" disabled={@none_ticked} on.click={split(:equally)}>
+        "Split equally"
+      </button>
+    </div>
+    <ul>
+      <li class="heads" aria-hidden="true">
+        <span>"From"</span><span>"Share, kg"</span><span>"Unexplained"</span>
+      </li>
+      for at in 0..@parts.size { <PartRow part={edit @parts[at]}/> }
+    </ul>
+    <p class="balance" role="status" class.danger={@left < 0 or @unreadable is not none}>
+      if @unreadable is some(part) { "“{part.typed}” isn't a weight." } else { {balance(@left)} }
+    </p>
+    <footer>
+      <button type="button" on.click={@opened = none}>"Cancel"</button>
+      <button class="primary" disabled={@unreadable is not none}>"Save shares"</button>
+    </footer>
+  </form>
+}
+
+fn balance(left: Int) -> Text {
+  if left < 0 { return "That's {kg(-left)} more than the tray weighed." }
+  if left > 0 { "{kg(left)} is left to share." } else { "The whole tray is shared." }
+}
+
+view PartRow(edit part: Part) {
+  live after = @part.before - (@part.grams() else 0)
+
+  <li>
+    <label>
+      <input
+        type="checkbox"
+        checked={edit @part.is_ticked}
+        on.change={if not checked { @part.typed = "" }}
+      />
+      "{letter(@part.ticket.id)} · {@part.ticket.piece.label}"
+    </label>
+    <input
+      class="figure"
+      inputmode="decimal"
+      autocomplete="off"
+      aria-label="Share from {letter(@part.ticket.id)}"
+      value={edit @part.typed}
+      on.input={@part.is_ticked = true}
+    />
+    <span class="figure after" class.danger={@after < 0}>{kilos(@after)}</span>
+  </li>
+}

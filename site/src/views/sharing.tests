@@ -1,0 +1,62 @@
+import test_tabs { BrowserTab, css, open_tab }
+import ./reading { enter, open_step, paste_week, pick_source, sample_feet, unexplained, was_told }
+
+with test_tabs
+
+fn open_sample_burgers() -> BrowserTab {
+  tab = open_tab("/")
+  open_step(tab, "Cutting sheet")
+  pick_source(tab, 28, "Share among several…")
+  tab
+}
+
+test "mince is split among the ticked pieces" {
+  tab = paste_week("Rump 6kg\nTopside 5kg\nBrisket 4kg", "mince 1kg")
+  tab.click("Share tray 1")
+  tab.click("Split equally")
+  expect tab.texts(css(".after")) == ["5.666", "4.667", "3.667"]
+  tab.click("B · Topside")
+  expect tab.is_visible("0.333 kg is left to share.")
+  tab.click("Split by size of piece")
+  expect tab.is_visible("The whole tray is shared.")
+  tab.click("Save shares")
+  expect unexplained(tab) == ["5.400", "5.000", "3.600"]
+  expect tab.texts(css(".shown")) == ["A + C"]
+}
+
+test "only the pieces that can yield a cut are offered, and part of a tray can wait" {
+  tab = paste_week("Rump 6kg\nTopside 5kg\nRump 4kg", "rump steak 1kg")
+  pick_source(tab, 1, "Share among several…")
+  expect tab.texts(css("dialog label")) == ["A · Rump", "C · Rump"]
+  enter(tab, "Share from C", "300g")
+  expect unexplained(tab) == ["6.000", "5.000", "3.700"]
+  expect tab.texts(css(".note")) == ["0.700 kg still to place"]
+}
+
+test "shares over the tray's weight are refused, and the earlier ones stay" {
+  tab = open_sample_burgers()
+  expect tab.value("Share from A") == "1.440" and tab.texts(css(".after")) == sample_feet
+  tab.type("Share from B", "1g")
+  expect tab.is_visible("That's 0.001 kg more than the tray weighed.")
+  tab.click("Save shares")
+  expect was_told(tab, "The shares come to 2.401 kg") and tab.value("Share from B") == "1g"
+
+  enter(tab, "Share from A", "lots")
+  expect tab.is_visible("“lots” isn't a weight.") and tab.is_disabled("Save shares")
+  tab.press("escape")
+  expect unexplained(tab) == sample_feet
+}
+
+test "a shared tray can't be reweighed to less than its shares" {
+  tab = open_sample_burgers()
+  tab.click("Cancel")
+  enter(tab, "Weight of tray 28", "2.3")
+  expect was_told(tab, "0.100 kg more than") and tab.value("Weight of tray 28") == "2.400"
+}
+
+test "the dialog closes if another tab takes its tray away" {
+  tab = open_sample_burgers()
+  expect tab.is_visible("Save shares")
+  open_tab("/").click("Start my own week")
+  expect not tab.is_visible("Save shares")
+}
