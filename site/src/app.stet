@@ -10,6 +10,7 @@ import ./views/sheet { Sheet }
 import ./views/steps { Step }
 import ./views/summary { Summary }
 import ./views/tickets { Tickets }
+import ./views/yield_table { YieldTable }
 
 type Shortcut = undo | redo
 
@@ -57,6 +58,7 @@ view Work() {
         :docket => <Docket/>
         :sheet => <Sheet/>
         :tickets => <Tickets/>
+        :yields => <YieldTable/>
       }
     </tabs.Panel>
   </div>

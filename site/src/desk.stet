@@ -5,10 +5,12 @@ import json { Json }
 import storage
 import extra/undo { History }
 import widgets/toasts
+import ./rules/revising
 import ./rules/sample
 import ./rules/verdict { Allowance }
 import ./rules/week { Refusal, Week }
 import ./rules/wording
+import ./rules/yields { Yields }
 
 pub data Form { title: Text, allowance: Allowance, week: Week, is_sample: Bool }
 Form is Json
@@ -43,6 +45,12 @@ pub fn change(make_change: fn(edit Week) fails Refusal) -> ignorable Bool {
 
   keep(Form { ..@form, week: changed })
   true
+}
+
+pub fn change_yields(make_change: fn(edit Yields)) {
+  var yields = copy @week.yields
+  make_change(edit yields)
+  change(it => revising.revise(edit it, yields))
 }
 
 pub fn set_allowance(allowance: Allowance) { keep(Form { ..@form, allowance }) }

@@ -120,7 +120,7 @@ pub fn Week.reweigh_tray(edit self, id: TrayId, weight: Weight) {
   @trays[id] = Tray { ..tray, weight, shares }
 }
 
-pub fn Week.set_primal(edit self, id: PieceId, primal: Str) {
+pub fn Week.set_primal(edit self, id: PieceId, primal: Text?) {
   claim if fails { identical(self, old self) }
 
   var pieces = copy @pieces
@@ -130,7 +130,7 @@ pub fn Week.set_primal(edit self, id: PieceId, primal: Str) {
   @pieces = pieces
 }
 
-pub fn Week.set_cut(edit self, id: TrayId, cut: Str) {
+pub fn Week.set_cut(edit self, id: TrayId, cut: Text?) {
   claim if fails { identical(self, old self) }
 
   var trays = copy @trays

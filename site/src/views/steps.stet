@@ -4,6 +4,7 @@ pub table Step | title: Str {
   docket       | "Docket"
   sheet        | "Cutting sheet"
   tickets      | "Tickets"
+  yields       | "Yield table"
 }
 
 pub var current = Step.tickets

@@ -1,0 +1,4 @@
+p { max-width: 44rem; margin: 0 }
+form { flex-wrap: nowrap }
+form input { width: 11rem }
+strong { font: 700 1rem var(--font-heading) }

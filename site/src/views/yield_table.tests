@@ -1,0 +1,60 @@
+import test_tabs { css, open_tab, role }
+import ./reading { docket_box, enter, open_step, paste_week, sample_feet, unexplained, was_told }
+
+with test_tabs
+
+fn remove_button_of_cut(position: Int) -> Text {
+  css("[data-label='Can yield'] .chip:nth-child({position}) .chip-remove")
+}
+
+test "a new cut is recognized on the sheet, and proposed once a primal yields it" {
+  set_time_limit(120s)
+  tab = paste_week("Chuck 9kg", "denver steaks 1kg")
+  open_step(tab, "Yield table")
+  tab.click("Cuts")
+  enter(tab, "New cut", "Denver")
+  enter(tab, "New cut", "denver")
+  expect was_told(tab, "The table already has Denver.")
+
+  tab.click("Primals")
+  tab.type("Find a primal", "chuck")
+  tab.type("Cuts from Chuck", "den")
+  tab.click(role(:option, "Denver"))
+  open_step(tab, "Cutting sheet")
+  expect tab.value("Cut in tray 1") == "Denver" and tab.texts(css(".shown")) == ["A · Chuck?"]
+}
+
+test "a yield that a match relies on can't be struck out, but another can" {
+  set_time_limit(120s)
+  tab = open_tab("/")
+  open_step(tab, "Yield table")
+  tab.type("Find a primal", "silverside")
+  (salt_beef, sausages) = (remove_button_of_cut(2), remove_button_of_cut(6))
+  tab.click(sausages)
+  tab.click(each(salt_beef, "Remove the primal Silverside"))
+  expect was_told(tab, "is matched to F (Silverside lot 4481)")
+  expect tab.count(css(".chip", showing: "Salt beef")) == 1
+  expect tab.count(css(".chip", showing: "Sausages")) == 0
+  expect unexplained(tab) == sample_feet
+}
+
+test "another name for a primal is still known next week" {
+  tab = open_tab("/")
+  open_step(tab, "Yield table")
+  enter(tab, "Other names for Side", "demi")
+  tab.click("New week")
+  tab.click("Clear the form")
+  tab.type(docket_box, "Demi 140kg")
+  expect tab.texts(css(".entry .muted")) == ["Side"]
+}
+
+test "a cut that's no longer made from trim gets a guess" {
+  set_time_limit(120s)
+  tab = paste_week("Chuck 9kg\nShin 3kg", "mince 1kg")
+  open_step(tab, "Yield table")
+  tab.click("Cuts")
+  tab.type("Find a cut", "mince")
+  tab.click("Mince is made from trim")
+  open_step(tab, "Cutting sheet")
+  expect tab.texts(css(".shown")) == ["A · Chuck?"]
+}
