@@ -20,6 +20,7 @@
   --border: var(--rule);
   --muted-foreground: light-dark(#615749, #b8ae9f);
   --primary-text: var(--blue);
+  --destructive: var(--red);
   --secondary: light-dark(#e4dac6, #39342e);
 }
 
@@ -62,9 +63,9 @@ h2, h3 { font-family: var(--font-heading) }
 .ledger th { border-bottom: 4px double var(--ink); background: var(--paper) }
 .ledger td { padding-block: 0.35rem }
 .ledger input.figure { height: 2rem }
-.ledger .roomy { grid-column: 1 / -1; max-width: none }
+.ledger .roomy { flex-basis: 100% }
 .ledger .multi-select { width: 100% }
-.ledger .multi-select input { flex: 1 1 2rem; width: 2rem; min-width: 2rem }
+.ledger .multi-select input { flex: 1 1 3.5rem; width: 3.5rem; min-width: 0 }
 
 /* On the right, a toast would cover the controls that it's about. */
 .toasts { --toasts-inset: auto auto 1rem 1rem }

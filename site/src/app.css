@@ -23,3 +23,8 @@
 .work :global([role="tablist"]) { margin-bottom: 1rem }
 .work :global([role="tab"]) { font: 600 1.1rem var(--font-heading) }
 .panel { display: grid; grid-template-columns: minmax(0, 1fr); gap: 1rem; padding: 0 }
+
+/* On a narrow screen the summary goes under the work, which would otherwise be out of sight. */
+@media screen and (width < 70rem) {
+  .glance { order: 1 }
+}

@@ -15,24 +15,20 @@ pub PrimalRow is fields.Fields
 data CutRow { name: Text, cut: Cut }
 pub CutRow is fields.Fields
 
-const other_names = data_table.column(
-  "names",
-  "Also written as",
-  width: 220,
-  cell_class: "wrap roomy",
-  has_data: false,
-)
+fn chips_column(field: Str, label: Str, width: data_table.Width) -> data_table.Column {
+  data_table.column(field, label, width: width, cell_class: "wrap roomy", has_data: false)
+}
 
 const primal_columns = [
   data_table.column("name", "Primal", width: 125, cell_class: "wrap"),
-  data_table.column("cuts", "Can yield", width: 470, cell_class: "wrap roomy", has_data: false),
-  other_names,
+  chips_column("cuts", "Can yield", 400),
+  chips_column("names", "Also written as", 280),
   data_table.actions_column("Remove"),
 ]
 
 const cut_columns = [
   data_table.column("name", "Cut"),
-  other_names,
+  chips_column("names", "Also written as", 480),
   data_table.column("cut.is_from_trim", "Made from trim"),
   data_table.actions_column("Remove"),
 ]
@@ -158,6 +154,7 @@ view CutChooser(label: Str, chosen: [Text], on.change: List<Text>) {
 
   <combobox.MultiSelect
     aria-label={label}
+    placeholder="Add…"
     chosen={options(chosen)}
     options={options(@found)}
     on.search={@search = value}
@@ -168,6 +165,7 @@ view CutChooser(label: Str, chosen: [Text], on.change: List<Text>) {
 view OtherNames(row: Str, names: [Text], on.change: List<Text>) {
   <combobox.MultiSelect
     aria-label="Other names for {row}"
+    placeholder="Add…"
     allows_custom={true}
     chosen={options(names)}
     options={[]}
