@@ -21,6 +21,8 @@
   --muted-foreground: light-dark(#615749, #b8ae9f);
   --primary-text: var(--blue);
   --destructive: var(--red);
+  --success: var(--green);
+  --warning: var(--amber);
   --secondary: light-dark(#e4dac6, #39342e);
 }
 
@@ -69,3 +71,14 @@ h2, h3 { font-family: var(--font-heading) }
 
 /* On the right, a toast would cover the controls that it's about. */
 .toasts { --toasts-inset: auto auto 1rem 1rem }
+
+@media screen {
+  .page .print-only { display: none }
+}
+
+@page { margin: 12mm }
+
+@media print {
+  :root { --bench: white; --paper: white; font-size: 12.5px; print-color-adjust: exact }
+  .page .screen-only, .toasts { display: none }
+}

@@ -28,3 +28,9 @@
 @media screen and (width < 70rem) {
   .glance { order: 1 }
 }
+
+@media print {
+  .work :global([role="tablist"]), .panel > :global(:not(.printout)) { display: none }
+  .panel { display: block }
+  .glance { margin-block: 1rem }
+}

@@ -57,9 +57,11 @@ view Work() {
       match steps.current {
         :docket => <Docket/>
         :sheet => <Sheet/>
-        :tickets => <Tickets/>
         :yields => <YieldTable/>
+        :tickets => {}
       }
+      // The tickets are what's printed, whichever step is open.
+      <div class="printout" class.print-only={steps.current != :tickets}><Tickets/></div>
     </tabs.Panel>
   </div>
 }

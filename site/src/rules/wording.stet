@@ -57,7 +57,7 @@ pub fn finding(found: Verdict, week: Week) -> (Text, Text) {
     )
     :waste_to_weigh(pieces) => (
       "Bone and fat to enter",
-      "Fill in the blanks on the tickets for {listed(pieces.map(piece => letter(piece)), "and")}.",
+      "Fill in the tickets for {letters(pieces)}, with 0 where there was none.",
     )
     :nothing_missing => ("Nothing is missing", "Every piece adds up to the gram.")
     :mostly_in(pieces, grams, missing) => (
@@ -76,6 +76,8 @@ fn how_many(week: Week, pieces: [PieceId]) -> Text {
   [only] = pieces else return "{pieces.size} pieces"
   "one {(week.pieces[only].primal else "piece").lower_ascii()}"
 }
+
+fn letters(pieces: [PieceId]) -> Text { listed(pieces.map(piece => letter(piece)), "and") }
 
 fn piece_names(week: Week, pieces: [PieceId]) -> Text {
   listed(pieces.map(piece => piece_name(week, piece)), "and")

@@ -29,3 +29,8 @@ input {
 }
 
 .sample p { flex: 1 1 20rem; margin: 0 }
+
+@media print {
+  input { width: 100% }
+  input::placeholder { color: transparent }
+}

@@ -32,7 +32,7 @@ pub view Masthead() {
         on.change={desk.set_title(value)}
       />
     </div>
-    <div class="row tools">
+    <div class="row tools screen-only">
       <button
         class="ghost icon"
         aria-label="Undo"
@@ -51,6 +51,7 @@ pub view Masthead() {
       >
         <Icon name={icons.redo_2}/>
       </button>
+      <button on.click={Window.print()}><Icon name={icons.printer}/>"Print tickets"</button>
       <button on.click={start_new_week()}>"New week"</button>
     </div>
   </header>
@@ -63,7 +64,7 @@ pub view Masthead() {
 }
 
 view SampleNote() {
-  <div class="row sample">
+  <div class="row sample screen-only">
     <p>
       <strong>"This is a sample week. "</strong>
       "Paste in a docket and a cutting sheet to see where your own weight went."

@@ -60,3 +60,8 @@ ul { display: grid; gap: 0.5rem; margin: 0; padding: 0 }
   font-size: 1.05rem;
   font-weight: 700;
 }
+
+@media print {
+  ul { gap: 0.2rem }
+  .key input { border-color: transparent }
+}

@@ -95,3 +95,18 @@ footer {
   text-transform: uppercase;
   rotate: -2.5deg;
 }
+
+.unplaced {
+  margin: 0 0 1rem;
+  padding: 0.5rem 0.75rem;
+  border: 1px dashed;
+  color: var(--amber);
+  overflow-wrap: anywhere;
+}
+
+@media print {
+  .ticket { box-shadow: none; line-height: 1.2 }
+  dt, dd { padding-block: 0.12rem }
+  .signing { display: flex; gap: 2rem; margin-top: 2rem }
+  .signing span { flex: 1; border-top: 1px solid }
+}

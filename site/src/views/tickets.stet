@@ -5,7 +5,8 @@ import ../rules/meat { PieceId, letter }
 import ../rules/tickets { Ticket }
 import ../rules/verdict { Standing }
 import ../rules/week { Waste }
-import ../rules/weight { kilos, percent }
+import ../rules/weight { kg, kilos, percent }
+import ../rules/wording
 import ./weight_field { WeightField }
 
 table stamp(standing: Standing) -> Str {
@@ -19,9 +20,26 @@ pub view Tickets() {
   if desk.week.pieces.is_empty() {
     <p class="empty">"Each piece gets a ticket here once you've pasted the docket."</p>
   }
+  <UnplacedTrays/>
   <div class="tickets">
     for ticket in tickets.for_week(desk.week) key ticket.id { <TicketBox ticket={ticket}/> }
   </div>
+  <p class="signing print-only">
+    <span>"Cut by"</span><span>"Checked by"</span><span>"Date"</span>
+  </p>
+}
+
+view UnplacedTrays() {
+  live waiting = desk.week.trays.filter((_, tray) => tray.unplaced() > 0)
+
+  if not @waiting.is_empty() {
+    <p class="unplaced">
+      <strong>"On no ticket yet: "</strong>
+      {@waiting
+        .map((id, tray) => "{wording.tray_name(desk.week, id)} {kg(tray.unplaced())}")
+        .join(", ")}
+    </p>
+  }
 }
 
 view TicketBox(ticket: Ticket) {

@@ -1,5 +1,5 @@
 import test_tabs { css, open_tab }
-import ./reading { enter, sample_feet, was_told }
+import ./reading { enter, open_step, pick_source, sample_feet, was_told }
 
 with test_tabs
 
@@ -39,4 +39,17 @@ test "a blank leaves its ticket unfinished, and is still blank after a reload" {
   expect tab.value("Fat from C") == ""
   expect tab.texts(css("#ticket-2 .unexplained dd")) == ["1.975"]
   expect tab.texts(css("#ticket-2 .stamp")) == ["Not finished"]
+}
+
+test "the printout has the tickets and any unplaced tray, whichever step is open" {
+  tab = open_tab("/")
+  open_step(tab, "Cutting sheet")
+  pick_source(tab, 16, "Unmatch")
+  expect tab.is_visible(css(".tally")) and not tab.is_visible(css("#ticket-2"))
+
+  tab.set_printing(true)
+  expect tab.texts(css("#ticket-2 .unexplained dd")) == ["2.115"]
+  expect tab.texts(css(".unplaced")) == ["On no ticket yet: Tray 16 (Tri-tip) 0.720 kg"]
+  expect tab.is_visible("Checked by") and tab.is_visible("1 tray still to place")
+  expect not tab.is_visible(css(".tally")) and not tab.is_visible("New week")
 }

@@ -10,3 +10,8 @@ input {
 @media (pointer: coarse) {
   input { height: 2.25rem; font-size: 1rem }
 }
+
+/* On paper it's a plain figure, or a space to write one in. */
+@media print {
+  input { border-color: transparent; background: none; box-shadow: none }
+}
