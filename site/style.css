@@ -23,6 +23,7 @@
   --destructive: var(--red);
   --success: var(--green);
   --warning: var(--amber);
+  --input: light-dark(#7a7060, #968c7d);
   --secondary: light-dark(#e4dac6, #39342e);
 }
 
