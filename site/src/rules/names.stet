@@ -28,6 +28,16 @@ pub fn cut_in(label: Str, yields: Yields) -> Text? {
   if rows.size > 1 { only(rows.filter(row => yields.is_from_trim(row))) } else { only(rows) }
 }
 
+// Leaves out the lot numbers and the counts, which will be different next week.
+pub fn lasting_part(label: Str) -> Text {
+  lower = label.lower_ascii()
+  lower.words().list().filter(word => not is_passing(word)).join(" ")
+}
+
+fn is_passing(word: Str) -> Bool {
+  word is "#" | "lot" | "tag" | "batch" | "no" | "x" or word.bytes.any(byte => byte.is_digit())
+}
+
 fn names_of(row: Text, other_names: [Text]) -> List<Name> {
   var names = other_names.map(name => Name { row, words: words.of(name) })
   names.push(Name { row, words: words.of(row) })

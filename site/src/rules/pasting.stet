@@ -35,7 +35,7 @@ pub fn scan(paper: Paper, pasted: Str, yields: Yields) -> Reading {
 
 fn is_blank(text: Str) -> Bool { unicode.trim(text).is_empty() }
 
-fn recognize(paper: Paper, label: Str, yields: Yields) -> Text? {
+pub fn recognize(paper: Paper, label: Str, yields: Yields) -> Text? {
   match paper {
     :docket => names.primal_in(label, yields)
     :sheet => names.cut_in(label, yields)

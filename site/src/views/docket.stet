@@ -6,6 +6,7 @@ import extra/data_table
 import ../desk
 import ../rules/meat { PieceId, letter }
 import ./controls { NameSelect, RemoveButton }
+import ./learning
 import ./paste_box { PasteBox }
 import ./steps
 import ./weight_field { RequiredWeightField }
@@ -50,7 +51,7 @@ view Cell(row: Row, field: Text) {
       label="Primal of {letter(row.id)}"
       chosen={row.primal}
       names={desk.week.yields.primals.keys()}
-      on.choose={desk.change(week => week.set_primal(row.id, value))}
+      on.choose={choose_primal(row, value)}
     />
     "weight" => <RequiredWeightField
       label="Weight of {letter(row.id)}"
@@ -61,5 +62,11 @@ view Cell(row: Row, field: Text) {
       name="piece {letter(row.id)}"
       on.remove={desk.change(week => week.remove_piece(row.id))}
     />
+  }
+}
+
+fn choose_primal(row: Row, primal: Text) {
+  if desk.change(week => week.set_primal(row.id, primal)) {
+    learning.offer_to_remember(:docket, row.label, primal)
   }
 }

@@ -6,6 +6,7 @@ import ../desk
 import ../rules/meat { TrayId }
 import ./controls { NameSelect, RemoveButton }
 import ./matching { ConfirmButtons, Source }
+import ./learning
 import ./paste_box { PasteBox }
 import ./sharing { SharingDialog }
 import ./weight_field { RequiredWeightField }
@@ -67,7 +68,7 @@ view Cell(row: Row, field: Text) {
       label="Cut in tray {row.id + 1}"
       chosen={row.cut}
       names={desk.week.yields.cuts.keys()}
-      on.choose={desk.change(week => week.set_cut(row.id, value))}
+      on.choose={choose_cut(row, value)}
     />
     "weight" => <RequiredWeightField
       label="Weight of tray {row.id + 1}"
@@ -81,5 +82,11 @@ view Cell(row: Row, field: Text) {
       name="tray {row.id + 1}"
       on.remove={desk.change(week => week.remove_tray(row.id))}
     />
+  }
+}
+
+fn choose_cut(row: Row, cut: Text) {
+  if desk.change(week => week.set_cut(row.id, cut)) {
+    learning.offer_to_remember(:sheet, row.label, cut)
   }
 }

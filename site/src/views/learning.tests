@@ -1,0 +1,20 @@
+import test_tabs { css }
+import ./reading { docket_box, open_step, paste_week }
+
+with test_tabs
+
+test "a name is remembered only if the butcher agrees, and as she last chose" {
+  set_time_limit(120s)
+  tab = paste_week("LMC lot 12 9kg", "Jacobs ladder 4468 1kg\njacob's ladder 2kg")
+  tab.type("Cut in tray 1", "Shin")
+  tab.type("Cut in tray 1", "Short ribs")
+  expect tab.value("Cut in tray 2") == ""
+  tab.click("Remember")
+  expect tab.value("Cut in tray 2") == "Short ribs"
+
+  open_step(tab, "Docket")
+  tab.type("Primal of A", "Chuck")
+  tab.click("Remember")
+  tab.type(docket_box, "lmc #13 8kg")
+  expect tab.texts(css(".entry .muted")) == ["Chuck"]
+}
