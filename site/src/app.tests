@@ -63,3 +63,14 @@ test "a saved week that breaks a rule isn't believed" {
   expect tab.has_text(css(".alert"), "couldn't be read")
   expect tab.texts(css(".unexplained dd")) == sample_feet
 }
+
+test "matching the sample again ends at the same tickets" {
+  set_time_limit(120s)
+  tab = open_tab("/")
+  tab.click("Match it yourself")
+  expect tab.is_visible("26 trays still to place")
+  tab.click("Confirm 24 sure matches")
+  tab.click("Accept 2 guesses")
+  tab.click("On to the tickets")
+  expect tab.texts(css(".unexplained dd")) == sample_feet
+}

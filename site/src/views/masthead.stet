@@ -63,12 +63,24 @@ pub view Masthead() {
   if desk.form.is_sample { <SampleNote/> }
 }
 
+// The shared trays stay as they are, since a visitor couldn't know what went into them.
+fn redo_matching() {
+  desk.change(week => {
+    for id, tray in copy week.trays {
+      if tray.only_source() is not none { week.share_tray(id, []) }
+    }
+  })
+
+  steps.open(:sheet)
+}
+
 view SampleNote() {
   <div class="row sample screen-only">
     <p>
       <strong>"This is a sample week. "</strong>
-      "Paste in a docket and a cutting sheet to see where your own weight went."
+      "It checks a supplier's docket against the trays that reached the counter."
     </p>
+    <button on.click={redo_matching()}>"Match it yourself"</button>
     <button class="primary" on.click={start_new_week()}>"Start my own week"</button>
   </div>
 }
