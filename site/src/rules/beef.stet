@@ -17,6 +17,7 @@ pub const standard = Yields {
     primal("Hindquarter", "hind, hq, pistola", "{hind}, {either_end}"),
     primal("Chuck", "blade, shoulder", "Braising steak, Flat iron, {trim}"),
     primal("Fore rib", "forerib, rib, ribeye, cube roll", "Rib roast, Ribeye steak, {trim}"),
+    primal("Short rib", "thin rib, plate", "Short ribs, Skirt, {trim}"),
     primal("Brisket", "point end", "Rolled brisket, Salt beef, {trim}"),
     primal("Loin", "short loin, shortloin, sirloin on bone, bone-in sirloin", "{loin}, {trim}"),
     primal("Striploin", "strip loin, sirloin", "Sirloin steak, Sirloin joint, {trim}"),
@@ -44,13 +45,13 @@ pub const standard = Yields {
     cut("Picanha", "rump cap"),
     cut("Tri-tip", "rump tail"),
     cut("Topside joint", "topside, t/side"),
-    cut("Silverside joint", "silverside, s/side, salmon cut"),
+    cut("Silverside joint", "silverside, s/side, salmon cut, eye round"),
     cut("Top rump joint", "top rump, knuckle"),
     cut("Minute steak", "frying steak, sandwich steak"),
     cut("Bavette", "flank steak"),
     cut("Salt beef", "corned beef"),
     cut("Stir-fry strips", "stir fry, stirfry, stroganoff", is_from_trim: true),
-    cut("Diced beef", "diced, stewing, stew", is_from_trim: true),
+    cut("Diced beef", "diced, stewing, stew, chunks", is_from_trim: true),
     cut("Mince", "minced, ground beef", is_from_trim: true),
     cut("Burgers", "patties, beefburgers", is_from_trim: true),
     cut("Sausages", "links", is_from_trim: true),

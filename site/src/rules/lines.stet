@@ -1,5 +1,5 @@
 // Reads a pasted line of a docket or a cutting sheet as a label and a weight. It doesn't choose
-// between two numbers, since a price taken for a weight would look just like missing meat.
+// between two likely numbers, since a price taken for a weight would look just like missing meat.
 
 import ./weight { Weight }
 import ./words
@@ -19,9 +19,8 @@ const separators: List<Text> = ["\u{a0}", ";", "|", "\"", "(", ")", "=", ":", ".
 const dashes: List<Text> = ["-", "−", "–", "—"]
 const price_signs: List<Text> = ["@", "£", "$"]
 
-const other_units: List<Text> = [
-  "lb", "lbs", "oz", "pound", "pounds", "€", "%", "per", "/kg", "each",
-]
+const imperial_units: List<Text> = ["lb", "lbs", "oz", "pound", "pounds"]
+const other_units: List<Text> = imperial_units + ["€", "%", "per", "/kg", "each"]
 
 pub fn parse(text: Str) -> Line {
   if words.of(text).any(word => word is "total" | "subtotal") { fail Unread.total }
@@ -45,6 +44,9 @@ pub fn parse(text: Str) -> Line {
 fn find_weight(parts: [Text], text: Str) -> Int {
   if parts.any(part => is_negative(part)) { fail Unread.credit }
   if find_only(parts, part => has_unit(part)) is some(at) { return at }
+
+  // Beside a weight in pounds, a bare number is probably the price.
+  if parts.any(part => imperial_units.has(weight.split_number(part).1)) { fail Unread.no_weight }
   if find_only(parts, part => is_decimal(part)) is some(at) { return at }
 
   last = parts.last() else fail Unread.no_weight

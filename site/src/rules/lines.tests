@@ -35,7 +35,7 @@ test "a whole number needs a unit, unless it's a spreadsheet's last cell" {
 }
 
 test "a doubtful line is refused with its reason" {
-  expect parse("Rump 3.5 lb") fails Unread.no_weight
+  expect parse(each("Rump 3.5 lb", "Rump 14 lbs 80.25")) fails Unread.no_weight
   expect parse(each("Rump 6.42 12.50", "Mince 500g packs 4kg")) fails Unread.several_weights
   expect parse(each("Rump 0kg", "Rump 6420 kg", "Rump 6.4205")) fails Unread.bad_weight
   expect parse("6.42 kg") fails Unread.no_name

@@ -45,3 +45,9 @@ test "another meat is recognized once the table has it" {
 test "no label makes it panic" (label: Text) {
   expect if cut_in(label, standard) is some(cut) { standard.cuts.has(cut) } else { true }
 }
+
+test "a common name isn't taken for one that looks like it" {
+  expect primal_in("short rib", standard) == "Short rib"
+  expect cut_in("beef eye of round", standard) == "Silverside joint"
+  expect cut_in("beef chunks", standard) == "Diced beef"
+}

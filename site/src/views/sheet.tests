@@ -64,3 +64,12 @@ test "a tray's ticket follows when it's reweighed or removed" {
   tab.click("Remove tray 16")
   expect unexplained(tab)[2] == "1.115"
 }
+
+test "a double click doesn't act on the tray that moves up under the pointer" {
+  set_time_limit(120s)
+  tab = paste_week("Rump 6kg", "picanha 1kg\npicanha 2kg\npicanha 3kg\npicanha 4kg")
+  tab.click("Hide placed trays")
+  tab.double_click("Remove tray 1")
+  tab.double_click("Confirm tray 2")
+  expect tab.texts(css(".tally")) == ["1 of 3 trays placed"]
+}
