@@ -42,6 +42,13 @@ pub type Refusal =
 pub fn Week.new(take yields: Yields) -> Week { Week { yields } }
 
 pub fn Week.can_supply(self, id: PieceId, tray: Tray) -> Bool {
+  // This spells out the table's meaning, so that the other claims don't just trust the helper.
+  claim result == any primal, row in @yields.primals {
+    @pieces.get(id) is some(piece)
+      and piece.primal == primal
+      and any cut in row.cuts { tray.cut == cut and @yields.cuts.has(cut) }
+  }
+
   is_possible(@yields, @pieces, id, tray)
 }
 
@@ -87,6 +94,8 @@ pub fn Week.match_tray(edit self, id: TrayId, piece: PieceId) {
   claim succeeds == ((old @trays).get(id) is some(tray) and (old self).can_supply(piece, tray))
   claim if fails { identical(self, old self) }
   claim if succeeds { @trays.get(id) is some(tray) and tray.only_source() == piece }
+  claim identical(@pieces, old @pieces)
+  claim every other: TrayId { other == id or @trays.get(other) == (old @trays).get(other) }
 
   grams = @trays.get(id)?.weight else fail Refusal.gone
   @share_tray(id, [Share { piece, grams }])
