@@ -23,13 +23,17 @@
   --destructive: var(--red);
   --success: var(--green);
   --warning: var(--amber);
-  --input: light-dark(#7a7060, #968c7d);
-  --secondary: light-dark(#e4dac6, #39342e);
+  --secondary: light-dark(#f8f2e5, #262320);
 }
 
 html, body {
   background: var(--bench);
   color: var(--ink);
+}
+
+/* Without an edge, plain buttons and chips would fade into the paper. */
+button:is(:not([class], [role], [aria-pressed]), .small:not(.ghost), .end, .guesses), .chip {
+  box-shadow: inset 0 0 0 1px color-mix(in srgb, var(--ink) 30%, transparent);
 }
 
 h2, h3 { font-family: var(--font-heading) }
