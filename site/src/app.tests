@@ -1,5 +1,5 @@
 import test_tabs { css, open_tab }
-import ./views/reading { enter, sample_feet }
+import ./views/reading { enter, open_step, paste_week, sample_feet, unexplained }
 
 with test_tabs
 
@@ -73,4 +73,32 @@ test "matching the sample again ends at the same tickets" {
   tab.click("Accept 2 guesses")
   tab.click("On to the tickets")
   expect tab.texts(css(".unexplained dd")) == sample_feet
+}
+
+test "a Christmas week of 400 trays adds up" {
+  set_time_limit(120s)
+  tab = paste_week(
+    "Side #1 160kg\nSide #2 150kg",
+    "briskit #1 500g\nrump stks #2 0.6\n".repeat(200),
+  )
+  tab.click("Confirm 400 sure matches")
+  expect unexplained(tab) == ["60.000", "30.000"]
+}
+
+test "every step fits a phone" {
+  set_time_limit(120s)
+  tab = open_tab("/")
+  tab.resize(360, 740)
+  tab.click("Match it yourself")
+  for step in Step.all {
+    open_step(tab, step.title)
+    expect not tab.overflows_horizontally(css("html"))
+  }
+}
+
+test "random use never panics" {
+  set_time_limit(120s)
+  tab = open_tab("/")
+  open_step(tab, each("Docket", "Cutting sheet", "Yield table"))
+  tab.run_random_steps(30)
 }

@@ -15,17 +15,31 @@ const shortest_corrected_word = 5
 // One of the names that a row of the table goes by.
 data Name { row: Text, words: List<Text> }
 
-pub fn primal_in(label: Str, yields: Yields) -> Text? {
-  names = yields.primals.keys().flat_map(row => names_of(row, yields.primals[row].other_names))
-  only(rows_named_in(label, names))
+// The names of the table's primals, or of its cuts, made ready to look up many labels.
+pub type Glossary { names: List<Name>, vocabulary: List<Text>, trim_rows: List<Text> }
+
+pub fn of_primals(yields: Yields) -> Glossary {
+  glossary(
+    yields.primals.keys().flat_map(row => names_of(row, yields.primals[row].other_names)),
+    [],
+  )
 }
 
-pub fn cut_in(label: Str, yields: Yields) -> Text? {
-  names = yields.cuts.keys().flat_map(row => names_of(row, yields.cuts[row].other_names))
-  rows = rows_named_in(label, names)
+pub fn of_cuts(yields: Yields) -> Glossary {
+  rows = yields.cuts.keys()
+  names = rows.flat_map(row => names_of(row, yields.cuts[row].other_names))
+  glossary(names, rows.filter(row => yields.is_from_trim(row)))
+}
+
+fn glossary(names: [Name], trim_rows: [Text]) -> Glossary {
+  Glossary { names, vocabulary: distinct(names.flat_map(name => name.words)), trim_rows }
+}
+
+pub fn Glossary.look_up(self, label: Str) -> Text? {
+  rows = @rows_named_in(label)
 
   // "Rump steak mince" names two cuts, and is mince.
-  if rows.size > 1 { only(rows.filter(row => yields.is_from_trim(row))) } else { only(rows) }
+  if rows.size > 1 { only(rows.filter(row => @trim_rows.has(row))) } else { only(rows) }
 }
 
 // Leaves out the lot numbers and the counts, which will be different next week.
@@ -46,11 +60,10 @@ fn names_of(row: Text, other_names: [Text]) -> List<Name> {
 
 // A name is found if the label has all its words, in any order. It gives way to a longer name that
 // includes it, as "rump" does to "rump cap".
-fn rows_named_in(label: Str, names: [Name]) -> List<Text> {
-  vocabulary = distinct(names.flat_map(name => name.words))
-  written = words.of(label).map(word => corrected(word, vocabulary))
+fn Glossary.rows_named_in(self, label: Str) -> List<Text> {
+  written = words.of(label).map(word => corrected(word, @vocabulary))
   meats = written.filter(word => other_meats.has(word))
-  found = names.filter(name => has_all(written, name.words) and has_all(name.words, meats))
+  found = @names.filter(name => has_all(written, name.words) and has_all(name.words, meats))
   longest = found.filter(name => not found.any(other => other.extends(name)))
   distinct(longest.map(name => name.row))
 }

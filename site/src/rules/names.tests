@@ -1,5 +1,8 @@
 import ./beef { standard }
 
+fn primal_in(label: Str, yields: Yields) -> Text? { of_primals(yields).look_up(label) }
+fn cut_in(label: Str, yields: Yields) -> Text? { of_cuts(yields).look_up(label) }
+
 test "every name in the standard table finds its own row" {
   for row, primal in standard.primals {
     expect primal_in(row, standard) == row

@@ -19,6 +19,7 @@ pub fn scan(paper: Paper, pasted: Str, yields: Yields) -> Reading {
   claim result.entries.size + result.skipped.size
     == pasted.lines().count(text => not is_blank(text))
 
+  glossary = glossary_for(paper, yields)
   var reading = Reading {}
   for text in pasted.lines() {
     if is_blank(text) { continue }
@@ -27,7 +28,7 @@ pub fn scan(paper: Paper, pasted: Str, yields: Yields) -> Reading {
       continue
     }
 
-    reading.entries.push(Entry { line, row: recognize(paper, line.label, yields) })
+    reading.entries.push(Entry { line, row: glossary.look_up(line.label) })
   }
 
   reading
@@ -35,10 +36,10 @@ pub fn scan(paper: Paper, pasted: Str, yields: Yields) -> Reading {
 
 fn is_blank(text: Str) -> Bool { unicode.trim(text).is_empty() }
 
-pub fn recognize(paper: Paper, label: Str, yields: Yields) -> Text? {
+pub fn glossary_for(paper: Paper, yields: Yields) -> names.Glossary {
   match paper {
-    :docket => names.primal_in(label, yields)
-    :sheet => names.cut_in(label, yields)
+    :docket => names.of_primals(yields)
+    :sheet => names.of_cuts(yields)
   }
 }
 

@@ -11,11 +11,11 @@ pub fn revise(edit week: Week, yields: Yields) {
 
   for id, piece in copy week.pieces {
     if piece.primal is some(primal) and yields.primals.has(primal) { continue }
-    week.set_primal(id, names.primal_in(piece.label, yields))
+    week.set_primal(id, names.of_primals(yields).look_up(piece.label))
   }
 
   for id, tray in copy week.trays {
     if tray.cut is some(cut) and yields.cuts.has(cut) { continue }
-    week.set_cut(id, names.cut_in(tray.label, yields))
+    week.set_cut(id, names.of_cuts(yields).look_up(tray.label))
   }
 }

@@ -9,7 +9,8 @@ pub action offer_to_remember(paper: Paper, label: Text, row: Text) {
   restart if running
 
   name = names.lasting_part(label)
-  if name.is_empty() or pasting.recognize(paper, label, desk.week.yields) is not none { return }
+  is_known = pasting.glossary_for(paper, desk.week.yields).look_up(label) is not none
+  if is_known or name.is_empty() { return }
   if not await toasts.show_with_button("Always read “{name}” as {row}?", "Remember") { return }
 
   desk.change_yields(yields => match paper {

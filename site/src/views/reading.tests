@@ -31,10 +31,10 @@ pub fn pick_source(tab: BrowserTab, tray: Int, item: Str) {
 pub fn paste_week(docket: Str, sheet: Str) -> BrowserTab {
   tab = open_tab("/")
   tab.click("Start my own week")
-  tab.type(docket_box, docket)
+  tab.paste(docket_box, docket)
   tab.click(css(".paste .primary"))
   open_step(tab, "Cutting sheet")
-  tab.type(sheet_box, sheet)
+  tab.paste(sheet_box, sheet)
   tab.click(css(".paste .primary"))
   tab
 }
