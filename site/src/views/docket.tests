@@ -17,6 +17,8 @@ test "a docket is previewed and added, and what couldn't be read stays in the bo
   expect unexplained(tab) == ["61.500", "0.900"]
   expect tab.value(docket_box) == "Total 62.4kg" and tab.is_disabled("Add 0 pieces")
   expect tab.is_visible("Now the cutting sheet")
+  tab.click("Clear")
+  expect tab.value(docket_box) == "" and unexplained(tab).size == 2
 }
 
 test "a line that's pasted twice is pointed out, and a draft outlasts a look at the tickets" {

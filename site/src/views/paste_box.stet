@@ -48,7 +48,8 @@ pub view PasteBox(paper: Paper, edit text: Text, offers_sample: Bool) {
         <button class="primary" disabled={@reading.entries.is_empty()}>
           "Add {@reading.entries.size.with_noun(@wording.one, @wording.many)}"
         </button>
-        <span class="figure">"{kg(@reading.entries.sum(entry => entry.line.weight))} in all"</span>
+        <button type="button" on.click={@text = ""}>"Clear"</button>
+        <span class="figure end">"{kg(@reading.entries.sum(entry => entry.line.weight))} in all"</span>
       </div>
     } else if offers_sample {
       <div>
