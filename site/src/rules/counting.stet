@@ -47,10 +47,6 @@ proof fn tray_counted_once(pieces: [PieceId], shares: [Share]) {
   require every share in shares { pieces.has(share.piece) }
   claim pieces.sum(piece => given_by(piece, shares)) == placed(shares)
 
-  prove every share in shares { share.grams == pieces.sum(piece => part(piece, share)) } by {
-    share_counted_once(pieces, share)
-  }
-
   sum_by_rows_or_columns(
     pieces,
     shares,
@@ -58,12 +54,4 @@ proof fn tray_counted_once(pieces: [PieceId], shares: [Share]) {
     piece => given_by(piece, shares),
     share => share.grams,
   )
-}
-
-proof fn share_counted_once(pieces: [PieceId], share: Share) {
-  require are_distinct(pieces)
-  claim pieces.sum(piece => part(piece, share))
-    == if pieces.has(share.piece) { share.grams } else { 0 }
-
-  if pieces.size > 0 { share_counted_once(pieces[..pieces.size - 1], share) }
 }
