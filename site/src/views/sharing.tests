@@ -31,6 +31,8 @@ test "only the pieces that can yield a cut are offered, and part of a tray can w
   enter(tab, "Share from C", "300g")
   expect unexplained(tab) == ["6.000", "5.000", "3.700"]
   expect tab.texts(css(".note")) == ["0.700 kg still to place"]
+  open_step(tab, "Tickets")
+  expect tab.texts(css(".unplaced")) == ["On no ticket yet: Tray 1 (rump steak) 0.700 kg"]
 }
 
 test "shares over the tray's weight are refused, and the earlier ones stay" {

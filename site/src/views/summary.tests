@@ -1,5 +1,5 @@
 import test_tabs { css, open_tab }
-import ./reading { enter, sample_feet }
+import ./reading { docket_box, enter, paste_week, sample_feet }
 
 with test_tabs
 
@@ -34,4 +34,26 @@ test "the bars share one scale, and a negative one points the other way" {
   expect tab.attribute(css(".overdrawn .lost"), "style") == "left: 0%; width: 25%;"
   expect tab.attribute(css(".high .lost"), "style") == "left: 25%; width: 75%;"
   expect tab.attribute(css(".high .allowed"), "style") == "left: 25%; width: 7.4%;"
+}
+
+test "a week of one's own gets its finding once the bone and fat are in" {
+  set_time_limit(120s)
+  tab = paste_week("Rump 6kg\nBrisket 4kg", "rump steak 5kg\nbrisket 3kg")
+  tab.click("Confirm 2 sure matches")
+  tab.click("On to the tickets")
+  for field in ["Bone from A", "Fat from A", "Bone from B"] { enter(tab, field, "0.5") }
+  expect tab.is_visible("Fill in the tickets for B, with 0 where there was none.")
+  enter(tab, "Fat from B", "0")
+  expect tab.is_visible("All of it is in one brisket")
+  enter(tab, "Fat from B", "0.5")
+  expect tab.is_visible("Nothing is missing")
+}
+
+test "the allowance carries over to a new week" {
+  tab = open_tab("/")
+  enter(tab, "Allowance for drip and saw", "3.5")
+  tab.click("New week")
+  tab.paste(docket_box, "Rump 6kg")
+  tab.click("Add 1 piece")
+  expect tab.value("Allowance for drip and saw") == "3.5"
 }
