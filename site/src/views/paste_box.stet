@@ -49,7 +49,9 @@ pub view PasteBox(paper: Paper, edit text: Text, offers_sample: Bool) {
           "Add {@reading.entries.size.with_noun(@wording.one, @wording.many)}"
         </button>
         <button type="button" on.click={@text = ""}>"Clear"</button>
-        <span class="figure end">"{kg(@reading.entries.sum(entry => entry.line.weight))} in all"</span>
+        <span class="figure end">
+          "{kg(@reading.entries.sum(entry => entry.line.weight))} in all"
+        </span>
       </div>
     } else if offers_sample {
       <div>
