@@ -29,6 +29,24 @@ test "packs are multiplied out" {
     == Line { label: "Mince 4 x 500g", weight: 2000 }
 }
 
+test "a count after a pack size in grams is multiplied out too" {
+  expect parse(each("Mince 500g x 8", "Mince 500gx8", "Mince 500 g × 8"))
+    == Line { label: "Mince 500g x 8", weight: 4000 }
+  expect parse("Mince 500g X8") == Line { label: "Mince 500g X8", weight: 4000 }
+  expect parse("Mince 500g x 8 #4471") == Line { label: "Mince 500g x 8 #4471", weight: 4000 }
+  expect parse(each("Mince 500g x 0", "Mince 501g x 999")) fails Unread.bad_weight
+}
+
+test "a count that could mean two things is refused" {
+  expect parse(each("Rump steak 2.140 x 8", "Rump 13.2kg x 2")) fails _
+  expect parse("Mince 2 x 500g x 8") fails _
+}
+
+test "kilograms still take a count before them, or a price after them" {
+  expect parse("Rump steak 4x 1.2kg").weight == 4800
+  expect parse("Rump 6.42kg x 11.80").weight == 6420
+}
+
 test "a whole number needs a unit, unless it's a spreadsheet's last cell" {
   expect parse("Mince\t5") == Line { label: "Mince", weight: 5000 }
   expect parse(each("Week 2", "Mince\t450", "Docket 20417")) fails Unread.no_weight

@@ -49,6 +49,18 @@ test "a week of one's own gets its finding once the bone and fat are in" {
   expect tab.is_visible("Nothing is missing")
 }
 
+test "packs with their count after their size don't leave a chuck over the allowance" {
+  set_time_limit(120s)
+  tab = paste_week("Chuck 10kg", "Braising steak 3.4kg\nMince 500g x 8\nBurgers 150g x 16")
+  tab.click("Confirm 3 sure matches")
+  tab.click("On to the tickets")
+  enter(tab, "Bone from A", "0")
+  enter(tab, "Fat from A", "0.1")
+  expect tab.texts(css(".cuts dd, .unexplained dd, .stamp"))
+    == ["9.800", "0.100", "Within allowance"]
+  expect tab.texts(css(".finding h2")) == ["It's a little everywhere"]
+}
+
 test "the allowance carries over to a new week" {
   tab = open_tab("/")
   enter(tab, "Allowance for drip and saw", "3.5")
