@@ -66,6 +66,33 @@ test "any weight is read back from a line" (grams: Weight) {
   expect parse(line) == Line { label: "Rump #2", weight: grams }
 }
 
+type PackSize = Int where 1 <= it <= 2000
+type PackCount = Int where 0 <= it <= 1200
+
+fn weight_read(text: Str) -> Weight? {
+  line = parse(text) catch _ { return none }
+  line.weight
+}
+
+test "packs weigh their size times their count, whichever is written first" (
+  grams: PackSize,
+  count: PackCount,
+) {
+  size = "{grams}{each("g", " g", " GRAMS")}"
+  times = each(" x ", "x", " X", "x ", "×")
+  packs = each("{count}{times}{size}", "{size}{times}{count}")
+  line = each("Mince {packs}", "{packs} ox cheek #4471", "Mince\t{packs} per tray\t£8.50")
+
+  // Four digits could be a lot number, so that line is refused, as one of over 500 kg is.
+  expect weight_read(line) == if count < 1000 { Weight.of(grams * count) } else { none }
+}
+
+test "a doubtful count never gives a weight" (grams: PackSize, count: PackCount) {
+  times = each(" x ", "x", " X", "x ", "×")
+  size = each(weight.kilos(grams), weight.kg(grams), "{weight.kilos(grams)}kg", "2{times}{grams}g")
+  expect weight_read("Rump steak {size}{times}{count}{each("", " #4471")}") is none
+}
+
 test "any text is read or refused, without a panic" (text: Text) {
   line = parse(each(text, "{text} 2kg")) catch _ { return }
   expect not line.label.is_empty()
