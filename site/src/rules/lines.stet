@@ -9,6 +9,9 @@ pub data Line { label: Text, weight: Weight }
 pub table Unread  | reason: Str {
   no_weight       | "No weight in kg or g was found."
   several_weights | "It has several numbers. Put kg or g after the weight alone."
+  each_or_all     | "Is that each tray's weight, or the whole? For several trays, put the count first, as in 8 x 2.140kg. For one, leave the count out."
+  two_counts      | "It has a count on both sides of its weight. Give just one, as in 16 x 500g."
+  unclear_count   | "Write a count as a plain number under 1000, as in 500g x 8, and put # before a lot number."
   bad_weight      | "A weight has to be whole grams, from 1 g to 500 kg."
   no_name         | "It has a weight, but no name."
   credit          | "A negative weight can't be added."
@@ -28,9 +31,9 @@ pub fn parse(text: Str) -> Line {
   var parts = parts_of(text)
   at = find_weight(parts, text)
   grams = weight.parse(parts[at]) else fail Unread.bad_weight
-  count = count_before(parts[..at])
+  count = count_packs(parts, at)
 
-  // In "4 x 500g" the label keeps both, to show how its weight came about.
+  // In "4 x 500g" or "500g x 4" the label keeps both, to show how its weight came about.
   if count is none { _ = parts.remove(at) }
   parts.retain(part => not dashes.has(part) and not price_signs.any(sign => part.starts_with(sign)))
   if parts.is_empty() { fail Unread.no_name }
@@ -60,8 +63,47 @@ fn find_only(parts: [Text], is_wanted: fn(Text) -> Bool) -> Int? {
   parts.find_where(part => is_wanted(part))
 }
 
-fn count_before(parts: [Text]) -> Int? {
-  if parts is [.., count, "x" | "X"] and count.size <= 3 { count.parse_digits(10) } else { none }
+// Finds the count that the weight at `at` is multiplied by, if it has one.
+fn count_packs(parts: [Text], at: Int) -> Int? {
+  match (count_before(parts[..at]), count_after(parts[at + 1..])) {
+    (none, none) => none
+    (some(_), some(_)) => fail Unread.two_counts
+    (some(count), none) | (none, some(count)) if is_in_grams(parts[at]) =>
+      read_count(count) else fail Unread.unclear_count
+    (some(count), none) => read_count(count)
+    // "2.140 x 8" could be eight trays, or eight steaks on one.
+    (none, some(_)) => fail Unread.each_or_all
+  }
+}
+
+// Four digits or more could be a lot number.
+fn read_count(count: Str) -> Int? {
+  if count.size <= 3 { count.parse_digits(10) } else { none }
+}
+
+fn count_before(parts: [Text]) -> Text? {
+  if parts is [.., count, "x" | "X"] and is_whole(count) { count } else { none }
+}
+
+fn count_after(parts: [Text]) -> Text? {
+  following = parts.join(" ").lower_ascii()
+  (count, rest) = (try following.strip_prefix("x")).trim().cut(' ')
+  (number, suffix) = weight.split_number(count)
+  if not is_whole(number) or is_price_mark("{suffix} {rest else ""}") { return none }
+
+  // "x 8 per tray" is a count, and "x 8oz" isn't.
+  if suffix is "per" | "each" { return number }
+  if other_units.has(suffix) { none } else { count }
+}
+
+// Whether what follows a number makes it a price, as "€" or "per kg" does.
+fn is_price_mark(following: Str) -> Bool {
+  spelled = following.lower_ascii().replace("/", " per ")
+  match spelled.words().list() {
+    ["per", unit, ..] => weight.unit_named(unit) is not none or imperial_units.has(unit)
+    ["£" | "$" | "€", ..] => true
+    else => false
+  }
 }
 
 // Splits a line into words, but keeps a number together with its unit or its price sign.
@@ -69,6 +111,7 @@ fn parts_of(text: Str) -> List<Text> {
   var spaced = text.replace("×", " x ")
   for separator in separators { spaced = spaced.replace(separator, " ") }
   spaced = spaced.words().list().map(word => pulled_apart(word)).join(" ")
+  spaced = with_weights_freed(spaced.words().list())
 
   var parts = List<Text>()
   for word in spaced.words() {
@@ -99,6 +142,30 @@ fn pulled_apart(written: Str) -> Text {
   opened.utf8_lossy()
 }
 
+// Parts a weight from an x that touches it, as in "500gx8", "500 gx8" or "8 x500g".
+fn with_weights_freed(written: [Str]) -> Text {
+  var freed = List<Text>()
+  for at, word in written {
+    (previous, next) = (written[..at].last() else "", written.get(at + 1) else "")
+    freed.push(freed_from_times(previous, word, next) else word)
+  }
+
+  freed.join(" ")
+}
+
+fn freed_from_times(previous: Str, word: Str, next: Str) -> Text? {
+  times = try word.lower_ascii().find('x')
+  (left, right) = (word[..times], word[times + 1..])
+  ends_weight = (has_unit(left) or spell_a_weight(previous, left)) and is_number(right)
+  starts_weight =
+    left.is_empty() and is_whole(previous) and (has_unit(right) or spell_a_weight(right, next))
+  if ends_weight or starts_weight { "{left} {Char(word[times])} {right}" } else { none }
+}
+
+fn spell_a_weight(number: Str, unit: Str) -> Bool {
+  is_number(number) and has_unit("{number} {unit}")
+}
+
 fn belong_together(first: Str, second: Str) -> Bool {
   unit = second.lower_ascii()
   is_unit = weight.unit_named(unit) is not none or other_units.has(unit)
@@ -106,6 +173,10 @@ fn belong_together(first: Str, second: Str) -> Bool {
 }
 
 fn is_number(part: Str) -> Bool { weight.split_number(part).0 == part }
+
+fn is_whole(part: Str) -> Bool {
+  not part.is_empty() and part.bytes.all(byte => byte.is_digit())
+}
 
 fn is_decimal(part: Str) -> Bool {
   is_number(part) and part.bytes.count(byte => not byte.is_digit()) == 1
@@ -115,6 +186,8 @@ fn has_unit(part: Str) -> Bool {
   (number, suffix) = weight.split_number(part)
   not number.is_empty() and weight.unit_named(suffix) is not none
 }
+
+fn is_in_grams(part: Str) -> Bool { weight.unit_named(weight.split_number(part).1) == :grams }
 
 fn is_negative(part: Str) -> Bool {
   dashes.any(dash => part.strip_prefix(dash) is some(rest) and (has_unit(rest) or is_decimal(rest)))

@@ -38,13 +38,22 @@ test "a count after a pack size in grams is multiplied out too" {
 }
 
 test "a count that could mean two things is refused" {
-  expect parse(each("Rump steak 2.140 x 8", "Rump 13.2kg x 2")) fails _
-  expect parse("Mince 2 x 500g x 8") fails _
+  expect parse(each("Rump steak 2.140 x 8", "Rump 13.2kg x 2")) fails Unread.each_or_all
+  expect parse("Mince 2 x 500g x 8") fails Unread.two_counts
+  expect parse(
+    each("Mince 100g x 4471", "Mince 4471 x 100g", "Mince 500g x 1/2")
+  ) fails Unread.unclear_count
 }
 
 test "kilograms still take a count before them, or a price after them" {
   expect parse("Rump steak 4x 1.2kg").weight == 4800
-  expect parse("Rump 6.42kg x 11.80").weight == 6420
+  expect parse("Rump steak 8 x 2.140kg").weight == 17_120
+  expect parse(each("Rump 6.42kg x 11.80", "Rump 6.42 x11.80", "Rump 4471 x 6.42kg")).weight == 6420
+}
+
+test "a marked price or a size after an x isn't a count" {
+  after = each("£12", "12 €", "12/kg", "12 / kg", "12 per kg", "12/lb", "8oz")
+  expect parse("Skirt {each("620g", "0.62kg")} x {after}").weight == 620
 }
 
 test "a whole number needs a unit, unless it's a spreadsheet's last cell" {
