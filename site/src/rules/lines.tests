@@ -56,6 +56,16 @@ test "a marked price or a size after an x isn't a count" {
   expect parse("Skirt {each("620g", "0.62kg")} x {after}").weight == 620
 }
 
+test "a pack size isn't taken for the weight in the next cell" {
+  expect parse(each("Burgers 150g 2.400", "Burgers 150g\t2.400")) fails _
+}
+
+test "a marked price, or a bare one beside kilograms, leaves no doubt" {
+  expect parse(each("Skirt 620g £8.50", "Skirt 620g @ 8.50"))
+    == Line { label: "Skirt", weight: 620 }
+  expect parse("Rump 6.42kg 11.80 75.76").weight == 6420
+}
+
 test "a whole number needs a unit, unless it's a spreadsheet's last cell" {
   expect parse("Mince\t5") == Line { label: "Mince", weight: 5000 }
   expect parse(each("Week 2", "Mince\t450", "Docket 20417")) fails Unread.no_weight
