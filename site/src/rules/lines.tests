@@ -112,6 +112,17 @@ test "a doubtful count never gives a weight" (grams: PackSize, count: PackCount)
   expect weight_read("Rump steak {size}{times}{count}{each("", " #4471")}") is none
 }
 
+test "beside a number with decimals, grams are the weight only if that number is marked" (
+  grams: PackSize,
+  other: Weight,
+) {
+  marking = each("N", "£N", "@ N", "@ £ N", "€ N", "N €", "N $", "N / kg", "N each", "N%")
+  figure = marking.replace("N", weight.kilos(other).replace(".", each(".", ",")))
+  (size, packs) = each(("{grams}g", 1), ("2 x {grams} g", 2), ("{grams}gx2", 2))
+  line = each("Burgers {size} {figure}", "Burgers {size}\t#7\t{figure}", "{figure};Burgers;{size}")
+  expect weight_read(line) == if marking == "N" { none } else { Weight.of(grams * packs) }
+}
+
 test "any text is read or refused, without a panic" (text: Text) {
   line = parse(each(text, "{text} 2kg")) catch _ { return }
   expect not line.label.is_empty()
