@@ -35,6 +35,7 @@ These are only tested: reading weights and names, the proposals, the wording of 
 - **Weights** are metric, in whole grams, up to 500 kg. On a pasted line, the weight is the number with kg or g after it. Failing that, it's the only number with decimals, or else a whole number under 100 in a spreadsheet's last cell. So a lone price with no currency sign is read as kilograms, as the preview shows. Totals, credits and pounds are left out.
 - **Packs** in grams are multiplied by a count just before or just after their size, with x, X or × and any spacing. So "4 x 500g" and "500g x 4" are each one tray of 2 kg, and the label keeps both figures. "850g x 4" always means four packs, even if you meant four steaks in one. A count elsewhere on the line, as in "500g packs x 4", is only part of the name.
 - **A doubtful count keeps its line in the box.** With kilograms the count has to come first, since "2.140 x 8" could be eight trays, or eight steaks on one. A count on both sides of the weight is refused too, and so is a count of packs in grams that could be a lot number, or isn't a plain number.
+- **Grams beside a bare number with decimals** keep their line in the box, since the 2.400 in "Burgers 150g 2.400" could be the tray's weight or its price. A marked price, such as "£8.50" or "@ 8.50", is passed over, and so is a bare one beside a weight marked kg.
 - **Loose names** are found whatever their case, accents, word order, plurals or extra words, and with one slip in a word of five letters or more. The longer name wins, so "rump cap" isn't rump steak, and so does a cut made from trim, so "rump mince" is mince. A label that could still be two things, or that names another meat, is left for you to choose, and the page offers to remember your choice.
 - **A proposal is sure** if only one piece can yield the cut, or only one such piece has the tray's lot number. Any other is a guess. A lot number follows #, "lot", "tag" or "batch", or has four or more digits.
 - **A correction that would break a match is refused.** Removing a piece frees its trays. A tray from one piece takes its share with it when it's reweighed.

@@ -9,6 +9,7 @@ pub data Line { label: Text, weight: Weight }
 pub table Unread  | reason: Str {
   no_weight       | "No weight in kg or g was found."
   several_weights | "It has several numbers. Put kg or g after the weight alone."
+  size_or_weight  | "The number with decimals could be the weight or a price. Keep just the weight, or put @ before a price."
   each_or_all     | "Is that each tray's weight, or the whole? For several trays, put the count first, as in 8 x 2.140kg. For one, leave the count out."
   two_counts      | "It has a count on both sides of its weight. Give just one, as in 16 x 500g."
   unclear_count   | "Write a count as a plain number under 1000, as in 500g x 8, and put # before a lot number."
@@ -31,6 +32,7 @@ pub fn parse(text: Str) -> Line {
   var parts = parts_of(text)
   at = find_weight(parts, text)
   grams = weight.parse(parts[at]) else fail Unread.bad_weight
+  if is_in_grams(parts[at]) and has_bare_decimal(parts) { fail Unread.size_or_weight }
   count = count_packs(parts, at)
 
   // In "4 x 500g" or "500g x 4" the label keeps both, to show how its weight came about.
@@ -61,6 +63,20 @@ fn find_weight(parts: [Text], text: Str) -> Int {
 fn find_only(parts: [Text], is_wanted: fn(Text) -> Bool) -> Int? {
   if parts.count(part => is_wanted(part)) > 1 { fail Unread.several_weights }
   parts.find_where(part => is_wanted(part))
+}
+
+// Whether some number with decimals has nothing to say what it is. An x doesn't say.
+fn has_bare_decimal(parts: [Text]) -> Bool {
+  for at, part in parts {
+    lower = part.lower_ascii()
+    if not is_decimal(lower.strip_prefix("x") else lower) { continue }
+
+    follows_sign = parts[..at] is [.., "€" | "@€" | "@£" | "@$"]
+    following = parts[at + 1..min(at + 3, parts.size)].join(" ")
+    if not follows_sign and not is_price_mark(following) { return true }
+  }
+
+  false
 }
 
 // Finds the count that the weight at `at` is multiplied by, if it has one.
@@ -101,6 +117,7 @@ fn is_price_mark(following: Str) -> Bool {
   spelled = following.lower_ascii().replace("/", " per ")
   match spelled.words().list() {
     ["per", unit, ..] => weight.unit_named(unit) is not none or imperial_units.has(unit)
+    ["€", price, ..] if is_number(price) => false
     ["£" | "$" | "€", ..] => true
     else => false
   }
@@ -113,9 +130,12 @@ fn parts_of(text: Str) -> List<Text> {
   spaced = spaced.words().list().map(word => pulled_apart(word)).join(" ")
   spaced = with_weights_freed(spaced.words().list())
 
+  written = spaced.words().list()
   var parts = List<Text>()
-  for word in spaced.words() {
-    if parts.last() is some(last) and belong_together(last, word) {
+  for at, word in written {
+    if parts.last() is some(last)
+        and belong_together(last, word)
+        and not is_count_then_price(parts, written[at..]) {
       parts[parts.size - 1].add(word)
     } else {
       parts.push(word)
@@ -168,8 +188,18 @@ fn spell_a_weight(number: Str, unit: Str) -> Bool {
 
 fn belong_together(first: Str, second: Str) -> Bool {
   unit = second.lower_ascii()
+
+  // In "8.50 $ Skirt" the sign ends a price, and mustn't take the name or a lot number with it.
+  if first is "£" | "$" and unit.bytes is ['a'..='z' | '#', ..] { return false }
+
   is_unit = weight.unit_named(unit) is not none or other_units.has(unit)
   price_signs.has(first) or (is_number(first) and is_unit)
+}
+
+// In "500g x 8 € 4.50", the sign goes with the price and not with the count.
+fn is_count_then_price(parts: [Text], following: [Str]) -> Bool {
+  [.., size, "x" | "X", count] = parts else return false
+  has_unit(size) and is_whole(count) and following is ["€", price, ..] and is_number(price)
 }
 
 fn is_number(part: Str) -> Bool { weight.split_number(part).0 == part }

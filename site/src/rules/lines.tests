@@ -57,12 +57,14 @@ test "a marked price or a size after an x isn't a count" {
 }
 
 test "a pack size isn't taken for the weight in the next cell" {
-  expect parse(each("Burgers 150g 2.400", "Burgers 150g\t2.400")) fails _
+  expect parse(each("Burgers 150g 2.400", "Burgers 150g\t2.400")) fails Unread.size_or_weight
 }
 
 test "a marked price, or a bare one beside kilograms, leaves no doubt" {
   expect parse(each("Skirt 620g £8.50", "Skirt 620g @ 8.50"))
     == Line { label: "Skirt", weight: 620 }
+  expect parse("8.50 $;Skirt;620g") == Line { label: "8.50 Skirt", weight: 620 }
+  expect parse(each("Mince 500g x 8 € 4.50", "Mince 500g x8 € 12")).weight == 4000
   expect parse("Rump 6.42kg 11.80 75.76").weight == 6420
 }
 

@@ -1,5 +1,7 @@
 import test_tabs { css, open_tab }
-import ./reading { enter, open_step, paste_week, pick_source, sample_feet, unexplained, was_told }
+import ./reading {
+  enter, open_step, paste_week, pick_source, sample_feet, sheet_box, unexplained, was_told,
+}
 
 with test_tabs
 
@@ -28,6 +30,30 @@ test "each tray gets a proposal with its reason, which counts only once it's con
   expect tab.texts(css(".tally")) == ["3 of 6 trays placed"]
   tab.click("Hide placed trays")
   expect tab.texts(css(".named")) == ["4 mince", "5 fillet", "6 special"]
+}
+
+test "a line whose weight is in doubt stays in the box with its reason, and adds nothing" {
+  set_time_limit(120s)
+  doubtful = """
+    Rump steak 2.140 x 8
+    Rump 13.2kg x 2
+    Mince 2 x 500g x 8
+    Mince 500g x 0
+    Burgers 150g 2.400
+    """
+  tab = paste_week("Rump 6kg", "{doubtful}\nMince 500g x 8")
+  expect tab.value(sheet_box) == doubtful
+  expect tab.texts(css(".named")) == ["1 Mince 500g x 8"]
+  expect tab.value("Weight of tray 1") == "4.000"
+
+  each_or_all = "Left out. Is that each tray's weight, or the whole? For several trays, put the count first, as in 8 x 2.140kg. For one, leave the count out."
+  expect tab.texts(css(".skipped :last-child")) == [
+    each_or_all,
+    each_or_all,
+    "Left out. It has a count on both sides of its weight. Give just one, as in 16 x 500g.",
+    "Left out. A weight has to be whole grams, from 1 g to 500 kg.",
+    "Left out. The number with decimals could be the weight or a price. Keep just the weight, or put @ before a price.",
+  ]
 }
 
 test "a tray can be moved to the other rump, or unmatched" {
