@@ -23,6 +23,17 @@ test "the shortfall is in one piece, or in two" {
   expect for_week(two, 2.0) == :mostly_in([0, 2], 1000, 1010)
 }
 
+test "a piece within the allowance isn't blamed, however little the others lost" {
+  expect for_week(losing([(6000, each(50, 120)), (9000, 30)]), 2.0) == :a_little_everywhere
+  expect for_week(losing([(6000, 121), (9000, 30)]), 2.0) == :mostly_in([0], 121, 151)
+  expect for_week(losing([(6000, 120), (9000, 30)]), 1.9) == :mostly_in([0], 120, 150)
+}
+
+test "a week's only piece is blamed only if it's over the allowance" {
+  expect for_week(losing([(10_000, 100)]), 2.0) == :a_little_everywhere
+  expect for_week(losing([(10_000, 201)]), 2.0) == :mostly_in([0], 201, 201)
+}
+
 test "a side isn't blamed for being big" {
   expect for_week(losing([(150_000, 1500), (6000, 60)]), 2.0) == :a_little_everywhere
 }

@@ -1,5 +1,6 @@
-import test_tabs { css, open_tab }
-import ./reading { docket_box, enter, paste_week, sample_feet }
+import test_tabs { BrowserTab, css, open_tab }
+import ../rules/meat { letter }
+import ./reading { docket_box, enter, paste_week, pick_source, sample_feet }
 
 with test_tabs
 
@@ -59,6 +60,33 @@ test "packs with their count after their size don't leave a chuck over the allow
   expect tab.texts(css(".cuts dd, .unexplained dd, .stamp"))
     == ["9.800", "0.100", "Within allowance"]
   expect tab.texts(css(".finding h2")) == ["It's a little everywhere"]
+}
+
+// Puts each tray down to the piece on the same line of the docket, with no bone or fat.
+fn finish_week(docket: Str, sheet: Str) -> BrowserTab {
+  tab = paste_week(docket, sheet)
+  pieces = docket.lines()
+  for at, piece in pieces {
+    pick_source(tab, at + 1, "{letter(at)} · {piece.cut_last(' ').0}")
+  }
+
+  tab.click("On to the tickets")
+  for piece in 0..pieces.size {
+    for waste in ["Bone", "Fat"] { enter(tab, "{waste} from {letter(piece)}", "0") }
+  }
+
+  tab
+}
+
+test "a topside within the allowance isn't named beside a bad rump" {
+  set_time_limit(120s)
+  tab = finish_week(
+    "Side 150kg\nRump 6kg\nTopside 9kg",
+    "Brisket 149.7kg\nRump steak 5.1kg\nTopside joints 8.83kg",
+  )
+  expect tab.texts(css(".stamp")) == ["Within allowance", "Over allowance", "Within allowance"]
+  expect tab.texts(css(".finding > *"))
+    == ["Most of it is in one rump", "0.900 kg of the missing 1.370 kg went from B (Rump)."]
 }
 
 test "the allowance carries over to a new week" {
