@@ -15,6 +15,11 @@ pub fn standing(week: Week, ticket: Ticket, allowance: Allowance) -> Standing {
   // A negative figure is always flagged, however small it is and whatever is left to do.
   claim (result == :overdrawn) == (ticket.unexplained < 0)
 
+  // This spells out the allowance, so that the finding's claims don't just trust `allowed_grams`.
+  claim if result is :high | :fine {
+    (result == :high) == (ticket.unexplained * 1000 > ticket.piece.weight * allowance.units)
+  }
+
   if ticket.unexplained < 0 { return :overdrawn }
   if lacks_waste(ticket) or may_gain_a_tray(week, ticket.id) { return :unfinished }
   if ticket.unexplained > allowed_grams(ticket, allowance) { :high } else { :fine }
@@ -45,7 +50,22 @@ pub type Verdict =
   // No few pieces hold most of it, but these are over the allowance.
   | spread(List<PieceId>)
 
+// The pieces that a finding says the weight went from.
+spec fn blamed(found: Verdict) -> [PieceId] {
+  match found {
+    :mostly_in(pieces, _, _) => pieces
+    :spread(pieces) => pieces
+    :no_pieces | :no_trays | :overdrawn(_) | :trays_to_place(_, _) | :waste_to_weigh(_) => []
+    :nothing_missing | :a_little_everywhere => []
+  }
+}
+
 pub fn for_week(week: Week, allowance: Allowance) -> Verdict {
+  // A piece is blamed only if its ticket is stamped as over the allowance.
+  claim every ticket in tickets.for_week(week) {
+    if blamed(result).has(ticket.id) { standing(week, ticket, allowance) == :high }
+  }
+
   all = tickets.for_week(week)
   whats_in_the_way(week, all) else where_it_went(all, allowance)
 }
