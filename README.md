@@ -26,9 +26,10 @@ These are proved for every input, in site/src/rules:
 - **A tray's shares never exceed what it weighed,** whatever is corrected afterward. A suggested split adds up to the tray exactly.
 - **No tray is ever matched to a piece that the table says can't yield it,** even after the table, a primal or a cut is changed. A match succeeds exactly when the table allows it.
 - **A refused match or sharing changes nothing,** and one that succeeds changes no other tray or piece.
+- **The finding never blames a piece that's within the allowance.** A finished week, with no ticket overdrawn, is "a little everywhere" exactly when something is missing and every piece is within it.
 - **No pasted line is lost in reading.** The lines that are read and those that are left out come to the number that weren't blank.
 
-These are only tested: reading weights and names, the proposals, the wording of refusals, the week's totals and its finding, all that the page draws and prints, undo, saving, two tabs at once, and that nothing panics. Nobody in the trade has checked the standard yield table.
+These are only tested: reading weights and names, the proposals, the wording of refusals, the week's totals, when the finding is "most of it", the finding's wording, all that the page draws and prints, undo, saving, two tabs at once, and that nothing panics. Nobody in the trade has checked the standard yield table.
 
 ## Decisions that the brief left open
 
@@ -40,7 +41,9 @@ These are only tested: reading weights and names, the proposals, the wording of 
 - **A proposal is sure** if only one piece can yield the cut, or only one such piece has the tray's lot number. Any other is a guess. A lot number follows #, "lot", "tag" or "batch", or has four or more digits.
 - **A correction that would break a match is refused.** Removing a piece frees its trays. A tray from one piece takes its share with it when it's reweighed.
 - **The allowance** for drip and the saw starts at 2%. It decides which tickets are stamped, and is never taken off a figure.
-- **The finding** waits until every tray is placed and all bone and fat is entered. It says "most of it" when the pieces that lose at least twice as much per kilo as the rest hold over half of what's missing.
+- **The finding** waits until every tray is placed and all bone and fat is entered. If something is missing then, it's the first of these that fits:
+  - "Most of it", or "all of it", is in the pieces that are over the allowance and lose at least twice as much per kilo as the rest, if they hold over half of all that's missing.
+  - "It's a little everywhere" if no piece is over the allowance, even in a week of one piece.
 - **Mince is never split by what's unexplained,** since that would hide the loss.
 - **One week is kept at a time.** A new week keeps the yield table and the allowance, and the printout is the record of the old one.
 

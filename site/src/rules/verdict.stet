@@ -11,14 +11,15 @@ pub type Allowance = Percent where 0 <= it <= 100, "Give a percentage from 0 to 
 
 pub type Standing = overdrawn | unfinished | high | fine
 
+// This spells out the allowance, so that the claims don't just trust `allowed_grams`.
+spec fn is_over(ticket: Ticket, allowance: Allowance) -> Bool {
+  ticket.unexplained * 1000 > ticket.piece.weight * allowance.units
+}
+
 pub fn standing(week: Week, ticket: Ticket, allowance: Allowance) -> Standing {
   // A negative figure is always flagged, however small it is and whatever is left to do.
   claim (result == :overdrawn) == (ticket.unexplained < 0)
-
-  // This spells out the allowance, so that the finding's claims don't just trust `allowed_grams`.
-  claim if result is :high | :fine {
-    (result == :high) == (ticket.unexplained * 1000 > ticket.piece.weight * allowance.units)
-  }
+  claim if result is :high | :fine { (result == :high) == is_over(ticket, allowance) }
 
   if ticket.unexplained < 0 { return :overdrawn }
   if lacks_waste(ticket) or may_gain_a_tray(week, ticket.id) { return :unfinished }
@@ -60,18 +61,42 @@ spec fn blamed(found: Verdict) -> [PieceId] {
   }
 }
 
+// Every tray is placed, all the bone and fat is weighed, and no ticket is overdrawn.
+spec fn is_finished(week: Week, all: [Ticket]) -> Bool {
+  not all.is_empty()
+    and not week.trays.is_empty()
+    and every _, tray in week.trays { tray.unplaced() <= 0 }
+    and every ticket in all {
+      ticket.unexplained >= 0 and ticket.piece.bone is not none and ticket.piece.fat is not none
+    }
+}
+
 pub fn for_week(week: Week, allowance: Allowance) -> Verdict {
+  spec shown = tickets.for_week(week)
+
   // A piece is blamed only if its ticket is stamped as over the allowance.
-  claim every ticket in tickets.for_week(week) {
+  claim every ticket in shown {
     if blamed(result).has(ticket.id) { standing(week, ticket, allowance) == :high }
   }
 
+  claim (result == :a_little_everywhere)
+    == (is_finished(week, shown)
+      and shown.sum(ticket => ticket.unexplained) > 0
+      and every ticket in shown { not is_over(ticket, allowance) })
+
   all = tickets.for_week(week)
+  prove every i in 0..all.size {
+    every j in 0..all.size { i == j or all[i].id != all[j].id }
+  }
+
   whats_in_the_way(week, all) else where_it_went(all, allowance)
 }
 
 // A tray that isn't placed, or bone that isn't weighed, would be blamed on the wrong piece.
 fn whats_in_the_way(week: Week, all: [Ticket]) -> Verdict? {
+  claim if result is some(found) { blamed(found).is_empty() }
+  claim (result is none) == is_finished(week, all)
+
   overdrawn = all.filter(ticket => ticket.unexplained < 0)
   unplaced = week.trays.values().map(tray => tray.unplaced()).filter(grams => grams > 0)
   unweighed = all.filter(ticket => lacks_waste(ticket))
@@ -85,15 +110,24 @@ fn whats_in_the_way(week: Week, all: [Ticket]) -> Verdict? {
 }
 
 fn where_it_went(all: [Ticket], allowance: Allowance) -> Verdict {
+  proved require every ticket in all { ticket.unexplained >= 0 }
+  claim every id in blamed(result) {
+    any ticket in all { ticket.id == id and is_over(ticket, allowance) }
+  }
+
+  claim (result == :a_little_everywhere)
+    == (all.sum(ticket => ticket.unexplained) != 0
+      and every ticket in all { not is_over(ticket, allowance) })
+
   missing = all.sum(ticket => ticket.unexplained)
   delivered = all.sum(ticket => ticket.piece.weight)
   if missing == 0 { return :nothing_missing }
 
-  worst = all.filter(ticket => loses_twice_as_fast(ticket, missing, delivered))
+  high = all.filter(ticket => ticket.unexplained > allowed_grams(ticket, allowance))
+  worst = high.filter(ticket => loses_twice_as_fast(ticket, missing, delivered))
   in_worst = worst.sum(ticket => ticket.unexplained)
   if in_worst * 2 > missing { return :mostly_in(ids(worst), in_worst, missing) }
 
-  high = all.filter(ticket => ticket.unexplained > allowed_grams(ticket, allowance))
   if high.is_empty() { :a_little_everywhere } else { :spread(ids(high)) }
 }
 
