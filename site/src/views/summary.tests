@@ -89,6 +89,25 @@ test "a topside within the allowance isn't named beside a bad rump" {
     == ["Most of it is in one rump", "0.900 kg of the missing 1.370 kg went from B (Rump)."]
 }
 
+test "one bad rump is named, though a side lost more" {
+  set_time_limit(120s)
+  tab = finish_week("Side #1 150kg\nRump #2 6kg", "Brisket #1 148kg\nRump steak #2 4.5kg")
+  expect tab.texts(css(".stamp")) == ["Within allowance", "Over allowance"]
+  expect tab.texts(css(".finding > *")) == [
+    "Only one rump is over the allowance",
+    "1.500 kg of the missing 3.500 kg went from B (Rump #2).",
+  ]
+}
+
+test "two bad rumps are several pieces" {
+  set_time_limit(120s)
+  tab = finish_week("Rump #1 6kg\nRump #2 6kg", "Rump steak #1 5.4kg\nRump steak #2 5.5kg")
+  expect tab.texts(css(".finding > *")) == [
+    "It's spread over several pieces",
+    "More than the allowance went from A (Rump #1) and B (Rump #2).",
+  ]
+}
+
 test "the allowance carries over to a new week" {
   tab = open_tab("/")
   enter(tab, "Allowance for drip and saw", "3.5")
