@@ -73,11 +73,16 @@ spec fn is_finished(week: Week, all: [Ticket]) -> Bool {
 
 pub fn for_week(week: Week, allowance: Allowance) -> Verdict {
   spec shown = tickets.for_week(week)
+  spec over = shown.filter(ticket => is_over(ticket, allowance))
 
   // A piece is blamed only if its ticket is stamped as over the allowance.
   claim every ticket in shown {
     if blamed(result).has(ticket.id) { standing(week, ticket, allowance) == :high }
   }
+
+  // When just one piece is over the allowance it's named, and one piece is never "several".
+  claim if is_finished(week, shown) and over is [only] { blamed(result) == [only.id] }
+  claim if result is :spread(_) { over.size >= 2 }
 
   claim (result == :a_little_everywhere)
     == (is_finished(week, shown)

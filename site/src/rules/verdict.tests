@@ -1,5 +1,6 @@
 import ./beef
-import ./meat { Piece }
+import ./meat { Piece, letter }
+import ./wording
 
 // A finished week, from each piece's delivered and unexplained grams.
 fn losing(pieces: [(Int, Int)]) -> Week {
@@ -63,4 +64,21 @@ test "nothing is blamed until the trays are placed and the waste is weighed" {
   week.add_tray("Mince", "Mince", 800)
   expect for_week(week, 2.0) == :trays_to_place(1, 800)
   expect standings(week) == [:unfinished, :unfinished]
+}
+
+// A piece's weight in kilograms, and the grams that each of them lost, which is near the allowance.
+type Kilos = Int where 1 <= it <= 150
+type PerKilo = Int where 0 <= it <= 60
+type Losses = List<(Kilos, PerKilo)> where 1 <= it.size <= 4
+
+test "the finding's words agree with the tickets' stamps" (losses: Losses) {
+  week = losing(losses.map(((kilos, lost)) => (kilos * 1000, kilos * lost)))
+  (headline, detail) = wording.finding(for_week(week, 2.0), week)
+  stamped = week.pieces.keys().filter(id => standings(week)[id] == :high)
+  named = week.pieces.keys().filter(id => detail.contains("{letter(id)} (Rump)"))
+
+  expect named.all(id => stamped.has(id))
+  expect named.is_empty() == stamped.is_empty()
+  expect headline.contains("one rump") == (named.size == 1)
+  expect stamped.size >= 2 or not headline.contains("several")
 }
