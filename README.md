@@ -27,6 +27,7 @@ These are proved for every input, in site/src/rules:
 - **No tray is ever matched to a piece that the table says can't yield it,** even after the table, a primal or a cut is changed. A match succeeds exactly when the table allows it.
 - **A refused match or sharing changes nothing,** and one that succeeds changes no other tray or piece.
 - **The finding never blames a piece that's within the allowance.** A finished week, with no ticket overdrawn, is "a little everywhere" exactly when something is missing and every piece is within it.
+- **When just one piece of such a week is over the allowance, the finding blames that piece.** It's "several pieces" only when two or more are over.
 - **No pasted line is lost in reading.** The lines that are read and those that are left out come to the number that weren't blank.
 
 These are only tested: reading weights and names, the proposals, the wording of refusals, the week's totals, when the finding is "most of it", the finding's wording, all that the page draws and prints, undo, saving, two tabs at once, and that nothing panics. Nobody in the trade has checked the standard yield table.
@@ -44,6 +45,8 @@ These are only tested: reading weights and names, the proposals, the wording of 
 - **The finding** waits until every tray is placed and all bone and fat is entered. If something is missing then, it's the first of these that fits:
   - "Most of it", or "all of it", is in the pieces that are over the allowance and lose at least twice as much per kilo as the rest, if they hold over half of all that's missing.
   - "It's a little everywhere" if no piece is over the allowance, even in a week of one piece.
+  - "Only one rump is over the allowance", with that piece's primal and its part of what's missing, if just one is.
+  - "It's spread over several pieces" if two or more are.
 - **Mince is never split by what's unexplained,** since that would hide the loss.
 - **One week is kept at a time.** A new week keeps the yield table and the allowance, and the printout is the record of the old one.
 

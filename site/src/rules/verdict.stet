@@ -48,13 +48,15 @@ pub type Verdict =
   | nothing_missing
   | mostly_in(pieces: List<PieceId>, grams: Int, of_all: Int)
   | a_little_everywhere
-  // No few pieces hold most of it, but these are over the allowance.
+  // No few pieces hold most of it, but this one piece is over the allowance, or these several are.
+  | only_one_over(piece: PieceId, grams: Int, of_all: Int)
   | spread(List<PieceId>)
 
 // The pieces that a finding says the weight went from.
 spec fn blamed(found: Verdict) -> [PieceId] {
   match found {
     :mostly_in(pieces, _, _) => pieces
+    :only_one_over(piece, _, _) => [piece]
     :spread(pieces) => pieces
     :no_pieces | :no_trays | :overdrawn(_) | :trays_to_place(_, _) | :waste_to_weigh(_) => []
     :nothing_missing | :a_little_everywhere => []
@@ -99,7 +101,7 @@ pub fn for_week(week: Week, allowance: Allowance) -> Verdict {
 
 // A tray that isn't placed, or bone that isn't weighed, would be blamed on the wrong piece.
 fn whats_in_the_way(week: Week, all: [Ticket]) -> Verdict? {
-  claim if result is some(found) { blamed(found).is_empty() }
+  claim if result is some(found) { blamed(found).is_empty() and found is not :spread(_) }
   claim (result is none) == is_finished(week, all)
 
   overdrawn = all.filter(ticket => ticket.unexplained < 0)
@@ -120,6 +122,10 @@ fn where_it_went(all: [Ticket], allowance: Allowance) -> Verdict {
     any ticket in all { ticket.id == id and is_over(ticket, allowance) }
   }
 
+  spec over = all.filter(ticket => is_over(ticket, allowance))
+  claim if over is [only] { blamed(result) == [only.id] }
+  claim if result is :spread(_) { over.size >= 2 }
+
   claim (result == :a_little_everywhere)
     == (all.sum(ticket => ticket.unexplained) != 0
       and every ticket in all { not is_over(ticket, allowance) })
@@ -129,11 +135,16 @@ fn where_it_went(all: [Ticket], allowance: Allowance) -> Verdict {
   if missing == 0 { return :nothing_missing }
 
   high = all.filter(ticket => ticket.unexplained > allowed_grams(ticket, allowance))
+  prove high == all.filter(ticket => is_over(ticket, allowance))
   worst = high.filter(ticket => loses_twice_as_fast(ticket, missing, delivered))
   in_worst = worst.sum(ticket => ticket.unexplained)
   if in_worst * 2 > missing { return :mostly_in(ids(worst), in_worst, missing) }
 
-  if high.is_empty() { :a_little_everywhere } else { :spread(ids(high)) }
+  match high {
+    [] => :a_little_everywhere
+    [only] => :only_one_over(only.id, only.unexplained, missing)
+    else => :spread(ids(high))
+  }
 }
 
 // This compares a piece with all the others, kilo for kilo, so a side isn't blamed for being big.

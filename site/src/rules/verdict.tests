@@ -40,7 +40,7 @@ test "a side isn't blamed for being big" {
 }
 
 test "a piece with a high rate isn't said to hold most of it, unless it does" {
-  expect for_week(losing([(150_000, 1500), (6000, 1500)]), 2.0) == :spread([1])
+  expect for_week(losing([(150_000, 1500), (6000, 1500)]), 2.0) == :only_one_over(1, 1500, 3000)
   expect for_week(losing([(6000, 600), (6000, 500)]), 2.0) == :spread([0, 1])
 }
 

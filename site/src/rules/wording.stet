@@ -62,7 +62,11 @@ pub fn finding(found: Verdict, week: Week) -> (Text, Text) {
     :nothing_missing => ("Nothing is missing", "Every piece adds up to the gram.")
     :mostly_in(pieces, grams, missing) => (
       "{if grams == missing { "All" } else { "Most" }} of it is in {how_many(week, pieces)}",
-      "{kg(grams)} of the missing {kg(missing)} went from {piece_names(week, pieces)}.",
+      went_from(week, pieces, grams, missing),
+    )
+    :only_one_over(piece, grams, missing) => (
+      "Only {how_many(week, [piece])} is over the allowance",
+      went_from(week, [piece], grams, missing),
     )
     :a_little_everywhere => ("It's a little everywhere", "No piece lost more than the allowance.")
     :spread(pieces) => (
@@ -70,6 +74,10 @@ pub fn finding(found: Verdict, week: Week) -> (Text, Text) {
       "More than the allowance went from {piece_names(week, pieces)}.",
     )
   }
+}
+
+fn went_from(week: Week, pieces: [PieceId], grams: Int, missing: Int) -> Text {
+  "{kg(grams)} of the missing {kg(missing)} went from {piece_names(week, pieces)}."
 }
 
 fn how_many(week: Week, pieces: [PieceId]) -> Text {

@@ -21,7 +21,10 @@ test "once the rump is explained, the finding follows the allowance" {
   enter(tab, "Bone from C", "1.32")
   expect tab.is_visible("It's a little everywhere")
   enter(tab, "Allowance for drip and saw", "1.1")
-  expect tab.is_visible("More than the allowance went from B (Rump lot 4471).")
+  expect tab.texts(css(".finding > *")) == [
+    "Only one rump is over the allowance",
+    "0.075 kg of the missing 0.870 kg went from B (Rump lot 4471).",
+  ]
   enter(tab, "Allowance for drip and saw", "-4")
   expect tab.texts(css(".loss.high .letter")) == ["B"]
 }
