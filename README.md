@@ -26,11 +26,11 @@ These are proved for every input, in site/src/rules:
 - **A tray's shares never exceed what it weighed,** whatever is corrected afterward. A suggested split adds up to the tray exactly.
 - **No tray is ever matched to a piece that the table says can't yield it,** even after the table, a primal or a cut is changed. A match succeeds exactly when the table allows it.
 - **A refused match or sharing changes nothing,** and one that succeeds changes no other tray or piece.
-- **The finding never blames a piece that's within the allowance.** A finished week, with no ticket overdrawn, is "a little everywhere" exactly when something is missing and every piece is within it.
+- **The finding never blames missing weight on a piece that's within the allowance.** A finished week, with no ticket overdrawn, is "a little everywhere" exactly when something is missing and every piece is within it.
 - **When just one piece of such a week is over the allowance, the finding blames that piece.** It's "several pieces" only when two or more are over.
 - **No pasted line is lost in reading.** The lines that are read and those that are left out come to the number that weren't blank.
 
-These are only tested: reading weights and names, the proposals, the wording of refusals, the week's totals, when the finding is "most of it", the finding's wording, all that the page draws and prints, undo, saving, two tabs at once, and that nothing panics. Nobody in the trade has checked the standard yield table.
+These are only tested: reading weights and names, the proposals, the wording of refusals, the week's totals, when the finding is "most of it", its figures and wording, the findings for unfinished and overdrawn weeks, all that the page draws and prints, undo, saving, two tabs at once, and that nothing panics. Nobody in the trade has checked the standard yield table.
 
 ## Decisions that the brief left open
 
