@@ -39,6 +39,17 @@ pub type Refusal =
   // The piece or the tray has been removed, as it may have been in another tab.
   | gone
 
+// The tray `id` is now `tray`, and all else is as it was, down to the order of the sheet.
+spec fn only_tray_changed(before: Week, after: Week, id: TrayId, tray: Tray) -> Bool {
+  after.trays.get(id) == tray
+    and after.trays.keys() == before.trays.keys()
+    and every other: TrayId {
+      other == id or after.trays.get(other) == before.trays.get(other)
+    }
+    and identical(after.pieces, before.pieces)
+    and identical(after.yields, before.yields)
+}
+
 pub fn Week.new(take yields: Yields) -> Week { Week { yields } }
 
 pub fn Week.can_supply(self, id: PieceId, tray: Tray) -> Bool {
@@ -75,9 +86,9 @@ pub fn Week.share_tray(edit self, id: TrayId, shares: [Share]) {
       and total(shares) <= tray.weight
       and shares.all(share => (old self).can_supply(share.piece, tray)))
   claim if fails { identical(self, old self) }
-  claim if succeeds { @trays.get(id) is some(tray) and tray.shares == shares }
-  claim identical(@pieces, old @pieces)
-  claim every other: TrayId { other == id or @trays.get(other) == (old @trays).get(other) }
+  claim if succeeds {
+    only_tray_changed(old self, self, id, Tray { ..old @trays[id], shares })
+  }
 
   tray = @trays.get(id) else fail Refusal.gone
   if shares.first_where(share => not @can_supply(share.piece, tray)) is some(wrong) {
@@ -94,8 +105,10 @@ pub fn Week.match_tray(edit self, id: TrayId, piece: PieceId) {
   claim succeeds == ((old @trays).get(id) is some(tray) and (old self).can_supply(piece, tray))
   claim if fails { identical(self, old self) }
   claim if succeeds { @trays.get(id) is some(tray) and tray.only_source() == piece }
-  claim identical(@pieces, old @pieces)
-  claim every other: TrayId { other == id or @trays.get(other) == (old @trays).get(other) }
+  claim if succeeds and (old @trays).get(id) is some(tray) {
+    whole = Share { piece, grams: tray.weight }
+    only_tray_changed(old self, self, id, Tray { ..tray, shares: [whole] })
+  }
 
   grams = @trays.get(id)?.weight else fail Refusal.gone
   @share_tray(id, [Share { piece, grams }])
