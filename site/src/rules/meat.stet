@@ -32,10 +32,15 @@ pub fn Tray.share_of(self, piece: PieceId) -> Int {
 
 // The piece that the whole tray came from, if there's just one.
 pub fn Tray.only_source(self) -> PieceId? {
+  claim every piece: PieceId {
+    (result == piece) == (@shares == [Share { piece, grams: @weight }])
+  }
+
   if @shares.size == 1 and @shares[0].grams == @weight { @shares[0].piece } else { none }
 }
 
 pub fn Tray.drop_share(edit self, piece: PieceId) {
+  claim self == Tray { ..old self, shares: (old @shares).filter(share => share.piece != piece) }
   claim @shares.sum(share => share.grams) <= (old @shares).sum(share => share.grams)
   claim every share in @shares { share.piece != piece and (old @shares).has(share) }
 

@@ -32,6 +32,15 @@ fn is_possible(yields: Yields, pieces: Map<PieceId, Piece>, id: PieceId, tray: T
     and yields.allows(primal, cut)
 }
 
+// This spells out the table's meaning, so that the corrections' claims don't just trust `allows`.
+spec fn can_yield(yields: Yields, primal: Text?, cut: Text?) -> Bool {
+  primal is some(source)
+    and cut is some(wanted)
+    and yields.cuts.has(wanted)
+    and yields.primals.get(source) is some(row)
+    and row.cuts.has(wanted)
+}
+
 pub type Refusal =
   | cannot_yield(piece: PieceId, tray: TrayId)
   | breaks_match(piece: PieceId, tray: TrayId)
@@ -47,6 +56,17 @@ spec fn only_tray_changed(before: Week, after: Week, id: TrayId, tray: Tray) -> 
       other == id or after.trays.get(other) == before.trays.get(other)
     }
     and identical(after.pieces, before.pieces)
+    and identical(after.yields, before.yields)
+}
+
+// The same, for the piece `id`.
+spec fn only_piece_changed(before: Week, after: Week, id: PieceId, piece: Piece) -> Bool {
+  after.pieces.get(id) == piece
+    and after.pieces.keys() == before.pieces.keys()
+    and every other: PieceId {
+      other == id or after.pieces.get(other) == before.pieces.get(other)
+    }
+    and identical(after.trays, before.trays)
     and identical(after.yields, before.yields)
 }
 
@@ -117,6 +137,18 @@ pub fn Week.match_tray(edit self, id: TrayId, piece: PieceId) {
 pub type Waste = bone | fat
 
 pub fn Week.weigh_waste(edit self, id: PieceId, waste: Waste, grams: Grams?) {
+  claim succeeds == (old @pieces).has(id)
+  claim if fails { identical(self, old self) }
+  claim if (old @pieces).get(id) is some(piece) {
+    weighed = if waste == :bone {
+      Piece { ..piece, bone: grams }
+    } else {
+      Piece { ..piece, fat: grams }
+    }
+
+    only_piece_changed(old self, self, id, weighed)
+  }
+
   edit piece = @pieces.get(id) else fail Refusal.gone
   match waste {
     :bone => piece.bone = grams
@@ -125,6 +157,12 @@ pub fn Week.weigh_waste(edit self, id: PieceId, waste: Waste, grams: Grams?) {
 }
 
 pub fn Week.reweigh_piece(edit self, id: PieceId, weight: Weight) {
+  claim succeeds == (old @pieces).has(id)
+  claim if fails { identical(self, old self) }
+  claim if succeeds {
+    only_piece_changed(old self, self, id, Piece { ..old @pieces[id], weight })
+  }
+
   edit piece = @pieces.get(id) else fail Refusal.gone
   piece.weight = weight
 }
@@ -132,7 +170,18 @@ pub fn Week.reweigh_piece(edit self, id: PieceId, weight: Weight) {
 // A tray that came from one piece still does. One that's shared keeps its shares, since only the
 // butcher knows which of them was wrong.
 pub fn Week.reweigh_tray(edit self, id: TrayId, weight: Weight) {
+  claim succeeds
+    == ((old @trays).get(id) is some(tray)
+      and (tray.only_source() is not none or total(tray.shares) <= weight))
   claim if fails { identical(self, old self) }
+  claim if succeeds and (old @trays).get(id) is some(tray) {
+    if tray.only_source() is some(piece) {
+      whole = Share { piece, grams: weight }
+      only_tray_changed(old self, self, id, Tray { ..tray, weight, shares: [whole] })
+    } else {
+      only_tray_changed(old self, self, id, Tray { ..tray, weight })
+    }
+  }
 
   tray = @trays.get(id) else fail Refusal.gone
   var shares = copy tray.shares
@@ -143,7 +192,17 @@ pub fn Week.reweigh_tray(edit self, id: TrayId, weight: Weight) {
 }
 
 pub fn Week.set_primal(edit self, id: PieceId, primal: Text?) {
+  spec yields_its_trays = every _, tray in old @trays {
+    every share in tray.shares {
+      share.piece != id or can_yield(old @yields, primal, tray.cut)
+    }
+  }
+
+  claim succeeds == ((old @pieces).has(id) and yields_its_trays)
   claim if fails { identical(self, old self) }
+  claim if succeeds {
+    only_piece_changed(old self, self, id, Piece { ..old @pieces[id], primal })
+  }
 
   var pieces = copy @pieces
   edit piece = pieces.get(id) else fail Refusal.gone
@@ -153,7 +212,15 @@ pub fn Week.set_primal(edit self, id: PieceId, primal: Text?) {
 }
 
 pub fn Week.set_cut(edit self, id: TrayId, cut: Text?) {
+  claim succeeds
+    == ((old @trays).get(id) is some(tray) and every share in tray.shares {
+      can_yield(old @yields, (old @pieces)[share.piece].primal, cut)
+    })
+
   claim if fails { identical(self, old self) }
+  claim if succeeds {
+    only_tray_changed(old self, self, id, Tray { ..old @trays[id], cut })
+  }
 
   var trays = copy @trays
   edit tray = trays.get(id) else fail Refusal.gone
@@ -162,8 +229,18 @@ pub fn Week.set_cut(edit self, id: TrayId, cut: Text?) {
   @trays = trays
 }
 
+// Every match that's been made would still be allowed by this table.
+pub spec fn Week.fits(self, yields: Yields) -> Bool {
+  every _, tray in @trays {
+    every share in tray.shares { can_yield(yields, @pieces[share.piece].primal, tray.cut) }
+  }
+}
+
 pub fn Week.set_yields(edit self, take yields: Yields) {
+  claim succeeds == (old self).fits(old yields)
   claim if fails { identical(self, old self) }
+  claim if succeeds { identical(@yields, old yields) }
+  claim identical(@pieces, old @pieces) and identical(@trays, old @trays)
 
   check_matches(yields, @pieces, @trays)
   @yields = yields
@@ -181,6 +258,18 @@ fn check_matches(yields: Yields, pieces: Map<PieceId, Piece>, trays: Map<TrayId,
 
 // Whatever was put down to the piece is left to be placed again.
 pub fn Week.remove_piece(edit self, id: PieceId) {
+  claim @pieces.keys() == (old @pieces).keys().filter(other => other != id)
+  claim every other: PieceId {
+    other == id or @pieces.get(other) == (old @pieces).get(other)
+  }
+
+  claim @trays.keys() == (old @trays).keys()
+  claim every tray_id, tray in old @trays {
+    @trays.get(tray_id) == Tray { ..tray, shares: tray.shares.filter(share => share.piece != id) }
+  }
+
+  claim identical(@yields, old @yields)
+
   for _, edit tray in @trays { tray.drop_share(id) }
   prove every _, tray in @trays {
     every share in tray.shares {
@@ -191,4 +280,10 @@ pub fn Week.remove_piece(edit self, id: PieceId) {
   @pieces.retain((other, _) => other != id)
 }
 
-pub fn Week.remove_tray(edit self, id: TrayId) { @trays.retain((other, _) => other != id) }
+pub fn Week.remove_tray(edit self, id: TrayId) {
+  claim @trays.keys() == (old @trays).keys().filter(other => other != id)
+  claim every other: TrayId { other == id or @trays.get(other) == (old @trays).get(other) }
+  claim identical(@pieces, old @pieces) and identical(@yields, old @yields)
+
+  @trays.retain((other, _) => other != id)
+}
