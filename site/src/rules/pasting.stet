@@ -2,7 +2,7 @@
 
 import unicode
 import ./lines { Line, Unread }
-import ./meat { Piece }
+import ./meat { Piece, Tray }
 import ./names
 import ./week { Week }
 import ./yields { Yields }
@@ -18,6 +18,7 @@ pub fn scan(paper: Paper, pasted: Str, yields: Yields) -> Reading {
   // No line is dropped unseen.
   claim result.entries.size + result.skipped.size
     == pasted.lines().count(text => not is_blank(text))
+  claim every text in pasted.lines() { is_blank(text) or accounts_for(result, text) }
 
   glossary = glossary_for(paper, yields)
   var reading = Reading {}
@@ -34,6 +35,15 @@ pub fn scan(paper: Paper, pasted: Str, yields: Yields) -> Reading {
   reading
 }
 
+// The line is there as it was read, or else it's kept word for word.
+spec fn accounts_for(reading: Reading, text: Str) -> Bool {
+  if lines.parse(text) returns line {
+    any entry in reading.entries { entry.line == line }
+  } else {
+    any skipped in reading.skipped { skipped.text == text }
+  }
+}
+
 fn is_blank(text: Str) -> Bool { unicode.trim(text).is_empty() }
 
 pub fn glossary_for(paper: Paper, yields: Yields) -> names.Glossary {
@@ -43,7 +53,35 @@ pub fn glossary_for(paper: Paper, yields: Yields) -> names.Glossary {
   }
 }
 
+spec fn as_piece(entry: Entry) -> Piece {
+  Piece {
+    label: entry.line.label,
+    primal: entry.row,
+    weight: entry.line.weight,
+    bone: none,
+    fat: none,
+  }
+}
+
+spec fn as_tray(entry: Entry) -> Tray {
+  Tray { label: entry.line.label, cut: entry.row, weight: entry.line.weight, shares: [] }
+}
+
 pub fn add(edit week: Week, paper: Paper, entries: [Entry]) {
+  claim if paper == :docket {
+    week.pieces.values() == (old week).pieces.values() + entries.map(entry => as_piece(entry))
+      and identical(week.trays, (old week).trays)
+  }
+
+  claim if paper == :sheet {
+    week.trays.values() == (old week).trays.values() + entries.map(entry => as_tray(entry))
+      and identical(week.pieces, (old week).pieces)
+  }
+
+  claim every id, piece in (old week).pieces { week.pieces.get(id) == piece }
+  claim every id, tray in (old week).trays { week.trays.get(id) == tray }
+  claim identical(week.yields, (old week).yields)
+
   for entry in entries {
     (label, weight) = (entry.line.label, entry.line.weight)
     match paper {

@@ -21,4 +21,6 @@ test "a repeat has the same label and weight, on the same paper" {
   expect is_repeat(small_week(), :docket, Line { label: "Rump", weight: 6000 })
   expect not is_repeat(small_week(), :docket, Line { label: "Rump", weight: 6001 })
   expect not is_repeat(small_week(), :sheet, Line { label: "Rump", weight: 6000 })
+  expect is_repeat(small_week(), :sheet, Line { label: "Mince", weight: 2000 })
+  expect not is_repeat(small_week(), :sheet, Line { label: "Mince", weight: 3500 })
 }

@@ -86,6 +86,8 @@ pub fn Week.can_supply(self, id: PieceId, tray: Tray) -> Bool {
 pub fn Week.add_piece(edit self, take piece: Piece) {
   claim @pieces.size == old @pieces.size + 1
   claim every id, other in old @pieces { @pieces.get(id) == other }
+  claim @pieces.values() == (old @pieces).values() + [old piece]
+  claim identical(@trays, old @trays) and identical(@yields, old @yields)
 
   @pieces[@next_piece] = piece
   @next_piece += 1
@@ -94,6 +96,8 @@ pub fn Week.add_piece(edit self, take piece: Piece) {
 pub fn Week.add_tray(edit self, label: Str, cut: Text?, weight: Weight) {
   claim @trays.size == old @trays.size + 1
   claim every id, other in old @trays { @trays.get(id) == other }
+  claim @trays.values() == (old @trays).values() + [Tray { label, cut, weight, shares: [] }]
+  claim identical(@pieces, old @pieces) and identical(@yields, old @yields)
 
   @trays[@next_tray] = Tray { label, cut, weight }
   @next_tray += 1
