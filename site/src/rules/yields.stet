@@ -27,9 +27,22 @@ pub fn Yields.add_primal(edit self, name: Str) {
 
 pub fn Yields.add_cut(edit self, name: Str) { @cuts[new_name(name, @cuts.keys())] = Cut {} }
 
-pub fn Yields.remove_primal(edit self, name: Str) { @primals.retain((other, _) => other != name) }
+pub fn Yields.remove_primal(edit self, name: Str) {
+  claim not @primals.has(name) and identical(@cuts, old @cuts)
+  claim every other: Text {
+    other == name or @primals.get(other) == (old @primals).get(other)
+  }
+
+  @primals.retain((other, _) => other != name)
+}
 
 pub fn Yields.remove_cut(edit self, name: Str) {
+  claim not @cuts.has(name) and @primals.keys() == (old @primals).keys()
+  claim every other: Text { other == name or @cuts.get(other) == (old @cuts).get(other) }
+  claim every primal, row in old @primals {
+    @primals.get(primal) == Primal { ..row, cuts: row.cuts.filter(other => other != name) }
+  }
+
   @cuts.retain((other, _) => other != name)
   for _, edit primal in @primals { primal.cuts.retain(other => other != name) }
 }
