@@ -20,6 +20,20 @@ pub type Ticket {
   claim @cuts == @lines.sum(line => line.grams)
   claim @waste == (@piece.bone else 0) + (@piece.fat else 0)
 
+// A ticket has one line for each tray that its piece gave to, in the order of the sheet.
+spec fn lists_its_trays(week: Week, ticket: Ticket) -> Bool {
+  ticket.lines.map(line => line.tray)
+      == week.trays.keys().filter(id => given_by(ticket.id, week.trays[id].shares) > 0)
+    and every line in ticket.lines { describes_its_tray(week, ticket.id, line) }
+}
+
+spec fn describes_its_tray(week: Week, piece: PieceId, line: CutLine) -> Bool {
+  week.trays.get(line.tray) is some(tray)
+    and line.label == tray.label
+    and line.grams == given_by(piece, tray.shares)
+    and line.is_part == (line.grams < tray.weight)
+}
+
 pub fn for_week(week: Week) -> List<Ticket> {
   claim result.size == week.pieces.size
   claim every at, ticket in result {
@@ -29,6 +43,8 @@ pub fn for_week(week: Week) -> List<Ticket> {
   claim every ticket in result {
     ticket.cuts == week.trays.values().sum(tray => given_by(ticket.id, tray.shares))
   }
+
+  claim every ticket in result { lists_its_trays(week, ticket) }
 
   // No gram of a tray is on two tickets, and none that's been placed is left off them.
   claim result.sum(ticket => ticket.cuts) == week.trays.values().sum(tray => placed(tray.shares))
@@ -40,14 +56,20 @@ pub fn for_week(week: Week) -> List<Ticket> {
 fn for_piece(week: Week, id: PieceId, piece: Piece) -> Ticket {
   claim result.id == id and result.piece == piece
   claim result.cuts == week.trays.values().sum(tray => given_by(id, tray.shares))
+  claim lists_its_trays(week, result)
 
   var lines = List<CutLine>()
   for at in 0..week.trays.size {
     invariant lines.sum(line => line.grams)
       == week.trays.values()[..at].sum(tray => given_by(id, tray.shares))
+    invariant lines.map(line => line.tray)
+      == week.trays.keys()[..at].filter(tray => given_by(id, week.trays[tray].shares) > 0)
+    invariant every line in lines { describes_its_tray(week, id, line) }
 
     (tray_id, tray) = (week.trays.key_at(at), week.trays.value_at(at))
     grams = tray.share_of(id)
+    prove grams == given_by(id, tray.shares) and grams >= 0
+    prove week.trays[tray_id] == tray
     if grams != 0 {
       lines.push(CutLine { tray: tray_id, label: tray.label, grams, is_part: grams < tray.weight })
     }
@@ -62,6 +84,17 @@ fn for_piece(week: Week, id: PieceId, piece: Piece) -> Ticket {
 pub data Totals { delivered: Int, trays: Int, waste: Int, missing: Int }
 
 pub fn totals(week: Week) -> Totals {
+  spec shown = for_week(week)
+  spec unplaced = week.trays.values().sum(tray => tray.weight - placed(tray.shares))
+
+  claim result.delivered == shown.sum(ticket => ticket.piece.weight)
+  claim result.trays == shown.sum(ticket => ticket.cuts) + unplaced
+  claim result.waste == shown.sum(ticket => ticket.waste)
+  claim result.missing == result.delivered - result.trays - result.waste
+
+  // A tray that's on no ticket yet makes the tickets' feet too large, but isn't missing.
+  claim result.missing == shown.sum(ticket => ticket.unexplained) - unplaced
+
   pieces = week.pieces.values()
   delivered = pieces.sum(piece => piece.weight)
   trays = week.trays.values().sum(tray => tray.weight)
