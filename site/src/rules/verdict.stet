@@ -1,6 +1,7 @@
 // The answer to the butcher's question: is the shortfall a little everywhere, or all in one place?
 
-import ./meat { PieceId }
+import ./counting { placed }
+import ./meat { PieceId, Tray }
 import ./tickets { Ticket }
 import ./week { Week }
 
@@ -16,13 +17,30 @@ spec fn is_over(ticket: Ticket, allowance: Allowance) -> Bool {
   ticket.unexplained * 1000 > ticket.piece.weight * allowance.units
 }
 
+spec fn is_weighed(ticket: Ticket) -> Bool {
+  ticket.piece.bone is not none and ticket.piece.fat is not none
+}
+
+// Its bone and fat are in, and so is the cutting sheet, where no tray that's waiting could be its.
+spec fn is_complete(week: Week, ticket: Ticket) -> Bool {
+  is_weighed(ticket) and not week.trays.is_empty() and every _, tray in week.trays {
+    placed(tray.shares) == tray.weight
+      or (tray.cut is not none
+        and ticket.piece.primal is not none
+        and not week.can_supply(ticket.id, tray))
+  }
+}
+
 pub fn standing(week: Week, ticket: Ticket, allowance: Allowance) -> Standing {
   // A negative figure is always flagged, however small it is and whatever is left to do.
   claim (result == :overdrawn) == (ticket.unexplained < 0)
   claim if result is :high | :fine { (result == :high) == is_over(ticket, allowance) }
+  claim (result == :high) == (is_complete(week, ticket) and is_over(ticket, allowance))
+  claim (result == :fine)
+    == (is_complete(week, ticket) and ticket.unexplained >= 0 and not is_over(ticket, allowance))
 
   if ticket.unexplained < 0 { return :overdrawn }
-  if lacks_waste(ticket) or may_gain_a_tray(week, ticket.id) { return :unfinished }
+  if lacks_waste(ticket) or may_gain_a_tray(week, ticket) { return :unfinished }
   if ticket.unexplained > allowed_grams(ticket, allowance) { :high } else { :fine }
 }
 
@@ -32,11 +50,14 @@ pub fn allowed_grams(ticket: Ticket, allowance: Allowance) -> Int {
 
 fn lacks_waste(ticket: Ticket) -> Bool { ticket.piece.bone is none or ticket.piece.fat is none }
 
-fn may_gain_a_tray(week: Week, piece: PieceId) -> Bool {
+fn may_gain_a_tray(week: Week, ticket: Ticket) -> Bool {
   week.trays.is_empty()
-    or week.trays.any(
-      (_, tray) => tray.unplaced() > 0 and (tray.cut is none or week.can_supply(piece, tray))
-    )
+    or week.trays.any((_, tray) => tray.unplaced() > 0 and may_belong_to(week, tray, ticket))
+}
+
+// Until both the cut and the primal are chosen, the table can't rule a tray out.
+fn may_belong_to(week: Week, tray: Tray, ticket: Ticket) -> Bool {
+  tray.cut is none or ticket.piece.primal is none or week.can_supply(ticket.id, tray)
 }
 
 pub type Verdict =
@@ -67,15 +88,39 @@ spec fn blamed(found: Verdict) -> [PieceId] {
 spec fn is_finished(week: Week, all: [Ticket]) -> Bool {
   not all.is_empty()
     and not week.trays.is_empty()
-    and every _, tray in week.trays { tray.unplaced() <= 0 }
-    and every ticket in all {
-      ticket.unexplained >= 0 and ticket.piece.bone is not none and ticket.piece.fat is not none
-    }
+    and every _, tray in week.trays { placed(tray.shares) == tray.weight }
+    and every ticket in all { ticket.unexplained >= 0 and is_weighed(ticket) }
+}
+
+// So the finding never says where the weight went while a ticket is stamped as not finished.
+pub proof fn finished_week_has_finished_tickets(week: Week, all: [Ticket]) {
+  require is_finished(week, all)
+  claim every ticket in all { is_complete(week, ticket) }
 }
 
 pub fn for_week(week: Week, allowance: Allowance) -> Verdict {
   spec shown = tickets.for_week(week)
   spec over = shown.filter(ticket => is_over(ticket, allowance))
+
+  spec overdrawn = shown.filter(ticket => ticket.unexplained < 0)
+  spec unweighed = shown.filter(ticket => not is_weighed(ticket))
+  spec waiting = week.trays.values().count(tray => placed(tray.shares) < tray.weight)
+  spec is_under_way = not shown.is_empty() and overdrawn.is_empty() and not week.trays.is_empty()
+
+  // An overdrawn ticket is reported whatever is left to do, and otherwise the next job is.
+  claim (result is :overdrawn(_)) == not overdrawn.is_empty()
+  claim (result == :no_pieces) == week.pieces.is_empty()
+  claim (result == :no_trays)
+    == (not shown.is_empty() and overdrawn.is_empty() and week.trays.is_empty())
+  claim (result is :trays_to_place(_, _)) == (is_under_way and waiting > 0)
+  claim (result is :waste_to_weigh(_))
+    == (is_under_way and waiting == 0 and not unweighed.is_empty())
+
+  claim if result is :overdrawn(pieces) { pieces == overdrawn.map(ticket => ticket.id) }
+  claim if result is :waste_to_weigh(pieces) { pieces == unweighed.map(ticket => ticket.id) }
+  claim if result is :trays_to_place(count, grams) {
+    count == waiting and grams == week.trays.values().sum(tray => tray.weight - placed(tray.shares))
+  }
 
   // A piece is blamed only if its ticket is stamped as over the allowance.
   claim every ticket in shown {
@@ -103,10 +148,19 @@ pub fn for_week(week: Week, allowance: Allowance) -> Verdict {
 fn whats_in_the_way(week: Week, all: [Ticket]) -> Verdict? {
   claim if result is some(found) { blamed(found).is_empty() and found is not :spread(_) }
   claim (result is none) == is_finished(week, all)
+  claim if result is some(:trays_to_place(count, grams)) {
+    count == week.trays.values().count(tray => placed(tray.shares) < tray.weight)
+      and grams == week.trays.values().sum(tray => tray.weight - placed(tray.shares))
+  }
 
   overdrawn = all.filter(ticket => ticket.unexplained < 0)
   unplaced = week.trays.values().map(tray => tray.unplaced()).filter(grams => grams > 0)
   unweighed = all.filter(ticket => lacks_waste(ticket))
+  prove week.trays.values().map(tray => tray.unplaced())
+    == week.trays.values().map(tray => tray.weight - placed(tray.shares))
+  prove every tray in week.trays.values() { placed(tray.shares) <= tray.weight }
+  prove unplaced.size == week.trays.values().count(tray => placed(tray.shares) < tray.weight)
+  prove unplaced.sum() == week.trays.values().sum(tray => tray.weight - placed(tray.shares))
 
   if all.is_empty() { return :no_pieces }
   if not overdrawn.is_empty() { return :overdrawn(ids(overdrawn)) }

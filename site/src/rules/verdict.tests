@@ -82,3 +82,24 @@ test "the finding's words agree with the tickets' stamps" (losses: Losses) {
   expect headline.contains("one rump") == (named.size == 1)
   expect stamped.size >= 2 or not headline.contains("several")
 }
+
+test "a waiting tray holds up only the tickets that it could belong to" {
+  var week = losing([(6000, 60), (6000, 900)])
+  week.set_primal(1, "Side")
+  week.add_tray("Joints", "Rolled brisket", 800)
+  expect standings(week) == [:fine, :unfinished]
+
+  week.set_cut(2, none)
+  expect standings(week) == [:unfinished, :unfinished]
+}
+
+test "a piece whose primal isn't chosen yet isn't over the allowance while a tray waits" {
+  var week = losing([(6000, 60)])
+  week.add_piece(Piece { label: "LMC", primal: none, weight: 9000, bone: 0, fat: 400 })
+  week.add_tray("Braising", "Braising steak", 8500)
+  expect standings(week) == [:fine, :unfinished]
+
+  week.set_primal(1, "Chuck")
+  week.match_tray(1, 1)
+  expect standings(week) == [:fine, :fine]
+}
