@@ -98,10 +98,41 @@ pub proof fn finished_week_has_finished_tickets(week: Week, all: [Ticket]) {
   claim every ticket in all { is_complete(week, ticket) }
 }
 
+// It lost at least twice as much per kilo as all the other pieces did together.
+spec fn is_twice_as_bad(ticket: Ticket, all_lost: Int, all_delivered: Int) -> Bool {
+  (others_lost, others_delivered) =
+    (all_lost - ticket.unexplained, all_delivered - ticket.piece.weight)
+  ticket.unexplained * others_delivered >= 2 * others_lost * ticket.piece.weight
+}
+
+// The finding for a finished week, with the pieces that it names and its figures.
+spec fn says_where_it_went(found: Verdict, all: [Ticket], allowance: Allowance) -> Bool {
+  missing = all.sum(ticket => ticket.unexplained)
+  if missing == 0 { return found == :nothing_missing }
+
+  delivered = all.sum(ticket => ticket.piece.weight)
+  over = all.filter(ticket => is_over(ticket, allowance))
+  worst = over.filter(ticket => is_twice_as_bad(ticket, missing, delivered))
+  in_worst = worst.sum(ticket => ticket.unexplained)
+  if in_worst > missing - in_worst {
+    return found is :mostly_in(pieces, grams, of_all)
+      and pieces == worst.map(ticket => ticket.id)
+      and grams == in_worst
+      and of_all == missing
+  }
+
+  match found {
+    :a_little_everywhere => over.is_empty()
+    :only_one_over(piece, grams, of_all) =>
+      over is [only] and piece == only.id and grams == only.unexplained and of_all == missing
+    :spread(pieces) => over.size >= 2 and pieces == over.map(ticket => ticket.id)
+    else => false
+  }
+}
+
 pub fn for_week(week: Week, allowance: Allowance) -> Verdict {
   spec shown = tickets.for_week(week)
   spec over = shown.filter(ticket => is_over(ticket, allowance))
-
   spec overdrawn = shown.filter(ticket => ticket.unexplained < 0)
   spec unweighed = shown.filter(ticket => not is_weighed(ticket))
   spec waiting = week.trays.values().count(tray => placed(tray.shares) < tray.weight)
@@ -135,6 +166,19 @@ pub fn for_week(week: Week, allowance: Allowance) -> Verdict {
     == (is_finished(week, shown)
       and shown.sum(ticket => ticket.unexplained) > 0
       and every ticket in shown { not is_over(ticket, allowance) })
+
+  claim if is_finished(week, shown) { says_where_it_went(result, shown, allowance) }
+  claim if not is_finished(week, shown) { blamed(result).is_empty() and result != :nothing_missing }
+
+  // The finding's whole is the "Missing" that's printed under it, and its part is never more.
+  claim if result is :mostly_in(_, grams, of_all) | :only_one_over(_, grams, of_all) {
+    of_all == tickets.totals(week).missing and 0 < grams <= of_all
+  }
+
+  // A gain in one piece never passes for "nothing missing" from another.
+  claim if result == :nothing_missing {
+    every ticket in shown { ticket.unexplained == 0 }
+  }
 
   all = tickets.for_week(week)
   prove every i in 0..all.size {
@@ -172,6 +216,11 @@ fn whats_in_the_way(week: Week, all: [Ticket]) -> Verdict? {
 
 fn where_it_went(all: [Ticket], allowance: Allowance) -> Verdict {
   proved require every ticket in all { ticket.unexplained >= 0 }
+  claim says_where_it_went(result, all, allowance)
+  claim if result is :mostly_in(_, grams, of_all) | :only_one_over(_, grams, of_all) {
+    of_all == all.sum(ticket => ticket.unexplained) and 0 < grams <= of_all
+  }
+
   claim every id in blamed(result) {
     any ticket in all { ticket.id == id and is_over(ticket, allowance) }
   }
@@ -191,6 +240,7 @@ fn where_it_went(all: [Ticket], allowance: Allowance) -> Verdict {
   high = all.filter(ticket => ticket.unexplained > allowed_grams(ticket, allowance))
   prove high == all.filter(ticket => is_over(ticket, allowance))
   worst = high.filter(ticket => loses_twice_as_fast(ticket, missing, delivered))
+  prove worst == high.filter(ticket => is_twice_as_bad(ticket, missing, delivered))
   in_worst = worst.sum(ticket => ticket.unexplained)
   if in_worst * 2 > missing { return :mostly_in(ids(worst), in_worst, missing) }
 
@@ -203,6 +253,8 @@ fn where_it_went(all: [Ticket], allowance: Allowance) -> Verdict {
 
 // This compares a piece with all the others, kilo for kilo, so a side isn't blamed for being big.
 fn loses_twice_as_fast(ticket: Ticket, missing: Int, delivered: Int) -> Bool {
+  claim result == is_twice_as_bad(ticket, missing, delivered)
+
   (lost, weight) = (ticket.unexplained, ticket.piece.weight)
   lost * (delivered - weight) >= 2 * (missing - lost) * weight
 }

@@ -1,5 +1,5 @@
 import ./beef
-import ./meat { Piece, letter }
+import ./meat { Piece, Share, letter }
 import ./wording
 
 // A finished week, from each piece's delivered and unexplained grams.
@@ -102,4 +102,39 @@ test "a piece whose primal isn't chosen yet isn't over the allowance while a tra
   week.set_primal(1, "Chuck")
   week.match_tray(1, 1)
   expect standings(week) == [:fine, :fine]
+}
+
+test "a piece that loses exactly twice as much per kilo holds most of it" {
+  expect for_week(losing([(6000, 400), (6000, 200)]), 2.0) == :mostly_in([0], 400, 600)
+  expect for_week(losing([(6000, 399), (6000, 200)]), 2.0) == :spread([0, 1])
+}
+
+fn words_for(week: Week) -> Text {
+  (headline, detail) = wording.finding(for_week(week, 2.0), week)
+  "{headline}. {detail}"
+}
+
+test "the finding says all of it only when the other pieces lost nothing" {
+  expect words_for(losing([(6000, 500), (9000, 0), (6000, 600), (9000, 0)]))
+    == "All of it is in 2 pieces. 1.100 kg of the missing 1.100 kg went from A (Rump) and C (Rump)."
+  expect words_for(losing([(6000, 500), (9000, 1), (6000, 600), (9000, 0)]))
+    == "Most of it is in 2 pieces. 1.100 kg of the missing 1.101 kg went from A (Rump) and C (Rump)."
+}
+
+test "the finding gives the most pressing thing that's left, with its pieces or figures" {
+  var week = losing([(6000, 60), (6000, 900), (6000, 10)])
+  week.weigh_waste(0, :bone, none)
+  week.weigh_waste(1, :fat, none)
+  expect words_for(week)
+    == "Bone and fat to enter. Fill in the tickets for A and B, with 0 where there was none."
+
+  week.add_tray("Mince", "Mince", 800)
+  week.add_tray("Burgers", "Burgers", 300)
+  week.share_tray(3, [Share { piece: 1, grams: 799 }])
+  expect words_for(week)
+    == "2 trays still to place. The bars and tickets show 0.301 kg too much until the cutting sheet is done."
+
+  week.share_tray(4, [Share { piece: 0, grams: 61 }, Share { piece: 2, grams: 11 }])
+  expect words_for(week)
+    == "More came out than went in. Cuts and waste outweigh A (Rump) and C (Rump). Look for a wrong match or a wrong weight."
 }
