@@ -83,15 +83,26 @@ fn sources_in_lot(week: Week, tray: Tray) -> List<PieceId> {
   sources(week, tray).filter(piece => lots_in(week.pieces[piece].label).any(lot => lots.has(lot)))
 }
 
+const lot_words: List<Text> = ["#", "lot", "tag", "batch"]
+const joining_marks = ascii_set("-.")
+
+// Taken for a lot, one of these would make "lot number 7" a sure match for "lot number 8".
+const filler_words: List<Text> = ["no", "nr", "num", "number", "code", "ref", "id"]
+
 // A lot number follows "#", "lot", "tag" or "batch", or else it's four or more digits.
 fn lots_in(label: Str) -> List<Text> {
   spaced = label.lower_ascii().replace("#", " # ")
   var lots = List<Text>(), is_announced = false
   for word in spaced.words() {
-    announces = word is "#" | "lot" | "tag" | "batch" or (is_announced and word == "no")
+    // The number may touch the word before it, as in "lot7" or "lot no.7".
+    digits_at = word.bytes.find_where(byte => byte.is_digit()) else word.size
+    (letters, number) = (word[..digits_at].trim_chars(joining_marks), word[digits_at..])
+    announces = lot_words.has(letters) or (is_announced and filler_words.has(letters))
     is_long_number = word.size >= 4 and word.bytes.all(byte => byte.is_digit())
+
+    if announces and not number.is_empty() { lots.push(number) }
     if (is_announced and not announces) or is_long_number { lots.push(word) }
-    is_announced = announces
+    is_announced = announces and number.is_empty()
   }
 
   lots

@@ -28,6 +28,28 @@ test "a tray from another lot is only a guess, even with one source" {
   expect in_order(week) == [:from(0, :other_lot)]
 }
 
+test "the word \"number\" isn't a lot that a tray and a piece have in common" {
+  week = pasted(
+    "Rump lot number 7 6kg\nRump #8 5kg",
+    "rump steak lot number 8 2kg\nrump steak lot number 9 2kg",
+  )
+  expect in_order(week) == [:from(1, :same_lot), :from(0, :other_lot)]
+}
+
+test "a lot is the same, or differs, however it's announced" {
+  announced = "{each("lot", "Tag", "BATCH")}{each(" ", "", "-", " #", " no ", " No.", " number ", " nr. ", " code ", " ref: ")}"
+  week = pasted(
+    "Rump {announced}7 6kg",
+    "picanha {announced}7 1kg\npicanha #7 1kg\npicanha {announced}8 1kg",
+  )
+  expect in_order(week) == [:from(0, :same_lot), :from(0, :same_lot), :from(0, :other_lot)]
+}
+
+test "a size, a count or a short number isn't a lot" {
+  expect lots_in(each("Mince 16 x 1000g", "Rump 447", "Rump no 2", "Rump no.2", "tagine4 mix"))
+    .is_empty()
+}
+
 test "guesses stay with one piece until it's used up" {
   week = pasted("Rump 5kg\nRump 6kg", "rump steak 3kg\npicanha 2kg\nrump steak 2kg")
   expect in_order(week) == [:from(1, :most_left), :from(1, :line_above), :from(0, :most_left)]
