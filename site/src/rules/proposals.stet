@@ -15,12 +15,67 @@ pub table Reason | is_sure: Bool | words: Str {
 
 pub type Proposal = from(piece: PieceId, reason: Reason) | share_it | unknown_cut | no_source
 
+spec fn could_yield(week: Week, tray: Tray) -> [PieceId] {
+  week.pieces.keys().filter(piece => week.can_supply(piece, tray))
+}
+
+spec fn is_in_lot(week: Week, id: PieceId, tray: Tray) -> Bool {
+  week.pieces.get(id) is some(piece)
+    and any lot in lots_in(piece.label) { lots_in(tray.label).has(lot) }
+}
+
+// What the papers say of a tray. This is none if they leave it to a guess.
+spec fn settled(week: Week, tray: Tray) -> Proposal? {
+  opaque
+  cut = tray.cut else return :unknown_cut
+  possible = could_yield(week, tray)
+  match (possible, possible.filter(piece => is_in_lot(week, piece, tray))) {
+    ([], _) => :no_source
+    (_, [only]) => :from(only, :same_lot)
+    ([only], _) if lots_in(tray.label).is_empty() => :from(only, :only_source)
+    ([_, _, ..], _) if week.yields.is_from_trim(cut) => :share_it
+    else => none
+  }
+}
+
+// A guess is never called sure, and leaves the tray's lot only if no piece of that lot will do.
+spec fn is_fair_guess(week: Week, tray: Tray, piece: PieceId, reason: Reason) -> Bool {
+  not reason.is_sure
+    and (reason == :other_lot)
+      == (not lots_in(tray.label).is_empty() and not is_in_lot(week, piece, tray))
+    and week.can_supply(piece, tray)
+    and (is_in_lot(week, piece, tray)
+      or every other in could_yield(week, tray) { not is_in_lot(week, other, tray) })
+}
+
+spec fn is_right(week: Week, id: TrayId, proposal: Proposal) -> Bool {
+  opaque
+  tray = week.trays.get(id) else return false
+  if not tray.shares.is_empty() { return false }
+
+  match settled(week, tray) {
+    some(plain) => proposal == plain
+    none => proposal is :from(piece, reason) and is_fair_guess(week, tray, piece, reason)
+  }
+}
+
 pub fn for_week(week: Week) -> Map<TrayId, Proposal> {
+  claim every id, tray in week.trays { result.has(id) == tray.shares.is_empty() }
+  claim every id, proposal in result { is_right(week, id, proposal) }
+
   var left = Map.of(tickets.for_week(week), ticket => (ticket.id, ticket.unexplained))
   var proposals = Map<TrayId, Proposal>()
 
   // The plain cases go first, so that the guesses know how much of each piece is left.
   for id, tray in week.trays {
+    invariant every other, made in proposals { is_right(week, other, made) }
+    invariant every other, waiting in week.trays {
+      _rest.has(other)
+        or proposals.has(other)
+        or not waiting.shares.is_empty()
+        or settled(week, waiting) is none
+    }
+
     if not tray.shares.is_empty() { continue }
     proposal = without_guessing(week, tray) else continue
     if proposal is :from(piece, _) { left[piece] -= tray.weight }
@@ -29,6 +84,13 @@ pub fn for_week(week: Week) -> Map<TrayId, Proposal> {
 
   var above: PieceId? = none
   for id, tray in week.trays {
+    invariant every other, made in proposals { is_right(week, other, made) }
+    invariant every other, waiting in week.trays {
+      proposals.has(other)
+        or not waiting.shares.is_empty()
+        or (_rest.has(other) and settled(week, waiting) is none)
+    }
+
     if tray.shares.is_empty() and not proposals.has(id) {
       (piece, reason) = guess(week, tray, above, left)
       left[piece] -= tray.weight
@@ -41,6 +103,21 @@ pub fn for_week(week: Week) -> Map<TrayId, Proposal> {
   proposals
 }
 
+// These are the mistakes that the butcher wouldn't catch, since she confirms sure matches unread.
+pub proof fn sure_match_has_no_rival(week: Week, id: TrayId, piece: PieceId, reason: Reason) {
+  require week.trays.has(id) and is_right(week, id, :from(piece, reason)) and reason.is_sure
+
+  spec tray = week.trays[id]
+
+  // A tray that has a lot number doesn't go to a piece without it.
+  claim lots_in(tray.label).is_empty() or is_in_lot(week, piece, tray)
+
+  // If another piece could have yielded it, the lot number tells the two apart.
+  claim every other in could_yield(week, tray) {
+    other == piece or (is_in_lot(week, piece, tray) and not is_in_lot(week, other, tray))
+  }
+}
+
 // Picks out the sure matches, or else the guesses.
 pub fn matches(proposals: Map<TrayId, Proposal>, are_sure: Bool) -> List<(TrayId, PieceId)> {
   proposals.filter_map((tray, proposal) => match proposal {
@@ -50,10 +127,15 @@ pub fn matches(proposals: Map<TrayId, Proposal>, are_sure: Bool) -> List<(TrayId
 }
 
 pub fn sources(week: Week, tray: Tray) -> List<PieceId> {
+  claim result == could_yield(week, tray)
+
   week.pieces.keys().filter(piece => week.can_supply(piece, tray))
 }
 
 fn without_guessing(week: Week, tray: Tray) -> Proposal? {
+  claim result == settled(week, tray)
+  claim if result is some(:from(_, reason)) { reason.is_sure }
+
   possible = sources(week, tray)
   cut = tray.cut else return :unknown_cut
   if possible.is_empty() { return :no_source }
@@ -65,6 +147,8 @@ fn without_guessing(week: Week, tray: Tray) -> Proposal? {
 
 // A sheet is written as the meat is cut, so neighboring trays tend to come from one piece.
 fn guess(week: Week, tray: Tray, above: PieceId?, left: Map<PieceId, Int>) -> (PieceId, Reason) {
+  claim is_fair_guess(week, tray, result.0, result.1)
+
   in_lot = sources_in_lot(week, tray)
   possible = if in_lot.is_empty() { sources(week, tray) } else { copy in_lot }
   roomiest =
@@ -79,6 +163,8 @@ fn guess(week: Week, tray: Tray, above: PieceId?, left: Map<PieceId, Int>) -> (P
 }
 
 fn sources_in_lot(week: Week, tray: Tray) -> List<PieceId> {
+  claim result == could_yield(week, tray).filter(piece => is_in_lot(week, piece, tray))
+
   lots = lots_in(tray.label)
   sources(week, tray).filter(piece => lots_in(week.pieces[piece].label).any(lot => lots.has(lot)))
 }
