@@ -1,7 +1,7 @@
 // Proposes where each unmatched tray came from. A proposal counts for nothing until it's confirmed,
 // and then it goes through the same check as a match that's made by hand.
 
-import ./meat { PieceId, Tray, TrayId }
+import ./meat { PieceId, Share, Tray, TrayId }
 import ./tickets
 import ./week { Week }
 
@@ -27,6 +27,9 @@ spec fn is_in_lot(week: Week, id: PieceId, tray: Tray) -> Bool {
 // What the papers say of a tray. This is none if they leave it to a guess.
 spec fn settled(week: Week, tray: Tray) -> Proposal? {
   opaque
+
+  claim if result is some(:from(piece, _)) { week.can_supply(piece, tray) }
+
   cut = tray.cut else return :unknown_cut
   possible = could_yield(week, tray)
   match (possible, possible.filter(piece => is_in_lot(week, piece, tray))) {
@@ -50,6 +53,11 @@ spec fn is_fair_guess(week: Week, tray: Tray, piece: PieceId, reason: Reason) ->
 
 spec fn is_right(week: Week, id: TrayId, proposal: Proposal) -> Bool {
   opaque
+
+  claim if result and proposal is :from(piece, _) {
+    is_allowed(week, id, piece) and week.trays[id].shares.is_empty()
+  }
+
   tray = week.trays.get(id) else return false
   if not tray.shares.is_empty() { return false }
 
@@ -120,10 +128,68 @@ pub proof fn sure_match_has_no_rival(week: Week, id: TrayId, piece: PieceId, rea
 
 // Picks out the sure matches, or else the guesses.
 pub fn matches(proposals: Map<TrayId, Proposal>, are_sure: Bool) -> List<(TrayId, PieceId)> {
+  claim every (tray, piece) in result {
+    proposals.get(tray) is some(:from(proposed, reason))
+      and proposed == piece
+      and reason.is_sure == are_sure
+  }
+
+  claim every tray, proposal in proposals {
+    if proposal is :from(piece, reason) and reason.is_sure == are_sure { result.has((tray, piece)) }
+  }
+
   proposals.filter_map((tray, proposal) => match proposal {
     :from(piece, reason) if reason.is_sure == are_sure => some((tray, piece))
     else => none
   })
+}
+
+spec fn is_allowed(week: Week, id: TrayId, piece: PieceId) -> Bool {
+  week.trays.get(id) is some(tray) and week.can_supply(piece, tray)
+}
+
+// A tray that was chosen is all put down to its piece, and any other is as it was.
+spec fn is_as_chosen(chosen: [(TrayId, PieceId)], id: TrayId, was: Tray, now: Tray?) -> Bool {
+  if every (tray, _) in chosen { tray != id } { return now == was }
+
+  any (tray, piece) in chosen {
+    tray == id and now == Tray { ..was, shares: [Share { piece, grams: was.weight }] }
+  }
+}
+
+pub fn confirm(edit week: Week, chosen: [(TrayId, PieceId)]) {
+  claim succeeds == every (tray, piece) in chosen { is_allowed(old week, tray, piece) }
+  claim identical(week.pieces, (old week).pieces) and identical(week.yields, (old week).yields)
+  claim week.trays.keys() == (old week).trays.keys()
+  claim if succeeds {
+    every id, was in (old week).trays { is_as_chosen(chosen, id, was, week.trays.get(id)) }
+  }
+
+  for at, (tray, piece) in chosen {
+    invariant identical(week.pieces, (old week).pieces)
+      and identical(week.yields, (old week).yields)
+    invariant week.trays.keys() == (old week).trays.keys()
+    invariant every id, was in (old week).trays {
+      week.trays.get(id) is some(now) and now == Tray { ..was, shares: now.shares }
+    }
+
+    invariant every (done, source) in chosen[..at] { is_allowed(old week, done, source) }
+    invariant every id, was in (old week).trays {
+      is_as_chosen(chosen[..at], id, was, week.trays.get(id))
+    }
+
+    prove is_allowed(week, tray, piece) == is_allowed(old week, tray, piece)
+    week.match_tray(tray, piece)
+  }
+}
+
+// So `confirm` accepts any of a week's proposals, alone or together, and replaces no earlier work.
+pub proof fn can_be_confirmed(week: Week, are_sure: Bool) {
+  claim if for_week(week) returns proposals and matches(proposals, are_sure) returns offered {
+    every (tray, piece) in offered {
+      is_allowed(week, tray, piece) and week.trays[tray].shares.is_empty()
+    }
+  }
 }
 
 pub fn sources(week: Week, tray: Tray) -> List<PieceId> {

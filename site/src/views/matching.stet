@@ -12,9 +12,7 @@ import ./steps
 live proposed = proposals.for_week(desk.week)
 
 fn confirm(matches: [(TrayId, PieceId)]) {
-  desk.change(week => {
-    for (tray, piece) in matches { week.match_tray(tray, piece) }
-  })
+  desk.change(week => proposals.confirm(edit week, matches))
 }
 
 // Both buttons keep their places and widths, so that a double click on one can't land on the other.
