@@ -11,6 +11,19 @@ pub type Split = equally | by_size
 pub fn split(weight: Weight, pieces: [Piece], how: Split) -> List<Int> {
   require not pieces.is_empty()
   claim result.size == pieces.size and result.sum() == weight
+  claim every grams in result { 0 <= grams <= weight }
+
+  // Each share is within a gram of the exact one, so no piece's loss is hidden or made up.
+  spec delivered = pieces.sum(piece => piece.weight)
+  claim if how == :equally {
+    every grams in result { (grams * pieces.size - weight).abs() < pieces.size }
+  }
+
+  claim if how == :by_size {
+    every at, grams in result {
+      (grams * delivered - weight * pieces[at].weight).abs() < delivered
+    }
+  }
 
   sizes = pieces.map(piece => if how == :equally { 1 } else { Int(piece.weight) })
   decimal.split_by_weights(weight, sizes) else panic("every piece weighs something")
