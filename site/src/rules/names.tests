@@ -54,3 +54,38 @@ test "a common name isn't taken for one that looks like it" {
   expect cut_in("beef eye of round", standard) == "Silverside joint"
   expect cut_in("beef chunks", standard) == "Diced beef"
 }
+
+test "every cut's name is still found in capitals, backward or among other words" {
+  glossary = of_cuts(standard)
+  for row, cut in standard.cuts {
+    for name in cut.other_names + [row] {
+      backward = name.words().list().reversed().join(" ")
+      for label in [name.upper_ascii(), backward, "Hereford {name} (aged), lot 4471"] {
+        expect glossary.look_up(label) == row
+      }
+    }
+  }
+}
+
+test "no other meat is taken for beef, on either paper" {
+  meat = each(
+    "pork",
+    "Lambs",
+    "mutton",
+    "hogget",
+    "VEAL",
+    "venison",
+    "goat",
+    "chicken",
+    "turkey",
+    "duck",
+  )
+  (primals, cuts) = (of_primals(standard), of_cuts(standard))
+  for row, _ in standard.primals { expect primals.look_up("{meat} {row}") is none }
+  for row, _ in standard.cuts { expect cuts.look_up("{row}, {meat}") is none }
+}
+
+test "a slip is forgiven in a word of five letters, but not of four" {
+  expect cut_in("mnice", standard) == "Mince"
+  expect cut_in("rupm", standard) is none
+}
