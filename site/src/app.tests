@@ -12,7 +12,7 @@ test "changes are undone and redone, by button or by key" {
   expect tab.value("Fat from C") == "1.000"
   tab.press("ctrl+z")
   expect tab.value("Fat from C") == "0.580"
-  tab.click("Redo")
+  if each(true, false) { tab.click("Redo") } else { tab.press("ctrl+shift+z") }
   tab.reload()
   expect tab.value("Fat from C") == "1.000"
 }

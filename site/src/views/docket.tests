@@ -1,5 +1,5 @@
 import test_tabs { css, open_tab }
-import ./reading { docket_box, enter, open_step, sample_feet, unexplained, was_told }
+import ./reading { docket_box, enter, open_step, paste_week, sample_feet, unexplained, was_told }
 
 with test_tabs
 
@@ -34,7 +34,7 @@ test "a piece can be reweighed, but not to nothing" {
   tab = open_tab("/")
   open_step(tab, "Docket")
   enter(tab, "Weight of C", "5.88")
-  enter(tab, "Weight of C", "0")
+  enter(tab, "Weight of C", each("0", ""))
   expect was_told(tab, "It has to weigh something") and tab.value("Weight of C") == "5.880"
   expect unexplained(tab)[2] == "0.395"
 }
@@ -53,4 +53,35 @@ test "removing a piece leaves its trays to be placed again" {
   tab.click("Remove piece C")
   expect tab.texts(css(".loss .letter")) == ["A", "B", "D", "E", "F"]
   expect tab.is_visible("4 trays still to place") and tab.has_text(css(".finding"), " 4.905 kg")
+}
+
+test "once a piece is removed, each control still acts on its own piece" {
+  set_time_limit(120s)
+  tab = paste_week("Shin 3kg\nRump 6kg\nTopside 9kg\nChuck 8kg", "mince 1kg")
+  open_step(tab, "Docket")
+  tab.click("Remove piece A")
+  enter(tab, "Weight of B", "6.5")
+  tab.type("Primal of C", "Silverside")
+  open_step(tab, "Cutting sheet")
+  tab.click("Share tray 1")
+  enter(tab, "Share from C", "0.4")
+  open_step(tab, "Tickets")
+  enter(tab, "Bone from D", "0.7")
+  enter(tab, "Fat from D", "0.2")
+
+  expect tab.texts(css(".loss .name")) == ["Rump", "Silverside", "Chuck"]
+  expect tab.texts(css(".unexplained dd")) == ["6.500", "8.600", "7.100"]
+  expect tab.value("Bone from D") == "0.700" and tab.value("Fat from D") == "0.200"
+}
+
+test "a removed piece's letter isn't given to another, even after a reload" {
+  tab = open_tab("/")
+  open_step(tab, "Docket")
+  tab.click("Remove piece F")
+  tab.reload()
+  open_step(tab, "Docket")
+  tab.paste(docket_box, "Silverside 7kg")
+  tab.click("Add 1 piece")
+  expect tab.texts(css(".loss .letter")) == ["A", "B", "C", "D", "E", "G"]
+  expect unexplained(tab) == sample_feet[..5] + ["7.000"]
 }

@@ -1,4 +1,4 @@
-import test_tabs { css }
+import test_tabs { css, wait }
 import ./reading { docket_box, open_step, paste_week }
 
 with test_tabs
@@ -17,4 +17,16 @@ test "a name is remembered only if the butcher agrees, and as she last chose" {
   tab.click("Remember")
   tab.type(docket_box, "lmc #13 8kg")
   expect tab.texts(css(".entry .muted")) == ["Chuck"]
+}
+
+test "a name isn't remembered if the offer is ignored, or offered if it's already known" {
+  set_time_limit(120s)
+  tab = paste_week("Side 150kg", "picanha 1kg\nJacobs ladder 1kg\nJacobs ladder 2kg")
+  tab.type("Cut in tray 1", "Tri-tip")
+  expect not tab.is_visible("Remember")
+
+  tab.type("Cut in tray 2", "Short ribs")
+  expect tab.is_visible("Remember")
+  wait(1m)
+  expect not tab.is_visible("Remember") and tab.value("Cut in tray 3") == ""
 }

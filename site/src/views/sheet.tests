@@ -99,3 +99,11 @@ test "a double click doesn't act on the tray that moves up under the pointer" {
   tab.double_click("Confirm tray 2")
   expect tab.texts(css(".tally")) == ["1 of 3 trays placed"]
 }
+
+test "a tray from another lot isn't confirmed with the sure matches, though one piece yields it" {
+  set_time_limit(120s)
+  tab = paste_week("Rump lot number 7 6kg", "picanha lot number 7 1kg\npicanha lot number 8 2kg")
+  expect tab.texts(css(".note.doubtful")) == ["a guess, as the lot number differs"]
+  tab.click("Confirm 1 sure match")
+  expect unexplained(tab) == ["5.000"]
+}

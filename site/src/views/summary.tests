@@ -1,6 +1,6 @@
 import test_tabs { BrowserTab, css, open_tab }
 import ../rules/meat { letter }
-import ./reading { docket_box, enter, paste_week, pick_source, sample_feet }
+import ./reading { docket_box, enter, open_step, paste_week, pick_source, sample_feet, unexplained }
 
 with test_tabs
 
@@ -14,6 +14,14 @@ test "the summary points at the rump, and gives the week's sums" {
   expect tab.texts(css(".loss span.figure")) == sample_feet.map(foot => "{foot} kg")
   expect tab.texts(css(".loss small")) == ["0.8%", "1.2%", "20.3%", "1.1%", "1.0%", "1.1%"]
   expect tab.texts(css(".loss.high .letter")) == ["C"]
+}
+
+test "an unplaced tray adds to its piece's bar, but not to what's missing" {
+  tab = open_tab("/")
+  open_step(tab, "Cutting sheet")
+  pick_source(tab, 16, "Unmatch")
+  expect unexplained(tab)[2] == "2.115" and tab.has_text(css(".finding"), "0.720 kg too much")
+  expect tab.texts(css(".sums dd")) == ["94.020 kg", "71.725 kg", "20.105 kg", "2.190 kg"]
 }
 
 test "once the rump is explained, the finding follows the allowance" {

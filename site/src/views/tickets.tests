@@ -53,3 +53,18 @@ test "the printout has the tickets and any unplaced tray, whichever step is open
   expect tab.is_visible("Checked by") and tab.is_visible("1 tray still to place")
   expect not tab.is_visible(css(".tally")) and not tab.is_visible("New week")
 }
+
+test "the stamps follow the allowance, which is never taken off a figure" {
+  tab = open_tab("/")
+  enter(tab, "Allowance for drip and saw", "1.1")
+  expect tab.texts(css(".stamp"))[..3] == ["Within allowance", "Over allowance", "Over allowance"]
+  expect tab.texts(css(".unexplained dd")) == sample_feet
+}
+
+test "a ticket that's one gram overdrawn is flagged on the printout" {
+  tab = open_tab("/")
+  enter(tab, "Bone from B", "76g")
+  tab.set_printing(true)
+  expect tab.is_visible("−0.001") and tab.is_visible("More than delivered")
+  expect tab.is_visible("More came out than went in")
+}

@@ -58,3 +58,20 @@ test "a cut that's no longer made from trim gets a guess" {
   open_step(tab, "Cutting sheet")
   expect tab.texts(css(".shown")) == ["A · Chuck?"]
 }
+
+test "a cut can be given another name, and removed unless a match relies on it" {
+  set_time_limit(120s)
+  tab = paste_week("Rump 6kg", "picanha 1kg\ntri-tip 1kg\npave 1kg")
+  tab.click("Confirm tray 1")
+  open_step(tab, "Yield table")
+  tab.click("Cuts")
+  enter(tab, "Other names for Rump steak", "pavé")
+  tab.press("escape")
+  tab.click("Remove the cut Picanha")
+  expect was_told(tab, "Tray 1 (picanha) is matched to A (Rump)")
+  tab.click("Remove the cut Tri-tip")
+
+  open_step(tab, "Cutting sheet")
+  expect [1, 2, 3].map(tray => tab.value("Cut in tray {tray}")) == ["Picanha", "", "Rump steak"]
+  expect unexplained(tab) == ["5.000"]
+}
