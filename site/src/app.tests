@@ -1,5 +1,7 @@
 import test_tabs { css, open_tab }
-import ./views/reading { enter, open_step, paste_week, sample_feet, unexplained }
+import ./views/reading {
+  docket_box, enter, open_step, paste_week, sample_feet, sheet_box, unexplained,
+}
 
 with test_tabs
 
@@ -38,6 +40,17 @@ test "work is cleared only after asking, and Undo brings it back" {
   expect tab.count(css(".loss")) == 0
   tab.click("Undo")
   expect tab.texts(css(".loss.high span.figure")) == ["0.975 kg"]
+}
+
+test "a docket or a cutting sheet alone is also cleared only after asking" {
+  tab = open_tab("/")
+  tab.click("Start my own week")
+  (step, box) = each(("Docket", docket_box), ("Cutting sheet", sheet_box))
+  open_step(tab, step)
+  tab.paste(box, "Shin 3kg")
+  tab.click(css(".paste .primary"))
+  tab.click("New week")
+  expect tab.is_visible("Clear the form")
 }
 
 test "two tabs keep each other's work, and neither can undo it" {

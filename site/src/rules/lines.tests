@@ -70,6 +70,7 @@ test "a marked price, or a bare one beside kilograms, leaves no doubt" {
 
 test "a whole number needs a unit, unless it's a spreadsheet's last cell" {
   expect parse("Mince\t5") == Line { label: "Mince", weight: 5000 }
+  expect parse("Mince{each("\t", ",", ";")}99") == Line { label: "Mince", weight: 99_000 }
   expect parse(each("Week 2", "Mince\t450", "Docket 20417")) fails Unread.no_weight
 }
 
@@ -80,6 +81,16 @@ test "a doubtful line is refused with its reason" {
   expect parse("6.42 kg") fails Unread.no_name
   expect parse("Rump returned -6.42 kg") fails Unread.credit
   expect parse("TOTAL: 94.02 kg") fails Unread.total
+}
+
+test "a total, a credit or pounds are left out, however they're written" {
+  expect parse("{each("Subtotal", "Sub-total", "Beef totals")} 94.02 kg") fails Unread.total
+  expect parse(
+    "Rump {each("-", "−", "–", "—")}{each("6.42", "6.42 kg", "850g")}"
+  ) fails Unread.credit
+  expect parse(
+    "Rump 14{each("", " ")}{each("lb", "LBS", "oz", "pound", "pounds")} 80.25"
+  ) fails Unread.no_weight
 }
 
 test "any weight is read back from a line" (grams: Weight) {

@@ -55,6 +55,15 @@ test "guesses stay with one piece until it's used up" {
   expect in_order(week) == [:from(1, :most_left), :from(1, :line_above), :from(0, :most_left)]
 }
 
+test "a guess follows a tray that was matched by hand, as long as it fits to the gram" {
+  var week = pasted("Rump 5kg\nRump 6kg", "rump steak 3kg\npicanha 2kg")
+  week.match_tray(0, 0)
+  expect in_order(week) == [:from(0, :line_above)]
+
+  week.weigh_waste(0, :fat, 1)
+  expect in_order(week) == [:from(1, :most_left)]
+}
+
 test "a guess leaves room for a sure match further down" {
   week = pasted("Rump #1 5kg\nRump #2 6kg", "rump steak 3kg\nrump steak #2 4kg")
   expect matches(for_week(week), false) == [(0, 0)]

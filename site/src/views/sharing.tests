@@ -35,6 +35,14 @@ test "only the pieces that can yield a cut are offered, and part of a tray can w
   expect tab.texts(css(".unplaced")) == ["On no ticket yet: Tray 1 (rump steak) 0.700 kg"]
 }
 
+test "a tray is split again among the pieces that gave to it, and any that's typed in" {
+  tab = open_sample_burgers()
+  tab.type("Share from B", "1g")
+  tab.click("Split equally")
+  expect ["A", "B", "C", "D"].map(piece => tab.value("Share from {piece}"))
+    == ["0.800", "0.800", "", "0.800"]
+}
+
 test "shares over the tray's weight are refused, and the earlier ones stay" {
   tab = open_sample_burgers()
   expect tab.value("Share from A") == "1.440" and tab.texts(css(".after")) == sample_feet
