@@ -124,6 +124,11 @@ pub proof fn sure_match_has_no_rival(week: Week, id: TrayId, piece: PieceId, rea
   claim every other in could_yield(week, tray) {
     other == piece or (is_in_lot(week, piece, tray) and not is_in_lot(week, other, tray))
   }
+
+  // It's no guess, so it was settled in one of two ways.
+  prove settled(week, tray) == :from(piece, reason)
+  prove (could_yield(week, tray) == [piece] and lots_in(tray.label).is_empty())
+    or could_yield(week, tray).filter(other => is_in_lot(week, other, tray)) == [piece]
 }
 
 // Picks out the sure matches, or else the guesses.
