@@ -19,30 +19,54 @@ The **Yield table** says what each primal can yield, and what other names things
 
 ## The rules, and what's proved
 
-These are proved for every input, in site/src/rules:
+These are proved for every input, in site/src/rules. A proof covers the calls that end without a panic, and stops at the rules' answers. That the page calls the right rule with the right row, and draws its answer, is only tested.
 
-- **Every ticket adds up.** Cuts, bone, fat and unexplained weight equal the delivered weight. Each piece has a ticket, whose cuts are just the shares put down to it. No gram of a tray is on two tickets, and no placed gram is left off them.
-- **A negative figure is always flagged,** in that its ticket is classed as overdrawn. Drawing the stamp is only tested.
-- **A tray's shares never exceed what it weighed,** whatever is corrected afterward. A suggested split adds up to the tray exactly.
-- **No tray is ever matched to a piece that the table says can't yield it,** even after the table, a primal or a cut is changed. A match succeeds exactly when the table allows it.
-- **A refused match or sharing changes nothing,** and one that succeeds changes no other tray or piece.
-- **The finding never blames missing weight on a piece that's within the allowance.** A finished week, with no ticket overdrawn, is "a little everywhere" exactly when something is missing and every piece is within it.
-- **When just one piece of such a week is over the allowance, the finding blames that piece.** It's "several pieces" only when two or more are over.
-- **No pasted line is lost in reading.** The lines that are read and those that are left out come to the number that weren't blank.
+**The figures**
 
-These are only tested: reading weights and names, the proposals, the wording of refusals, the week's totals, when the finding is "most of it", its figures and wording, the findings for unfinished and overdrawn weeks, all that the page draws and prints, undo, saving, two tabs at once, and that nothing panics. Nobody in the trade has checked the standard yield table.
+- **Every ticket adds up.** Cuts, bone, fat and unexplained weight equal the delivered weight. Each piece has a ticket, with one line for each tray that it gave to, which has that tray's label and just the grams put down to the piece. No gram of a tray is on two tickets, and no placed gram is left off them.
+- **The week's "Missing" is the tickets' unexplained weights, less what's on no ticket yet.** Its other three totals agree with the tickets too.
+- **A negative figure is always flagged,** in that its ticket is classed as overdrawn. Any other finished ticket is classed as over the allowance if it's over, and as within it if it isn't. An unfinished one is neither.
+- **A tray's shares never exceed what it weighed,** whatever is corrected afterward. A suggested split adds up to the tray exactly, and each part is within a gram of its exact share.
+
+**Matching and correcting**
+
+- **No tray is ever matched to a piece that the table says can't yield it,** even after the table, a primal or a cut is changed. A match succeeds exactly when the table allows it, and a sharing when its shares also fit in the tray.
+- **A refused match, sharing or correction changes nothing.** A match or a sharing that succeeds changes only its tray's shares. Which reason a refusal gives is only tested.
+- **A correction does what it says, and no more.** Entering bone or fat, reweighing, or choosing a primal or a cut changes just that, and the share of a reweighed tray that's all from one piece. It's refused only if its piece or tray has gone, a match would become impossible, or a tray would weigh less than its shares.
+- **Removing a piece or a tray takes away just it and its shares.** The rest keep their letters, numbers and order.
+- **An edit of the yield table keeps every weight and match,** and every primal and cut that's still in the table. The week refuses a new table exactly when it would break a match. Reading the unknown names again, and refusing a blank or repeated name, are only tested.
+- **No pasted line is lost.** Each one that isn't blank is either read, or left out word for word. Those that are read are added after what's there, which stays as it was. What counts as blank, and which weight and name a line is read as, are only tested.
+
+**The proposals**
+
+- **Each tray with no shares gets a proposed piece, or a reason why not,** and no other tray does.
+- **Every proposed piece can be confirmed,** alone or with others. That puts each whole tray down to its piece, and changes nothing else.
+- **A proposal is sure exactly when the rule below says so.** A tray with a lot number is never a sure match for a piece without that number, and a guess leaves the tray's lot only if no piece of that lot can yield it. Finding the lot numbers in a label is only tested, and so is which of the possible pieces a guess picks.
+
+**The finding**
+
+- **It's always the one that the rule below gives, with the right pieces and figures.** That covers empty, overdrawn and unfinished weeks, and when it's "most of it". Turning it into a sentence, including "all" for "most", is only tested.
+- **The whole that it quotes is the week's "Missing",** and the part that it blames is never more. "Nothing is missing" means that every ticket comes to zero.
+- **It blames only pieces that are classed as over the allowance,** and none until the week is finished, with no ticket overdrawn. Such a week is "a little everywhere" exactly when something is missing and every piece is within the allowance.
+- **When just one piece of such a week is over the allowance, it blames that piece.** It's "several pieces" only when two or more are over.
+
+**Checked at run time:** a saved week whose shares exceed a tray, or that has an impossible match, is turned down as it's loaded.
+
+**Also only tested:** how weights and percentages are written, all that the page draws and prints, undo, saving, starting a new week, two tabs at once, and that nothing panics. Nobody in the trade has checked the standard yield table.
 
 ## Decisions that the brief left open
 
-- **Weights** are metric, in whole grams, up to 500 kg. On a pasted line, the weight is the number with kg or g after it. Failing that, it's the only number with decimals, or else a whole number under 100 in a spreadsheet's last cell. So a lone price with no currency sign is read as kilograms, as the preview shows. Totals, credits and pounds are left out.
+- **Weights** are metric, in whole grams, up to 500 kg. On a pasted line, the weight is the number with kg or g after it. Failing that, it's the only number with decimals, or else a whole number under 100 in a spreadsheet's last cell. So a lone price with no currency sign is read as kilograms, as the preview shows. Totals, pounds and credits with a minus sign on their weight are left out.
 - **Packs** in grams are multiplied by a count just before or just after their size, with x, X or × and any spacing. So "4 x 500g" and "500g x 4" are each one tray of 2 kg, and the label keeps both figures. "850g x 4" always means four packs, even if you meant four steaks in one. A count elsewhere on the line, as in "500g packs x 4", is only part of the name.
 - **A doubtful count keeps its line in the box.** With kilograms the count has to come first, since "2.140 x 8" could be eight trays, or eight steaks on one. A count on both sides of the weight is refused too, and so is a count of packs in grams that could be a lot number, or isn't a plain number.
 - **Grams beside a bare number with decimals** keep their line in the box, since the 2.400 in "Burgers 150g 2.400" could be the tray's weight or its price. A marked price, such as "£8.50" or "@ 8.50", is passed over, and so is a bare one beside a weight marked kg.
 - **Loose names** are found whatever their case, accents, word order, plurals or extra words, and with one slip in a word of five letters or more. The longer name wins, so "rump cap" isn't rump steak, and so does a cut made from trim, so "rump mince" is mince. A label that could still be two things, or that names another meat, is left for you to choose, and the page offers to remember your choice.
-- **A proposal is sure** if only one piece can yield the cut, or only one such piece has the tray's lot number. Any other is a guess. A lot number follows #, "lot", "tag" or "batch", or has four or more digits.
-- **A correction that would break a match is refused.** Removing a piece frees its trays. A tray from one piece takes its share with it when it's reweighed.
+- **A proposal is sure** if the tray has no lot number and only one piece can yield its cut, or if only one of the pieces that can yield it has the tray's lot number. Any other is a guess. So it's a guess even when only one piece can yield the cut, if the tray has a lot number and that piece has another, or none. A cut made from trim isn't guessed at if several pieces can yield it, but left for you to share.
+- **A lot number** follows #, "lot", "tag" or "batch", as in "lot 7", "lot7", "lot no. 7", "lot number 7" or "batch code 7". Any word that's just four or more digits is one too, even a year. If a label has several, one in common is enough.
+- **A correction that would break a match is refused.** Removing a piece frees its trays. A tray that's all from one piece takes its share with it when it's reweighed, and any other keeps its shares.
 - **The allowance** for drip and the saw starts at 2%. It decides which tickets are stamped, and is never taken off a figure.
-- **The finding** waits until every tray is placed and all bone and fat is entered. If something is missing then, it's the first of these that fits:
+- **A ticket is finished** once its bone and fat are entered, the sheet has a tray, and no tray that's still to place could be its own. While a tray's cut or a piece's primal is unknown, it could be.
+- **The finding** reports any overdrawn ticket first. Otherwise it asks for the docket, the cutting sheet, the trays that are still to place, and then the bone and fat. If something is missing then, it's the first of these that fits:
   - "Most of it", or "all of it", is in the pieces that are over the allowance and lose at least twice as much per kilo as the rest, if they hold over half of all that's missing.
   - "It's a little everywhere" if no piece is over the allowance, even in a week of one piece.
   - "Only one rump is over the allowance", with that piece's primal and its part of what's missing, if just one is.
