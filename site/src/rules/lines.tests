@@ -140,3 +140,7 @@ test "any text is read or refused, without a panic" (text: Text) {
   line = parse(each(text, "{text} 2kg")) catch _ { return }
   expect not line.label.is_empty()
 }
+
+test "a price isn't taken in place of a weight that touches something" {
+  expect weight_read(each("Rump 6.42kg@11.80 75.76", "Rump-6.42kg 11.80")) is none
+}
