@@ -144,3 +144,19 @@ test "any text is read or refused, without a panic" (text: Text) {
 test "a price isn't taken in place of a weight that touches something" {
   expect weight_read(each("Rump 6.42kg@11.80 75.76", "Rump-6.42kg 11.80")) is none
 }
+
+type Printable = u8 where 32 <= it <= 126
+
+test "whatever mark touches a weight with a unit, the line gives that weight or none" (
+  grams: Weight,
+  price: Weight,
+  byte: Printable,
+) {
+  // These would be part of the number.
+  if byte is '0'..='9' | '.' | ',' { return }
+
+  mark = each("{Char(byte)}", "–", "≈", "\u{202f}")
+  size = each(weight.kg(grams), "{weight.kilos(grams)}\u{2009}KG", "{grams}g")
+  line = each("Rump{mark}{size}", "Rump {mark}{size}", "Rump {mark} {size}", "Rump {size}*{mark}")
+  expect (weight_read("{line} {weight.kilos(price)}") else grams) == grams
+}
