@@ -1,6 +1,7 @@
 // Reads a pasted line of a docket or a cutting sheet as a label and a weight. It doesn't choose
 // between two likely numbers, since a price taken for a weight would look just like missing meat.
 
+import unicode
 import ./weight { Weight }
 import ./words
 
@@ -9,6 +10,7 @@ pub data Line { label: Text, weight: Weight }
 pub table Unread  | reason: Str {
   no_weight       | "No weight in kg or g was found."
   several_weights | "It has several numbers. Put kg or g after the weight alone."
+  unclear_weight  | "Its weight isn't clear. Write it with kg or g, and keep other marks away from it."
   size_or_weight  | "The number with decimals could be the weight or a price. Keep just the weight, or put @ before a price."
   each_or_all     | "Is that each tray's weight, or the whole? For several trays, put the count first, as in 8 x 2.140kg. For one, leave the count out."
   two_counts      | "It has a count on both sides of its weight. Give just one, as in 16 x 500g."
@@ -19,7 +21,7 @@ pub table Unread  | reason: Str {
   total           | "It looks like a total, which would count the meat twice."
 }
 
-const separators: List<Text> = ["\u{a0}", ";", "|", "\"", "(", ")", "=", ":", "...", "..", "…"]
+const separators: List<Text> = [";", "|", "\"", "(", ")", "=", ":", "...", "..", "…"]
 const dashes: List<Text> = ["-", "−", "–", "—"]
 const price_signs: List<Text> = ["@", "£", "$"]
 
@@ -50,7 +52,8 @@ fn find_weight(parts: [Text], text: Str) -> Int {
   if parts.any(part => is_negative(part)) { fail Unread.credit }
   if find_only(parts, part => has_unit(part)) is some(at) { return at }
 
-  // Beside a weight in pounds, a bare number is probably the price.
+  // Beside a weight that can't be read, or one in pounds, a bare number is probably the price.
+  if mentions_a_weight(parts.join(" ")) { fail Unread.unclear_weight }
   if parts.any(part => imperial_units.has(weight.split_number(part).1)) { fail Unread.no_weight }
   if find_only(parts, part => is_decimal(part)) is some(at) { return at }
 
@@ -58,6 +61,20 @@ fn find_weight(parts: [Text], text: Str) -> Int {
   is_own_cell = ["\t", ",", ";"].any(separator => text.trim().ends_with("{separator}{last}"))
   if is_own_cell and last.size <= 2 and is_number(last) { return parts.size - 1 }
   fail Unread.no_weight
+}
+
+const letters = ascii_set_where(byte => byte is 'a'..='z')
+
+// Whether a unit follows a digit anywhere, as in "Rump-6.42kg" or "[620 g]".
+fn mentions_a_weight(text: Str) -> Bool {
+  lower = text.lower_ascii()
+  for at, byte in lower.bytes {
+    if not byte.is_digit() { continue }
+    rest = lower[at + 1..].trim_start()
+    if weight.unit_named(rest[..rest.bytes.skip(0, letters)]) is not none { return true }
+  }
+
+  false
 }
 
 fn find_only(parts: [Text], is_wanted: fn(Text) -> Bool) -> Int? {
@@ -127,7 +144,7 @@ fn is_price_mark(following: Str) -> Bool {
 fn parts_of(text: Str) -> List<Text> {
   var spaced = text.replace("×", " x ")
   for separator in separators { spaced = spaced.replace(separator, " ") }
-  spaced = spaced.words().list().map(word => pulled_apart(word)).join(" ")
+  spaced = unicode.words(spaced).map(word => pulled_apart(word)).join(" ")
   spaced = with_weights_freed(spaced.words().list())
 
   written = spaced.words().list()
