@@ -160,3 +160,9 @@ test "whatever mark touches a weight with a unit, the line gives that weight or 
   line = each("Rump{mark}{size}", "Rump {mark}{size}", "Rump {mark} {size}", "Rump {size}*{mark}")
   expect (weight_read("{line} {weight.kilos(price)}") else grams) == grams
 }
+
+test "a price whose mark stands apart isn't the weight" {
+  expect weight_read("Rump\t6.42\t€ 75.76") == 6420
+  expect weight_read(each("Rump € 75.76", "Rump 11.80 / kg", "Rump 6.42 € 75.76")) is none
+  expect weight_read("Rump 6.42 £11.80 per 1kg") is none
+}
