@@ -166,3 +166,18 @@ test "a price whose mark stands apart isn't the weight" {
   expect weight_read(each("Rump € 75.76", "Rump 11.80 / kg", "Rump 6.42 € 75.76")) is none
   expect weight_read("Rump 6.42 £11.80 per 1kg") is none
 }
+
+test "a marked price is never the weight, and doesn't hide one in another cell" (
+  grams: Weight,
+  amount: Weight,
+) {
+  marking = each("£N", "£ N", "@ N", "@ £ N", "€N", "€ N", "N €", "N $", "N / kg", "N per kg")
+  price = marking.replace("N", weight.kilos(amount).replace(".", each(".", ",")))
+  (bare, gap) = (weight.kilos(grams), each("\t", ";", " | "))
+
+  expect weight_read("Rump {price}") is none
+  expect weight_read("Rump {price} per 100g") is none
+  expect weight_read("Rump{gap}{bare}{gap}{price}") == grams
+  expect weight_read("Rump{gap}{price}{gap}{bare}") == grams
+  expect (weight_read("Rump {bare} {price}") else grams) == grams
+}
