@@ -21,7 +21,8 @@ pub table Unread  | reason: Str {
   total           | "It looks like a total, which would count the meat twice."
 }
 
-const separators: List<Text> = [";", "|", "\"", "(", ")", "=", ":", "...", "..", "…"]
+const cell_borders = ascii_set("\t;|")
+const separators: List<Text> = ["\"", "(", ")", "=", ":", "...", "..", "…"]
 const dashes: List<Text> = ["-", "−", "–", "—"]
 const price_signs: List<Text> = ["@", "£", "$"]
 
@@ -50,12 +51,20 @@ pub fn parse(text: Str) -> Line {
 // a small whole number in a spreadsheet's last cell.
 fn find_weight(parts: [Text], text: Str) -> Int {
   if parts.any(part => is_negative(part)) { fail Unread.credit }
-  if find_only(parts, part => has_unit(part)) is some(at) { return at }
+  if find_only(parts, at => has_unit(parts[at]) and not is_rate(parts, at)) is some(at) {
+    return at
+  }
 
   // Beside a weight that can't be read, or one in pounds, a bare number is probably the price.
   if mentions_a_weight(parts.join(" ")) { fail Unread.unclear_weight }
   if parts.any(part => imperial_units.has(weight.split_number(part).1)) { fail Unread.no_weight }
-  if find_only(parts, part => is_decimal(part)) is some(at) { return at }
+  if text.split_in(cell_borders).any(cell => has_doubtful_price(cell)) {
+    fail Unread.several_weights
+  }
+
+  if find_only(parts, at => is_decimal(parts[at]) and not is_marked_price(parts, at)) is some(at) {
+    return at
+  }
 
   last = parts.last() else fail Unread.no_weight
   is_own_cell = ["\t", ",", ";"].any(separator => text.trim().ends_with("{separator}{last}"))
@@ -77,23 +86,45 @@ fn mentions_a_weight(text: Str) -> Bool {
   false
 }
 
-fn find_only(parts: [Text], is_wanted: fn(Text) -> Bool) -> Int? {
-  if parts.count(part => is_wanted(part)) > 1 { fail Unread.several_weights }
-  parts.find_where(part => is_wanted(part))
+fn find_only(parts: [Text], is_wanted: fn(Int) -> Bool) -> Int? {
+  found = List.filled_by(parts.size, at => at).filter(at => is_wanted(at))
+  if found.size > 1 { fail Unread.several_weights }
+  found.first()
+}
+
+// The weight in "£1.50 per 100g" is part of the price.
+fn is_rate(parts: [Text], at: Int) -> Bool {
+  at > 0 and weight.split_number(parts[at - 1]).1 == "per"
+}
+
+// The sign in "6.42 € 75.76" could belong to either number.
+fn has_doubtful_price(cell: Str) -> Bool {
+  written = unicode.words(cell)
+  for at in 0..written.size {
+    if written[at..] is [left, "€", right, ..] and is_decimal(left) and is_number(right) {
+      return true
+    }
+  }
+
+  false
 }
 
 // Whether some number with decimals has nothing to say what it is. An x doesn't say.
 fn has_bare_decimal(parts: [Text]) -> Bool {
   for at, part in parts {
     lower = part.lower_ascii()
-    if not is_decimal(lower.strip_prefix("x") else lower) { continue }
-
-    follows_sign = parts[..at] is [.., "€" | "@€" | "@£" | "@$"]
-    following = parts[at + 1..min(at + 3, parts.size)].join(" ")
-    if not follows_sign and not is_price_mark(following) { return true }
+    if is_decimal(lower.strip_prefix("x") else lower) and not is_marked_price(parts, at) {
+      return true
+    }
   }
 
   false
+}
+
+// Whether a number's neighbors make it a price, as in "€ 8.50" or "8.50 / kg".
+fn is_marked_price(parts: [Text], at: Int) -> Bool {
+  parts[..at] is [.., "€" | "@€" | "@£" | "@$"]
+    or is_price_mark(parts[at + 1..min(at + 3, parts.size)].join(" "))
 }
 
 // Finds the count that the weight at `at` is multiplied by, if it has one.
@@ -142,7 +173,8 @@ fn is_price_mark(following: Str) -> Bool {
 
 // Splits a line into words, but keeps a number together with its unit or its price sign.
 fn parts_of(text: Str) -> List<Text> {
-  var spaced = text.replace("×", " x ")
+  cells = text.split_in(cell_borders).map(cell => with_price_joined(cell))
+  var spaced = cells.join(" ").replace("×", " x ")
   for separator in separators { spaced = spaced.replace(separator, " ") }
   spaced = unicode.words(spaced).map(word => pulled_apart(word)).join(" ")
   spaced = with_weights_freed(spaced.words().list())
@@ -160,6 +192,15 @@ fn parts_of(text: Str) -> List<Text> {
   }
 
   parts
+}
+
+// A sign belongs to the number in its own cell, and not to one in the next.
+fn with_price_joined(cell: Str) -> Text {
+  match unicode.words(cell) {
+    [sign, amount] if sign is "£" | "$" | "€" and is_number(amount) => "{sign}{amount}"
+    [amount, sign] if sign is "£" | "$" | "€" and is_number(amount) => "{amount}{sign}"
+    else => cell
+  }
 }
 
 // Opens up "Rump,6.42" and "4x500g", but not "6,42".

@@ -18,7 +18,8 @@ test "the weight is found wherever it's written" {
 test "prices, dates, counts and lot numbers aren't weights" {
   expect parse("Rump 6.42 kg @ 12.50 £80.25") == Line { label: "Rump", weight: 6420 }
   expect parse("Rump $ 80.25 6.42").weight == 6420
-  expect parse("Rump 12,50 € 6,42").weight == 6420
+  expect parse(each("Rump 12,50€ 6,42", "Rump 12,50 € 6,42 kg")).weight == 6420
+  expect parse("Rump 12,50 € 6,42") fails Unread.several_weights
   expect parse("Rump 12.50/kg 6.42").weight == 6420
   expect parse("08.01.2027 Rump lot 4471 6.42").weight == 6420
   expect parse("8oz sirloin x6 1.4kg") == Line { label: "8oz sirloin x6", weight: 1400 }
@@ -63,7 +64,7 @@ test "a pack size isn't taken for the weight in the next cell" {
 test "a marked price, or a bare one beside kilograms, leaves no doubt" {
   expect parse(each("Skirt 620g £8.50", "Skirt 620g @ 8.50"))
     == Line { label: "Skirt", weight: 620 }
-  expect parse("8.50 $;Skirt;620g") == Line { label: "8.50 Skirt", weight: 620 }
+  expect parse("8.50 $;Skirt;620g") == Line { label: "8.50$ Skirt", weight: 620 }
   expect parse(each("Mince 500g x 8 € 4.50", "Mince 500g x8 € 12")).weight == 4000
   expect parse("Rump 6.42kg 11.80 75.76").weight == 6420
 }
