@@ -182,3 +182,7 @@ test "a marked price is never the weight, and doesn't hide one in another cell" 
   expect weight_read("Rump{gap}{price}{gap}{bare}") == grams
   expect (weight_read("Rump {bare} {price}") else grams) == grams
 }
+
+test "the last of a row of dots isn't a decimal point" {
+  expect parse("Rump....6kg") == Line { label: "Rump", weight: 6000 }
+}
