@@ -186,3 +186,11 @@ test "a marked price is never the weight, and doesn't hide one in another cell" 
 test "the last of a row of dots isn't a decimal point" {
   expect parse("Rump....6kg") == Line { label: "Rump", weight: 6000 }
 }
+
+type Dots = Int where 2 <= it <= 60
+
+test "a row of dots of any length is read as a space is" (grams: Weight, dots: Dots) {
+  row = each(".".repeat(dots), "…".repeat(dots / 3) + ".".repeat(dots % 3))
+  size = each("{grams / 1000}kg", "{grams} g", weight.kilos(grams))
+  expect weight_read("Rump{each("", " ")}{row}{size}") == weight_read("Rump {size}")
+}
