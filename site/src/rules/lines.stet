@@ -22,7 +22,7 @@ pub table Unread  | reason: Str {
 }
 
 const cell_borders = ascii_set("\t;|")
-const separators: List<Text> = ["\"", "(", ")", "=", ":", "...", "..", "…"]
+const separators: List<Text> = ["\"", "(", ")", "=", ":", ".."]
 const dashes: List<Text> = ["-", "−", "–", "—"]
 const price_signs: List<Text> = ["@", "£", "$"]
 
@@ -174,7 +174,10 @@ fn is_price_mark(following: Str) -> Bool {
 // Splits a line into words, but keeps a number together with its unit or its price sign.
 fn parts_of(text: Str) -> List<Text> {
   cells = text.split_in(cell_borders).map(cell => with_price_joined(cell))
-  var spaced = cells.join(" ").replace("×", " x ")
+  var spaced = cells.join(" ").replace("×", " x ").replace("…", "..")
+
+  // A row of dots goes as a whole, or its last could be taken for a decimal point.
+  while spaced.contains("...") { spaced = spaced.replace("...", "..") }
   for separator in separators { spaced = spaced.replace(separator, " ") }
   spaced = unicode.words(spaced).map(word => pulled_apart(word)).join(" ")
   spaced = with_weights_freed(spaced.words().list())
