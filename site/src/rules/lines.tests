@@ -194,3 +194,9 @@ test "a row of dots of any length is read as a space is" (grams: Weight, dots: D
   size = each("{grams / 1000}kg", "{grams} g", weight.kilos(grams))
   expect weight_read("Rump{each("", " ")}{row}{size}") == weight_read("Rump {size}")
 }
+
+test "a credit isn't added as meat, even with no minus sign on its weight" {
+  expect parse(
+    each("Credit rump 6.42kg", "Rump 6.42kg -£75.76", "Rump -1 x 6.42kg")
+  ) fails Unread.credit
+}
