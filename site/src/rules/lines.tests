@@ -200,3 +200,12 @@ test "a credit isn't added as meat, even with no minus sign on its weight" {
     each("Credit rump 6.42kg", "Rump 6.42kg -£75.76", "Rump -1 x 6.42kg")
   ) fails Unread.credit
 }
+
+test "a line that's read is left out once it's marked as a credit" (grams: Weight, amount: Weight) {
+  line = "Accredited rump - lot 44-71 - {each(weight.kg(grams), weight.kilos(grams), "{grams}g")}"
+  expect weight_read(line) == grams
+
+  marking = each("CREDIT:", "credited", "(returned)", "Returns", "refund", "CR", "-£N", "€−N", "-1")
+  sign = marking.replace("N", weight.kilos(amount))
+  expect parse(each("{sign} {line}", "{line}\t{sign}")) fails Unread.credit
+}
