@@ -17,7 +17,7 @@ pub table Unread  | reason: Str {
   unclear_count   | "Write a count as a plain number under 1000, as in 500g x 8, and put # before a lot number."
   bad_weight      | "A weight has to be whole grams, from 1 g to 500 kg."
   no_name         | "It has a weight, but no name."
-  credit          | "A negative weight can't be added."
+  credit          | "It looks like a credit or a return, which can't be added."
   total           | "It looks like a total, which would count the meat twice."
 }
 
@@ -26,11 +26,16 @@ const separators: List<Text> = ["\"", "(", ")", "=", ":", ".."]
 const dashes: List<Text> = ["-", "−", "–", "—"]
 const price_signs: List<Text> = ["@", "£", "$"]
 
+const credit_words: List<Text> = [
+  "credit", "credited", "cr", "refund", "refunded", "return", "returned",
+]
+
 const imperial_units: List<Text> = ["lb", "lbs", "oz", "pound", "pounds"]
 const other_units: List<Text> = imperial_units + ["€", "%", "per", "/kg", "each"]
 
 pub fn parse(text: Str) -> Line {
   if words.of(text).any(word => word is "total" | "subtotal") { fail Unread.total }
+  if words.of(text).any(word => credit_words.has(word)) { fail Unread.credit }
 
   var parts = parts_of(text)
   at = find_weight(parts, text)
@@ -280,6 +285,11 @@ fn has_unit(part: Str) -> Bool {
 
 fn is_in_grams(part: Str) -> Bool { weight.unit_named(weight.split_number(part).1) == :grams }
 
+// Whether it's a weight, a count or a price with a minus sign.
 fn is_negative(part: Str) -> Bool {
-  dashes.any(dash => part.strip_prefix(dash) is some(rest) and (has_unit(rest) or is_decimal(rest)))
+  figure = part.replace("£", "").replace("$", "").replace("€", "")
+  dashes.any(
+    dash => figure.strip_prefix(dash) is some(rest)
+      and (has_unit(rest) or is_decimal(rest) or is_whole(rest))
+  )
 }
