@@ -91,3 +91,15 @@ test "no proposal is refused, or changed by confirming the sure ones" (
   for (tray, piece) in guesses { week.match_tray(tray, piece) }
   expect in_order(week).all(proposal => proposal is not :from(_, _))
 }
+
+test "a year, a country or a batch in common doesn't make another animal's tray sure" {
+  (piece, tray) = each(
+    ("tag UK 123456", "tag UK 654321"),
+    ("lot 7 killed 2 Jan 2027", "lot 8 cut 9 Jan 2027"),
+    ("killed 2 Jan 2027", "cut 9 Jan 2027"),
+    ("batch 3 lot 7", "batch 3 lot 8"),
+    ("lot n° 7", "lot n° 8"),
+  )
+  week = pasted("Rump {piece} 6kg\nRump 5kg", "rump steak {tray} 2kg")
+  expect matches(for_week(week), true).is_empty()
+}
