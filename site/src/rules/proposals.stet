@@ -120,6 +120,9 @@ pub proof fn sure_match_has_no_rival(week: Week, id: TrayId, piece: PieceId, rea
   // A tray that has a lot number doesn't go to a piece without it.
   claim lots_in(tray.label).is_empty() or is_in_lot(week, piece, tray)
 
+  // Nor does one that has several go to a piece that lacks any of them.
+  claim every lot in lots_in(tray.label) { lots_in(week.pieces[piece].label).has(lot) }
+
   // If another piece could have yielded it, the lot number tells the two apart.
   claim every other in could_yield(week, tray) {
     other == piece or (is_in_lot(week, piece, tray) and not is_in_lot(week, other, tray))

@@ -1,4 +1,5 @@
 import ./beef
+import ./meat { Piece }
 import ./pasting
 
 fn pasted(docket: Str, sheet: Str) -> Week {
@@ -101,5 +102,29 @@ test "a year, a country or a batch in common doesn't make another animal's tray 
     ("lot n° 7", "lot n° 8"),
   )
   week = pasted("Rump {piece} 6kg\nRump 5kg", "rump steak {tray} 2kg")
+  expect matches(for_week(week), true).is_empty()
+}
+
+type LotNumber = Int where 1 <= it <= 999_999
+
+test "a tray is sure for just the piece with its number, whatever else the labels share" (
+  first: LotNumber,
+  step: Digit,
+) {
+  form = each("lot N", "tag UK N", "lot n° N", "batch 0 lot N", "tag UK 1234567 700N")
+  date = each("", "9 Jan 2027", "January 9th 2027", "09/01/2027")
+  var week = Week(beef.standard)
+  for at in 0..3 {
+    marks = "{form.replace("N", "{first + at * step}")} cut {date}"
+    if at < 2 {
+      week.add_piece(Piece { label: marks, primal: "Rump", weight: 6000 })
+    }
+
+    if at > 0 { week.add_tray(marks, "Picanha", 1000) }
+  }
+
+  expect matches(for_week(week), true) == [(0, 1)]
+
+  week.remove_piece(1)
   expect matches(for_week(week), true).is_empty()
 }
