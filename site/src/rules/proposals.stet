@@ -1,6 +1,7 @@
 // Proposes where each unmatched tray came from. A proposal counts for nothing until it's confirmed,
 // and then it goes through the same check as a match that's made by hand.
 
+import ./lots { lots_in }
 import ./meat { PieceId, Share, Tray, TrayId }
 import ./tickets
 import ./week { Week }
@@ -24,6 +25,13 @@ spec fn is_in_lot(week: Week, id: PieceId, tray: Tray) -> Bool {
     and any lot in lots_in(piece.label) { lots_in(tray.label).has(lot) }
 }
 
+// One number in common isn't enough to be sure, since it may be a herd's or a whole batch's.
+fn has_all_its_lots(week: Week, id: PieceId, tray: Tray) -> Bool {
+  piece = week.pieces.get(id) else return false
+  on_piece = lots_in(piece.label)
+  lots_in(tray.label).all(lot => on_piece.has(lot))
+}
+
 // What the papers say of a tray. This is none if they leave it to a guess.
 spec fn settled(week: Week, tray: Tray) -> Proposal? {
   opaque
@@ -32,10 +40,10 @@ spec fn settled(week: Week, tray: Tray) -> Proposal? {
 
   cut = tray.cut else return :unknown_cut
   possible = could_yield(week, tray)
-  match (possible, possible.filter(piece => is_in_lot(week, piece, tray))) {
+  match (possible, possible.filter(piece => has_all_its_lots(week, piece, tray))) {
     ([], _) => :no_source
+    (_, [only]) if lots_in(tray.label).is_empty() => :from(only, :only_source)
     (_, [only]) => :from(only, :same_lot)
-    ([only], _) if lots_in(tray.label).is_empty() => :from(only, :only_source)
     ([_, _, ..], _) if week.yields.is_from_trim(cut) => :share_it
     else => none
   }
@@ -44,8 +52,7 @@ spec fn settled(week: Week, tray: Tray) -> Proposal? {
 // A guess is never called sure, and leaves the tray's lot only if no piece of that lot will do.
 spec fn is_fair_guess(week: Week, tray: Tray, piece: PieceId, reason: Reason) -> Bool {
   not reason.is_sure
-    and (reason == :other_lot)
-      == (not lots_in(tray.label).is_empty() and not is_in_lot(week, piece, tray))
+    and (reason == :other_lot) == not has_all_its_lots(week, piece, tray)
     and week.can_supply(piece, tray)
     and (is_in_lot(week, piece, tray)
       or every other in could_yield(week, tray) { not is_in_lot(week, other, tray) })
@@ -117,21 +124,18 @@ pub proof fn sure_match_has_no_rival(week: Week, id: TrayId, piece: PieceId, rea
 
   spec tray = week.trays[id]
 
-  // A tray that has a lot number doesn't go to a piece without it.
-  claim lots_in(tray.label).is_empty() or is_in_lot(week, piece, tray)
-
-  // Nor does one that has several go to a piece that lacks any of them.
+  // A tray doesn't go to a piece that lacks any of its lot numbers.
   claim every lot in lots_in(tray.label) { lots_in(week.pieces[piece].label).has(lot) }
 
   // If another piece could have yielded it, the lot number tells the two apart.
   claim every other in could_yield(week, tray) {
-    other == piece or (is_in_lot(week, piece, tray) and not is_in_lot(week, other, tray))
+    other == piece
+      or any lot in lots_in(tray.label) { not lots_in(week.pieces[other].label).has(lot) }
   }
 
-  // It's no guess, so it was settled in one of two ways.
+  // It's no guess, so the papers settled it.
   prove settled(week, tray) == :from(piece, reason)
-  prove (could_yield(week, tray) == [piece] and lots_in(tray.label).is_empty())
-    or could_yield(week, tray).filter(other => is_in_lot(week, other, tray)) == [piece]
+  prove could_yield(week, tray).filter(other => has_all_its_lots(week, other, tray)) == [piece]
 }
 
 // Picks out the sure matches, or else the guesses.
@@ -213,8 +217,10 @@ fn without_guessing(week: Week, tray: Tray) -> Proposal? {
   possible = sources(week, tray)
   cut = tray.cut else return :unknown_cut
   if possible.is_empty() { return :no_source }
-  if sources_in_lot(week, tray) is [piece] { return :from(piece, :same_lot) }
-  if possible is [piece] and lots_in(tray.label).is_empty() { return :from(piece, :only_source) }
+  if possible.filter(piece => has_all_its_lots(week, piece, tray)) is [only] {
+    return :from(only, if lots_in(tray.label).is_empty() { :only_source } else { :same_lot })
+  }
+
   if possible.size > 1 and week.yields.is_from_trim(cut) { return :share_it }
   none
 }
@@ -224,11 +230,13 @@ fn guess(week: Week, tray: Tray, above: PieceId?, left: Map<PieceId, Int>) -> (P
   claim is_fair_guess(week, tray, result.0, result.1)
 
   in_lot = sources_in_lot(week, tray)
-  possible = if in_lot.is_empty() { sources(week, tray) } else { copy in_lot }
+  near = if in_lot.is_empty() { sources(week, tray) } else { copy in_lot }
+  exact = near.filter(piece => has_all_its_lots(week, piece, tray))
+  possible = if exact.is_empty() { near } else { copy exact }
   roomiest =
     possible.max_by(piece => left[piece]) else panic("a tray with no source needs no guess")
 
-  if in_lot.is_empty() and not lots_in(tray.label).is_empty() { return (roomiest, :other_lot) }
+  if exact.is_empty() { return (roomiest, :other_lot) }
   if above is some(piece) and possible.has(piece) and left[piece] >= tray.weight {
     return (piece, :line_above)
   }
@@ -239,31 +247,7 @@ fn guess(week: Week, tray: Tray, above: PieceId?, left: Map<PieceId, Int>) -> (P
 fn sources_in_lot(week: Week, tray: Tray) -> List<PieceId> {
   claim result == could_yield(week, tray).filter(piece => is_in_lot(week, piece, tray))
 
-  lots = lots_in(tray.label)
-  sources(week, tray).filter(piece => lots_in(week.pieces[piece].label).any(lot => lots.has(lot)))
-}
-
-const lot_words: List<Text> = ["#", "lot", "tag", "batch"]
-const joining_marks = ascii_set("-.")
-
-// Taken for a lot, one of these would make "lot number 7" a sure match for "lot number 8".
-const filler_words: List<Text> = ["no", "nr", "num", "number", "code", "ref", "id"]
-
-// A lot number follows "#", "lot", "tag" or "batch", or else it's four or more digits.
-fn lots_in(label: Str) -> List<Text> {
-  spaced = label.lower_ascii().replace("#", " # ")
-  var lots = List<Text>(), is_announced = false
-  for word in spaced.words() {
-    // The number may touch the word before it, as in "lot7" or "lot no.7".
-    digits_at = word.bytes.find_where(byte => byte.is_digit()) else word.size
-    (letters, number) = (word[..digits_at].trim_chars(joining_marks), word[digits_at..])
-    announces = lot_words.has(letters) or (is_announced and filler_words.has(letters))
-    is_long_number = word.size >= 4 and word.bytes.all(byte => byte.is_digit())
-
-    if announces and not number.is_empty() { lots.push(number) }
-    if (is_announced and not announces) or is_long_number { lots.push(word) }
-    is_announced = announces and number.is_empty()
-  }
-
-  lots
+  on_tray = lots_in(tray.label)
+  sources(week, tray)
+    .filter(piece => lots_in(week.pieces[piece].label).any(lot => on_tray.has(lot)))
 }

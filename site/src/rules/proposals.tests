@@ -128,3 +128,15 @@ test "a tray is sure for just the piece with its number, whatever else the label
   week.remove_piece(1)
   expect matches(for_week(week), true).is_empty()
 }
+
+test "a piece with only some of a tray's numbers is still the best guess" {
+  week = pasted("Rump 4471 5kg\nRump 4472 6kg", "rump steak 4471 PLU 3010 2kg")
+  expect in_order(week) == [:from(0, :other_lot)]
+}
+
+test "a number like a year is a lot unless it's in a date, and a count never is" {
+  expect lots_in(each("Rump 2027", "Rump 9 Jan lot 2027", "Marinated rump 2027")) == ["2027"]
+  expect lots_in("Rump 9 Jan 4471") == ["4471"]
+  expect lots_in("Mince lot A 4 x 500g") == ["a"]
+  expect lots_in("Rump tag UK 12") == ["uk", "12"]
+}

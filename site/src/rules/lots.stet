@@ -1,0 +1,51 @@
+// Finds the lot numbers in a label.
+
+const lot_words: List<Text> = ["#", "lot", "tag", "batch"]
+const joining_marks = ascii_set("-.")
+
+// Taken for a lot, one of these would make "lot number 7" differ from "lot 7".
+const filler_words: List<Text> = ["no", "nr", "n°", "num", "number", "code", "ref", "id"]
+
+const months: List<Text> = [
+  "january", "february", "march", "april", "may", "june", "july", "august", "september", "october",
+  "november", "december",
+]
+
+// A lot number follows "#", "lot", "tag" or "batch", or else it's four or more digits.
+pub fn lots_in(label: Str) -> List<Text> {
+  spaced = label.lower_ascii().replace("#", " # ")
+  words = spaced.words().list()
+  var lots = List<Text>(), is_announced = false
+  for at, word in words {
+    // The number may touch the word before it, as in "lot7" or "lot no.7".
+    digits_at = word.bytes.find_where(byte => byte.is_digit()) else word.size
+    (letters, number) = (word[..digits_at].trim_chars(joining_marks), word[digits_at..])
+    announces = lot_words.has(letters) or (is_announced and filler_words.has(letters))
+    is_long_number = word.size >= 4 and is_whole(word) and not ends_with_year(words[..at + 1])
+
+    if announces and not number.is_empty() { lots.push(number) }
+    if (is_announced and not announces) or is_long_number { lots.push(word) }
+
+    // In "tag UK 12" the lot goes on after its letters.
+    goes_on = is_announced and starts_with_number(words[at + 1..])
+    is_announced = number.is_empty() and (announces or goes_on)
+  }
+
+  lots
+}
+
+// This is true of "9 Jan 2027" and "January 9th 2027".
+fn ends_with_year(words: [Str]) -> Bool {
+  [.., previous, year] = words else return false
+  follows_day = words is [.., month, _, _] and is_month(month) and previous[0].is_digit()
+  year.size == 4 and year.starts_with("20") and (is_month(previous) or follows_day)
+}
+
+fn is_month(word: Str) -> Bool { word.size >= 3 and months.any(month => month.starts_with(word)) }
+
+// The 4 in "4 x 500g" is a count of packs.
+fn starts_with_number(words: [Str]) -> Bool {
+  words is [first, ..] and is_whole(first) and words is not [_, "x", ..]
+}
+
+fn is_whole(word: Str) -> Bool { word.bytes.all(byte => byte.is_digit()) }
