@@ -140,3 +140,9 @@ test "a number like a year is a lot unless it's in a date, and a count never is"
   expect lots_in("Mince lot A 4 x 500g") == ["a"]
   expect lots_in("Rump tag UK 12") == ["uk", "12"]
 }
+
+test "a misspelled rump doesn't make the other one sure" {
+  week = pasted("Rump 6kg\nRupm 6kg", "rump steak 2kg\nmince 1kg")
+  expect matches(for_week(week), true).is_empty()
+  expect matches(for_week(week), false) == [(0, 0), (1, 0)]
+}
