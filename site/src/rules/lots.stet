@@ -41,7 +41,9 @@ fn ends_with_year(words: [Str]) -> Bool {
   year.size == 4 and year.starts_with("20") and (is_month(previous) or follows_day)
 }
 
-fn is_month(word: Str) -> Bool { word.size >= 3 and months.any(month => month.starts_with(word)) }
+fn is_month(word: Str) -> Bool {
+  word.size >= 3 and months.any(month => month.starts_with(word))
+}
 
 // The 4 in "4 x 500g" is a count of packs.
 fn starts_with_number(words: [Str]) -> Bool {

@@ -133,6 +133,11 @@ pub proof fn sure_match_has_no_rival(week: Week, id: TrayId, piece: PieceId, rea
       or any lot in lots_in(tray.label) { not lots_in(week.pieces[other].label).has(lot) }
   }
 
+  // The same goes for a piece whose primal isn't known yet, since that could yield anything.
+  claim every _, other in week.pieces {
+    other.primal is not none or any lot in lots_in(tray.label) { not lots_in(other.label).has(lot) }
+  }
+
   // It's no guess, so the papers settled it.
   prove settled(week, tray) == :from(piece, reason)
   prove could_yield(week, tray).filter(other => has_all_its_lots(week, other, tray)) == [piece]
