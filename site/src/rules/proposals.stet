@@ -10,6 +10,7 @@ pub table Reason | is_sure: Bool | words: Str {
   only_source    | true          | "the only piece that yields it"
   same_lot       | true          | "same lot number"
   other_lot      | false         | "a guess, as the lot number differs"
+  unknown_piece  | false         | "a guess, until every primal is chosen"
   line_above     | false         | "a guess, from the tray above"
   most_left      | false         | "a guess, as it has the most left"
 }
@@ -27,9 +28,18 @@ spec fn is_in_lot(week: Week, id: PieceId, tray: Tray) -> Bool {
 
 // One number in common isn't enough to be sure, since it may be a herd's or a whole batch's.
 fn has_all_its_lots(week: Week, id: PieceId, tray: Tray) -> Bool {
+  claim result
+    == (week.pieces.has(id)
+      and every lot in lots_in(tray.label) { lots_in(week.pieces[id].label).has(lot) })
+
   piece = week.pieces.get(id) else return false
   on_piece = lots_in(piece.label)
   lots_in(tray.label).all(lot => on_piece.has(lot))
+}
+
+// Until a piece's primal is chosen, only a lot number can rule it out.
+fn may_be_from_unknown_piece(week: Week, tray: Tray) -> Bool {
+  week.pieces.any((id, piece) => piece.primal is none and has_all_its_lots(week, id, tray))
 }
 
 // What the papers say of a tray. This is none if they leave it to a guess.
@@ -42,8 +52,8 @@ spec fn settled(week: Week, tray: Tray) -> Proposal? {
   possible = could_yield(week, tray)
   match (possible, possible.filter(piece => has_all_its_lots(week, piece, tray))) {
     ([], _) => :no_source
-    (_, [only]) if lots_in(tray.label).is_empty() => :from(only, :only_source)
-    (_, [only]) => :from(only, :same_lot)
+    (_, [only]) if not may_be_from_unknown_piece(week, tray) =>
+      :from(only, if lots_in(tray.label).is_empty() { :only_source } else { :same_lot })
     ([_, _, ..], _) if week.yields.is_from_trim(cut) => :share_it
     else => none
   }
@@ -222,7 +232,9 @@ fn without_guessing(week: Week, tray: Tray) -> Proposal? {
   possible = sources(week, tray)
   cut = tray.cut else return :unknown_cut
   if possible.is_empty() { return :no_source }
-  if possible.filter(piece => has_all_its_lots(week, piece, tray)) is [only] {
+
+  exact = possible.filter(piece => has_all_its_lots(week, piece, tray))
+  if exact is [only] and not may_be_from_unknown_piece(week, tray) {
     return :from(only, if lots_in(tray.label).is_empty() { :only_source } else { :same_lot })
   }
 
@@ -242,6 +254,7 @@ fn guess(week: Week, tray: Tray, above: PieceId?, left: Map<PieceId, Int>) -> (P
     possible.max_by(piece => left[piece]) else panic("a tray with no source needs no guess")
 
   if exact.is_empty() { return (roomiest, :other_lot) }
+  if exact.size == 1 and may_be_from_unknown_piece(week, tray) { return (roomiest, :unknown_piece) }
   if above is some(piece) and possible.has(piece) and left[piece] >= tray.weight {
     return (piece, :line_above)
   }

@@ -144,5 +144,13 @@ test "a number like a year is a lot unless it's in a date, and a count never is"
 test "a misspelled rump doesn't make the other one sure" {
   week = pasted("Rump 6kg\nRupm 6kg", "rump steak 2kg\nmince 1kg")
   expect matches(for_week(week), true).is_empty()
-  expect matches(for_week(week), false) == [(0, 0), (1, 0)]
+  expect in_order(week) == [:from(0, :unknown_piece), :from(0, :unknown_piece)]
+}
+
+test "an unknown piece is ruled out by a lot number, or by choosing its primal" {
+  var week = pasted("Rump #1 6kg\nClod #2 6kg", "rump steak #1 2kg\npicanha 1kg")
+  expect in_order(week) == [:from(0, :same_lot), :from(0, :unknown_piece)]
+
+  week.set_primal(1, "Chuck")
+  expect in_order(week) == [:from(0, :same_lot), :from(0, :only_source)]
 }
