@@ -89,3 +89,7 @@ test "a slip is forgiven in a word of five letters, but not of four" {
   expect cut_in("mnice", standard) == "Mince"
   expect cut_in("rupm", standard) is none
 }
+
+test "another meat with a slip in it isn't taken for beef" {
+  expect cut_in(each("venision sausages", "chiken burgers", "turky mince"), standard) is none
+}
