@@ -93,3 +93,15 @@ test "a slip is forgiven in a word of five letters, but not of four" {
 test "another meat with a slip in it isn't taken for beef" {
   expect cut_in(each("venision sausages", "chiken burgers", "turky mince"), standard) is none
 }
+
+test "a slip is forgiven in another meat's name, as it is in a cut's" {
+  meat = each(other_meats.filter(name => name.size >= 5))
+  at = each(0..meat.size)
+  (start, letter, end) = (meat[..at], meat[at..at + 1], meat[at + 1..])
+  typed = "{start}{each("", "z", "{letter}{letter}")}{end}"
+  expect cut_in("{typed} mince", standard) is none and primal_in("{typed} loin", standard) is none
+}
+
+test "a word that's one slip from a short meat's name is still just a word" {
+  expect cut_in("{each("port", "real", "lamp", "boat")} sausages", standard) == "Sausages"
+}
