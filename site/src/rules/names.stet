@@ -32,7 +32,8 @@ pub fn of_cuts(yields: Yields) -> Glossary {
 }
 
 fn glossary(names: [Name], trim_rows: [Text]) -> Glossary {
-  Glossary { names, vocabulary: distinct(names.flat_map(name => name.words)), trim_rows }
+  vocabulary = distinct(names.flat_map(name => name.words) + other_meats)
+  Glossary { names, vocabulary, trim_rows }
 }
 
 pub fn Glossary.look_up(self, label: Str) -> Text? {
