@@ -209,3 +209,9 @@ test "a line that's read is left out once it's marked as a credit" (grams: Weigh
   sign = marking.replace("N", weight.kilos(amount))
   expect parse(each("{sign} {line}", "{line}\t{sign}")) fails Unread.credit
 }
+
+test "a lot number isn't taken for a count of packs" {
+  lot = each("lot 12", "batch no. 12", "# 12", "tag UK 12")
+  expect parse("Mince {lot} x {each("500g", "1.2kg")}") fails Unread.unclear_count
+  expect parse("Mince {each(lot, "lot A")} 4 x 500g").weight == 2000
+}
