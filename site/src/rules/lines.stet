@@ -2,6 +2,7 @@
 // between two likely numbers, since a price taken for a weight would look just like missing meat.
 
 import unicode
+import ./lots { lots_in }
 import ./weight { Weight }
 import ./words
 
@@ -151,7 +152,13 @@ fn read_count(count: Str) -> Int? {
 }
 
 fn count_before(parts: [Text]) -> Text? {
-  if parts is [.., count, "x" | "X"] and is_whole(count) { count } else { none }
+  [.., count, "x" | "X"] = parts else return none
+  if not is_whole(count) { return none }
+
+  // The 12 in "lot 12 x 500g" can't be both the lot and the count.
+  is_lot = lots_in(parts.join(" ")) != lots_in(parts[..parts.size - 2].join(" "))
+  if is_lot and read_count(count) is not none { fail Unread.unclear_count }
+  count
 }
 
 fn count_after(parts: [Text]) -> Text? {

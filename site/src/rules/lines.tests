@@ -211,7 +211,7 @@ test "a line that's read is left out once it's marked as a credit" (grams: Weigh
 }
 
 test "a lot number isn't taken for a count of packs" {
-  lot = each("lot 12", "batch no. 12", "# 12", "tag UK 12")
+  lot = each("lot 12", "batch no. 12", "# 12", "tag UK 12", "lot A 4")
   expect parse("Mince {lot} x {each("500g", "1.2kg")}") fails Unread.unclear_count
-  expect parse("Mince {each(lot, "lot A")} 4 x 500g").weight == 2000
+  expect parse(each("Mince {lot} 4 x 500g", "Mince lot A 500g x 4")).weight == 2000
 }

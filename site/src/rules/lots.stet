@@ -27,7 +27,7 @@ pub fn lots_in(label: Str) -> List<Text> {
     if (is_announced and not announces) or is_long_number { lots.push(word) }
 
     // In "tag UK 12" the lot goes on after its letters.
-    goes_on = is_announced and starts_with_number(words[at + 1..])
+    goes_on = is_announced and words.get(at + 1) is some(next) and is_whole(next)
     is_announced = number.is_empty() and (announces or goes_on)
   }
 
@@ -43,11 +43,6 @@ fn ends_with_year(words: [Str]) -> Bool {
 
 fn is_month(word: Str) -> Bool {
   word.size >= 3 and months.any(month => month.starts_with(word))
-}
-
-// The 4 in "4 x 500g" is a count of packs.
-fn starts_with_number(words: [Str]) -> Bool {
-  words is [first, ..] and is_whole(first) and words is not [_, "x", ..]
 }
 
 fn is_whole(word: Str) -> Bool { word.bytes.all(byte => byte.is_digit()) }

@@ -137,7 +137,7 @@ test "a piece with only some of a tray's numbers is still the best guess" {
 test "a number like a year is a lot unless it's in a date, and a count never is" {
   expect lots_in(each("Rump 2027", "Rump 9 Jan lot 2027", "Marinated rump 2027")) == ["2027"]
   expect lots_in("Rump 9 Jan 4471") == ["4471"]
-  expect lots_in("Mince lot A 4 x 500g") == ["a"]
+  expect lots_in("Mince lot A 500g x 4") == ["a"]
   expect lots_in("Rump tag UK 12") == ["uk", "12"]
 }
 
