@@ -1,5 +1,7 @@
 import test_tabs { css, open_tab }
-import ./reading { docket_box, enter, open_step, paste_week, sample_feet, unexplained, was_told }
+import ./reading {
+  docket_box, enter, open_step, paste_week, sample_feet, sheet_box, unexplained, was_told,
+}
 
 with test_tabs
 
@@ -84,4 +86,11 @@ test "a removed piece's letter isn't given to another, even after a reload" {
   tab.click("Add 1 piece")
   expect tab.texts(css(".loss .letter")) == ["A", "B", "C", "D", "E", "G"]
   expect unexplained(tab) == sample_feet[..5] + ["7.000"]
+}
+
+test "a line that was left in the box is still there after a reload" {
+  tab = paste_week("Rump 6kg", "picanha 1kg\nRump steak 2.140 x 2")
+  tab.reload()
+  open_step(tab, "Cutting sheet")
+  expect tab.value(sheet_box) == "Rump steak 2.140 x 2"
 }
