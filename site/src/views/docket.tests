@@ -94,3 +94,27 @@ test "a line that was left in the box is still there after a reload" {
   open_step(tab, "Cutting sheet")
   expect tab.value(sheet_box) == "Rump steak 2.140 x 2"
 }
+
+test "each box comes back as it was left, whether it was typed in, added or cleared" {
+  set_time_limit(120s)
+  boxes = [("Docket", docket_box), ("Cutting sheet", sheet_box)]
+  ending = each("typed", "added", "cleared")
+  tab = open_tab("/")
+  for (step, box) in boxes {
+    open_step(tab, step)
+    tab.type(box, "{step}\nShin 3kg")
+    if ending == "added" { tab.click(css(".paste .primary")) }
+    if ending == "cleared" { tab.click("Clear") }
+  }
+
+  tab.close()
+  later = open_tab("/")
+  for (step, box) in boxes {
+    open_step(later, step)
+    expect later.value(box) == match ending {
+      "typed" => "{step}\nShin 3kg"
+      "added" => "{step}"
+      else => ""
+    }
+  }
+}
