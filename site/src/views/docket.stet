@@ -14,9 +14,6 @@ import ./weight_field { RequiredWeightField }
 data Row { id: PieceId, label: Text, primal: Text?, weight: Int }
 pub Row is fields.Fields
 
-// This outlasts the view, so that a look at another tab doesn't lose what was typed.
-var pasted = ""
-
 pub view Docket() {
   live rows = desk.week.pieces.map((id, piece) => Row {
     id,
@@ -33,7 +30,7 @@ pub view Docket() {
   ]
   live table = data_table.table(@rows, row => "{row.id}", @columns, is_paged: false)
 
-  <PasteBox paper={:docket} text={edit @pasted} offers_sample={@rows.is_empty()}/>
+  <PasteBox paper={:docket} offers_sample={@rows.is_empty()}/>
   if not @rows.is_empty() {
     <data_table.Table table={@table} label="Delivered pieces" class="ledger" cell={Cell}/>
     <div class="row">

@@ -1,5 +1,6 @@
 // The box that a docket or a cutting sheet is pasted into. It shows how each line will be read.
 
+import storage
 import ../desk
 import ../rules/pasting { Paper, Reading }
 import ../rules/sample
@@ -26,7 +27,11 @@ fn wording_for(paper: Paper) -> Wording {
   }
 }
 
-pub view PasteBox(paper: Paper, edit text: Text, offers_sample: Bool) {
+pub view PasteBox(paper: Paper, offers_sample: Bool) {
+  // A line that's waiting here would look like missing meat if a reload lost it.
+  live draft = storage.slot("cutting-room-{paper.name}", Text(), area: :unsent)
+
+  live text = @draft.value
   live wording = wording_for(paper)
   live reading = pasting.scan(paper, @text, desk.week.yields)
 
@@ -34,13 +39,13 @@ pub view PasteBox(paper: Paper, edit text: Text, offers_sample: Bool) {
   fn add_lines() {
     found = copy @reading
     desk.change(week => pasting.add(edit week, paper, found.entries))
-    @text = found.skipped.map(line => line.text).join("\n")
+    @draft.set(found.skipped.map(line => line.text).join("\n"))
   }
 
   <form class="paste" on.submit={add_lines()}>
     <label>
       "Paste the {@wording.paper}, one {@wording.one} to a line"
-      <textarea spellcheck="false" placeholder={@wording.example} value={edit @text}></textarea>
+      <textarea spellcheck="false" placeholder={@wording.example} value={@text} on.input={@draft.set(value)}></textarea>
     </label>
     if not @text.is_blank() {
       <Preview paper={paper} reading={@reading}/>
@@ -48,14 +53,14 @@ pub view PasteBox(paper: Paper, edit text: Text, offers_sample: Bool) {
         <button class="primary" disabled={@reading.entries.is_empty()}>
           "Add {@reading.entries.size.with_noun(@wording.one, @wording.many)}"
         </button>
-        <button type="button" on.click={@text = ""}>"Clear"</button>
+        <button type="button" on.click={@draft.set("")}>"Clear"</button>
         <span class="figure end">
           "{kg(@reading.entries.sum(entry => entry.line.weight))} in all"
         </span>
       </div>
     } else if offers_sample {
       <div>
-        <button type="button" class="link" on.click={@text = @wording.sample}>
+        <button type="button" class="link" on.click={@draft.set(@wording.sample)}>
           "Use the sample {@wording.paper}"
         </button>
       </div>

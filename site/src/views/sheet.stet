@@ -22,9 +22,6 @@ const columns = [
   data_table.actions_column("Remove"),
 ]
 
-// This outlasts the view, so that a look at another tab doesn't lose what was typed.
-var pasted = ""
-
 pub view Sheet() {
   var hides_placed = false
 
@@ -39,7 +36,7 @@ pub view Sheet() {
   live shown = @rows.filter(row => not (@hides_placed and row.is_placed))
   live table = data_table.table(@shown, row => "{row.id}", columns, is_paged: false)
 
-  <PasteBox paper={:sheet} text={edit @pasted} offers_sample={@rows.is_empty()}/>
+  <PasteBox paper={:sheet} offers_sample={@rows.is_empty()}/>
   if not @rows.is_empty() {
     <div class="row" style.column-gap="1.5rem">
       <strong class="tally">
