@@ -70,3 +70,12 @@ test "the dialog closes if another tab takes its tray away" {
   open_tab("/").click("Start my own week")
   expect not tab.is_visible("Save shares")
 }
+
+test "a stray click beside the dialog keeps the shares that were typed" {
+  tab = open_sample_burgers()
+  tab.type("Share from A", "1.2")
+  tab.point_at(css("dialog[open]"), -40, 20)
+  tab.pointer_down()
+  tab.pointer_up()
+  expect tab.is_visible("Save shares") and tab.value("Share from A") == "1.2"
+}
