@@ -44,11 +44,12 @@ task close_if_changed {
   @opened = none
 }
 
+// An AlertDialog ignores a stray click outside it, which would lose what was typed.
 pub view SharingDialog() {
   if @opened is some((id, tray)) {
-    <dialog.Dialog class="sharing" aria-label="Share a tray" on.close={@opened = none}>
+    <dialog.AlertDialog class="sharing" aria-label="Share a tray" on.close={@opened = none}>
       <SharingForm id={id} tray={tray}/>
-    </dialog.Dialog>
+    </dialog.AlertDialog>
   }
 }
 
