@@ -68,3 +68,12 @@ test "a ticket that's one gram overdrawn is flagged on the printout" {
   expect tab.is_visible("−0.001") and tab.is_visible("More than delivered")
   expect tab.is_visible("More came out than went in")
 }
+
+test "a figure that's still being typed isn't printed on a ticket that doesn't count it" {
+  tab = open_tab("/")
+  tab.type("Fat from C", "1.5")
+  tab.set_printing(true)
+  expect tab.texts(css("#ticket-2 .unexplained dd")) == ["1.395"]
+  expect not tab.is_visible("Fat from C")
+  expect tab.texts(css("#ticket-2 .waste dd")) == ["0.000", "0.580"]
+}
