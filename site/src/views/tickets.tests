@@ -77,3 +77,15 @@ test "a figure that's still being typed isn't printed on a ticket that doesn't c
   expect not tab.is_visible("Fat from C")
   expect tab.texts(css("#ticket-2 .waste dd")) == ["0.000", "0.580"]
 }
+
+test "no figure on the printout comes from a field, whichever step is open" {
+  set_time_limit(120s)
+  tab = open_tab("/")
+  enter(tab, "Allowance for drip and saw", "1.5")
+  open_step(tab, each("Docket", "Cutting sheet", "Tickets"))
+  expect tab.count(css("input.figure")) > 0
+
+  tab.set_printing(true)
+  expect tab.count(css("input.figure")) == 0
+  expect tab.texts(css(".key span.figure")) == ["1.5"]
+}
