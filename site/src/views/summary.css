@@ -63,5 +63,4 @@ ul { display: grid; gap: 0.5rem; margin: 0; padding: 0 }
 
 @media print {
   ul { gap: 0.2rem }
-  .key input { border-color: transparent }
 }

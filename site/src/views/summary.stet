@@ -49,11 +49,12 @@ view Chart() {
       <label for="allowance">"Allowance for drip and saw"</label>
       <input
         id="allowance"
-        class="figure"
+        class="figure screen-only"
         inputmode="decimal"
         value={@allowance}
         on.change={desk.set_allowance(value)}
       />
+      <span class="figure print-only">"{@allowance}"</span>
       "%"
     </p>
   </div>

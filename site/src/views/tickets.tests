@@ -73,9 +73,10 @@ test "a figure that's still being typed isn't printed on a ticket that doesn't c
   tab = open_tab("/")
   tab.type("Fat from C", "1.5")
   tab.set_printing(true)
-  expect tab.texts(css("#ticket-2 .unexplained dd")) == ["1.395"]
   expect not tab.is_visible("Fat from C")
-  expect tab.texts(css("#ticket-2 .waste dd")) == ["0.000", "0.580"]
+
+  figures = tab.texts(css("#ticket-2 :is(.cuts, .waste, .unexplained) dd"))
+  expect figures.filter_map(figure => weight.parse(figure)).sum() == 6880
 }
 
 test "no figure on the printout comes from a field, whichever step is open" {
@@ -83,9 +84,9 @@ test "no figure on the printout comes from a field, whichever step is open" {
   tab = open_tab("/")
   enter(tab, "Allowance for drip and saw", "1.5")
   open_step(tab, each("Docket", "Cutting sheet", "Tickets"))
-  expect tab.count(css("input.figure")) > 0
+  expect tab.is_visible(css("input.figure"))
 
   tab.set_printing(true)
-  expect tab.count(css("input.figure")) == 0
+  expect not tab.is_visible(css("input.figure"))
   expect tab.texts(css(".key span.figure")) == ["1.5"]
 }

@@ -13,5 +13,5 @@ input {
 
 /* On paper it's a plain figure, or a space to write one in. */
 @media print {
-  input { border-color: transparent; background: none; box-shadow: none }
+  span { min-height: 1.625rem; padding-inline: 0.35rem; line-height: 1.625rem }
 }

@@ -17,14 +17,18 @@ pub view WeightField(grams: Int?, label: Str, on.weigh: Grams?) {
     on.weigh(entered)
   }
 
+  written = grams.map(it => weight.kilos(it)) else ""
+
   <input
-    class="figure"
+    class="figure screen-only"
     inputmode="decimal"
     autocomplete="off"
     aria-label={label}
-    value={grams.map(it => weight.kilos(it)) else ""}
+    value={written}
     on.change={enter(value)}
   />
+  // The field may hold a figure that's still being typed, which nothing else on paper would count.
+  <span class="figure print-only">{written}</span>
 }
 
 // The same for a piece or a tray, which has to weigh something.
