@@ -105,3 +105,9 @@ test "a slip is forgiven in another meat's name, as it is in a cut's" {
 test "a word that's one slip from a short meat's name is still just a word" {
   expect cut_in("{each("port", "real", "lamp", "boat")} sausages", standard) == "Sausages"
 }
+
+test "a remembered name leaves out its lot, however that's written" {
+  lot = "{each("lot", "Tag", "BATCH")}{each(" ", "", " #", " No. ", " number ", " code ", " UK ")}7"
+  expect lasting_part(each("Jacobs ladder {lot}", "{lot} Jacobs ladder 4 x 500g"))
+    == "jacobs ladder"
+}
