@@ -11,11 +11,16 @@ const months: List<Text> = [
   "november", "december",
 ]
 
+pub fn lots_in(label: Str) -> List<Text> { split_label(label).0 }
+
+pub fn words_beside_lots(label: Str) -> List<Text> { split_label(label).1 }
+
+// Returns the lots, and the words that have nothing to do with them, in lower case.
 // A lot number follows "#", "lot", "tag" or "batch", or else it's four or more digits.
-pub fn lots_in(label: Str) -> List<Text> {
+fn split_label(label: Str) -> (List<Text>, List<Text>) {
   spaced = label.lower_ascii().replace("#", " # ")
   words = spaced.words().list()
-  var lots = List<Text>(), is_announced = false
+  var lots = List<Text>(), others = List<Text>(), is_announced = false
   for at, word in words {
     // The number may touch the word before it, as in "lot7" or "lot no.7".
     digits_at = word.bytes.find_where(byte => byte.is_digit()) else word.size
@@ -25,13 +30,14 @@ pub fn lots_in(label: Str) -> List<Text> {
 
     if announces and not number.is_empty() { lots.push(number) }
     if (is_announced and not announces) or is_long_number { lots.push(word) }
+    if not (announces or is_announced or is_long_number) { others.push(word) }
 
     // In "tag UK 12" the lot goes on after its letters.
     goes_on = is_announced and words.get(at + 1) is some(next) and is_whole(next)
     is_announced = number.is_empty() and (announces or goes_on)
   }
 
-  lots
+  (lots, others)
 }
 
 // This is true of "9 Jan 2027" and "January 9th 2027".

@@ -1,6 +1,7 @@
 // Recognizes loose names, such as "RMP STKS" or "briskit, rolled". Where a label could mean two
 // things it gives no answer, since the butcher would rather be asked than be told wrongly.
 
+import ./lots
 import ./words
 import ./yields { Yields }
 
@@ -45,12 +46,11 @@ pub fn Glossary.look_up(self, label: Str) -> Text? {
 
 // Leaves out the lot numbers and the counts, which will be different next week.
 pub fn lasting_part(label: Str) -> Text {
-  lower = label.lower_ascii()
-  lower.words().list().filter(word => not is_passing(word)).join(" ")
+  lots.words_beside_lots(label).filter(word => not is_passing(word)).join(" ")
 }
 
 fn is_passing(word: Str) -> Bool {
-  word is "#" | "lot" | "tag" | "batch" | "no" | "x" or word.bytes.any(byte => byte.is_digit())
+  word is "no" | "x" or word.bytes.any(byte => byte.is_digit())
 }
 
 fn names_of(row: Text, other_names: [Text]) -> List<Name> {
