@@ -45,7 +45,12 @@ pub view PasteBox(paper: Paper, offers_sample: Bool) {
   <form class="paste" on.submit={add_lines()}>
     <label>
       "Paste the {@wording.paper}, one {@wording.one} to a line"
-      <textarea spellcheck="false" placeholder={@wording.example} value={@text} on.input={@draft.set(value)}></textarea>
+      <textarea
+        spellcheck="false"
+        placeholder={@wording.example}
+        value={@text}
+        on.input={@draft.set(value)}
+      ></textarea>
     </label>
     if not @text.is_blank() {
       <Preview paper={paper} reading={@reading}/>

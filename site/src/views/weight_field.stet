@@ -27,6 +27,7 @@ pub view WeightField(grams: Int?, label: Str, on.weigh: Grams?) {
     value={written}
     on.change={enter(value)}
   />
+
   // The field may hold a figure that's still being typed, which nothing else on paper would count.
   <span class="figure print-only">{written}</span>
 }
