@@ -139,14 +139,11 @@ pub proof fn sure_match_has_no_rival(week: Week, id: TrayId, piece: PieceId, rea
 
   // If another piece could have yielded it, the lot number tells the two apart.
   claim every other in could_yield(week, tray) {
-    other == piece
-      or any lot in lots_in(tray.label) { not lots_in(week.pieces[other].label).has(lot) }
+    other == piece or not has_all_its_lots(week, other, tray)
   }
 
   // The same goes for a piece whose primal isn't known yet, since that could yield anything.
-  claim every _, other in week.pieces {
-    other.primal is not none or any lot in lots_in(tray.label) { not lots_in(other.label).has(lot) }
-  }
+  claim not may_be_from_unknown_piece(week, tray)
 
   // It's no guess, so the papers settled it.
   prove settled(week, tray) == :from(piece, reason)
