@@ -15,7 +15,7 @@ It's written in Stet, whose pages are experimental. It has only been tried in Ch
 2. **Cutting sheet.** Paste the trays. The page proposes a piece for each, and says why. Confirm the sure matches together, and look over the guesses. Share the mince by typing weights, or split it equally or by size of piece.
 3. **Tickets.** Enter each piece's bone and fat. Its unexplained weight is at the foot. Printing gives the summary, the tickets and any unplaced trays.
 
-The **Yield table** says what each primal can yield, and what other names things go by. Every change is saved in the browser, and can be undone until you reload or another tab changes the form.
+The **Yield table** says what each primal can yield, and what other names things go by. Every change is saved in the browser, and can be undone until you reload or another tab changes the form. A field counts once you press Enter or leave it. What's in a paste box is saved as you type, and stays until you add or clear it, even into a new week. Undo doesn't touch it.
 
 ## The rules, and what's proved
 
@@ -35,13 +35,13 @@ These are proved for every input, in site/src/rules. A proof covers the calls th
 - **A correction does what it says, and no more.** Entering bone or fat, reweighing, or choosing a primal or a cut changes just that, and the share of a reweighed tray that's all from one piece. It's refused only if its piece or tray has gone, a match would become impossible, or a tray would weigh less than its shares.
 - **Removing a piece or a tray takes away just it and its shares.** The rest keep their letters, numbers and order.
 - **An edit of the yield table keeps every weight and match,** and every primal and cut that's still in the table. The week refuses a new table exactly when it would break a match. Reading the unknown names again, and refusing a blank or repeated name, are only tested.
-- **No pasted line is lost.** Each one that isn't blank is either read, or left out word for word. Those that are read are added after what's there, which stays as it was. What counts as blank, and which weight and name a line is read as, are only tested.
+- **Reading a paste drops no line.** Each one that isn't blank is either read, or left out word for word. Those that are read are added after what's there, which stays as it was. What counts as blank, and which weight and name a line is read as, are only tested.
 
 **The proposals**
 
 - **Each tray with no shares gets a proposed piece, or a reason why not,** and no other tray does.
 - **Every proposed piece can be confirmed,** alone or with others. That puts each whole tray down to its piece, and changes nothing else.
-- **A proposal is sure exactly when the rule below says so.** A tray with a lot number is never a sure match for a piece without that number, and a guess leaves the tray's lot only if no piece of that lot can yield it. Finding the lot numbers in a label is only tested, and so is which of the possible pieces a guess picks.
+- **A proposal is sure exactly when the rule below says so.** A sure match's piece has all of the tray's lot numbers. Any other piece that can yield the cut lacks one of them. A guess has a lot number in common with the tray, if any piece that can yield it has. Finding the lot numbers in a label, noticing a piece of unknown primal that could be the source, and which piece a guess picks are only tested.
 
 **The finding**
 
@@ -56,13 +56,14 @@ These are proved for every input, in site/src/rules. A proof covers the calls th
 
 ## Decisions that the brief left open
 
-- **Weights** are metric, in whole grams, up to 500 kg. On a pasted line, the weight is the number with kg or g after it. Failing that, it's the only number with decimals, or else a whole number under 100 in a spreadsheet's last cell. So a lone price with no currency sign is read as kilograms, as the preview shows. Totals, pounds and credits with a minus sign on their weight are left out.
+- **Weights** are metric, in whole grams, up to 500 kg. On a pasted line, the weight is the number with kg or g after it. Failing that, it's the only number with decimals, or else a whole number under 100 in a spreadsheet's last cell. So a lone price with no currency sign is read as kilograms, as the preview shows. Totals and pounds are left out. So is a line whose only weight with a unit touches another mark, as in "Rump-6.42kg", or that has no unit and a € that could go with either number.
+- **Credits** are left out. That's a line with a minus sign on a weight, a count or a price, or with "credit", "CR", "refund" or "return" in it.
 - **Packs** in grams are multiplied by a count just before or just after their size, with x, X or × and any spacing. So "4 x 500g" and "500g x 4" are each one tray of 2 kg, and the label keeps both figures. "850g x 4" always means four packs, even if you meant four steaks in one. A count elsewhere on the line, as in "500g packs x 4", is only part of the name.
 - **A doubtful count keeps its line in the box.** With kilograms the count has to come first, since "2.140 x 8" could be eight trays, or eight steaks on one. A count on both sides of the weight is refused too, and so is a count of packs in grams that could be a lot number, or isn't a plain number.
 - **Grams beside a bare number with decimals** keep their line in the box, since the 2.400 in "Burgers 150g 2.400" could be the tray's weight or its price. A marked price, such as "£8.50" or "@ 8.50", is passed over, and so is a bare one beside a weight marked kg.
-- **Loose names** are found whatever their case, accents, word order, plurals or extra words, and with one slip in a word of five letters or more. The longer name wins, so "rump cap" isn't rump steak, and so does a cut made from trim, so "rump mince" is mince. A label that could still be two things, or that names another meat, is left for you to choose, and the page offers to remember your choice.
-- **A proposal is sure** if the tray has no lot number and only one piece can yield its cut, or if only one of the pieces that can yield it has the tray's lot number. Any other is a guess. So it's a guess even when only one piece can yield the cut, if the tray has a lot number and that piece has another, or none. A cut made from trim isn't guessed at if several pieces can yield it, but left for you to share.
-- **A lot number** follows #, "lot", "tag" or "batch", as in "lot 7", "lot7", "lot no. 7", "lot number 7" or "batch code 7". Any word that's just four or more digits is one too, even a year. If a label has several, one in common is enough.
+- **Loose names** are found whatever their case, accents, word order, plurals or extra words, and with one slip in a word of five letters or more. The longer name wins, so "rump cap" isn't rump steak, and so does a cut made from trim, so "rump mince" is mince. A label that could still be two things, or that names pork, lamb, mutton, hogget, veal, venison, goat, chicken, turkey or duck, is left for you to choose, and the page offers to remember your choice.
+- **A proposal is sure** if the tray has no lot number and only one piece can yield its cut, or if only one of the pieces that can yield it has all the tray's lot numbers. Any other is a guess, and so is one whose tray could be from a piece of unknown primal. So it's a guess even when only one piece can yield the cut, if the tray has a lot number and that piece has another, or none. A cut made from trim isn't guessed at if several pieces can yield it, but left for you to share.
+- **A lot number** follows #, "lot", "tag" or "batch", as in "lot 7", "lot7", "lot no. 7", "lot number 7" or "batch code 7". In "tag UK 12", both parts count. Any word that's just four or more digits is one too, unless it's the year after a month's name.
 - **A correction that would break a match is refused.** Removing a piece frees its trays. A tray that's all from one piece takes its share with it when it's reweighed, and any other keeps its shares.
 - **The allowance** for drip and the saw starts at 2%. It decides which tickets are stamped, and is never taken off a figure.
 - **A ticket is finished** once its bone and fat are entered, the sheet has a tray, and no tray that's still to place could be its own. While a tray's cut or a piece's primal is unknown, it could be.
