@@ -181,6 +181,7 @@ test "a marked price is never the weight, and doesn't hide one in another cell" 
   expect weight_read("Rump{gap}{bare}{gap}{price}") == grams
   expect weight_read("Rump{gap}{price}{gap}{bare}") == grams
   expect (weight_read("Rump {bare} {price}") else grams) == grams
+  expect (weight_read("Rump {bare} {price}".replace(" ", gap)) else grams) == grams
 }
 
 test "the last of a row of dots isn't a decimal point" {
