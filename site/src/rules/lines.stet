@@ -64,9 +64,7 @@ fn find_weight(parts: [Text], text: Str) -> Int {
   // Beside a weight that can't be read, or one in pounds, a bare number is probably the price.
   if mentions_a_weight(parts.join(" ")) { fail Unread.unclear_weight }
   if parts.any(part => imperial_units.has(weight.split_number(part).1)) { fail Unread.no_weight }
-  if text.split_in(cell_borders).any(cell => has_doubtful_price(cell)) {
-    fail Unread.several_weights
-  }
+  if has_doubtful_price(text) { fail Unread.several_weights }
 
   if find_only(parts, at => is_decimal(parts[at]) and not is_marked_price(parts, at)) is some(at) {
     return at
@@ -104,8 +102,8 @@ fn is_rate(parts: [Text], at: Int) -> Bool {
 }
 
 // The sign in "6.42 € 75.76" could belong to either number.
-fn has_doubtful_price(cell: Str) -> Bool {
-  written = unicode.words(cell)
+fn has_doubtful_price(text: Str) -> Bool {
+  written = unicode.words(cells_joined(text))
   for at in 0..written.size {
     if written[at..] is [left, "€", right, ..] and is_decimal(left) and is_number(right) {
       return true
@@ -185,8 +183,7 @@ fn is_price_mark(following: Str) -> Bool {
 
 // Splits a line into words, but keeps a number together with its unit or its price sign.
 fn parts_of(text: Str) -> List<Text> {
-  cells = text.split_in(cell_borders).map(cell => with_price_joined(cell))
-  var spaced = cells.join(" ").replace("×", " x ").replace("…", "..")
+  var spaced = cells_joined(text).replace("×", " x ").replace("…", "..")
 
   // A row of dots goes as a whole, or its last could be taken for a decimal point.
   while spaced.contains("...") { spaced = spaced.replace("...", "..") }
@@ -207,6 +204,10 @@ fn parts_of(text: Str) -> List<Text> {
   }
 
   parts
+}
+
+fn cells_joined(text: Str) -> Text {
+  text.split_in(cell_borders).map(cell => with_price_joined(cell)).join(" ")
 }
 
 // A sign belongs to the number in its own cell, and not to one in the next.
