@@ -118,3 +118,13 @@ test "each box comes back as it was left, whether it was typed in, added or clea
     }
   }
 }
+
+test "two tabs share one box, so its lines are added just once" {
+  (first, second) = (open_tab("/"), open_tab("/"))
+  for tab in [first, second] { open_step(tab, "Docket") }
+  first.type(docket_box, "Shin 3kg")
+  second.click("Add 1 piece")
+  for tab in [first, second] {
+    expect tab.value(docket_box) == "" and unexplained(tab) == sample_feet + ["3.000"]
+  }
+}
