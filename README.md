@@ -9,6 +9,18 @@ It's written in Stet, whose pages are experimental. It has only been tried in Ch
     stet prove
     stet release        # writes the site to site/dist
 
+## Open questions for the owner
+
+Each of these can point at the wrong place. The paste preview shows how a line was read, but doesn't warn of them.
+
+1. **Should a count that isn't next to its size keep the line in the box?** "Mince 4 packs of 500g" and "Mince 500g packs x 4" are each read as 0.500 kg. Refusing them would also refuse "4 steaks 850g".
+2. **Should the finding wait for lines that are still in a paste box?** It doesn't, so such a tray looks like missing meat. If it did, every heading and total would have to be cleared first.
+3. **Should a line with two likely numbers be refused more often?** "Rump 7 11.80" is read as 11.800 kg, "Mince 1kg bags 8.000" as 1 kg, and "Rump 6,42kg,11.80" as 42 kg. Refusing them would also refuse many lines that have a count or a price.
+4. **Should "Rump 2 x 6.42kg" on a docket be two pieces?** It's one of 12.840 kg, so a loss in one rump is spread over both.
+5. **Should a label with an unknown word be only a guess?** "Salmon fillet" is read as fillet steak, "Cumberland sausages" as beef, and "rump fat" as rump steak.
+6. **Should a loss that's all in one piece, but within the allowance, be "a little everywhere"?** It is, even for 3 kg from a side of 150 kg.
+7. **Do your lot numbers have a space or an X in them?** "Lot 12 A" and "lot 12X4" are both read as lot 12, so either can be a sure match for the other.
+
 ## Using it
 
 1. **Docket.** Press "Start my own week" and paste the supplier's lines. A preview shows how each will be read. A line that can't be read stays in the box, with the reason.
