@@ -1,6 +1,8 @@
 import test_tabs { BrowserTab, css, open_tab }
 import ../rules/meat { letter }
-import ./reading { docket_box, enter, open_step, paste_week, pick_source, sample_feet, unexplained }
+import ./reading {
+  docket_box, enter, open_step, paste_week, pick_source, sample_feet, sheet_box, unexplained,
+}
 
 with test_tabs
 
@@ -126,4 +128,50 @@ test "the allowance carries over to a new week" {
   tab.paste(docket_box, "Rump 6kg")
   tab.click("Add 1 piece")
   expect tab.value("Allowance for drip and saw") == "3.5"
+}
+
+test "a tray that's still in the box is pointed out beside the finding, until it's added" {
+  set_time_limit(120s)
+  notice = "1 line waits in the cutting sheet's box. The figures leave it out."
+  tab = paste_week("Rump 6kg", "Rump steak 3.8kg\nRump steak 2.140 x 2")
+  tab.click("Confirm 1 sure match")
+  open_step(tab, "Tickets")
+  for field in ["Bone from A", "Fat from A"] { enter(tab, field, "0") }
+  expect tab.is_visible("All of it is in one rump") and tab.is_visible(notice)
+  expect tab.texts(css(".unexplained dd, .stamp")) == ["2.200", "Over allowance"]
+
+  tab.set_printing(true)
+  expect tab.is_visible("All of it is in one rump") and tab.is_visible(notice)
+  tab.set_printing(false)
+  tab.reload()
+  expect tab.is_visible("All of it is in one rump") and tab.is_visible(notice)
+
+  open_step(tab, "Cutting sheet")
+  tab.type(sheet_box, "Rump steak 2.140")
+  expect tab.is_visible("All of it is in one rump") and tab.is_visible(notice)
+  tab.click("Add 1 tray")
+  tab.click("Confirm 1 sure match")
+  expect tab.is_visible("It's a little everywhere") and not tab.is_visible(notice)
+  expect unexplained(tab) == ["0.060"]
+}
+
+test "each box's waiting lines are counted, but not its blank ones" {
+  set_time_limit(120s)
+  tab = open_tab("/")
+  expect tab.count(css(".waiting")) == 0
+  open_step(tab, "Docket")
+  tab.type(docket_box, "Total 6kg")
+  open_step(tab, "Cutting sheet")
+  tab.type(sheet_box, "Shin 3kg\n\nSaturday")
+  expect tab.texts(css(".waiting")) == [
+    "1 line waits in the docket's box, and 2 lines wait in the cutting sheet's box. The figures leave them out.",
+  ]
+  expect tab.is_visible("Most of it is in one rump") and unexplained(tab) == sample_feet
+
+  tab.click("Clear")
+  expect tab.texts(css(".waiting"))
+    == ["1 line waits in the docket's box. The figures leave it out."]
+  open_step(tab, "Docket")
+  tab.click("Clear")
+  expect tab.count(css(".waiting")) == 0
 }
