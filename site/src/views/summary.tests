@@ -175,3 +175,27 @@ test "each box's waiting lines are counted, but not its blank ones" {
   tab.click("Clear")
   expect tab.count(css(".waiting")) == 0
 }
+
+test "however a line came to wait, no step or printout has the finding without the notice" {
+  set_time_limit(240s)
+  (step, box) = each(("Docket", docket_box), ("Cutting sheet", sheet_box))
+  way = each("typed", "left out", "reloaded", "another tab", "new week", "unsaved")
+  tab = open_tab("/")
+  typed_in = if way == "another tab" { open_tab("/") } else { tab }
+  if way == "unsaved" { tab.set_storage_full(true) }
+  open_step(typed_in, step)
+  typed_in.type(box, "Shin 3kg\nSaturday")
+  if way == "left out" { tab.click(css(".paste .primary")) }
+  if way == "reloaded" { tab.reload() }
+  if way == "new week" { tab.click("New week") }
+
+  waiting = if way == "left out" { "1 line waits" } else { "2 lines wait" }
+  for shown in ["Docket", "Cutting sheet", "Tickets", "Yield table"] {
+    open_step(tab, shown)
+    for is_printing in [true, false] {
+      tab.set_printing(is_printing)
+      expect tab.is_visible(css(".finding h2")) and tab.is_visible(css(".waiting"))
+      expect tab.has_text(css(".waiting"), "{waiting} in the {step.lower_ascii()}'s box")
+    }
+  }
+}
