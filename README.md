@@ -27,7 +27,7 @@ Each of these can point at the wrong place. The paste preview shows how a line w
 2. **Cutting sheet.** Paste the trays. The page proposes a piece for each, and says why. Confirm the sure matches together, and look over the guesses. Share the mince by typing weights, or split it equally or by size of piece.
 3. **Tickets.** Enter each piece's bone and fat. Its unexplained weight is at the foot. Printing gives the summary, the tickets and any unplaced trays.
 
-The **Yield table** says what each primal can yield, and what other names things go by. Every change is saved in the browser, and can be undone until you reload or another tab changes the form. A field counts once you press Enter or leave it. What's in a paste box is saved as you type, and stays until you add or clear it, even into a new week. Undo doesn't touch it.
+The **Yield table** says what each primal can yield, and what other names things go by. Every change is saved in the browser, and can be undone until you reload or another tab changes the form. A field counts once you press Enter or leave it. What's in a paste box is saved as you type, and stays until you add or clear it, even into a new week. Undo doesn't touch it. While either box has a line that isn't blank, a notice beside the finding says how many wait in which box, at every step and on the printout. The figures, the stamps and the finding leave those lines out.
 
 ## The rules, and what's proved
 
@@ -61,6 +61,7 @@ These are proved for every input, in site/src/rules. A proof covers the calls th
 - **The whole that it quotes is the week's "Missing",** and the part that it blames is never more. "Nothing is missing" means that every ticket comes to zero.
 - **It blames only pieces that are classed as over the allowance,** and none until the week is finished, with no ticket overdrawn. Such a week is "a little everywhere" exactly when something is missing and every piece is within the allowance.
 - **When just one piece of such a week is over the allowance, it blames that piece.** It's "several pieces" only when two or more are over.
+- **There's a notice of waiting lines exactly when a paste box has a line that isn't blank.** The counts in it, and that it's shown and printed with the finding, are only tested.
 
 **Checked at run time:** a saved week whose shares exceed a tray, or that has an impossible match, is turned down as it's loaded.
 

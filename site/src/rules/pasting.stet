@@ -44,7 +44,9 @@ spec fn accounts_for(reading: Reading, text: Str) -> Bool {
   }
 }
 
-fn is_blank(text: Str) -> Bool { unicode.trim(text).is_empty() }
+pub fn count_lines(pasted: Str) -> Int { pasted.lines().count(text => not is_blank(text)) }
+
+pub fn is_blank(text: Str) -> Bool { unicode.trim(text).is_empty() }
 
 pub fn glossary_for(paper: Paper, yields: Yields) -> names.Glossary {
   match paper {

@@ -1,6 +1,7 @@
 // The sentences that the page builds from the week's figures.
 
 import ./meat { PieceId, TrayId, letter }
+import ./pasting
 import ./verdict { Verdict }
 import ./week { Refusal, Week }
 import ./weight { kg }
@@ -74,6 +75,27 @@ pub fn finding(found: Verdict, week: Week) -> (Text, Text) {
       "More than the allowance went from {piece_names(week, pieces)}.",
     )
   }
+}
+
+// The notice that goes beside the finding, given what's in the two paste boxes.
+pub fn waiting_lines(docket: Str, sheet: Str) -> Text? {
+  claim (result is none)
+    == (docket.lines().all(pasting.is_blank) and sheet.lines().all(pasting.is_blank))
+
+  match (pasting.count_lines(docket), pasting.count_lines(sheet)) {
+    (0, 0) => none
+    (count, 0) => "{wait_in("docket", count)}. {left_out(count)}"
+    (0, count) => "{wait_in("cutting sheet", count)}. {left_out(count)}"
+    (pieces, trays) => "{wait_in("docket", pieces)}, and {wait_in("cutting sheet", trays)}. {left_out(pieces + trays)}"
+  }
+}
+
+fn wait_in(paper: Str, count: Int) -> Text {
+  "{count.with_noun("line waits", "lines wait")} in the {paper}'s box"
+}
+
+fn left_out(count: Int) -> Text {
+  "The figures leave {if count == 1 { "it" } else { "them" }} out."
 }
 
 fn went_from(week: Week, pieces: [PieceId], grams: Int, missing: Int) -> Text {

@@ -46,3 +46,11 @@ test "a refusal names the share that's at fault, and not the first" {
   expect refusal(:breaks_match(1, 2), week)
     == "Tray 3 (Mince) is matched to B (Brisket), which then couldn't yield it. Unmatch the tray first. Nothing was changed."
 }
+
+test "the notice counts each line that isn't blank, whether or not it can be read" {
+  expect waiting_lines(each("", "\n"), each("", " \t\r\n\u{a0}\n")) is none
+  expect waiting_lines("Rump 6kg\r\n\r\nTotal 6kg\r\n", " ")
+    == "2 lines wait in the docket's box. The figures leave them out."
+  expect waiting_lines("?", "\u{a0}\n-")
+    == "1 line waits in the docket's box, and 1 line waits in the cutting sheet's box. The figures leave them out."
+}

@@ -1,7 +1,7 @@
 // The box that a docket or a cutting sheet is pasted into. It shows how each line will be read.
 
-import storage
 import ../desk
+import ../drafts
 import ../rules/pasting { Paper, Reading }
 import ../rules/sample
 import ../rules/weight { kg }
@@ -28,10 +28,7 @@ fn wording_for(paper: Paper) -> Wording {
 }
 
 pub view PasteBox(paper: Paper, offers_sample: Bool) {
-  // A line that's waiting here would look like missing meat if a reload lost it.
-  live draft = storage.slot("cutting-room-{paper.name}", Text(), area: :unsent)
-
-  live text = @draft.value
+  live text = drafts.text(paper)
   live wording = wording_for(paper)
   live reading = pasting.scan(paper, @text, desk.week.yields)
 
@@ -39,7 +36,7 @@ pub view PasteBox(paper: Paper, offers_sample: Bool) {
   fn add_lines() {
     found = copy @reading
     desk.change(week => pasting.add(edit week, paper, found.entries))
-    @draft.set(found.skipped.map(line => line.text).join("\n"))
+    drafts.set(paper, found.skipped.map(line => line.text).join("\n"))
   }
 
   <form class="paste" on.submit={add_lines()}>
@@ -49,7 +46,7 @@ pub view PasteBox(paper: Paper, offers_sample: Bool) {
         spellcheck="false"
         placeholder={@wording.example}
         value={@text}
-        on.input={@draft.set(value)}
+        on.input={drafts.set(paper, value)}
       ></textarea>
     </label>
     if not @text.is_blank() {
@@ -58,14 +55,14 @@ pub view PasteBox(paper: Paper, offers_sample: Bool) {
         <button class="primary" disabled={@reading.entries.is_empty()}>
           "Add {@reading.entries.size.with_noun(@wording.one, @wording.many)}"
         </button>
-        <button type="button" on.click={@draft.set("")}>"Clear"</button>
+        <button type="button" on.click={drafts.set(paper, "")}>"Clear"</button>
         <span class="figure end">
           "{kg(@reading.entries.sum(entry => entry.line.weight))} in all"
         </span>
       </div>
     } else if offers_sample {
       <div>
-        <button type="button" class="link" on.click={@draft.set(@wording.sample)}>
+        <button type="button" class="link" on.click={drafts.set(paper, @wording.sample)}>
           "Use the sample {@wording.paper}"
         </button>
       </div>

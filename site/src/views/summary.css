@@ -14,6 +14,14 @@ h2 { font-size: 1.45rem; line-height: 1.15 }
 .finding { overflow-wrap: anywhere }
 .finding p { margin: 0.4rem 0 0 }
 
+.waiting {
+  margin: 0.6rem 0 0;
+  padding: 0.4rem 0.6rem;
+  border: 1px dashed;
+  color: var(--amber);
+  font-weight: 700;
+}
+
 ul { display: grid; gap: 0.5rem; margin: 0; padding: 0 }
 
 .loss {
@@ -62,5 +70,6 @@ ul { display: grid; gap: 0.5rem; margin: 0; padding: 0 }
 }
 
 @media print {
+  .outcome { break-inside: avoid }
   ul { gap: 0.2rem }
 }

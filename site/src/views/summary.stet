@@ -1,6 +1,7 @@
 // The week at a glance: where the missing weight went, and how much of it there is.
 
 import ../desk
+import ../drafts
 import ../rules/bars { Bar }
 import ../rules/meat { letter }
 import ../rules/tickets
@@ -10,12 +11,16 @@ import ../rules/wording
 
 pub view Summary() {
   live found = verdict.for_week(desk.week, desk.form.allowance)
+  live notice = wording.waiting_lines(drafts.text(:docket), drafts.text(:sheet))
 
   <aside class="summary" aria-label="Where the weight went">
-    <div class="finding" role="status">
-      (headline, detail) = wording.finding(@found, desk.week)
-      <h2>{headline}</h2>
-      <p>{detail}</p>
+    <div class="outcome" role="status">
+      <div class="finding">
+        (headline, detail) = wording.finding(@found, desk.week)
+        <h2>{headline}</h2>
+        <p>{detail}</p>
+      </div>
+      if @notice is some(notice) { <p class="waiting">{notice}</p> }
     </div>
     if not desk.week.pieces.is_empty() { <Chart/> }
     <Sums/>
