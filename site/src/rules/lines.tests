@@ -216,3 +216,39 @@ test "a lot number isn't taken for a count of packs" {
   expect parse("Mince {lot} x {each("500g", "1.2kg")}") fails Unread.unclear_count
   expect parse(each("Mince {lot} 4 x 500g", "Mince lot A 500g x 4")).weight == 2000
 }
+
+test "a pack size isn't taken for the whole weight" {
+  line = each(
+    "Mince 4 packs of 500g",
+    "Mince 500g packs x 4",
+    "Mince x8 500g",
+    "8 x Mince 500g",
+    "Mince 500g x 8 x 2",
+    "Mince 1kg bags 8.000",
+    "Mince 1kg bags x 8",
+    "Rump 1 250 g",
+    "Rump 6,42kg,11.80",
+    "Burgers 150g\t16",
+    "4 rump steaks 850g",
+    "Rump 7kg 11.80",
+  )
+  expect parse(line) fails Unread.size_or_weight
+  expect Unread.size_or_weight.reason.contains("whole weight in kg with decimals, as in 0.850kg")
+}
+
+test "a count that's multiplied, a lot, a date, a marked price or a size leaves no doubt" {
+  (line, grams) = each(
+    ("4 rump steaks 0.850kg", 850),
+    ("Rump steak lot 7 850g", 850),
+    ("Skirt 620g 9 Jan 2027", 620),
+    ("Skirt 620g 08/01/2027", 620),
+    ("Skirt 620g @ 8", 620),
+    ("Mince 5% 500g", 500),
+    ("8oz sirloin 227g", 227),
+    ("Mince 500g x 8 #4471", 4000),
+    ("Mince 8 x 1kg", 8000),
+    ("Rump 7.00kg 11.80 82.60", 7000),
+    ("Rump 7 11.80", 11_800),
+  )
+  expect parse(line).weight == grams
+}
