@@ -252,3 +252,58 @@ test "a count that's multiplied, a lot, a date, a marked price or a size leaves 
   )
   expect parse(line).weight == grams
 }
+
+// Each of these says what its numbers are.
+const explained: List<Text> = [
+  "lot 7", "Lot7", "#4471", "# 12", "4471", "batch no. 12", "tag UK 12", "lot 44-71", "9 Jan 2027",
+  "9 Jan 27", "January 9th, 2027", "9th of January", "cut Jan 9", "cut Jan 2027", "08/01/2027",
+  "8.1.27", "2027-01-08", "09-Jan-27", "BB15/01", "@ 8", "@ £ 8.50", "£8.50/kg", "€8,50", "8.50€",
+  "8.50 / kg", "12 per lb", "0.80 each", "£1.50 per 100g", "1.50/100g", "8oz", "8 OZ", "1/4 lb",
+  "¼lb", "5%", "<20 %", "2cm",
+]
+
+// None of these says what N is.
+const unexplained: List<Text> = [
+  "N", "N packs of", "packs x N", "packs xN", "N x bags", "(N)", "Npk", "N-pack", "qty:N", "*N",
+  "N each", "N per tray", "N.250", "N,5", "N off", "N½", "½", "N@8.50", "£8.50*N", "N#7", "N*8oz",
+]
+
+type Pick = Int where 0 <= it < 1000
+type Kilos = Int where 1 <= it <= 60
+type LooseNumber = Int where 1 <= it <= 999
+
+test "grams or whole kilograms are read just when every other number says what it is" (
+  grams: PackSize,
+  kilos: Kilos,
+  number: LooseNumber,
+  picks: (Pick, Pick, Pick, Pick),
+) {
+  (size, whole) = each(
+    ("{grams}g", grams),
+    ("{grams} grams x 2", grams * 2),
+    ("{kilos} KG", kilos * 1000),
+    ("3 x {kilos}kg", kilos * 3000),
+  )
+  gap = each(" ", "\t")
+  var cells: List<Text> = ["Mince", explained[picks.0 % explained.size]]
+  cells.insert(picks.1 % 3, size)
+  expect weight_read(cells.join(gap)) == whole
+
+  loose = unexplained[picks.2 % unexplained.size].replace("N", "{number}")
+  cells.insert(picks.3 % 4, loose)
+  expect weight_read(cells.join(gap)) is none
+
+  // She's told to give the weight with decimals, and then it's read.
+  expect weight_read("{loose} Mince {weight.kg(whole)}") == whole
+}
+
+test "every kind of number is told from a loose one, on either side of the weight" {
+  other = each(explained)
+  for line in ["Mince 500g {other}", "{other} Mince 500g", "Mince {other} 500g"] {
+    expect weight_read(line) == 500
+    for form in unexplained {
+      loose = form.replace("N", "4")
+      expect weight_read("{line} {loose}") is none and weight_read("{loose} {line}") is none
+    }
+  }
+}
