@@ -71,9 +71,14 @@ These are proved for every input, in site/src/rules. A proof covers the calls th
 
 - **Weights** are metric, in whole grams, up to 500 kg. On a pasted line, the weight is the number with kg or g after it. Failing that, it's the only number with decimals, or else a whole number under 100 in a spreadsheet's last cell. So a lone price with no currency sign is read as kilograms, as the preview shows. Totals and pounds are left out. So is a line whose only weight with a unit touches another mark, as in "Rump-6.42kg", or that has no unit and a € that could go with either number.
 - **Credits** are left out. That's a line with a minus sign on a weight, a count or a price, or with "credit", "CR", "refund" or "return" in it.
-- **Packs** in grams are multiplied by a count just before or just after their size, with x, X or × and any spacing. So "4 x 500g" and "500g x 4" are each one tray of 2 kg, and the label keeps both figures. "850g x 4" always means four packs, even if you meant four steaks in one. A count elsewhere on the line, as in "500g packs x 4", is only part of the name.
+- **Packs** in grams are multiplied by a count just before or just after their size, with x, X or × and any spacing. So "4 x 500g" and "500g x 4" are each one tray of 2 kg, and the label keeps both figures. "850g x 4" always means four packs, even if you meant four steaks in one.
 - **A doubtful count keeps its line in the box.** With kilograms the count has to come first, since "2.140 x 8" could be eight trays, or eight steaks on one. A count on both sides of the weight is refused too, and so is a count of packs in grams that could be a lot number, or isn't a plain number.
-- **Grams beside a bare number with decimals** keep their line in the box, since the 2.400 in "Burgers 150g 2.400" could be the tray's weight or its price. A marked price, such as "£8.50" or "@ 8.50", is passed over, and so is a bare one beside a weight marked kg.
+- **A weight in grams or whole kilograms is never added from a line that has a loose number,** since it could be the size of a pack. So "4 packs of 500g", "4 steaks 850g" and "Rump 7kg 11.80" stay in the box, until the whole weight is given in kg with decimals. That goes for a whole number in a spreadsheet's last cell too. Any number in figures is loose, but for these:
+  - The count that's multiplied.
+  - A lot number. Beside grams it can't have decimals, as "batch 2.400" does.
+  - A date, such as "9 Jan 2027", "January 9th", "08/01/2027" or "15/1". A short year after a month's name and a space has to be from 26 to 39, so the 16 in "9 Jan 16" is loose. So is a day in a cell of its own, and a fraction such as 1/2.
+  - A marked price, such as "£8.50", "@ 8", "8.50/kg" or "0.80 each".
+  - A size in ounces, pounds, percent, mm, cm or inches.
 - **Loose names** are found whatever their case, accents, word order, plurals or extra words, and with one slip in a word of five letters or more. The longer name wins, so "rump cap" isn't rump steak, and so does a cut made from trim, so "rump mince" is mince. A label that could still be two things, or that names pork, lamb, mutton, hogget, veal, venison, goat, chicken, turkey or duck, is left for you to choose, and the page offers to remember your choice.
 - **A proposal is sure** if the tray has no lot number and only one piece can yield its cut, or if only one of the pieces that can yield it has all the tray's lot numbers. Any other is a guess, and so is one whose tray could be from a piece of unknown primal. So it's a guess even when only one piece can yield the cut, if the tray has a lot number and that piece has another, or none. A cut made from trim isn't guessed at if several pieces can yield it, but left for you to share.
 - **A lot number** follows #, "lot", "tag" or "batch", as in "lot 7", "lot7", "lot no. 7", "lot number 7" or "batch code 7". In "tag UK 12", both parts count. Any word that's just four or more digits is one too, unless it's the year after a month's name.

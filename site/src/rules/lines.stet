@@ -2,7 +2,8 @@
 // between two likely numbers, since a price taken for a weight would look just like missing meat.
 
 import unicode
-import ./lots { lots_in }
+import ./dates
+import ./lots { lots_in, words_beside_lots }
 import ./weight { Weight }
 import ./words
 
@@ -12,7 +13,7 @@ pub table Unread  | reason: Str {
   no_weight       | "No weight in kg or g was found."
   several_weights | "It has several numbers. Put kg or g after the weight alone."
   unclear_weight  | "Its weight isn't clear. Write it with kg or g, and keep other marks away from it."
-  size_or_weight  | "The number with decimals could be the weight or a price. Keep just the weight, or put @ before a price."
+  size_or_weight  | "Another number on it could be a count, a price or the weight. Give the whole weight in kg with decimals, as in 0.850kg."
   each_or_all     | "Is that each tray's weight, or the whole? For several trays, put the count first, as in 8 x 2.140kg. For one, leave the count out."
   two_counts      | "It has a count on both sides of its weight. Give just one, as in 16 x 500g."
   unclear_count   | "Write a count as a plain number under 1000, as in 500g x 8, and put # before a lot number."
@@ -33,6 +34,8 @@ const credit_words: List<Text> = [
 
 const imperial_units: List<Text> = ["lb", "lbs", "oz", "pound", "pounds"]
 const other_units: List<Text> = imperial_units + ["€", "%", "per", "/kg", "each"]
+const size_units: List<Text> = imperial_units + ["mm", "cm", "inch", "inches"]
+const fractions: List<Text> = ["1/2", "1/3", "2/3", "1/4", "3/4", "½", "⅓", "⅔", "¼", "¾"]
 
 pub fn parse(text: Str) -> Line {
   if words.of(text).any(word => word is "total" | "subtotal") { fail Unread.total }
@@ -41,8 +44,8 @@ pub fn parse(text: Str) -> Line {
   var parts = parts_of(text)
   at = find_weight(parts, text)
   grams = weight.parse(parts[at]) else fail Unread.bad_weight
-  if is_in_grams(parts[at]) and has_bare_decimal(parts) { fail Unread.size_or_weight }
   count = count_packs(parts, at)
+  if could_be_pack_size(parts, at, count is not none, text) { fail Unread.size_or_weight }
 
   // In "4 x 500g" or "500g x 4" the label keeps both, to show how its weight came about.
   if count is none { _ = parts.remove(at) }
@@ -113,6 +116,96 @@ fn has_doubtful_price(text: Str) -> Bool {
   false
 }
 
+// Packs are sized in grams or whole kilograms, and any other number could say how many there are.
+fn could_be_pack_size(parts: [Text], at: Int, is_multiplied: Bool, text: Str) -> Bool {
+  is_grams = is_in_grams(parts[at])
+  if not is_grams and is_decimal(weight.split_number(parts[at]).0) { return false }
+
+  // The 2.400 in "Burgers 150g batch 2.400" reads as a lot number, but could be the weight.
+  if is_grams and has_bare_decimal(parts) { return true }
+
+  used: List<Int> = if is_multiplied { [at, place_of_count(parts, at)] } else { [at] }
+  has_loose_number(parts, used, text)
+}
+
+// A number is loose unless it's at one of the `used` places, or is a lot number, a date, a marked
+// price or a size.
+fn has_loose_number(parts: [Text], used: [Int], text: Str) -> Bool {
+  cells = text.split_in(cell_borders).map(cell => unicode.trim(cell))
+  var rest = List<Text>()
+  for at, part in parts {
+    is_explained = has_number(part)
+      and (used.has(at) or is_price(parts, at, text) or is_size(parts, at) or is_lot(parts, at))
+
+    // A count in a cell of its own isn't the day of a month in the next, and 1/2 isn't a date.
+    is_no_date = (is_whole(part) and cells.has(part)) or fractions.has(part)
+    if is_no_date and not is_explained { return true }
+    rest.push(if is_explained { "" } else { part.lower_ascii() })
+  }
+
+  dates.words_beside_dates(rest).any(word => has_number(word))
+}
+
+fn is_price(parts: [Text], at: Int, text: Str) -> Bool {
+  (lead, figure, suffix) = split_figure(parts[at])
+  next = parts.get(at + 1) else ""
+  is_signed = lead.ends_with("€") or price_signs.any(sign => lead.ends_with(sign))
+
+  // These are "1.50/100g" and "1.50 per 100g".
+  if figure.cut('/') is (amount, some(per)) {
+    return has_unit("{per}{suffix}") and (is_signed or is_decimal(amount))
+  }
+
+  if suffix == "per" and has_unit(next) { return is_signed or is_decimal(figure) }
+  if is_rate(parts, at) and has_unit(parts[at]) { return true }
+  if not is_number(figure) { return false }
+
+  // The sign in "16 € 0.80 each" may go with the 0.80.
+  is_doubtful = suffix == "€" and is_whole(figure) and is_decimal(weight.split_number(next).0)
+  is_signed
+    or is_marked_price(parts, at)
+    or (is_price_mark(if suffix == "per" { "per {next}" } else { suffix }) and not is_doubtful)
+    or (suffix == "each" and is_decimal(figure))
+    or ends_large_price(parts[..at + 1], text)
+}
+
+// "£1,250.00" is split at its comma, as two cells would be.
+fn ends_large_price(parts: [Text], text: Str) -> Bool {
+  [.., thousands, rest] = parts else return false
+  (sign, figure, _) = split_figure(thousands)
+  sign is "£" | "$" | "€"
+    and is_whole(figure)
+    and rest.bytes is [_, _, _, '.', _, _]
+    and text.contains("{figure},{rest}")
+}
+
+fn is_size(parts: [Text], at: Int) -> Bool {
+  (_, figure, suffix) = split_figure(parts[at])
+  unit = if suffix.is_empty() { (parts.get(at + 1) else "").lower_ascii() } else { suffix }
+  (is_number(figure) or fractions.has(figure)) and (size_units.has(unit) or unit.starts_with("%"))
+}
+
+fn is_lot(parts: [Text], at: Int) -> Bool {
+  numbers_beside_lots(parts[..at + 1]) == numbers_beside_lots(parts[..at])
+}
+
+fn numbers_beside_lots(parts: [Text]) -> Int {
+  words_beside_lots(parts.join(" ")).count(word => has_number(word))
+}
+
+// Splits a part at its first numeral and its last, so that "@£8.50/KG" is "@£", "8.50" and "/kg".
+fn split_figure(part: Str) -> (Text, Text, Text) {
+  (lead, rest) = unicode.split_prefix_where(part, character => not is_numeral(character))
+  (figure, suffix) = unicode.split_suffix_where(rest, character => not is_numeral(character))
+  (lead, figure, suffix.lower_ascii())
+}
+
+fn has_number(part: Str) -> Bool { not split_figure(part).1.is_empty() }
+
+fn is_numeral(character: Char) -> Bool {
+  unicode.category(character) is :decimal_number | :other_number
+}
+
 // Whether some number with decimals has nothing to say what it is. An x doesn't say.
 fn has_bare_decimal(parts: [Text]) -> Bool {
   for at, part in parts {
@@ -142,6 +235,12 @@ fn count_packs(parts: [Text], at: Int) -> Int? {
     // "2.140 x 8" could be eight trays, or eight steaks on one.
     (none, some(_)) => fail Unread.each_or_all
   }
+}
+
+// Where the count is that `count_packs` found, as in "4 x 500g", "500g x 4" or "500g x4".
+fn place_of_count(parts: [Text], at: Int) -> Int {
+  if count_before(parts[..at]) is not none { return at - 2 }
+  if has_number(parts[at + 1]) { at + 1 } else { at + 2 }
 }
 
 // Four digits or more could be a lot number.

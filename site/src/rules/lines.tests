@@ -307,3 +307,25 @@ test "every kind of number is told from a loose one, on either side of the weigh
     }
   }
 }
+
+test "a count isn't taken for part of a date, a price or a lot" {
+  line = each(
+    "Burgers 150g\t16\tJan 2027",
+    "Burgers 150g\t9 Jan\t30",
+    "Burgers 150g 9 Jan 16",
+    "Burgers 150g 16 Jan 9",
+    "Burgers 150g 1/2",
+    "Burgers 150g 16 € 0.80 each",
+    "Burgers 150g £12,16.00",
+    "Burgers lot 150g 16",
+    "Burgers lot A 150g 16",
+    "Burgers 150g batch 2.400",
+    "Burgers 2\t16",
+  )
+  expect parse(line) fails Unread.size_or_weight
+}
+
+test "a lot or a count can stand beside a date, and a price can be in thousands" {
+  expect parse(each("Side lot 7 Jan 9 150kg", "Side 150kg £1,250.00")).weight == 150_000
+  expect parse(each("Mince 500g x 8 Jan 9", "9 Jan 8 x 500g mince")).weight == 4000
+}

@@ -1,15 +1,12 @@
 // Finds the lot numbers in a label.
 
+import ./dates { is_month }
+
 const lot_words: List<Text> = ["#", "lot", "tag", "batch"]
 const joining_marks = ascii_set("-.")
 
 // Taken for a lot, one of these would make "lot number 7" differ from "lot 7".
 const filler_words: List<Text> = ["no", "nr", "n°", "num", "number", "code", "ref", "id"]
-
-const months: List<Text> = [
-  "january", "february", "march", "april", "may", "june", "july", "august", "september", "october",
-  "november", "december",
-]
 
 pub fn lots_in(label: Str) -> List<Text> { split_label(label).0 }
 
@@ -45,10 +42,6 @@ fn ends_with_year(words: [Str]) -> Bool {
   [.., previous, year] = words else return false
   follows_day = words is [.., month, _, _] and is_month(month) and previous[0].is_digit()
   year.size == 4 and year.starts_with("20") and (is_month(previous) or follows_day)
-}
-
-fn is_month(word: Str) -> Bool {
-  word.size >= 3 and months.any(month => month.starts_with(word))
 }
 
 fn is_whole(word: Str) -> Bool { word.bytes.all(byte => byte.is_digit()) }

@@ -8,13 +8,13 @@ with test_tabs
 test "a docket is previewed and added, and what couldn't be read stays in the box" {
   tab = open_tab("/")
   tab.click("Start my own week")
-  tab.type(docket_box, "HQ 61.5kg £400\nBox 7  900 g\nTotal 62.4kg")
+  tab.type(docket_box, "HQ 61.5kg £400\nBox #7  900 g\nTotal 62.4kg")
   expect tab.texts(css(".entry > span"))
-    == ["HQ", "Hindquarter", "61.500 kg", "Box 7", "Unknown name, to choose later", "0.900 kg"]
+    == ["HQ", "Hindquarter", "61.500 kg", "Box #7", "Unknown name, to choose later", "0.900 kg"]
   expect tab.has_text(css(".skipped"), "looks like a total") and tab.is_visible("62.400 kg in all")
 
   tab.click("Add 2 pieces")
-  expect tab.texts(css(".ledger .named")) == ["A HQ", "B Box 7"]
+  expect tab.texts(css(".ledger .named")) == ["A HQ", "B Box #7"]
   expect tab.value("Primal of A") == "Hindquarter" and tab.value("Primal of B") == ""
   expect unexplained(tab) == ["61.500", "0.900"]
   expect tab.value(docket_box) == "Total 62.4kg" and tab.is_disabled("Add 0 pieces")
