@@ -111,3 +111,23 @@ test "a remembered name leaves out its lot, however that's written" {
   expect lasting_part(each("Jacobs ladder {lot}", "{lot} Jacobs ladder 4 x 500g"))
     == "jacobs ladder"
 }
+
+test "waste and other foods aren't read as beef" {
+  label =
+    each("Rump fat", "Sirloin bones", "Rump trim", "Salmon fillet", "Bacon chunks", "Mince 5% fat")
+  expect cut_in(label, standard) is none
+  expect primal_in("Gammon shank", standard) is none
+}
+
+test "such a word doesn't count in a name from the table, nor waste on a docket" {
+  (label, cut) = each(
+    ("T-bones", "T-bone"),
+    ("Fore rib on the bone", "Rib roast"),
+    ("Boned brisket", "Rolled brisket"),
+    ("Salmon cut", "Silverside joint"),
+    ("Trimmed rump, Great Taste award", "Rump steak"),
+    ("Cumberland sausages", "Sausages"),
+  )
+  expect cut_in(label, standard) == cut
+  expect primal_in("Topside fat on", standard) == "Topside"
+}

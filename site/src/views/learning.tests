@@ -1,5 +1,5 @@
 import test_tabs { css, wait }
-import ./reading { docket_box, open_step, paste_week }
+import ./reading { docket_box, open_step, paste_week, sheet_box }
 
 with test_tabs
 
@@ -29,4 +29,14 @@ test "a name isn't remembered if the offer is ignored, or offered if it's alread
   expect tab.is_visible("Remember")
   wait(1m)
   expect not tab.is_visible("Remember") and tab.value("Cut in tray 3") == ""
+}
+
+test "a label with a word for waste is left to choose, until it's remembered" {
+  set_time_limit(120s)
+  tab = paste_week("Rump 6kg", "Rump fat 0.5kg\nMince 5% fat 0.5kg")
+  expect tab.value("Cut in tray 1") == "" and tab.value("Cut in tray 2") == ""
+  tab.type("Cut in tray 2", "Mince")
+  tab.click("Remember")
+  tab.type(sheet_box, "Mince 5% fat 0.5kg\nRump fat 0.5kg")
+  expect tab.texts(css(".entry .muted")) == ["Mince", "Unknown name, to choose later"]
 }
