@@ -131,3 +131,44 @@ test "such a word doesn't count in a name from the table, nor waste on a docket"
   expect cut_in(label, standard) == cut
   expect primal_in("Topside fat on", standard) == "Topside"
 }
+
+const waste: List<Text> = ["fat", "Fats", "BONES", "trim", "trimmings", "trimings", "waste"]
+
+const foods: List<Text> = [
+  "salmon", "Cod", "haddock", "FISH", "bacon", "ham", "hams", "gammon", "samon", "gamon",
+]
+
+test "no name in the table makes waste or another food into beef, unless it has that word" {
+  word = each(waste + foods)
+  (primals, cuts) = (of_primals(standard), of_cuts(standard))
+  for row, cut in standard.cuts {
+    for name in cut.other_names + [row] {
+      is_in_name = (word is "BONES" and name == "T-bone")
+        or (word is "salmon" | "samon" and name == "salmon cut")
+      expected: Text? = if is_in_name { row } else { none }
+      expect cuts.look_up("{name} {word}") == expected
+      expect cuts.look_up("({word}){name}") == expected
+    }
+  }
+
+  for row, primal in standard.primals {
+    for name in primal.other_names + [row] {
+      expected: Text? = if waste.has(word) { row } else { none }
+      expect primals.look_up("{word} {name}") == expected
+    }
+  }
+}
+
+test "a word isn't let off by a name that's only found beside the matching one" {
+  label = each("Salmon fillet, centre cut", "Salmon chunks, cut small", "Sirloin and T-bones")
+  expect cut_in(label, standard) is none
+}
+
+test "whatever word left a label to choose, it's read once it's remembered" {
+  label =
+    each("Mince 5% W", "Mince 5%W", "Rump W lot 7", "W fillet").replace("W", each(waste + foods))
+  var yields = copy standard
+  yields.cuts["Burgers"].other_names.push(lasting_part(label))
+  expect cut_in(label, yields) == "Burgers"
+  expect cut_in("Mince", yields) == "Mince"
+}
