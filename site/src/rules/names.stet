@@ -10,6 +10,11 @@ const other_meats: List<Text> = [
   "pork", "lamb", "mutton", "hogget", "veal", "venison", "goat", "chicken", "turkey", "duck",
 ]
 
+// A label with one of these is left to choose, unless it's in the name that matches, as in "salmon
+// cut" or "T-bones". Waste counts only on the cutting sheet, since a piece may come "fat on".
+const other_foods: List<Text> = ["salmon", "cod", "haddock", "fish", "bacon", "ham", "gammon"]
+const waste_words: List<Text> = ["fat", "bone", "trim", "trimming", "waste"]
+
 // Shorter words are too easily one slip from another, as "skin" is from "shin".
 const shortest_corrected_word = 5
 
@@ -17,36 +22,53 @@ const shortest_corrected_word = 5
 data Name { row: Text, words: List<Text> }
 
 // The names of the table's primals, or of its cuts, made ready to look up many labels.
-pub type Glossary { names: List<Name>, vocabulary: List<Text>, trim_rows: List<Text> }
+pub type Glossary {
+  names: List<Name>,
+  vocabulary: List<Text>,
+  trim_rows: List<Text>,
+  warning_words: List<Text>,
+}
 
 pub fn of_primals(yields: Yields) -> Glossary {
   glossary(
     yields.primals.keys().flat_map(row => names_of(row, yields.primals[row].other_names)),
     [],
+    other_foods,
   )
 }
 
 pub fn of_cuts(yields: Yields) -> Glossary {
   rows = yields.cuts.keys()
   names = rows.flat_map(row => names_of(row, yields.cuts[row].other_names))
-  glossary(names, rows.filter(row => yields.is_from_trim(row)))
+  glossary(names, rows.filter(row => yields.is_from_trim(row)), other_foods + waste_words)
 }
 
-fn glossary(names: [Name], trim_rows: [Text]) -> Glossary {
-  vocabulary = distinct(names.flat_map(name => name.words) + other_meats)
-  Glossary { names, vocabulary, trim_rows }
+fn glossary(names: [Name], trim_rows: [Text], warning_words: [Text]) -> Glossary {
+  // "Taste" and "paste" aren't slips.
+  corrected_warnings = warning_words.filter(word => word != "waste")
+  vocabulary = distinct(names.flat_map(name => name.words) + other_meats + corrected_warnings)
+  Glossary { names, vocabulary, trim_rows, warning_words }
 }
 
 pub fn Glossary.look_up(self, label: Str) -> Text? {
-  rows = @rows_named_in(label)
+  written = words.of(label)
+    .map(word => if @warning_words.has(word) { word } else { corrected(word, @vocabulary) })
+  found = @names_in(written)
+  rows = distinct(found.map(name => name.row))
 
   // "Rump steak mince" names two cuts, and is mince.
-  if rows.size > 1 { only(rows.filter(row => @trim_rows.has(row))) } else { only(rows) }
+  row = try only(if rows.size > 1 { rows.filter(it => @trim_rows.has(it)) } else { rows })
+
+  // "Bones" are waste, but meat "on the bone" isn't.
+  has_bones = words.with_plurals(label).has("bones")
+  warnings = written.filter(word => @warning_words.has(word) and (word != "bone" or has_bones))
+  matching = found.filter(name => name.row == row).flat_map(name => name.words)
+  if has_all(matching, warnings) { row } else { none }
 }
 
 // Leaves out the lot numbers and the counts, which will be different next week.
 pub fn lasting_part(label: Str) -> Text {
-  lots.words_beside_lots(label).filter(word => not is_passing(word)).join(" ")
+  lots.words_beside_lots(label.replace("%", "% ")).filter(word => not is_passing(word)).join(" ")
 }
 
 fn is_passing(word: Str) -> Bool {
@@ -61,12 +83,10 @@ fn names_of(row: Text, other_names: [Text]) -> List<Name> {
 
 // A name is found if the label has all its words, in any order. It gives way to a longer name that
 // includes it, as "rump" does to "rump cap".
-fn Glossary.rows_named_in(self, label: Str) -> List<Text> {
-  written = words.of(label).map(word => corrected(word, @vocabulary))
+fn Glossary.names_in(self, written: [Text]) -> List<Name> {
   meats = written.filter(word => other_meats.has(word))
   found = @names.filter(name => has_all(written, name.words) and has_all(name.words, meats))
-  longest = found.filter(name => not found.any(other => other.extends(name)))
-  distinct(longest.map(name => name.row))
+  found.filter(name => not found.any(other => other.extends(name)))
 }
 
 fn Name.extends(self, other: Name) -> Bool {

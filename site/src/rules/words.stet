@@ -3,7 +3,9 @@
 import text_search
 
 // "Côtes de BOEUF (2)" becomes "cote", "de", "boeuf" and "2".
-pub fn of(text: Str) -> List<Text> {
+pub fn of(text: Str) -> List<Text> { with_plurals(text).map(word => singular(word)) }
+
+pub fn with_plurals(text: Str) -> List<Text> {
   var spaced = ""
   for character in text_search.fold(text).chars {
     match character {
@@ -13,7 +15,7 @@ pub fn of(text: Str) -> List<Text> {
     }
   }
 
-  spaced.words().list().map(word => singular(word))
+  spaced.words().list().map(word => "{word}")
 }
 
 fn singular(word: Str) -> Text {
