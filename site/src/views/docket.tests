@@ -128,3 +128,12 @@ test "two tabs share one box, so its lines are added just once" {
     expect tab.value(docket_box) == "" and unexplained(tab) == sample_feet + ["3.000"]
   }
 }
+
+test "two rumps on one line stay in the box, but two packs on the sheet are one tray" {
+  set_time_limit(120s)
+  tab = paste_week("Rump 2 x 6.42kg\nFillet 900g x 2\nRump 1 x 6.42kg", "Rump steak 2 x 1.2kg")
+  expect tab.value("Weight of tray 1") == "2.400" and unexplained(tab) == ["6.420"]
+  open_step(tab, "Docket")
+  expect tab.value(docket_box) == "Rump 2 x 6.42kg\nFillet 900g x 2"
+  expect tab.texts(css(".skipped")).count(it => it.contains("a line for each piece")) == 2
+}
