@@ -1,4 +1,5 @@
 import ./fixtures { rump, small_week, steak }
+import ./weight
 
 test "a paste adds its readable lines after those that are there" {
   var week = small_week()
@@ -23,4 +24,37 @@ test "a repeat has the same label and weight, on the same paper" {
   expect not is_repeat(small_week(), :sheet, Line { label: "Rump", weight: 6000 })
   expect is_repeat(small_week(), :sheet, Line { label: "Mince", weight: 2000 })
   expect not is_repeat(small_week(), :sheet, Line { label: "Mince", weight: 3500 })
+}
+
+type EachWeight = Int where 1 <= it <= 200_000
+type Count = Int where 1 <= it <= 12
+
+fn weights_on(paper: Paper, line: Str) -> List<Int> {
+  scan(paper, line, small_week().yields).entries.map(entry => Int(entry.line.weight))
+}
+
+test "a piece weighs what's written on its line, however many a tray would hold" (
+  grams: EachWeight,
+  count: Count,
+) {
+  form = each("N x G g", "NxGg", "G g × N", "Gg XN", "N x K kg", "N×K")
+  packs = form.replace("N", "{count}").replace("G", "{grams}").replace("K", weight.kilos(grams))
+  line = each("Rump {packs}", "{packs}\trump #7")
+
+  expect weights_on(:sheet, line) == if grams * count <= 500_000 { [grams * count] } else { [] }
+  expect weights_on(:docket, line) == if count == 1 { [grams] } else { [] }
+  for skipped in scan(:docket, line, small_week().yields).skipped {
+    expect skipped.why.reason.contains("a line for each piece")
+  }
+}
+
+test "a docket's reason doesn't ask for a count that would be refused in turn" {
+  line = each("Rump 6.42kg x 2", "Fillet 2 x 900g x 2", "Fillet 900g x 2 11.80")
+  expect scan(:docket, line, small_week().yields).skipped[0].why.reason
+    .contains("a line for each piece")
+}
+
+test "a count that isn't multiplied leaves one piece" {
+  expect weights_on(:docket, "2 x Rump 13.2kg") == [13_200]
+  expect weights_on(:docket, "Rump 7.00kg 11.80 82.60") == [7000]
 }
