@@ -17,6 +17,7 @@ pub table Unread  | reason: Str {
   each_or_all     | "Is that each tray's weight, or the whole? For several trays, put the count first, as in 8 x 2.140kg. For one, leave the count out."
   two_counts      | "It has a count on both sides of its weight. Give just one, as in 16 x 500g."
   unclear_count   | "Write a count as a plain number under 1000, as in 500g x 8, and put # before a lot number."
+  several_pieces  | "Each piece gets its own ticket, so write a line for each piece, with its weight and no count."
   bad_weight      | "A weight has to be whole grams, from 1 g to 500 kg."
   no_name         | "It has a weight, but no name."
   credit          | "It looks like a credit or a return, which can't be added."
@@ -37,14 +38,21 @@ const other_units: List<Text> = imperial_units + ["€", "%", "per", "/kg", "eac
 const size_units: List<Text> = imperial_units + ["mm", "cm", "inch", "inches"]
 const fractions: List<Text> = ["1/2", "1/3", "2/3", "1/4", "3/4", "½", "⅓", "⅔", "¼", "¾"]
 
-pub fn parse(text: Str) -> Line {
+// A tray can hold several packs, but a delivered piece is just one.
+pub fn parse(text: Str, is_piece: Bool = false) -> Line {
   if words.of(text).any(word => word is "total" | "subtotal") { fail Unread.total }
   if words.of(text).any(word => credit_words.has(word)) { fail Unread.credit }
 
   var parts = parts_of(text)
   at = find_weight(parts, text)
   grams = weight.parse(parts[at]) else fail Unread.bad_weight
-  count = count_packs(parts, at)
+  count = count_packs(parts, at) catch why {
+    // These reasons say how to write a count, which a piece can't have.
+    if is_piece and why is :each_or_all | :two_counts { fail Unread.several_pieces }
+    fail why
+  }
+
+  if is_piece and (count else 1) >= 2 { fail Unread.several_pieces }
   if could_be_pack_size(parts, at, count is not none, text) { fail Unread.size_or_weight }
 
   // In "4 x 500g" or "500g x 4" the label keeps both, to show how its weight came about.

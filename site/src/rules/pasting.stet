@@ -18,13 +18,13 @@ pub fn scan(paper: Paper, pasted: Str, yields: Yields) -> Reading {
   // No line is dropped unseen.
   claim result.entries.size + result.skipped.size
     == pasted.lines().count(text => not is_blank(text))
-  claim every text in pasted.lines() { is_blank(text) or accounts_for(result, text) }
+  claim every text in pasted.lines() { is_blank(text) or accounts_for(result, paper, text) }
 
   glossary = glossary_for(paper, yields)
   var reading = Reading {}
   for text in pasted.lines() {
     if is_blank(text) { continue }
-    line = lines.parse(text) catch why {
+    line = lines.parse(text, is_piece: paper == :docket) catch why {
       reading.skipped.push(Skipped { text, why })
       continue
     }
@@ -36,8 +36,8 @@ pub fn scan(paper: Paper, pasted: Str, yields: Yields) -> Reading {
 }
 
 // The line is there as it was read, or else it's kept word for word.
-spec fn accounts_for(reading: Reading, text: Str) -> Bool {
-  if lines.parse(text) returns line {
+spec fn accounts_for(reading: Reading, paper: Paper, text: Str) -> Bool {
+  if lines.parse(text, is_piece: paper == :docket) returns line {
     any entry in reading.entries { entry.line == line }
   } else {
     any skipped in reading.skipped { skipped.text == text }
