@@ -329,3 +329,14 @@ test "a lot or a count can stand beside a date, and a price can be in thousands"
   expect parse(each("Side lot 7 Jan 9 150kg", "Side 150kg £1,250.00")).weight == 150_000
   expect parse(each("Mince 500g x 8 Jan 9", "9 Jan 8 x 500g mince")).weight == 4000
 }
+
+test "gr is grams, and ounces aren't kilograms" {
+  expect weight_read(each("Skirt 620gr 8.50", "Skirt 8.5 ounces")) is none
+  expect parse(each("Skirt 620gr", "Skirt 620 gr @ 8.50")) == Line { label: "Skirt", weight: 620 }
+}
+
+test "the last of some spaced dots isn't a decimal point" {
+  expect parse("Rump . . .6kg") == Line { label: "Rump", weight: 6000 }
+  expect weight_read(each("Skirt .6kg", "Skirt stk. .6kg", "Skirt.... .6kg", "Skirt\t.\t.6kg"))
+    == 600
+}
