@@ -340,3 +340,39 @@ test "the last of some spaced dots isn't a decimal point" {
   expect weight_read(each("Skirt .6kg", "Skirt stk. .6kg", "Skirt.... .6kg", "Skirt\t.\t.6kg"))
     == 600
 }
+
+test "a line weighs the same however its unit is spelled" (grams: PackSize, other: Weight) {
+  (usual, spelled) = each(
+    ("g", "gr"),
+    ("g", "GR"),
+    ("g", "gm"),
+    ("g", "grams"),
+    ("oz", "ounce"),
+    ("oz", "Ounces"),
+    ("lb", "pounds"),
+  )
+  form = each(
+    "Skirt N_U",
+    "Skirt D_U",
+    "Skirt N_U D",
+    "Skirt-N_U D",
+    "Skirt N_U @ D",
+    "Skirt 4xN_U",
+    "Skirt N_Ux4",
+    "N_U sirloin 227g",
+    "Sirloin 227g x N_U",
+    "Skirt 620g D per U",
+  )
+  line = form.replace("N", "{grams}").replace("D", weight.kilos(other)).replace("_", each("", " "))
+  expect weight_read(line.replace("U", spelled)) == weight_read(line.replace("U", usual))
+}
+
+test "spaced dots are read as a row of dots is" (grams: Weight, dots: Dots) {
+  gap = each(" ", "  ", "\u{a0}")
+  row = "{".{gap}".repeat(dots - 1)}.{each("", " ")}"
+  size = each("{grams / 1000}kg", "{grams} g", weight.kilos(grams))
+
+  // One dot that touches the name may end an abbreviation.
+  name = each("Rump ", "Rump.{gap}")
+  expect weight_read("{name}{row}{size}") == weight_read("Rump{".".repeat(dots)}{size}")
+}
