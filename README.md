@@ -69,7 +69,7 @@ These are proved for every input, in site/src/rules. A proof covers the calls th
 
 ## Decisions that the brief left open
 
-- **Weights** are metric, in whole grams, up to 500 kg. On a pasted line, the weight is the number with kg or g after it. Failing that, it's the only number with decimals, or else a whole number under 100 in a spreadsheet's last cell. So a lone price with no currency sign is read as kilograms, as the preview shows. Totals and pounds are left out. So is a line whose only weight with a unit touches another mark, as in "Rump-6.42kg", or that has no unit and a € that could go with either number.
+- **Weights** are metric, in whole grams, up to 500 kg. On a pasted line, the weight is the number with kg, g or gr after it. Failing that, it's the only number with decimals, or else a whole number under 100 in a spreadsheet's last cell. So a lone price with no currency sign is read as kilograms, as the preview shows. A row of dots counts as a space, even if they're spaced. Totals, pounds and ounces are left out. So is a line whose only weight with a unit touches another mark, as in "Rump-6.42kg", or that has no unit and a € that could go with either number.
 - **Credits** are left out. That's a line with a minus sign on a weight, a count or a price, or with "credit", "CR", "refund" or "return" in it.
 - **Packs** in grams are multiplied by a count just before or just after their size, with x, X or × and any spacing. So "4 x 500g" and "500g x 4" are each one tray of 2 kg, and the label keeps both figures. "850g x 4" always means four packs, even if you meant four steaks in one.
 - **On the docket, each piece needs its own line.** One whose weight would be multiplied by two or more, as in "Rump 2 x 6.42kg", stays in the box.

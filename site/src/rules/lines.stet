@@ -33,7 +33,7 @@ const credit_words: List<Text> = [
   "credit", "credited", "cr", "refund", "refunded", "return", "returned",
 ]
 
-const imperial_units: List<Text> = ["lb", "lbs", "oz", "pound", "pounds"]
+const imperial_units: List<Text> = ["lb", "lbs", "oz", "ounce", "ounces", "pound", "pounds"]
 const other_units: List<Text> = imperial_units + ["€", "%", "per", "/kg", "each"]
 const size_units: List<Text> = imperial_units + ["mm", "cm", "inch", "inches"]
 const fractions: List<Text> = ["1/2", "1/3", "2/3", "1/4", "3/4", "½", "⅓", "⅔", "¼", "¾"]
@@ -314,7 +314,19 @@ fn parts_of(text: Str) -> List<Text> {
 }
 
 fn cells_joined(text: Str) -> Text {
-  text.split_in(cell_borders).map(cell => with_price_joined(cell)).join(" ")
+  text.split_in(cell_borders).map(cell => with_price_joined(with_dots_joined(cell))).join(" ")
+}
+
+// Closes up ". . .6kg", but not "stk. .6kg", whose first dot ends a word.
+fn with_dots_joined(cell: Str) -> Text {
+  written = unicode.words(cell)
+  var joined = ""
+  for at, word in written {
+    is_in_row = at > 0 and written[at - 1] == "." and word.starts_with(".")
+    joined.add(if at == 0 or is_in_row { "{word}" } else { " {word}" })
+  }
+
+  joined
 }
 
 // A sign belongs to the number in its own cell, and not to one in the next.

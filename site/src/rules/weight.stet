@@ -12,8 +12,8 @@ pub type Unit = kilograms | grams
 
 pub table unit_named(word: Str) -> Unit? {
   "kg" or "kgs" or "kilo" or "kilos" or "kilogram" or "kilograms" => :kilograms
-  "g" or "gm" or "gms" or "gram" or "grams" => :grams
-  else                                      => none
+  "g" or "gr" or "gm" or "gms" or "gram" or "grams" => :grams
+  else => none
 }
 
 // Splits "6.42 KG" into "6.42" and "kg".
