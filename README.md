@@ -53,7 +53,7 @@ These are proved for every input, in site/src/rules. A proof covers the calls th
 
 - **Each tray with no shares gets a proposed piece, or a reason why not,** and no other tray does.
 - **Every proposed piece can be confirmed,** alone or with others. That puts each whole tray down to its piece, and changes nothing else.
-- **A proposal is sure exactly when the rule below says so.** A sure match's piece has all of the tray's lot numbers. Any other piece that can yield the cut lacks one of them. A guess has a lot number in common with the tray, if any piece that can yield it has. Finding the lot numbers in a label, noticing a piece of unknown primal that could be the source, and which piece a guess picks are only tested.
+- **A proposal is sure exactly when the rule below says so.** A sure match's piece has all of the tray's lot numbers. Any other piece that can yield the cut lacks one of them, and so does any piece of unknown primal. A guess has a lot number in common with the tray, if any piece that can yield it has. Finding the lot numbers in a label and which piece a guess picks are only tested.
 
 **The finding**
 

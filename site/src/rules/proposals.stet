@@ -39,6 +39,10 @@ fn has_all_its_lots(week: Week, id: PieceId, tray: Tray) -> Bool {
 
 // Until a piece's primal is chosen, only a lot number can rule it out.
 fn may_be_from_unknown_piece(week: Week, tray: Tray) -> Bool {
+  claim result == any _, piece in week.pieces {
+    piece.primal is none and every lot in lots_in(tray.label) { lots_in(piece.label).has(lot) }
+  }
+
   week.pieces.any((id, piece) => piece.primal is none and has_all_its_lots(week, id, tray))
 }
 

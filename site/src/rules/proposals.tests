@@ -154,3 +154,21 @@ test "an unknown piece is ruled out by a lot number, or by choosing its primal" 
   week.set_primal(1, "Chuck")
   expect in_order(week) == [:from(0, :same_lot), :from(0, :only_source)]
 }
+
+test "an unknown piece with the tray's lot number keeps the match a guess" {
+  week = pasted("Rump #1 6kg\nRupm #1 6kg", "Rump steak #1 2kg")
+  expect in_order(week) == [:from(0, :unknown_piece)]
+  expect Reason.unknown_piece.words == "a guess, until every primal is chosen"
+}
+
+test "a match that's sure is still sure, whichever primal an unknown piece turns out to be" {
+  lots: List<Text> = ["", "#1", "#2", "#1 #2"]
+  (known, unknown, tray) = (each(lots), each(lots), each(lots))
+  week = pasted("Rump {known} 6kg\nBox {unknown} 6kg", "rump steak {tray} 2kg\nmince {tray} 1kg")
+  for primal, _ in beef.standard.primals {
+    var chosen = copy week
+    chosen.set_primal(1, primal)
+    later = matches(for_week(chosen), true)
+    expect matches(for_week(week), true).all(sure => later.has(sure))
+  }
+}
