@@ -76,7 +76,7 @@ These are proved for every input, in site/src/rules. A proof covers the calls th
 - **A doubtful count keeps its line in the box.** With kilograms the count has to come first, since "2.140 x 8" could be eight trays, or eight steaks on one. A count on both sides of the weight is refused too, and so is a count of packs in grams that could be a lot number, or isn't a plain number.
 - **A weight in grams or whole kilograms is never added from a line that has a loose number,** since it could be the size of a pack. So "4 packs of 500g", "4 steaks 850g" and "Rump 7kg 11.80" stay in the box, until the whole weight is given in kg with decimals. That goes for a whole number in a spreadsheet's last cell too. Any number in figures is loose, but for these:
   - The count that's multiplied.
-  - A lot number. Beside grams it can't have decimals, as "batch 2.400" does.
+  - A lot number. Beside grams it can't have decimals, as "batch 2.400" does. A short one doesn't run on into the next cell, as a count after "lot A" would.
   - A date, such as "9 Jan 2027", "January 9th", "08/01/2027" or "15/1". A short year after a month's name and a space has to be from 26 to 39, so the 16 in "9 Jan 16" is loose. So is a day in a cell of its own, and a fraction such as 1/2.
   - A marked price, such as "£8.50", "@ 8", "8.50/kg" or "0.80 each".
   - A size in ounces, pounds, percent, mm, cm or inches.

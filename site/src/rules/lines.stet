@@ -35,7 +35,7 @@ const credit_words: List<Text> = [
 
 const imperial_units: List<Text> = ["lb", "lbs", "oz", "ounce", "ounces", "pound", "pounds"]
 const other_units: List<Text> = imperial_units + ["€", "%", "per", "/kg", "each"]
-const size_units: List<Text> = imperial_units + ["mm", "cm", "inch", "inches"]
+const size_units: List<Text> = imperial_units + ["percent", "mm", "cm", "inch", "inches"]
 const fractions: List<Text> = ["1/2", "1/3", "2/3", "1/4", "3/4", "½", "⅓", "⅔", "¼", "¾"]
 
 // A tray can hold several packs, but a delivered piece is just one.
@@ -142,12 +142,15 @@ fn has_loose_number(parts: [Text], used: [Int], text: Str) -> Bool {
   cells = text.split_in(cell_borders).map(cell => unicode.trim(cell))
   var rest = List<Text>()
   for at, part in parts {
+    is_count_cell = is_whole(part) and read_count(part) is not none and cells.has(part)
     is_explained = has_number(part)
-      and (used.has(at) or is_price(parts, at, text) or is_size(parts, at) or is_lot(parts, at))
+      and (used.has(at)
+        or is_price(parts, at, text)
+        or is_size(parts, at)
+        or is_lot(parts, at, is_count_cell))
 
     // A count in a cell of its own isn't the day of a month in the next, and 1/2 isn't a date.
-    is_no_date = (is_whole(part) and cells.has(part)) or fractions.has(part)
-    if is_no_date and not is_explained { return true }
+    if not is_explained and (is_count_cell or fractions.has(part)) { return true }
     rest.push(if is_explained { "" } else { part.lower_ascii() })
   }
 
@@ -190,10 +193,14 @@ fn ends_large_price(parts: [Text], text: Str) -> Bool {
 fn is_size(parts: [Text], at: Int) -> Bool {
   (_, figure, suffix) = split_figure(parts[at])
   unit = if suffix.is_empty() { (parts.get(at + 1) else "").lower_ascii() } else { suffix }
-  (is_number(figure) or fractions.has(figure)) and (size_units.has(unit) or unit.starts_with("%"))
+  is_unit = size_units.has(unit.strip_prefix("-") else unit) or unit.starts_with("%")
+  is_unit and (is_number(figure) or fractions.has(figure))
 }
 
-fn is_lot(parts: [Text], at: Int) -> Bool {
+fn is_lot(parts: [Text], at: Int, is_count_cell: Bool) -> Bool {
+  // The lot in "lot A 16" goes on after its letter, but not into the next cell.
+  if is_count_cell and not lots_in(parts[..at].join(" ")).is_empty() { return false }
+
   numbers_beside_lots(parts[..at + 1]) == numbers_beside_lots(parts[..at])
 }
 

@@ -259,7 +259,7 @@ const explained: List<Text> = [
   "9 Jan 27", "January 9th, 2027", "9th of January", "cut Jan 9", "cut Jan 2027", "08/01/2027",
   "8.1.27", "2027-01-08", "09-Jan-27", "BB15/01", "@ 8", "@ £ 8.50", "£8.50/kg", "€8,50", "8.50€",
   "8.50 / kg", "12 per lb", "0.80 each", "£1.50 per 100g", "1.50/100g", "8oz", "8 OZ", "1/4 lb",
-  "¼lb", "5%", "<20 %", "2cm",
+  "¼lb", "5%", "<20 %", "2cm", "8-oz", "20 percent",
 ]
 
 // None of these says what N is.
@@ -319,10 +319,15 @@ test "a count isn't taken for part of a date, a price or a lot" {
     "Burgers 150g £12,16.00",
     "Burgers lot 150g 16",
     "Burgers lot A 150g 16",
+    "Burgers 150g lot A\t16",
     "Burgers 150g batch 2.400",
     "Burgers 2\t16",
   )
   expect parse(line) fails Unread.size_or_weight
+}
+
+test "a lot number can have a cell of its own" {
+  expect parse("Rump\t{each("lot\t7", "tag UK\t123456", "lot A\t#7")}\t6kg").weight == 6000
 }
 
 test "a lot or a count can stand beside a date, and a price can be in thousands" {
