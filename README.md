@@ -9,18 +9,6 @@ It's written in Stet, whose pages are experimental. It has only been tried in Ch
     stet prove
     stet release        # writes the site to site/dist
 
-## Open questions for the owner
-
-Each of these can point at the wrong place. The paste preview shows how a line was read, but doesn't warn of them.
-
-1. **Should a count that isn't next to its size keep the line in the box?** "Mince 4 packs of 500g" and "Mince 500g packs x 4" are each read as 0.500 kg. Refusing them would also refuse "4 steaks 850g".
-2. **Should the finding wait for lines that are still in a paste box?** It doesn't, so such a tray looks like missing meat. If it did, every heading and total would have to be cleared first.
-3. **Should a line with two likely numbers be refused more often?** "Rump 7 11.80" is read as 11.800 kg, "Mince 1kg bags 8.000" as 1 kg, and "Rump 6,42kg,11.80" as 42 kg. Refusing them would also refuse many lines that have a count or a price.
-4. **Should "Rump 2 x 6.42kg" on a docket be two pieces?** It's one of 12.840 kg, so a loss in one rump is spread over both.
-5. **Should a label with an unknown word be only a guess?** "Salmon fillet" is read as fillet steak, "Cumberland sausages" as beef, and "rump fat" as rump steak.
-6. **Should a loss that's all in one piece, but within the allowance, be "a little everywhere"?** It is, even for 3 kg from a side of 150 kg.
-7. **Do your lot numbers have a space or an X in them?** "Lot 12 A" and "lot 12X4" are both read as lot 12, so either can be a sure match for the other.
-
 ## Using it
 
 1. **Docket.** Press "Start my own week" and paste the supplier's lines. A preview shows how each will be read. A line that can't be read stays in the box, with the reason.
@@ -47,7 +35,7 @@ These are proved for every input, in site/src/rules. A proof covers the calls th
 - **A correction does what it says, and no more.** Entering bone or fat, reweighing, or choosing a primal or a cut changes just that, and the share of a reweighed tray that's all from one piece. It's refused only if its piece or tray has gone, a match would become impossible, or a tray would weigh less than its shares.
 - **Removing a piece or a tray takes away just it and its shares.** The rest keep their letters, numbers and order.
 - **An edit of the yield table keeps every weight and match,** and every primal and cut that's still in the table. The week refuses a new table exactly when it would break a match. Reading the unknown names again, and refusing a blank or repeated name, are only tested.
-- **Reading a paste drops no line.** Each one that isn't blank is either read, or left out word for word. Those that are read are added after what's there, which stays as it was. What counts as blank, and which weight and name a line is read as, are only tested.
+- **Reading a paste drops no line.** Each one that isn't blank is either read, or left out word for word. Those that are read are added after what's there, which stays as it was. What counts as blank, which lines are left out, such as one with a loose number, and which weight and name a line is read as, are only tested.
 
 **The proposals**
 
@@ -95,9 +83,19 @@ These are proved for every input, in site/src/rules. A proof covers the calls th
 - **Mince is never split by what's unexplained,** since that would hide the loss.
 - **One week is kept at a time.** A new week keeps the yield table and the allowance, and the printout is the record of the old one.
 
+## Limits
+
+The paste preview shows how each line was read, but doesn't warn of these.
+
+- "Rump 7 11.80" is 11.800 kg, and "2 x Rump 13.2kg" is one piece.
+- Other unknown words are passed over, so "Cumberland sausages" are beef. That includes a number in words, so "four packs of 500g" is 0.500 kg.
+- A loss within the allowance is "a little everywhere", even if it's all in one side.
+- "Lot 12 A" and "lot 12X4" are lot 12. The 4 is then a loose number, so that line needs its weight in kg with decimals.
+- A count that reads as part of a lot or a date isn't noticed, as in "lot A 4 packs of 500g".
+
 ## The code
 
-site/src/rules has the types and plain functions, site/src/desk.stet has the saved form and its history, and site/src/views draws it.
+site/src/rules has the types and plain functions, site/src/desk.stet has the saved form and its history, site/src/drafts.stet has what's in the paste boxes, and site/src/views draws them.
 
 The page uses Stet's look, data_table, undo, icons, dialog, toasts, tabs, menus, tooltips, shortcuts and MultiSelect. It leaves out these:
 
