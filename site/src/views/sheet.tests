@@ -52,7 +52,7 @@ test "a line whose weight is in doubt stays in the box with its reason, and adds
     each_or_all,
     "Left out. It has a count on both sides of its weight. Give just one, as in 16 x 500g.",
     "Left out. A weight has to be whole grams, from 1 g to 500 kg.",
-    "Left out. The number with decimals could be the weight or a price. Keep just the weight, or put @ before a price.",
+    "Left out. Another number on it could be a count, a price or the weight. Give the whole weight in kg with decimals, as in 0.850kg.",
   ]
 }
 
