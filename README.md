@@ -49,7 +49,7 @@ These are proved for every input, in site/src/rules. A proof covers the calls th
 - **The whole that it quotes is the week's "Missing",** and the part that it blames is never more. "Nothing is missing" means that every ticket comes to zero.
 - **It blames only pieces that are classed as over the allowance,** and none until the week is finished, with no ticket overdrawn. Such a week is "a little everywhere" exactly when something is missing and every piece is within the allowance.
 - **When just one piece of such a week is over the allowance, it blames that piece.** It's "several pieces" only when two or more are over.
-- **There's a notice of waiting lines exactly when a paste box has a line that isn't blank.** The counts in it, and that it's shown and printed with the finding, are only tested.
+- **There's a notice of waiting lines exactly when a paste box has a line that isn't blank.** What counts as blank, the counts in the notice, and that it's shown and printed with the finding are only tested.
 
 **Checked at run time:** a saved week whose shares exceed a tray, or that has an impossible match, is turned down as it's loaded.
 
