@@ -81,7 +81,17 @@ These are proved for every input, in site/src/rules. A proof covers the calls th
   - "Only one rump is over the allowance", with that piece's primal and its part of what's missing, if just one is.
   - "It's spread over several pieces" if two or more are.
 - **Mince is never split by what's unexplained,** since that would hide the loss.
-- **One week is kept at a time.** A new week keeps the yield table and the allowance, and the printout is the record of the old one.
+- **A new week** keeps the yield table and the allowance.
+
+## The cold room, and past weeks
+
+- **A part** that's still hanging has a primal and a weight, and comes off its piece's unexplained weight. Its primal is the piece's own, or one whose cuts the piece can all yield, leaving aside cuts made from trim. Both have to be in the table. A correction or a table edit that would break this is refused. Removing a piece removes its parts.
+- **A split by size** goes by each piece's weight less its parts. It's refused if that isn't above zero for a ticked piece.
+- **A piece that's "Not cut yet"** is in the cold room whole, at its own weight until you type what it weighs now. It can be marked if its primal is known, and it has no share, no part, and no bone or fat above zero. Its ticket is finished, and takes no bone, fat, part or tray, so it's never proposed and is no rival to a sure match.
+- **The summary** has "Brought forward" and "Less cold room", unless they're zero. "Delivered" is this week's docket alone. The allowance, the percentages and the finding go by each piece's whole weight.
+- **"New week" closes the week,** finished or not, after giving its finding and what will be carried. Each part and each uncut piece becomes a piece of the new week, in the tickets' order, with its old piece's label. The sample and an empty week are only cleared.
+- **A piece that's brought forward can't be reweighed or removed.** One Undo takes back the closing. **After a reload, a wrong carried weight stays, and shows as unexplained.**
+- **A closed week never changes.** It keeps its own yield table, allowance and notice of waiting lines. It can be read, printed, or deleted after confirming, which changes no other week.
 
 ## Limits
 
