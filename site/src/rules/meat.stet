@@ -14,7 +14,13 @@ pub data Piece {
   weight: Weight,
   bone: Grams? = none,
   fat: Grams? = none,
+  parts: List<Part> = [],
 }
+
+// Meat from a piece that's still hanging in the cold room.
+pub data Part { primal: Text, weight: Weight }
+
+pub fn Piece.in_parts(self) -> Int { @parts.sum(part => part.weight) }
 
 // The part of a tray that came from one piece.
 pub data Share { piece: PieceId, grams: Weight }

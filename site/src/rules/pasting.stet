@@ -62,6 +62,7 @@ spec fn as_piece(entry: Entry) -> Piece {
     weight: entry.line.weight,
     bone: none,
     fat: none,
+    parts: [],
   }
 }
 

@@ -13,12 +13,14 @@ pub type Ticket {
   pub readonly lines: List<CutLine>,
   pub readonly cuts: Int,
   pub readonly waste: Int,
+  pub readonly cold_room: Int,
   // This is negative if more came off the piece than was delivered.
   pub readonly unexplained: Int,
 }
-  claim @cuts + @waste + @unexplained == @piece.weight
+  claim @cuts + @waste + @cold_room + @unexplained == @piece.weight
   claim @cuts == @lines.sum(line => line.grams)
   claim @waste == (@piece.bone else 0) + (@piece.fat else 0)
+  claim @cold_room == @piece.parts.sum(part => part.weight)
 
 // A ticket has one line for each tray that its piece gave to, in the order of the sheet.
 spec fn lists_its_trays(week: Week, ticket: Ticket) -> Bool {
@@ -77,11 +79,13 @@ fn for_piece(week: Week, id: PieceId, piece: Piece) -> Ticket {
 
   cuts = lines.sum(line => line.grams)
   waste = (piece.bone else 0) + (piece.fat else 0)
-  Ticket { id, piece, lines, cuts, waste, unexplained: piece.weight - cuts - waste }
+  cold_room = piece.in_parts()
+  unexplained = piece.weight - cuts - waste - cold_room
+  Ticket { id, piece, lines, cuts, waste, cold_room, unexplained }
 }
 
 // These come straight from the scales, so no match can change them.
-pub data Totals { delivered: Int, trays: Int, waste: Int, missing: Int }
+pub data Totals { delivered: Int, trays: Int, waste: Int, cold_room: Int, missing: Int }
 
 pub fn totals(week: Week) -> Totals {
   spec shown = for_week(week)
@@ -90,7 +94,8 @@ pub fn totals(week: Week) -> Totals {
   claim result.delivered == shown.sum(ticket => ticket.piece.weight)
   claim result.trays == shown.sum(ticket => ticket.cuts) + unplaced
   claim result.waste == shown.sum(ticket => ticket.waste)
-  claim result.missing == result.delivered - result.trays - result.waste
+  claim result.cold_room == shown.sum(ticket => ticket.cold_room)
+  claim result.missing == result.delivered - result.trays - result.waste - result.cold_room
 
   // A tray that's on no ticket yet makes the tickets' feet too large, but isn't missing.
   claim result.missing == shown.sum(ticket => ticket.unexplained) - unplaced
@@ -99,5 +104,6 @@ pub fn totals(week: Week) -> Totals {
   delivered = pieces.sum(piece => piece.weight)
   trays = week.trays.values().sum(tray => tray.weight)
   waste = pieces.sum(piece => (piece.bone else 0) + (piece.fat else 0))
-  Totals { delivered, trays, waste, missing: delivered - trays - waste }
+  cold_room = pieces.sum(piece => piece.in_parts())
+  Totals { delivered, trays, waste, cold_room, missing: delivered - trays - waste - cold_room }
 }

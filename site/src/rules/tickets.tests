@@ -1,5 +1,5 @@
 import ./fixtures { brisket, joint, mince, rump, small_week, steak }
-import ./meat { Share }
+import ./meat { Part, Share }
 
 test "a ticket lists its own trays and its part of the mince" {
   var week = small_week()
@@ -16,7 +16,18 @@ test "a ticket lists its own trays and its part of the mince" {
     CutLine { tray: mince, label: "Mince", grams: 1200, is_part: true },
   ]
   expect tickets.map(ticket => ticket.unexplained) == [550, -100]
-  expect totals(week) == Totals { delivered: 10_000, trays: 8300, waste: 1250, missing: 450 }
+  expect totals(week)
+    == Totals { delivered: 10_000, trays: 8300, waste: 1250, cold_room: 0, missing: 450 }
+}
+
+test "parts come off the foot, and off what's missing" {
+  var week = small_week()
+  week.match_tray(steak, rump)
+  week.add_part(rump, Part { primal: "Rump", weight: 2000 })
+  week.add_part(rump, Part { primal: "Rump", weight: 600 })
+  expect for_week(week).map(ticket => (ticket.cold_room, ticket.unexplained))
+    == [(2600, -100), (0, 4000)]
+  expect totals(week).cold_room == 2600 and totals(week).missing == -900
 }
 
 type Id = Int where 0 <= it <= 3
@@ -28,6 +39,9 @@ type Step =
   | reweigh_tray(Id, Small)
   | reweigh_piece(Id, Small)
   | weigh_fat(Id, Small)
+  | add_part(Id, Small)
+  | reweigh_part(Id, Id, Small)
+  | remove_part(Id, Id)
   | call_it_mince(Id)
   | call_it_shin(Id)
   | strike_out_mince
@@ -42,6 +56,9 @@ fn take_step(edit week: Week, step: Step) {
     :reweigh_tray(tray, grams) => week.reweigh_tray(tray, grams)
     :reweigh_piece(piece, grams) => week.reweigh_piece(piece, grams)
     :weigh_fat(piece, grams) => week.weigh_waste(piece, :fat, grams)
+    :add_part(piece, weight) => week.add_part(piece, Part { primal: "Rump", weight })
+    :reweigh_part(piece, at, weight) => week.reweigh_part(piece, at, weight)
+    :remove_part(piece, at) => week.remove_part(piece, at)
     :call_it_mince(tray) => week.set_cut(tray, "Mince")
     :call_it_shin(piece) => week.set_primal(piece, "Shin")
     :strike_out_mince => {

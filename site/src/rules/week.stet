@@ -1,7 +1,7 @@
 // One week's work. Only the methods here can change it, and each keeps the type's claims.
 
 import json { Json }
-import ./meat { Piece, PieceId, Share, Tray, TrayId, total }
+import ./meat { Part, Piece, PieceId, Share, Tray, TrayId, total }
 import ./weight { Grams, Weight }
 import ./yields { Yields }
 
@@ -15,6 +15,7 @@ pub type Week {
   // A tray's shares never exceed what it weighed.
   claim every _, tray in @trays { tray.shares.sum(share => share.grams) <= tray.weight }
   claim are_possible(@yields, @pieces, @trays)
+  claim every _, piece in @pieces { impossible_part(@yields, piece) is none }
   claim every id, _ in @pieces { id < @next_piece }
   claim every id, _ in @trays { id < @next_tray }
 
@@ -41,10 +42,35 @@ spec fn can_yield(yields: Yields, primal: Text?, cut: Text?) -> Bool {
     and row.cuts.has(wanted)
 }
 
+fn impossible_part(yields: Yields, piece: Piece) -> Part? {
+  piece.parts.first_where(part => not can_be_part(yields, piece, part.primal))
+}
+
+fn can_be_part(yields: Yields, piece: Piece, primal: Str) -> Bool {
+  piece.primal is some(whole) and yields.allows_part(whole, primal)
+}
+
+// This spells out the rule for a part, so that the claims don't just trust `allows_part`.
+spec fn can_leave(yields: Yields, primal: Text?, part: Text) -> Bool {
+  primal is some(whole)
+    and yields.primals.has(whole)
+    and yields.primals.has(part)
+    and (part == whole or every cut, about in yields.cuts {
+      about.is_from_trim or not can_yield(yields, part, cut) or can_yield(yields, whole, cut)
+    })
+}
+
+// What the piece has in the cold room would be allowed by this table, if it were this primal.
+spec fn keeps_cold_room(yields: Yields, primal: Text?, piece: Piece) -> Bool {
+  every part in piece.parts { can_leave(yields, primal, part.primal) }
+}
+
 pub type Refusal =
   | cannot_yield(piece: PieceId, tray: TrayId)
   | breaks_match(piece: PieceId, tray: TrayId)
   | over_shared(shared: Int, weight: Int)
+  | not_a_part(piece: PieceId, primal: Text)
+  | breaks_part(piece: PieceId, primal: Text)
   // The piece or the tray has been removed, as it may have been in another tab.
   | gone
 
@@ -84,6 +110,7 @@ pub fn Week.can_supply(self, id: PieceId, tray: Tray) -> Bool {
 }
 
 pub fn Week.add_piece(edit self, take piece: Piece) {
+  require piece.parts.is_empty()
   claim @pieces.size == old @pieces.size + 1
   claim every id, other in old @pieces { @pieces.get(id) == other }
   claim @pieces.values() == (old @pieces).values() + [old piece]
@@ -176,6 +203,46 @@ pub fn Week.reweigh_piece(edit self, id: PieceId, weight: Weight) {
   piece.weight = weight
 }
 
+pub fn Week.add_part(edit self, id: PieceId, part: Part) {
+  claim succeeds
+    == ((old @pieces).get(id) is some(piece) and can_leave(old @yields, piece.primal, part.primal))
+  claim if fails { identical(self, old self) }
+  claim if succeeds and (old @pieces).get(id) is some(piece) {
+    only_piece_changed(old self, self, id, Piece { ..piece, parts: piece.parts + [part] })
+  }
+
+  edit piece = @pieces.get(id) else fail Refusal.gone
+  if not can_be_part(@yields, piece, part.primal) { fail Refusal.not_a_part(id, part.primal) }
+  piece.parts.push(part)
+}
+
+// A part is known by its place on the ticket.
+pub fn Week.reweigh_part(edit self, id: PieceId, at: Size, weight: Weight) {
+  claim succeeds == ((old @pieces).get(id) is some(piece) and at < piece.parts.size)
+  claim if fails { identical(self, old self) }
+  claim if succeeds and (old @pieces).get(id) is some(piece) {
+    parts = piece.parts[..at] + [Part { ..piece.parts[at], weight }] + piece.parts[at + 1..]
+    only_piece_changed(old self, self, id, Piece { ..piece, parts })
+  }
+
+  edit piece = @pieces.get(id) else fail Refusal.gone
+  edit part = piece.parts.get(at) else fail Refusal.gone
+  part.weight = weight
+}
+
+pub fn Week.remove_part(edit self, id: PieceId, at: Size) {
+  claim succeeds == ((old @pieces).get(id) is some(piece) and at < piece.parts.size)
+  claim if fails { identical(self, old self) }
+  claim if succeeds and (old @pieces).get(id) is some(piece) {
+    parts = piece.parts[..at] + piece.parts[at + 1..]
+    only_piece_changed(old self, self, id, Piece { ..piece, parts })
+  }
+
+  edit piece = @pieces.get(id) else fail Refusal.gone
+  if at >= piece.parts.size { fail Refusal.gone }
+  piece.parts.remove(at)
+}
+
 // A tray that came from one piece still does. One that's shared keeps its shares, since only the
 // butcher knows which of them was wrong.
 pub fn Week.reweigh_tray(edit self, id: TrayId, weight: Weight) {
@@ -207,7 +274,10 @@ pub fn Week.set_primal(edit self, id: PieceId, primal: Text?) {
     }
   }
 
-  claim succeeds == ((old @pieces).has(id) and yields_its_trays)
+  claim succeeds
+    == ((old @pieces).get(id) is some(piece)
+      and yields_its_trays
+      and keeps_cold_room(old @yields, primal, piece))
   claim if fails { identical(self, old self) }
   claim if succeeds {
     only_piece_changed(old self, self, id, Piece { ..old @pieces[id], primal })
@@ -217,6 +287,7 @@ pub fn Week.set_primal(edit self, id: PieceId, primal: Text?) {
   edit piece = pieces.get(id) else fail Refusal.gone
   piece.primal = primal
   check_matches(@yields, pieces, @trays)
+  check_cold_room(@yields, pieces)
   @pieces = pieces
 }
 
@@ -238,11 +309,11 @@ pub fn Week.set_cut(edit self, id: TrayId, cut: Text?) {
   @trays = trays
 }
 
-// Every match that's been made would still be allowed by this table.
+// Every match that's been made, and all that's in the cold room, would be allowed by this table.
 pub spec fn Week.fits(self, yields: Yields) -> Bool {
   every _, tray in @trays {
     every share in tray.shares { can_yield(yields, @pieces[share.piece].primal, tray.cut) }
-  }
+  } and every _, piece in @pieces { keeps_cold_room(yields, piece.primal, piece) }
 }
 
 pub fn Week.set_yields(edit self, take yields: Yields) {
@@ -252,6 +323,7 @@ pub fn Week.set_yields(edit self, take yields: Yields) {
   claim identical(@pieces, old @pieces) and identical(@trays, old @trays)
 
   check_matches(yields, @pieces, @trays)
+  check_cold_room(yields, @pieces)
   @yields = yields
 }
 
@@ -265,7 +337,16 @@ fn check_matches(yields: Yields, pieces: Map<PieceId, Piece>, trays: Map<TrayId,
   }
 }
 
-// Whatever was put down to the piece is left to be placed again.
+// The same, for what's in the cold room.
+fn check_cold_room(yields: Yields, pieces: Map<PieceId, Piece>) {
+  claim succeeds == every _, piece in pieces { keeps_cold_room(yields, piece.primal, piece) }
+
+  for id, piece in pieces {
+    if impossible_part(yields, piece) is some(part) { fail Refusal.breaks_part(id, part.primal) }
+  }
+}
+
+// Whatever was put down to the piece is left to be placed again, and its parts go with it.
 pub fn Week.remove_piece(edit self, id: PieceId) {
   claim @pieces.keys() == (old @pieces).keys().filter(other => other != id)
   claim every other: PieceId {

@@ -78,3 +78,61 @@ test "the other trays keep their numbers and their order when one is removed" {
   week.add_tray("Burgers", "Burgers", 500)
   expect week.trays.keys() == [1, 2, 3]
 }
+
+fn week_of_one(primal: Text?) -> Week {
+  var week = Week(small_week().yields)
+  week.add_piece(Piece { label: "Beef", primal, weight: 12_000 })
+  week
+}
+
+fn possible_parts(whole: Text?) -> List<Text> {
+  var week = week_of_one(whole)
+  for primal in week.yields.primals.keys() {
+    week.add_part(0, Part { primal, weight: 1 }) catch _ { continue }
+  }
+
+  week.pieces[0].parts.map(part => part.primal)
+}
+
+// A fillet yields stir-fry strips and a loin doesn't, but they're made from trim.
+test "a part is the piece's own primal, or one whose cuts the piece can all yield" {
+  expect possible_parts("Loin") == ["Loin", "Striploin", "Fillet"]
+  expect possible_parts("Forequarter")
+    == ["Forequarter", "Chuck", "Fore rib", "Short rib", "Brisket", "Shin"]
+  expect possible_parts("Rump") == ["Rump"]
+  expect possible_parts(none).is_empty()
+}
+
+test "parts are reweighed and removed one at a time" {
+  var week = week_of_one("Loin")
+  for primal in ["Fillet", "Striploin", "Fillet"] {
+    week.add_part(0, Part { primal, weight: 2000 })
+  }
+
+  week.reweigh_part(0, 2, 1500)
+  week.remove_part(0, 0)
+  expect week.pieces[0].parts
+    == [Part { primal: "Striploin", weight: 2000 }, Part { primal: "Fillet", weight: 1500 }]
+  expect week.remove_part(0, 2) fails Refusal.gone
+  expect week.reweigh_part(0, 2, 1) fails Refusal.gone
+}
+
+test "no correction or table edit can leave a part that's impossible" {
+  var week = week_of_one("Loin")
+  week.add_part(0, Part { primal: "Fillet", weight: 2000 })
+  before = copy week
+  var yields = copy week.yields
+  match each(0..5) {
+    0 => yields.primals["Loin"].cuts.retain(cut => cut != "Fillet steak")
+    1 => yields.primals["Fillet"].cuts.push("Shin")
+    2 => yields.cuts["Stir-fry strips"].is_from_trim = false
+    3 => yields.remove_primal("Fillet")
+    else => yields.remove_primal("Loin")
+  }
+
+  expect week.set_yields(yields) fails Refusal.breaks_part(0, "Fillet")
+  expect week.set_primal(0, "Striploin") fails Refusal.breaks_part(0, "Fillet")
+  expect week.set_primal(0, none) fails Refusal.breaks_part(0, "Fillet")
+  expect week == before
+  expect week.set_primal(0, "Hindquarter") succeeds
+}

@@ -13,6 +13,8 @@ pub fn refusal(why: Refusal, week: Week) -> Text {
     :cannot_yield(piece, tray) => cannot_yield(week, piece, tray) else gone
     :breaks_match(piece, tray) => "{tray_name(week, tray)} is matched to {piece_name(week, piece)}, which then couldn't yield it. Unmatch the tray first."
     :over_shared(shared, weight) => "The shares come to {kg(shared)}, which is {kg(shared - weight)} more than a tray of {kg(weight)} holds."
+    :not_a_part(piece, primal) => not_a_part(week, piece, primal) else gone
+    :breaks_part(piece, primal) => "{piece_name(week, piece)} has a part in the cold room, {primal}, which then couldn't have come from it. Remove the part first."
     :gone => gone
   }
 
@@ -22,12 +24,21 @@ pub fn refusal(why: Refusal, week: Week) -> Text {
 fn cannot_yield(week: Week, piece: PieceId, tray: TrayId) -> Text? {
   cut = (try week.trays.get(tray)).cut
     else return "{tray_name(week, tray)} needs its cut chosen first."
-  primal = (try week.pieces.get(piece)).primal
-    else return "Piece {piece_name(week, piece)} needs its primal chosen first, on the docket."
+  primal = (try week.pieces.get(piece)).primal else return needs_primal(week, piece)
 
   sources = week.yields.sources_of(cut)
   origin = if sources.is_empty() { "no primal yet" } else { listed(sources, "or") }
   "{primal} can't yield {cut}. In the yield table, that comes from {origin}."
+}
+
+fn not_a_part(week: Week, piece: PieceId, part: Str) -> Text? {
+  whole = (try week.pieces.get(piece)).primal else return needs_primal(week, piece)
+  cut = week.yields.cut_beyond(whole, part) else return "{part} isn't in the yield table."
+  "{part} can't be a part of {whole}, which can't yield {cut}."
+}
+
+fn needs_primal(week: Week, piece: PieceId) -> Text {
+  "Piece {piece_name(week, piece)} needs its primal chosen first, on the docket."
 }
 
 pub fn piece_name(week: Week, id: PieceId) -> Text {
@@ -50,7 +61,7 @@ pub fn finding(found: Verdict, week: Week) -> (Text, Text) {
     :no_trays => ("Now the cutting sheet", "Paste in the trays that reached the counter.")
     :overdrawn(pieces) => (
       "More came out than went in",
-      "Cuts and waste outweigh {piece_names(week, pieces)}. Look for a wrong match or a wrong weight.",
+      "{what_came_out(week, pieces)} outweigh {piece_names(week, pieces)}. Look for a wrong match or a wrong weight.",
     )
     :trays_to_place(count, grams) => (
       "{count.with_noun("tray", "trays")} still to place",
@@ -96,6 +107,11 @@ fn wait_in(paper: Str, count: Int) -> Text {
 
 fn left_out(count: Int) -> Text {
   "The figures leave {if count == 1 { "it" } else { "them" }} out."
+}
+
+fn what_came_out(week: Week, pieces: [PieceId]) -> Text {
+  has_cold_room = pieces.any(piece => week.pieces[piece].in_parts() > 0)
+  if has_cold_room { "Cuts, waste and cold room" } else { "Cuts and waste" }
 }
 
 fn went_from(week: Week, pieces: [PieceId], grams: Int, missing: Int) -> Text {

@@ -54,3 +54,14 @@ test "the notice counts each line that isn't blank, whether or not it can be rea
   expect waiting_lines("?", "\u{a0}\n-")
     == "1 line waits in the docket's box, and 1 line waits in the cutting sheet's box. The figures leave them out."
 }
+
+test "a refused part says what the piece lacks" {
+  var week = small_week()
+  week.add_piece(Piece { label: "Box", primal: none, weight: 500 })
+  expect refusal(:not_a_part(rump, "Brisket"), week)
+    == "Brisket can't be a part of Rump, which can't yield Rolled brisket. Nothing was changed."
+  expect refusal(:not_a_part(rump, "Clod"), week)
+    == "Clod isn't in the yield table. Nothing was changed."
+  expect refusal(:not_a_part(2, "Rump"), week)
+    == "Piece C (Box) needs its primal chosen first, on the docket. Nothing was changed."
+}

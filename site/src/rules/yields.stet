@@ -21,6 +21,17 @@ pub fn Yields.sources_of(self, cut: Str) -> List<Text> {
 
 pub fn Yields.is_from_trim(self, cut: Str) -> Bool { @cuts.get(cut)?.is_from_trim else false }
 
+// Whether `part` can be left hanging from `whole`. Trim comes off anything, so it doesn't count.
+pub fn Yields.allows_part(self, whole: Str, part: Str) -> Bool {
+  @primals.has(whole) and @primals.has(part) and @cut_beyond(whole, part) is none
+}
+
+// A cut that `part` yields and `whole` doesn't, leaving aside those that are made from trim.
+pub fn Yields.cut_beyond(self, whole: Str, part: Str) -> Text? {
+  row = try @primals.get(part)
+  row.cuts.first_where(cut => @cuts.has(cut) and not @is_from_trim(cut) and not @allows(whole, cut))
+}
+
 pub fn Yields.add_primal(edit self, name: Str) {
   @primals[new_name(name, @primals.keys())] = Primal {}
 }
