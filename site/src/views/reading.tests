@@ -27,12 +27,40 @@ pub fn pick_source(tab: BrowserTab, tray: Int, item: Str) {
   tab.click(item)
 }
 
-// Opens the page on a new week that has these lines, at its cutting sheet.
-pub fn paste_week(docket: Str, sheet: Str) -> BrowserTab {
+pub fn add_part(tab: BrowserTab, piece: Str, primal: Str, weight: Str) {
+  tab.click("Add a part to {piece}")
+  tab.type("Primal of the part", primal)
+  tab.type(css(".new-part input"), weight)
+  tab.click("Add part")
+}
+
+// Presses the cross on a cut in a primal's row of the yield table, given its place in that row.
+pub fn strike_out(tab: BrowserTab, primal: Str, position: Int) {
+  open_step(tab, "Yield table")
+  tab.type("Find a primal", primal)
+  cell = "td:has([aria-label='Cuts from {primal}'])"
+  tab.click(css("{cell} .chip:nth-child({position}) .chip-remove"))
+}
+
+// The summary's lines, such as "Missing 2.190".
+pub fn sums(tab: BrowserTab) -> List<Text> {
+  figures = tab.texts(css(".sums dd"))
+  names = tab.texts(css(".sums dt"))
+  List.filled_by(names.size, at => "{names[at]} {figures[at].replace(" kg", "")}")
+}
+
+// Opens the page on a new week that has just this docket.
+pub fn paste_docket(docket: Str) -> BrowserTab {
   tab = open_tab("/")
   tab.click("Start my own week")
   tab.paste(docket_box, docket)
   tab.click(css(".paste .primary"))
+  tab
+}
+
+// Opens the page on a new week that has these lines, at its cutting sheet.
+pub fn paste_week(docket: Str, sheet: Str) -> BrowserTab {
+  tab = paste_docket(docket)
   open_step(tab, "Cutting sheet")
   tab.paste(sheet_box, sheet)
   tab.click(css(".paste .primary"))

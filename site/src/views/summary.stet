@@ -76,6 +76,9 @@ view Sums() {
     <div><dt>"Delivered"</dt><dd class="figure">{kg(totals.delivered)}</dd></div>
     <div><dt>"Less trays"</dt><dd class="figure">{kg(totals.trays)}</dd></div>
     <div><dt>"Less bone and fat"</dt><dd class="figure">{kg(totals.waste)}</dd></div>
+    if totals.cold_room != 0 {
+      <div><dt>"Less cold room"</dt><dd class="figure">{kg(totals.cold_room)}</dd></div>
+    }
     <div><dt>"Missing"</dt><dd class="figure">{kg(totals.missing)}</dd></div>
   </dl>
 }

@@ -53,7 +53,9 @@ dd { justify-content: end; border-left: 1px solid var(--rule) }
 em, .tray { color: var(--muted-foreground) }
 .tray { flex: none; min-width: 1.4rem; font-size: 0.7rem }
 .cut dt { align-items: baseline; font-size: 0.8125rem }
-.waste dd { padding-inline: 0.35rem }
+:is(.waste, .cold) dd { padding-inline: 0.35rem }
+.cold dt { justify-content: space-between }
+.cold-tools dd { grid-column: 1 / -1; gap: 0.5rem; padding-right: 0.35rem; border: 0 }
 
 .delivered, .cuts, .unexplained { font-weight: 700 }
 .cuts { border-top: 1px solid var(--ink) }

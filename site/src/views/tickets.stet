@@ -1,13 +1,15 @@
 // The cutting tickets: a ruled box for each piece, with its unexplained weight at the foot.
 
 import ../desk
-import ../rules/meat { PieceId, letter }
+import ../rules/meat { Part, PieceId, letter }
 import ../rules/tickets { Ticket }
 import ../rules/verdict { Standing }
 import ../rules/week { Waste }
 import ../rules/weight { kg, kilos, percent }
 import ../rules/wording
-import ./weight_field { WeightField }
+import ./controls { RemoveButton }
+import ./new_part { NewPartDialog }
+import ./weight_field { RequiredWeightField, WeightField }
 
 table stamp(standing: Standing) -> Str {
   :overdrawn  => "More than delivered"
@@ -27,6 +29,7 @@ pub view Tickets() {
   <p class="signing print-only">
     <span>"Cut by"</span><span>"Checked by"</span><span>"Date"</span>
   </p>
+  <NewPartDialog/>
 }
 
 view UnplacedTrays() {
@@ -70,6 +73,11 @@ view TicketBox(ticket: Ticket) {
       <Row class="cuts" grams={ticket.cuts}>"Cuts"</Row>
       <WasteRow piece={ticket.id} waste={:bone} name="Bone" grams={ticket.piece.bone}/>
       <WasteRow piece={ticket.id} waste={:fat} name="Fat" grams={ticket.piece.fat}/>
+      // The rows are new once one has gone, so a double click on Remove doesn't take the next too.
+      for at, part in ticket.piece.parts key (at, ticket.piece.parts.size) {
+        <PartRow piece={ticket.id} at={at} part={part}/>
+      }
+      <ColdRoomTools ticket={ticket}/>
       <Row class="unexplained" grams={ticket.unexplained}>"Unexplained"</Row>
     </dl>
     <footer>
@@ -92,6 +100,41 @@ view WasteRow(piece: PieceId, waste: Waste, name: Str, grams: Int?) {
         label="{name} from {letter(piece)}"
         on.weigh={desk.change(week => week.weigh_waste(piece, waste, value))}
       />
+    </dd>
+  </div>
+}
+
+view PartRow(piece: PieceId, at: Size, part: Part) {
+  name = "part {at + 1} of {letter(piece)}"
+
+  <div class="cold">
+    <dt>
+      <span>"Cold room: {part.primal}"</span>
+      <span class="screen-only">
+        <RemoveButton name={name} on.remove={desk.change(week => week.remove_part(piece, at))}/>
+      </span>
+    </dt>
+    <dd>
+      <RequiredWeightField
+        grams={part.weight}
+        label="Weight of {name}"
+        on.weigh={desk.change(week => week.reweigh_part(piece, at, value))}
+      />
+    </dd>
+  </div>
+}
+
+view ColdRoomTools(ticket: Ticket) {
+  <div class="cold-tools screen-only">
+    <dt class="sr-only">"Cold room"</dt>
+    <dd>
+      <button
+        class="small"
+        aria-label="Add a part to {letter(ticket.id)}"
+        on.click={new_part.open(ticket.id, ticket.piece)}
+      >
+        "Add a part…"
+      </button>
     </dd>
   </div>
 }
