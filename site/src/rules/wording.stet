@@ -41,6 +41,10 @@ fn needs_primal(week: Week, piece: PieceId) -> Text {
   "Piece {piece_name(week, piece)} needs its primal chosen first, on the docket."
 }
 
+pub fn nothing_cut(week: Week, piece: PieceId) -> Text {
+  "{piece_name(week, piece)} weighs no more than its parts in the cold room, so it has no size to split by. Untick it, or correct its parts."
+}
+
 pub fn piece_name(week: Week, id: PieceId) -> Text {
   "{letter(id)} ({week.pieces.get(id)?.label else "removed"})"
 }

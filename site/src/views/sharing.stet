@@ -1,11 +1,13 @@
 // The dialog that shares one tray, such as the mince, among several pieces.
 
 import widgets/dialog
+import widgets/toasts
 import ../desk
 import ../rules/meat { Share, Tray, TrayId, letter, total }
 import ../rules/splitting { Split }
 import ../rules/tickets { Ticket }
 import ../rules/weight { Weight, kg, kilos }
+import ../rules/wording
 
 // One piece's row. `before` is its unexplained weight without this tray, and `typed` is its share.
 data Part { ticket: Ticket, before: Int, is_ticked: Bool, typed: Text }
@@ -62,8 +64,12 @@ view SharingForm(id: TrayId, tray: Tray) {
   live none_ticked = @parts.all(part => not part.is_ticked)
 
   fn split(how: Split) {
-    ticked = @parts.filter(part => part.is_ticked).map(part => part.ticket.piece)
-    var amounts = splitting.split(tray.weight, ticked, how)
+    ticked = @parts.filter(part => part.is_ticked).map(part => part.ticket)
+    var amounts = splitting.split(tray.weight, ticked.map(it => it.piece), how) catch refused {
+      reason = wording.nothing_cut(desk.week, ticked[refused.at].id)
+      return toasts.show(reason, kind: :error, duration: 12s)
+    }
+
     for edit part in @parts {
       part.typed = if part.is_ticked { kilos(amounts.remove(0)) } else { "" }
     }

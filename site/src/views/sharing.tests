@@ -1,5 +1,7 @@
 import test_tabs { BrowserTab, css, open_tab }
-import ./reading { enter, open_step, paste_week, pick_source, sample_feet, unexplained, was_told }
+import ./reading {
+  add_part, enter, open_step, paste_week, pick_source, sample_feet, unexplained, was_told,
+}
 
 with test_tabs
 
@@ -22,6 +24,28 @@ test "mince is split among the ticked pieces" {
   tab.click("Save shares")
   expect unexplained(tab) == ["5.400", "5.000", "3.600"]
   expect tab.texts(css(".shown")) == ["A + C"]
+}
+
+test "a split by size leaves out what's hanging, and is refused if that's all of a piece" {
+  set_time_limit(120s)
+  tab = paste_week("Forequarter 50kg\nRump 5kg", "Mince 5.000")
+  open_step(tab, "Tickets")
+  add_part(tab, "A", "Fore rib", "10.000")
+  add_part(tab, "A", "Chuck", "20.000")
+  open_step(tab, "Cutting sheet")
+  tab.click("Share tray 1")
+  tab.click("Split by size of piece")
+  expect tab.value("Share from A") == "4.000" and tab.value("Share from B") == "1.000"
+  tab.click("Save shares")
+  expect unexplained(tab) == ["16.000", "4.000"]
+
+  open_step(tab, "Tickets")
+  add_part(tab, "B", "Rump", "5")
+  open_step(tab, "Cutting sheet")
+  pick_source(tab, 1, "Share among several…")
+  tab.click("Split by size of piece")
+  expect was_told(tab, "B (Rump) weighs no more than its parts")
+  expect tab.value("Share from A") == "4.000" and tab.value("Share from B") == "1.000"
 }
 
 test "only the pieces that can yield a cut are offered, and part of a tray can wait" {
