@@ -15,12 +15,21 @@ pub data Piece {
   bone: Grams? = none,
   fat: Grams? = none,
   parts: List<Part> = [],
+  uncut: Uncut? = none,
 }
 
 // Meat from a piece that's still hanging in the cold room.
 pub data Part { primal: Text, weight: Weight }
 
+// The mark on a piece that's in the cold room whole. Until it's weighed again, it has lost nothing.
+pub data Uncut { weighs_now: Weight? = none }
+
 pub fn Piece.in_parts(self) -> Int { @parts.sum(part => part.weight) }
+
+pub fn Piece.in_cold_room(self) -> Int {
+  uncut = @uncut else return @in_parts()
+  uncut.weighs_now else @weight
+}
 
 // The part of a tray that came from one piece.
 pub data Share { piece: PieceId, grams: Weight }

@@ -63,6 +63,7 @@ spec fn as_piece(entry: Entry) -> Piece {
     bone: none,
     fat: none,
     parts: [],
+    uncut: none,
   }
 }
 

@@ -154,6 +154,12 @@ pub proof fn sure_match_has_no_rival(week: Week, id: TrayId, piece: PieceId, rea
   prove could_yield(week, tray).filter(other => has_all_its_lots(week, other, tray)) == [piece]
 }
 
+// Meat that's still hanging whole is never named as a tray's source.
+pub proof fn uncut_is_never_proposed(week: Week, id: TrayId, piece: PieceId, reason: Reason) {
+  require is_right(week, id, :from(piece, reason))
+  claim week.pieces[piece].uncut is none
+}
+
 // Picks out the sure matches, or else the guesses.
 pub fn matches(proposals: Map<TrayId, Proposal>, are_sure: Bool) -> List<(TrayId, PieceId)> {
   claim every (tray, piece) in result {

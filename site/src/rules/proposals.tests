@@ -172,3 +172,11 @@ test "a match that's sure is still sure, whichever primal an unknown piece turns
     expect matches(for_week(week), true).all(sure => later.has(sure))
   }
 }
+
+test "an uncut piece is no rival, and isn't proposed even for a tray of its own lot" {
+  var week = pasted("Rump #1 6kg\nRump #2 7kg", "rump steak 2kg\nmince 1kg\npicanha #2 1kg")
+  week.mark_uncut(1, true)
+  expect in_order(week) == [:from(0, :only_source), :from(0, :only_source), :from(0, :other_lot)]
+  week.mark_uncut(0, true)
+  expect in_order(week) == [:no_source, :no_source, :no_source]
+}

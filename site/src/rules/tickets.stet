@@ -20,7 +20,10 @@ pub type Ticket {
   claim @cuts + @waste + @cold_room + @unexplained == @piece.weight
   claim @cuts == @lines.sum(line => line.grams)
   claim @waste == (@piece.bone else 0) + (@piece.fat else 0)
-  claim @cold_room == @piece.parts.sum(part => part.weight)
+  claim @cold_room == match @piece.uncut {
+    some(uncut) => uncut.weighs_now else @piece.weight
+    none => @piece.parts.sum(part => part.weight)
+  }
 
 // A ticket has one line for each tray that its piece gave to, in the order of the sheet.
 spec fn lists_its_trays(week: Week, ticket: Ticket) -> Bool {
@@ -79,7 +82,7 @@ fn for_piece(week: Week, id: PieceId, piece: Piece) -> Ticket {
 
   cuts = lines.sum(line => line.grams)
   waste = (piece.bone else 0) + (piece.fat else 0)
-  cold_room = piece.in_parts()
+  cold_room = piece.in_cold_room()
   unexplained = piece.weight - cuts - waste - cold_room
   Ticket { id, piece, lines, cuts, waste, cold_room, unexplained }
 }
@@ -104,6 +107,6 @@ pub fn totals(week: Week) -> Totals {
   delivered = pieces.sum(piece => piece.weight)
   trays = week.trays.values().sum(tray => tray.weight)
   waste = pieces.sum(piece => (piece.bone else 0) + (piece.fat else 0))
-  cold_room = pieces.sum(piece => piece.in_parts())
+  cold_room = pieces.sum(piece => piece.in_cold_room())
   Totals { delivered, trays, waste, cold_room, missing: delivered - trays - waste - cold_room }
 }

@@ -30,6 +30,21 @@ test "parts come off the foot, and off what's missing" {
   expect totals(week).cold_room == 2600 and totals(week).missing == -900
 }
 
+test "an uncut piece hangs at its own weight, until it's weighed again" {
+  var week = small_week()
+  week.mark_uncut(rump, true)
+  week.reweigh_piece(rump, 6100)
+  expect for_week(week)[0].cold_room == 6100
+  week.weigh_uncut(rump, 6000)
+  week.reweigh_piece(rump, 6200)
+  expect for_week(week)[0].cold_room == 6000 and for_week(week)[0].unexplained == 200
+
+  week.mark_uncut(rump, false)
+  expect for_week(week)[0].cold_room == 0
+  week.mark_uncut(rump, true)
+  expect for_week(week)[0].cold_room == 6200
+}
+
 type Id = Int where 0 <= it <= 3
 type Small = Int where 1 <= it <= 3000
 
@@ -42,6 +57,8 @@ type Step =
   | add_part(Id, Small)
   | reweigh_part(Id, Id, Small)
   | remove_part(Id, Id)
+  | mark(Id, Bool)
+  | weigh_uncut(Id, Small)
   | call_it_mince(Id)
   | call_it_shin(Id)
   | strike_out_mince
@@ -59,6 +76,8 @@ fn take_step(edit week: Week, step: Step) {
     :add_part(piece, weight) => week.add_part(piece, Part { primal: "Rump", weight })
     :reweigh_part(piece, at, weight) => week.reweigh_part(piece, at, weight)
     :remove_part(piece, at) => week.remove_part(piece, at)
+    :mark(piece, is_uncut) => week.mark_uncut(piece, is_uncut)
+    :weigh_uncut(piece, weight) => week.weigh_uncut(piece, weight)
     :call_it_mince(tray) => week.set_cut(tray, "Mince")
     :call_it_shin(piece) => week.set_primal(piece, "Shin")
     :strike_out_mince => {

@@ -18,11 +18,14 @@ spec fn is_over(ticket: Ticket, allowance: Allowance) -> Bool {
 }
 
 spec fn is_weighed(ticket: Ticket) -> Bool {
-  ticket.piece.bone is not none and ticket.piece.fat is not none
+  ticket.piece.uncut is not none or (ticket.piece.bone is not none and ticket.piece.fat is not none)
 }
 
 // Its bone and fat are in, and so is the cutting sheet, where no tray that's waiting could be its.
+// A piece that's not cut yet needs none of that.
 spec fn is_complete(week: Week, ticket: Ticket) -> Bool {
+  if ticket.piece.uncut is not none { return true }
+
   is_weighed(ticket) and not week.trays.is_empty() and every _, tray in week.trays {
     placed(tray.shares) == tray.weight
       or (tray.cut is not none
@@ -48,9 +51,13 @@ pub fn allowed_grams(ticket: Ticket, allowance: Allowance) -> Int {
   ticket.piece.weight * allowance.units / 1000
 }
 
-fn lacks_waste(ticket: Ticket) -> Bool { ticket.piece.bone is none or ticket.piece.fat is none }
+fn lacks_waste(ticket: Ticket) -> Bool {
+  ticket.piece.uncut is none and (ticket.piece.bone is none or ticket.piece.fat is none)
+}
 
 fn may_gain_a_tray(week: Week, ticket: Ticket) -> Bool {
+  if ticket.piece.uncut is not none { return false }
+
   week.trays.is_empty()
     or week.trays.any((_, tray) => tray.unplaced() > 0 and may_belong_to(week, tray, ticket))
 }

@@ -138,3 +138,24 @@ test "the finding gives the most pressing thing that's left, with its pieces or 
   expect words_for(week)
     == "More came out than went in. Cuts and waste outweigh A (Rump) and C (Rump). Look for a wrong match or a wrong weight."
 }
+
+test "an uncut piece's ticket is finished, whatever the cutting sheet has" {
+  var week = losing([])
+  week.add_piece(Piece { label: "Fillet", primal: "Fillet", weight: 3000 })
+  week.mark_uncut(0, true)
+  if each(true, false) { week.add_tray("Special", none, 500) }
+  for (now, stamped) in [(2940, Standing.fine), (2939, :high), (3001, :overdrawn)] {
+    week.weigh_uncut(0, now)
+    expect standings(week) == [stamped]
+  }
+}
+
+test "the allowance and the finding go by a piece's whole weight, and ask no bone of an uncut one" {
+  var week = losing([(70_000, 27_400), (6000, 60)])
+  week.add_part(0, meat.Part { primal: "Rump", weight: 26_000 })
+  week.add_piece(Piece { label: "Fillet", primal: "Fillet", weight: 3000 })
+  week.mark_uncut(2, true)
+  expect for_week(week, 2.0) == :a_little_everywhere
+  week.reweigh_part(0, 0, 25_999)
+  expect for_week(week, 2.0) == :mostly_in([0], 1401, 1461)
+}

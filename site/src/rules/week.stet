@@ -1,7 +1,7 @@
 // One week's work. Only the methods here can change it, and each keeps the type's claims.
 
 import json { Json }
-import ./meat { Part, Piece, PieceId, Share, Tray, TrayId, total }
+import ./meat { Part, Piece, PieceId, Share, Tray, TrayId, Uncut, total }
 import ./weight { Grams, Weight }
 import ./yields { Yields }
 
@@ -16,18 +16,23 @@ pub type Week {
   claim every _, tray in @trays { tray.shares.sum(share => share.grams) <= tray.weight }
   claim are_possible(@yields, @pieces, @trays)
   claim every _, piece in @pieces { impossible_part(@yields, piece) is none }
+  claim every _, piece in @pieces {
+    piece.uncut is none or (is_known(@yields, piece.primal) and is_whole(piece))
+  }
   claim every id, _ in @pieces { id < @next_piece }
   claim every id, _ in @trays { id < @next_tray }
 
 pub Week is Json
 
-// Every share is of a piece that's on the docket, and that can yield the tray's cut.
+// Every share is of a piece that's on the docket, that's being cut, and that can yield the tray's
+// cut.
 fn are_possible(yields: Yields, pieces: Map<PieceId, Piece>, trays: Map<TrayId, Tray>) -> Bool {
   trays.all((_, tray) => tray.shares.all(share => is_possible(yields, pieces, share.piece, tray)))
 }
 
 fn is_possible(yields: Yields, pieces: Map<PieceId, Piece>, id: PieceId, tray: Tray) -> Bool {
   pieces.get(id) is some(piece)
+    and piece.uncut is none
     and piece.primal is some(primal)
     and tray.cut is some(cut)
     and yields.allows(primal, cut)
@@ -40,6 +45,14 @@ spec fn can_yield(yields: Yields, primal: Text?, cut: Text?) -> Bool {
     and yields.cuts.has(wanted)
     and yields.primals.get(source) is some(row)
     and row.cuts.has(wanted)
+}
+
+fn is_known(yields: Yields, primal: Text?) -> Bool {
+  primal is some(name) and yields.primals.has(name)
+}
+
+fn is_whole(piece: Piece) -> Bool {
+  piece.parts.is_empty() and (piece.bone else 0) == 0 and (piece.fat else 0) == 0
 }
 
 fn impossible_part(yields: Yields, piece: Piece) -> Part? {
@@ -63,6 +76,7 @@ spec fn can_leave(yields: Yields, primal: Text?, part: Text) -> Bool {
 // What the piece has in the cold room would be allowed by this table, if it were this primal.
 spec fn keeps_cold_room(yields: Yields, primal: Text?, piece: Piece) -> Bool {
   every part in piece.parts { can_leave(yields, primal, part.primal) }
+    and (piece.uncut is none or (primal is some(name) and yields.primals.has(name)))
 }
 
 pub type Refusal =
@@ -71,6 +85,10 @@ pub type Refusal =
   | over_shared(shared: Int, weight: Int)
   | not_a_part(piece: PieceId, primal: Text)
   | breaks_part(piece: PieceId, primal: Text)
+  | not_cut_yet(piece: PieceId)
+  | already_cut(piece: PieceId)
+  | needs_primal(piece: PieceId)
+  | breaks_mark(piece: PieceId)
   // The piece or the tray has been removed, as it may have been in another tab.
   | gone
 
@@ -102,6 +120,7 @@ pub fn Week.can_supply(self, id: PieceId, tray: Tray) -> Bool {
   // This spells out the table's meaning, so that the other claims don't just trust the helper.
   claim result == any primal, row in @yields.primals {
     @pieces.get(id) is some(piece)
+      and piece.uncut is none
       and piece.primal == primal
       and any cut in row.cuts { tray.cut == cut and @yields.cuts.has(cut) }
   }
@@ -110,7 +129,7 @@ pub fn Week.can_supply(self, id: PieceId, tray: Tray) -> Bool {
 }
 
 pub fn Week.add_piece(edit self, take piece: Piece) {
-  require piece.parts.is_empty()
+  require piece.parts.is_empty() and piece.uncut is none
   claim @pieces.size == old @pieces.size + 1
   claim every id, other in old @pieces { @pieces.get(id) == other }
   claim @pieces.values() == (old @pieces).values() + [old piece]
@@ -173,9 +192,9 @@ pub fn Week.match_tray(edit self, id: TrayId, piece: PieceId) {
 pub type Waste = bone | fat
 
 pub fn Week.weigh_waste(edit self, id: PieceId, waste: Waste, grams: Grams?) {
-  claim succeeds == (old @pieces).has(id)
+  claim succeeds == ((old @pieces).get(id) is some(piece) and piece.uncut is none)
   claim if fails { identical(self, old self) }
-  claim if (old @pieces).get(id) is some(piece) {
+  claim if succeeds and (old @pieces).get(id) is some(piece) {
     weighed = if waste == :bone {
       Piece { ..piece, bone: grams }
     } else {
@@ -186,6 +205,7 @@ pub fn Week.weigh_waste(edit self, id: PieceId, waste: Waste, grams: Grams?) {
   }
 
   edit piece = @pieces.get(id) else fail Refusal.gone
+  if piece.uncut is not none { fail Refusal.not_cut_yet(id) }
   match waste {
     :bone => piece.bone = grams
     :fat => piece.fat = grams
@@ -205,13 +225,16 @@ pub fn Week.reweigh_piece(edit self, id: PieceId, weight: Weight) {
 
 pub fn Week.add_part(edit self, id: PieceId, part: Part) {
   claim succeeds
-    == ((old @pieces).get(id) is some(piece) and can_leave(old @yields, piece.primal, part.primal))
+    == ((old @pieces).get(id) is some(piece)
+      and piece.uncut is none
+      and can_leave(old @yields, piece.primal, part.primal))
   claim if fails { identical(self, old self) }
   claim if succeeds and (old @pieces).get(id) is some(piece) {
     only_piece_changed(old self, self, id, Piece { ..piece, parts: piece.parts + [part] })
   }
 
   edit piece = @pieces.get(id) else fail Refusal.gone
+  if piece.uncut is not none { fail Refusal.not_cut_yet(id) }
   if not can_be_part(@yields, piece, part.primal) { fail Refusal.not_a_part(id, part.primal) }
   piece.parts.push(part)
 }
@@ -241,6 +264,49 @@ pub fn Week.remove_part(edit self, id: PieceId, at: Size) {
   edit piece = @pieces.get(id) else fail Refusal.gone
   if at >= piece.parts.size { fail Refusal.gone }
   piece.parts.remove(at)
+}
+
+// Marks a piece as not cut yet, or takes the mark off, along with any weight that was typed for it.
+pub fn Week.mark_uncut(edit self, id: PieceId, is_uncut: Bool) {
+  spec can_be_marked = (old @pieces).get(id) is some(piece)
+    and piece.primal is some(primal)
+    and (old @yields).primals.has(primal)
+    and piece.parts.is_empty()
+    and piece.bone is none | some(0)
+    and piece.fat is none | some(0)
+    and every _, tray in old @trays {
+      every share in tray.shares { share.piece != id }
+    }
+
+  claim succeeds == if is_uncut { can_be_marked } else { (old @pieces).has(id) }
+  claim if fails { identical(self, old self) }
+  claim if succeeds and (old @pieces).get(id) is some(piece) {
+    uncut = if is_uncut { some(piece.uncut else Uncut { weighs_now: none }) } else { none }
+    only_piece_changed(old self, self, id, Piece { ..piece, uncut })
+  }
+
+  edit piece = @pieces.get(id) else fail Refusal.gone
+  if not is_uncut {
+    piece.uncut = none
+    return
+  }
+
+  has_share = @trays.any((_, tray) => tray.shares.any(share => share.piece == id))
+  if not is_known(@yields, piece.primal) { fail Refusal.needs_primal(id) }
+  if has_share or not is_whole(piece) { fail Refusal.already_cut(id) }
+  if piece.uncut is none { piece.uncut = Uncut {} }
+}
+
+pub fn Week.weigh_uncut(edit self, id: PieceId, weighs_now: Weight?) {
+  claim succeeds == ((old @pieces).get(id) is some(piece) and piece.uncut is not none)
+  claim if fails { identical(self, old self) }
+  claim if succeeds {
+    only_piece_changed(old self, self, id, Piece { ..old @pieces[id], uncut: Uncut { weighs_now } })
+  }
+
+  edit piece = @pieces.get(id) else fail Refusal.gone
+  if piece.uncut is none { fail Refusal.gone }
+  piece.uncut = Uncut { weighs_now }
 }
 
 // A tray that came from one piece still does. One that's shared keeps its shares, since only the
@@ -343,6 +409,9 @@ fn check_cold_room(yields: Yields, pieces: Map<PieceId, Piece>) {
 
   for id, piece in pieces {
     if impossible_part(yields, piece) is some(part) { fail Refusal.breaks_part(id, part.primal) }
+    if piece.uncut is not none and not is_known(yields, piece.primal) {
+      fail Refusal.breaks_mark(id)
+    }
   }
 }
 

@@ -136,3 +136,39 @@ test "no correction or table edit can leave a part that's impossible" {
   expect week == before
   expect week.set_primal(0, "Hindquarter") succeeds
 }
+
+test "a piece can't be marked once anything has come off it" {
+  var week = small_week()
+  match each(0..4) {
+    0 => week.share_tray(mince, [Share { piece: rump, grams: 1 }])
+    1 => week.add_part(rump, Part { primal: "Rump", weight: 1 })
+    2 => week.weigh_waste(rump, :bone, 1)
+    else => week.weigh_waste(rump, :fat, 1)
+  }
+
+  expect week.mark_uncut(rump, true) fails Refusal.already_cut(0)
+  week.weigh_waste(brisket, :bone, 0)
+  expect week.mark_uncut(brisket, true) succeeds
+}
+
+test "a marked piece takes no tray, bone, fat or part" {
+  var week = small_week()
+  week.mark_uncut(rump, true)
+  before = copy week
+  expect week.match_tray(steak, rump) fails Refusal.cannot_yield(0, 0)
+  expect week.share_tray(mince, [Share { piece: rump, grams: 1 }]) fails Refusal.cannot_yield(0, 2)
+  expect week.weigh_waste(rump, each(Waste.all), 1) fails Refusal.not_cut_yet(0)
+  expect week.add_part(rump, Part { primal: "Rump", weight: 1 }) fails Refusal.not_cut_yet(0)
+  expect week == before
+}
+
+test "a marked piece always has a known primal" {
+  var week = week_of_one(none)
+  expect week.mark_uncut(0, true) fails Refusal.needs_primal(0)
+  week.set_primal(0, "Loin")
+  week.mark_uncut(0, true)
+  var yields = copy week.yields
+  yields.remove_primal("Loin")
+  expect week.set_yields(yields) fails Refusal.breaks_mark(0)
+  expect week.set_primal(0, "Rump") succeeds
+}

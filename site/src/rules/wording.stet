@@ -15,6 +15,11 @@ pub fn refusal(why: Refusal, week: Week) -> Text {
     :over_shared(shared, weight) => "The shares come to {kg(shared)}, which is {kg(shared - weight)} more than a tray of {kg(weight)} holds."
     :not_a_part(piece, primal) => not_a_part(week, piece, primal) else gone
     :breaks_part(piece, primal) => "{piece_name(week, piece)} has a part in the cold room, {primal}, which then couldn't have come from it. Remove the part first."
+    :not_cut_yet(piece) => not_cut_yet(week, piece)
+    :already_cut(piece) => already_cut(week, piece) else gone
+    :needs_primal(piece) => needs_primal(week, piece)
+    :breaks_mark(piece) =>
+      "{piece_name(week, piece)} is marked “Not cut yet”, so its primal has to stay in the table."
     :gone => gone
   }
 
@@ -22,6 +27,7 @@ pub fn refusal(why: Refusal, week: Week) -> Text {
 }
 
 fn cannot_yield(week: Week, piece: PieceId, tray: TrayId) -> Text? {
+  if (try week.pieces.get(piece)).uncut is not none { return not_cut_yet(week, piece) }
   cut = (try week.trays.get(tray)).cut
     else return "{tray_name(week, tray)} needs its cut chosen first."
   primal = (try week.pieces.get(piece)).primal else return needs_primal(week, piece)
@@ -35,6 +41,23 @@ fn not_a_part(week: Week, piece: PieceId, part: Str) -> Text? {
   whole = (try week.pieces.get(piece)).primal else return needs_primal(week, piece)
   cut = week.yields.cut_beyond(whole, part) else return "{part} isn't in the yield table."
   "{part} can't be a part of {whole}, which can't yield {cut}."
+}
+
+fn not_cut_yet(week: Week, piece: PieceId) -> Text {
+  "{piece_name(week, piece)} is marked “Not cut yet”, so nothing can have come off it. Unmark it on its ticket first."
+}
+
+fn already_cut(week: Week, id: PieceId) -> Text? {
+  piece = try week.pieces.get(id)
+  sign = if week.trays.any((_, tray) => tray.share_of(id) > 0) {
+    "a tray"
+  } else if piece.parts.is_empty() {
+    "bone or fat"
+  } else {
+    "a part"
+  }
+
+  "{piece_name(week, id)} has {sign} on its ticket, so it can't be marked “Not cut yet”."
 }
 
 fn needs_primal(week: Week, piece: PieceId) -> Text {
@@ -114,7 +137,7 @@ fn left_out(count: Int) -> Text {
 }
 
 fn what_came_out(week: Week, pieces: [PieceId]) -> Text {
-  has_cold_room = pieces.any(piece => week.pieces[piece].in_parts() > 0)
+  has_cold_room = pieces.any(piece => week.pieces[piece].in_cold_room() > 0)
   if has_cold_room { "Cuts, waste and cold room" } else { "Cuts and waste" }
 }
 
