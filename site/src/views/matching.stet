@@ -71,6 +71,8 @@ view SourceMenu(id: TrayId, tray: Tray, shown: Str) {
       >
         if desk.week.can_supply(piece_id, tray) {
           <strong>"{letter(piece_id)} · {piece.label}"</strong>
+        } else if piece.uncut is not none {
+          <span class="muted">"{letter(piece_id)} · {piece.label} (not cut yet)"</span>
         } else {
           <span class="muted">"{letter(piece_id)} · {piece.label} (can't yield it)"</span>
         }
@@ -106,11 +108,18 @@ fn piece_words(piece: PieceId) -> Text {
 
 fn is_sure(proposal: Proposal?) -> Bool { proposal is some(:from(_, reason)) and reason.is_sure }
 
+fn has_uncut_source(tray: Tray) -> Bool {
+  cut = tray.cut else return false
+  desk.week.pieces.any((_, piece) =>
+    piece.uncut is not none and piece.primal is some(primal) and desk.week.yields.allows(primal, cut))
+}
+
 fn note(tray: Tray, proposal: Proposal?) -> Text {
   match proposal {
     some(:from(_, reason)) => reason.words
     some(:share_it) => "made from trim, so yours to share"
     some(:unknown_cut) => "choose its cut first"
+    some(:no_source) if has_uncut_source(tray) => "only a piece that's not cut yet yields it"
     some(:no_source) => "nothing on the docket yields it"
     none => "{kg(tray.unplaced())} still to place"
   }

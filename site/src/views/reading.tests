@@ -34,6 +34,11 @@ pub fn add_part(tab: BrowserTab, piece: Str, primal: Str, weight: Str) {
   tab.click("Add part")
 }
 
+pub fn enter_waste(tab: BrowserTab, piece: Str, bone: Str, fat: Str) {
+  enter(tab, "Bone from {piece}", bone)
+  enter(tab, "Fat from {piece}", fat)
+}
+
 // Presses the cross on a cut in a primal's row of the yield table, given its place in that row.
 pub fn strike_out(tab: BrowserTab, primal: Str, position: Int) {
   open_step(tab, "Yield table")
@@ -64,5 +69,24 @@ pub fn paste_week(docket: Str, sheet: Str) -> BrowserTab {
   open_step(tab, "Cutting sheet")
   tab.paste(sheet_box, sheet)
   tab.click(css(".paste .primary"))
+  tab
+}
+
+// Opens the page on a finished week, in which two parts of a hindquarter and a fillet still hang.
+pub fn week_with_meat_hanging() -> BrowserTab {
+  tab = paste_week(
+    "Hindquarter lot 5102 70.00kg\nRump lot 4471 6.00kg\nFillet lot 77 3.00kg",
+    "Topside joints 5102 20.000\nSilverside joints 5102 12.000\nRump steak 4471 4.500",
+  )
+  tab.click("Confirm 3 sure matches")
+  enter(tab, "Week and supplier", "Week ending 9 Jan")
+  open_step(tab, "Tickets")
+  enter_waste(tab, "A", "8.000", "3.300")
+  enter_waste(tab, "B", "0", "0.500")
+  add_part(tab, "A", "Loin", "18.000")
+  add_part(tab, "A", "Rump", "8.000")
+  tab.click("Not cut yet: C")
+  expect unexplained(tab) == ["0.700", "1.000", "0.000"]
+  enter(tab, "What C weighs now", "2.970")
   tab
 }

@@ -55,7 +55,16 @@ em, .tray { color: var(--muted-foreground) }
 .cut dt { align-items: baseline; font-size: 0.8125rem }
 :is(.waste, .cold) dd { padding-inline: 0.35rem }
 .cold dt { justify-content: space-between }
-.cold-tools dd { grid-column: 1 / -1; gap: 0.5rem; padding-right: 0.35rem; border: 0 }
+
+.cold-tools dd {
+  grid-column: 1 / -1;
+  justify-content: space-between;
+  min-height: 2.25rem;
+  padding-right: 0.35rem;
+  border: 0;
+}
+
+.cold-tools label { font-size: 0.8125rem; font-weight: 400 }
 
 .delivered, .cuts, .unexplained { font-weight: 700 }
 .cuts { border-top: 1px solid var(--ink) }

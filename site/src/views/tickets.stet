@@ -1,11 +1,12 @@
 // The cutting tickets: a ruled box for each piece, with its unexplained weight at the foot.
 
+import widgets/toasts
 import ../desk
 import ../rules/meat { Part, PieceId, letter }
 import ../rules/tickets { Ticket }
 import ../rules/verdict { Standing }
 import ../rules/week { Waste }
-import ../rules/weight { kg, kilos, percent }
+import ../rules/weight { Grams, Weight, kg, kilos, percent }
 import ../rules/wording
 import ./controls { RemoveButton }
 import ./new_part { NewPartDialog }
@@ -70,9 +71,13 @@ view TicketBox(ticket: Ticket) {
           </span>
         </Row>
       }
-      <Row class="cuts" grams={ticket.cuts}>"Cuts"</Row>
-      <WasteRow piece={ticket.id} waste={:bone} name="Bone" grams={ticket.piece.bone}/>
-      <WasteRow piece={ticket.id} waste={:fat} name="Fat" grams={ticket.piece.fat}/>
+      if ticket.piece.uncut is none {
+        <Row class="cuts" grams={ticket.cuts}>"Cuts"</Row>
+        <WasteRow piece={ticket.id} waste={:bone} name="Bone" grams={ticket.piece.bone}/>
+        <WasteRow piece={ticket.id} waste={:fat} name="Fat" grams={ticket.piece.fat}/>
+      } else {
+        <UncutRow piece={ticket.id} grams={ticket.cold_room}/>
+      }
       // The rows are new once one has gone, so a double click on Remove doesn't take the next too.
       for at, part in ticket.piece.parts key (at, ticket.piece.parts.size) {
         <PartRow piece={ticket.id} at={at} part={part}/>
@@ -124,17 +129,46 @@ view PartRow(piece: PieceId, at: Size, part: Part) {
   </div>
 }
 
+// Emptying the field puts it back to the piece's own weight.
+view UncutRow(piece: PieceId, grams: Int) {
+  fn enter(entered: Grams?) {
+    if entered == 0 {
+      return toasts.show("It has to weigh something. If it's been cut, unmark it.", kind: :error)
+    }
+
+    desk.change(week => week.weigh_uncut(piece, Weight.of(entered else 0)))
+  }
+
+  <div class="cold">
+    <dt>"Cold room: not cut yet"</dt>
+    <dd>
+      <WeightField grams={grams} label="What {letter(piece)} weighs now" on.weigh={enter(value)}/>
+    </dd>
+  </div>
+}
+
 view ColdRoomTools(ticket: Ticket) {
   <div class="cold-tools screen-only">
     <dt class="sr-only">"Cold room"</dt>
     <dd>
-      <button
-        class="small"
-        aria-label="Add a part to {letter(ticket.id)}"
-        on.click={new_part.open(ticket.id, ticket.piece)}
-      >
-        "Add a part…"
-      </button>
+      <label>
+        <input
+          type="checkbox"
+          aria-label="Not cut yet: {letter(ticket.id)}"
+          checked={ticket.piece.uncut is not none}
+          on.change={desk.change(week => week.mark_uncut(ticket.id, checked))}
+        />
+        "Not cut yet"
+      </label>
+      if ticket.piece.uncut is none {
+        <button
+          class="small"
+          aria-label="Add a part to {letter(ticket.id)}"
+          on.click={new_part.open(ticket.id, ticket.piece)}
+        >
+          "Add a part…"
+        </button>
+      }
     </dd>
   </div>
 }

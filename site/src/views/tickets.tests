@@ -1,5 +1,8 @@
 import test_tabs { css, open_tab }
-import ./reading { enter, open_step, pick_source, sample_feet, was_told }
+import ./reading {
+  enter, open_step, paste_docket, paste_week, pick_source, sample_feet, sums, unexplained, was_told,
+  week_with_meat_hanging,
+}
 
 with test_tabs
 
@@ -89,4 +92,67 @@ test "no figure on the printout comes from a field, whichever step is open" {
   tab.set_printing(true)
   expect not tab.is_visible(css("input.figure"))
   expect tab.texts(css(".key span.figure")) == ["1.5"]
+}
+
+test "with the hanging meat counted, the finding is the rump that lost a kilo" {
+  set_time_limit(120s)
+  tab = week_with_meat_hanging()
+  expect unexplained(tab) == ["0.700", "1.000", "0.030"]
+  expect tab.texts(css(".stamp")) == ["Within allowance", "Over allowance", "Within allowance"]
+  expect sums(tab) == [
+    "Delivered 79.000",
+    "Less trays 36.500",
+    "Less bone and fat 11.800",
+    "Less cold room 28.970",
+    "Missing 1.730",
+  ]
+  expect tab.texts(css(".finding h2")) == ["Most of it is in one rump"]
+  expect tab.is_visible("Bone from B") and not tab.is_visible("Bone from C")
+  expect tab.is_visible("Add a part to B") and not tab.is_visible("Add a part to C")
+
+  tab.set_printing(true)
+  expect tab.texts(css("#ticket-2 .cold > *")) == ["Cold room: not cut yet", "2.970"]
+}
+
+test "an uncut rump takes no tray, and follows its docket weight until it's unmarked" {
+  set_time_limit(120s)
+  tab = paste_week("Rump 6kg\nRump 7kg", "Rump steak 5.400")
+  expect tab.is_visible("Accept 1 guess")
+  open_step(tab, "Tickets")
+  tab.click("Not cut yet: B")
+  open_step(tab, "Cutting sheet")
+  expect tab.texts(css(".shown")) == ["A · Rump?"]
+  pick_source(tab, 1, "B · Rump (not cut yet)")
+  expect was_told(tab, "B (Rump) is marked “Not cut yet”")
+  tab.click("Confirm 1 sure match")
+  open_step(tab, "Tickets")
+  tab.click("Not cut yet: A")
+  expect was_told(tab, "A (Rump) has a tray on its ticket") and not tab.is_checked("Not cut yet: A")
+
+  open_step(tab, "Docket")
+  enter(tab, "Weight of B", "7.100")
+  expect sums(tab)[3] == "Less cold room 7.100"
+  open_step(tab, "Tickets")
+  tab.click("Not cut yet: B")
+  expect tab.texts(css("#ticket-1 :is(.unexplained dd, .stamp)")) == ["7.100", "Not finished"]
+}
+
+test "an uncut piece can't weigh nothing, and a blank puts it back to its own weight" {
+  tab = paste_docket("Rump 6kg")
+  open_step(tab, "Tickets")
+  tab.click("Not cut yet: A")
+  enter(tab, "What A weighs now", "5.9")
+  enter(tab, "What A weighs now", "0")
+  expect was_told(tab, "It has to weigh something") and tab.value("What A weighs now") == "5.900"
+  enter(tab, "What A weighs now", "")
+  expect tab.value("What A weighs now") == "6.000" and unexplained(tab) == ["0.000"]
+}
+
+test "a tray whose only source is uncut says so" {
+  tab = paste_week("Rump 6kg", "Rump steak 2kg\nBrisket 2kg")
+  open_step(tab, "Tickets")
+  tab.click("Not cut yet: A")
+  open_step(tab, "Cutting sheet")
+  expect tab.texts(css(".note"))
+    == ["only a piece that's not cut yet yields it", "nothing on the docket yields it"]
 }
