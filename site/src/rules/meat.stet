@@ -1,5 +1,6 @@
 // The two things that get weighed: the pieces that were delivered, and the trays that were filled.
 
+import time
 import ./weight { Grams, Weight }
 
 // Each is numbered from 0 as it's added, and keeps its number when others are removed.
@@ -7,7 +8,8 @@ pub type PieceId = Size
 pub type TrayId = Size
 
 // `label` is the docket's wording, and `primal` is its row in the yield table, if that's known.
-// Bone and fat are none until they've been weighed.
+// Bone and fat are none until they've been weighed. Only a piece that's brought forward has an
+// origin.
 pub data Piece {
   label: Text,
   primal: Text?,
@@ -16,7 +18,11 @@ pub data Piece {
   fat: Grams? = none,
   parts: List<Part> = [],
   uncut: Uncut? = none,
+  origin: Origin? = none,
 }
+
+// The closed week that a piece hung over from, and its piece there. That week may since be deleted.
+pub data Origin { title: Text, closed_on: time.Date, piece: PieceId }
 
 // Meat from a piece that's still hanging in the cold room.
 pub data Part { primal: Text, weight: Weight }

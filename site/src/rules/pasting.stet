@@ -64,6 +64,7 @@ spec fn as_piece(entry: Entry) -> Piece {
     fat: none,
     parts: [],
     uncut: none,
+    origin: none,
   }
 }
 

@@ -16,7 +16,10 @@ pub fn revise(edit week: Week, yields: Yields) {
 
   for id, piece in copy week.pieces {
     if piece.primal is some(primal) and yields.primals.has(primal) { continue }
-    week.set_primal(id, names.of_primals(yields).look_up(piece.label))
+
+    // A loin that's brought forward may be labeled as the hindquarter that it came from.
+    found = if piece.origin is none { names.of_primals(yields).look_up(piece.label) } else { none }
+    week.set_primal(id, found)
   }
 
   for id, tray in copy week.trays {

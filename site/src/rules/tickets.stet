@@ -88,25 +88,37 @@ fn for_piece(week: Week, id: PieceId, piece: Piece) -> Ticket {
 }
 
 // These come straight from the scales, so no match can change them.
-pub data Totals { delivered: Int, trays: Int, waste: Int, cold_room: Int, missing: Int }
+pub data Totals {
+  delivered: Int,
+  brought_forward: Int,
+  trays: Int,
+  waste: Int,
+  cold_room: Int,
+  missing: Int,
+}
 
 pub fn totals(week: Week) -> Totals {
   spec shown = for_week(week)
   spec unplaced = week.trays.values().sum(tray => tray.weight - placed(tray.shares))
 
-  claim result.delivered == shown.sum(ticket => ticket.piece.weight)
+  claim result.delivered + result.brought_forward == shown.sum(ticket => ticket.piece.weight)
+  claim result.brought_forward
+    == shown.sum(ticket => if ticket.piece.origin is none { 0 } else { ticket.piece.weight })
   claim result.trays == shown.sum(ticket => ticket.cuts) + unplaced
   claim result.waste == shown.sum(ticket => ticket.waste)
   claim result.cold_room == shown.sum(ticket => ticket.cold_room)
-  claim result.missing == result.delivered - result.trays - result.waste - result.cold_room
+  claim result.missing
+    == result.delivered + result.brought_forward - result.trays - result.waste - result.cold_room
 
   // A tray that's on no ticket yet makes the tickets' feet too large, but isn't missing.
   claim result.missing == shown.sum(ticket => ticket.unexplained) - unplaced
 
   pieces = week.pieces.values()
-  delivered = pieces.sum(piece => piece.weight)
+  delivered = pieces.sum(piece => if piece.origin is none { piece.weight } else { 0 })
+  brought_forward = pieces.sum(piece => if piece.origin is none { 0 } else { piece.weight })
   trays = week.trays.values().sum(tray => tray.weight)
   waste = pieces.sum(piece => (piece.bone else 0) + (piece.fat else 0))
   cold_room = pieces.sum(piece => piece.in_cold_room())
-  Totals { delivered, trays, waste, cold_room, missing: delivered - trays - waste - cold_room }
+  missing = delivered + brought_forward - trays - waste - cold_room
+  Totals { delivered, brought_forward, trays, waste, cold_room, missing }
 }

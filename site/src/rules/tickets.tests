@@ -16,8 +16,14 @@ test "a ticket lists its own trays and its part of the mince" {
     CutLine { tray: mince, label: "Mince", grams: 1200, is_part: true },
   ]
   expect tickets.map(ticket => ticket.unexplained) == [550, -100]
-  expect totals(week)
-    == Totals { delivered: 10_000, trays: 8300, waste: 1250, cold_room: 0, missing: 450 }
+  expect totals(week) == Totals {
+    delivered: 10_000,
+    brought_forward: 0,
+    trays: 8300,
+    waste: 1250,
+    cold_room: 0,
+    missing: 450,
+  }
 }
 
 test "parts come off the foot, and off what's missing" {

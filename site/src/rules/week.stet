@@ -89,6 +89,7 @@ pub type Refusal =
   | already_cut(piece: PieceId)
   | needs_primal(piece: PieceId)
   | breaks_mark(piece: PieceId)
+  | brought_forward(piece: PieceId)
   // The piece or the tray has been removed, as it may have been in another tab.
   | gone
 
@@ -115,6 +116,16 @@ spec fn only_piece_changed(before: Week, after: Week, id: PieceId, piece: Piece)
 }
 
 pub fn Week.new(take yields: Yields) -> Week { Week { yields } }
+
+pub fn Week.starting_with(take yields: Yields, pieces: [Piece]) -> Week {
+  require every piece in pieces { piece.parts.is_empty() and piece.uncut is none }
+  claim result.pieces.values() == pieces and result.pieces.keys() == range_list(0, pieces.size)
+  claim result.trays.is_empty() and identical(result.yields, old yields)
+
+  var week = Week(yields)
+  for piece in pieces { week.add_piece(piece) }
+  week
+}
 
 pub fn Week.can_supply(self, id: PieceId, tray: Tray) -> Bool {
   // This spells out the table's meaning, so that the other claims don't just trust the helper.
@@ -212,14 +223,16 @@ pub fn Week.weigh_waste(edit self, id: PieceId, waste: Waste, grams: Grams?) {
   }
 }
 
+// What's brought forward has to go on agreeing with the closed week's cold room.
 pub fn Week.reweigh_piece(edit self, id: PieceId, weight: Weight) {
-  claim succeeds == (old @pieces).has(id)
+  claim succeeds == ((old @pieces).get(id) is some(piece) and piece.origin is none)
   claim if fails { identical(self, old self) }
   claim if succeeds {
     only_piece_changed(old self, self, id, Piece { ..old @pieces[id], weight })
   }
 
   edit piece = @pieces.get(id) else fail Refusal.gone
+  if piece.origin is not none { fail Refusal.brought_forward(id) }
   piece.weight = weight
 }
 
@@ -417,17 +430,28 @@ fn check_cold_room(yields: Yields, pieces: Map<PieceId, Piece>) {
 
 // Whatever was put down to the piece is left to be placed again, and its parts go with it.
 pub fn Week.remove_piece(edit self, id: PieceId) {
-  claim @pieces.keys() == (old @pieces).keys().filter(other => other != id)
+  claim fails == ((old @pieces).get(id) is some(piece) and piece.origin is not none)
+  claim if fails { identical(self, old self) }
+  claim if succeeds {
+    @pieces.keys() == (old @pieces).keys().filter(other => other != id)
+  }
+
   claim every other: PieceId {
     other == id or @pieces.get(other) == (old @pieces).get(other)
   }
 
   claim @trays.keys() == (old @trays).keys()
-  claim every tray_id, tray in old @trays {
-    @trays.get(tray_id) == Tray { ..tray, shares: tray.shares.filter(share => share.piece != id) }
+  claim if succeeds {
+    every tray_id, tray in old @trays {
+      @trays.get(tray_id) == Tray { ..tray, shares: tray.shares.filter(share => share.piece != id) }
+    }
   }
 
   claim identical(@yields, old @yields)
+
+  if @pieces.get(id) is some(piece) and piece.origin is not none {
+    fail Refusal.brought_forward(id)
+  }
 
   for _, edit tray in @trays { tray.drop_share(id) }
   prove every _, tray in @trays {

@@ -20,6 +20,7 @@ pub fn refusal(why: Refusal, week: Week) -> Text {
     :needs_primal(piece) => needs_primal(week, piece)
     :breaks_mark(piece) =>
       "{piece_name(week, piece)} is marked “Not cut yet”, so its primal has to stay in the table."
+    :brought_forward(piece) => "{piece_name(week, piece)} was brought forward at what a closed week had in the cold room, so it can't be reweighed or removed."
     :gone => gone
   }
 

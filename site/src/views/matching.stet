@@ -110,8 +110,11 @@ fn is_sure(proposal: Proposal?) -> Bool { proposal is some(:from(_, reason)) and
 
 fn has_uncut_source(tray: Tray) -> Bool {
   cut = tray.cut else return false
-  desk.week.pieces.any((_, piece) =>
-    piece.uncut is not none and piece.primal is some(primal) and desk.week.yields.allows(primal, cut))
+  desk.week.pieces.any(
+    (_, piece) => piece.uncut is not none
+      and piece.primal is some(primal)
+      and desk.week.yields.allows(primal, cut)
+  )
 }
 
 fn note(tray: Tray, proposal: Proposal?) -> Text {

@@ -1,0 +1,79 @@
+// Closes a week, and carries what's in its cold room into the next.
+
+import time
+import ./meat { Origin, Piece, PieceId }
+import ./tickets
+import ./verdict { Allowance }
+import ./week { Week }
+import ./weight { Weight }
+
+// It has its own allowance, and its week has its own yield table, so nothing later can alter it.
+// `number` tells it from the other closed weeks, and `notice` is of the lines that were waiting.
+pub data ClosedWeek {
+  number: Int,
+  title: Text,
+  closed_on: time.Date,
+  allowance: Allowance,
+  week: Week,
+  notice: Text?,
+}
+
+// The primal and weight of each thing that a piece has in the cold room.
+spec fn hanging(piece: Piece) -> [(Text?, Weight)] {
+  match piece.uncut {
+    some(uncut) => [(piece.primal, uncut.weighs_now else piece.weight)]
+    none => piece.parts.map(part => (some(part.primal), part.weight))
+  }
+}
+
+spec fn as_new_pieces(closed: ClosedWeek, id: PieceId) -> [Piece] {
+  was = closed.week.pieces[id]
+  hanging(was).map(((primal, weight)) => Piece {
+    label: was.label,
+    primal,
+    weight,
+    bone: none,
+    fat: none,
+    parts: [],
+    uncut: none,
+    origin: Origin { title: closed.title, closed_on: closed.closed_on, piece: id },
+  })
+}
+
+spec fn weight_from(id: PieceId, piece: Piece) -> Int {
+  if piece.origin is some(origin) and origin.piece == id { piece.weight } else { 0 }
+}
+
+pub fn next_week(closed: ClosedWeek) -> Week {
+  claim result.pieces.values()
+    == closed.week.pieces.keys().flat_map(id => as_new_pieces(closed, id))
+  claim result.pieces.keys() == range_list(0, result.pieces.size)
+  claim result.trays.is_empty() and identical(result.yields, closed.week.yields)
+
+  // No gram is lost or counted twice, on any ticket or in the two summaries.
+  claim every ticket in tickets.for_week(closed.week) {
+    result.pieces.values().sum(piece => weight_from(ticket.id, piece)) == ticket.cold_room
+  }
+
+  claim tickets.totals(result).brought_forward == tickets.totals(closed.week).cold_room
+  claim tickets.totals(result).delivered == 0
+
+  carried = closed.week.pieces.keys().flat_map(id => carried_from(closed, id))
+  Week.starting_with(closed.week.yields, carried)
+}
+
+fn carried_from(closed: ClosedWeek, id: PieceId) -> List<Piece> {
+  was = closed.week.pieces[id]
+  origin = Origin { title: closed.title, closed_on: closed.closed_on, piece: id }
+  if was.uncut is some(uncut) {
+    weight = uncut.weighs_now else was.weight
+    return [Piece { label: was.label, primal: was.primal, weight, origin }]
+  }
+
+  was.parts.map(part => Piece {
+    label: was.label,
+    primal: part.primal,
+    weight: part.weight,
+    origin,
+  })
+}
