@@ -42,7 +42,7 @@ test "work is cleared only after asking, and Undo brings it back" {
   expect tab.texts(css(".loss.high span.figure")) == ["0.975 kg"]
 }
 
-test "a docket or a cutting sheet alone is also cleared only after asking" {
+test "a docket or a cutting sheet alone is closed only after asking" {
   tab = open_tab("/")
   tab.click("Start my own week")
   (step, box) = each(("Docket", docket_box), ("Cutting sheet", sheet_box))
@@ -50,7 +50,7 @@ test "a docket or a cutting sheet alone is also cleared only after asking" {
   tab.paste(box, "Shin 3kg")
   tab.click(css(".paste .primary"))
   tab.click("New week")
-  expect tab.is_visible("Clear the form")
+  expect tab.is_visible("Close the week")
 }
 
 test "two tabs keep each other's work, and neither can undo it" {

@@ -2,9 +2,12 @@
 // be undone.
 
 import json { Json }
+import locale
 import storage
 import extra/undo { History }
 import widgets/toasts
+import ./drafts
+import ./rules/closing { ClosedWeek }
 import ./rules/revising
 import ./rules/sample
 import ./rules/verdict { Allowance }
@@ -12,7 +15,16 @@ import ./rules/week { Refusal, Week }
 import ./rules/wording
 import ./rules/yields { Yields }
 
-pub data Form { title: Text, allowance: Allowance, week: Week, is_sample: Bool }
+// The past weeks, newest first, are part of the form so that a closing is saved whole or not at
+// all, and is one step to undo. They're frozen so that the steps share them.
+pub data Form {
+  title: Text,
+  allowance: Allowance,
+  week: Week,
+  is_sample: Bool,
+  past: List<Frozen<ClosedWeek>> = [],
+}
+
 Form is Json
 
 const sample_form = Form {
@@ -33,7 +45,9 @@ pub live week = @form.week
 pub live is_unreadable = @saved.is_unreadable
 pub live can_undo = @history.can_undo()
 pub live can_redo = @history.can_redo()
-pub live has_own_work = @week != sample_form.week and @week.pieces.size + @week.trays.size > 0
+live is_empty = @week.pieces.is_empty() and @week.trays.is_empty()
+pub live has_own_work = @week != sample_form.week and not @is_empty
+pub live can_close = not @form.is_sample and not @is_empty
 
 // A change that's refused is explained, and returns false.
 pub fn change(make_change: fn(edit Week) fails Refusal) -> ignorable Bool {
@@ -60,6 +74,24 @@ pub fn set_title(title: Str) { keep(Form { ..@form, title: title.trim() }) }
 // The yield table and the allowance belong to the shop, so they carry over.
 pub fn start_new_week() {
   keep(Form { ..@form, title: "", week: Week(@week.yields), is_sample: false })
+}
+
+// The week as it would be kept, if it were closed now.
+pub fn as_closed() -> ClosedWeek {
+  ClosedWeek {
+    number: (@form.past.first()?.number else 0) + 1,
+    title: @form.title,
+    closed_on: locale.local_date(Clock.now()) else panic("the browser knows its own time zone"),
+    allowance: @form.allowance,
+    week: @week,
+    notice: drafts.notice,
+  }
+}
+
+pub fn close_week() {
+  closed = as_closed()
+  past = [Frozen.of(closed)] + @form.past
+  keep(Form { ..@form, title: "", week: closing.next_week(closed), past })
 }
 
 pub fn go_back() {

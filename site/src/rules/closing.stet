@@ -65,15 +65,9 @@ pub fn next_week(closed: ClosedWeek) -> Week {
 fn carried_from(closed: ClosedWeek, id: PieceId) -> List<Piece> {
   was = closed.week.pieces[id]
   origin = Origin { title: closed.title, closed_on: closed.closed_on, piece: id }
-  if was.uncut is some(uncut) {
-    weight = uncut.weighs_now else was.weight
-    return [Piece { label: was.label, primal: was.primal, weight, origin }]
+  fresh = Piece { ..was, bone: none, fat: none, parts: [], uncut: none, origin }
+  match was.uncut {
+    some(uncut) => [Piece { ..fresh, weight: uncut.weighs_now else was.weight }]
+    none => was.parts.map(part => Piece { ..fresh, primal: part.primal, weight: part.weight })
   }
-
-  was.parts.map(part => Piece {
-    label: was.label,
-    primal: part.primal,
-    weight: part.weight,
-    origin,
-  })
 }

@@ -11,7 +11,7 @@ import ./paste_box { PasteBox }
 import ./steps
 import ./weight_field { RequiredWeightField }
 
-data Row { id: PieceId, label: Text, primal: Text?, weight: Int }
+data Row { id: PieceId, label: Text, primal: Text?, weight: Int, is_delivered: Bool }
 pub Row is fields.Fields
 
 pub view Docket() {
@@ -20,6 +20,7 @@ pub view Docket() {
     label: piece.label,
     primal: piece.primal,
     weight: piece.weight,
+    is_delivered: piece.origin is none,
   })
 
   live columns = [
@@ -43,7 +44,13 @@ pub view Docket() {
 
 view Cell(row: Row, field: Text) {
   match field {
-    "label" => <span class="named"><span class="letter">{letter(row.id)}</span>" {row.label}"</span>
+    "label" => <span class="named">
+      <span class="letter">{letter(row.id)}</span>
+      <span>
+        " {row.label}"
+        if not row.is_delivered { " " <span class="badge">"brought forward"</span> }
+      </span>
+    </span>
     "primal" => <NameSelect
       label="Primal of {letter(row.id)}"
       chosen={row.primal}
@@ -62,8 +69,9 @@ view Cell(row: Row, field: Text) {
   }
 }
 
+// The label of a piece that's brought forward may name the larger piece that it came from.
 fn choose_primal(row: Row, primal: Text) {
-  if desk.change(week => week.set_primal(row.id, primal)) {
+  if desk.change(week => week.set_primal(row.id, primal)) and row.is_delivered {
     learning.offer_to_remember(:docket, row.label, primal)
   }
 }

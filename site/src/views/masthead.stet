@@ -1,13 +1,14 @@
 import icons { Icon }
 import widgets/dialog
 import ../desk
+import ./close_week { CloseWeekDialog }
 import ./steps
 
 action start_new_week() {
   skip if running
 
-  if desk.has_own_work {
-    detail = "This clears the docket and the cutting sheet, so print the tickets first if you want a record. Your yield table stays."
+  if desk.has_own_work and not desk.can_close {
+    detail = "The sample isn't kept or carried. This clears the docket and the cutting sheet, so print the tickets first if you want a record. Your yield table stays."
     is_agreed = await dialog.confirm(
       "Start a new week?",
       detail: detail,
@@ -16,6 +17,9 @@ action start_new_week() {
     )
     if not is_agreed { return }
   }
+
+  // This comes after the question, since another tab may have begun a real week meanwhile.
+  if desk.can_close { return close_week.open() }
 
   desk.start_new_week()
   steps.open(:docket)
@@ -61,6 +65,7 @@ pub view Masthead() {
     </p>
   }
   if desk.form.is_sample { <SampleNote/> }
+  <CloseWeekDialog/>
 }
 
 // The shared trays stay as they are, since a visitor couldn't know what went into them.

@@ -90,3 +90,26 @@ pub fn week_with_meat_hanging() -> BrowserTab {
   enter(tab, "What C weighs now", "2.970")
   tab
 }
+
+pub fn close_week(tab: BrowserTab) {
+  tab.click("New week")
+  tab.click("Close the week")
+}
+
+// Closes the week with meat hanging, and finishes the next, in which some of that hangs still.
+pub fn finish_second_week(tab: BrowserTab) {
+  close_week(tab)
+  tab.paste(docket_box, "Rump lot 4480 6.50kg")
+  tab.click("Add 1 piece")
+  open_step(tab, "Cutting sheet")
+  tab.paste(sheet_box, "Sirloin steak 5102 6.000\nRump steak 5102 7.200\nRump steak 4480 6.000")
+  tab.click("Add 3 trays")
+  expect tab.texts(css(".shown")) == ["A · Loin?", "B · Rump?", "D · Rump?"]
+  tab.click("Confirm 3 sure matches")
+  open_step(tab, "Tickets")
+  enter_waste(tab, "A", "2.000", "0.800")
+  add_part(tab, "A", "Striploin", "9.000")
+  enter_waste(tab, "B", "0", "0.700")
+  enter_waste(tab, "D", "0", "0.400")
+  tab.click("Not cut yet: C")
+}

@@ -11,7 +11,6 @@ import ../rules/wording
 
 pub view Summary() {
   live found = verdict.for_week(desk.week, desk.form.allowance)
-  live notice = wording.waiting_lines(drafts.text(:docket), drafts.text(:sheet))
 
   <aside class="summary" aria-label="Where the weight went">
     <div class="outcome" role="status">
@@ -20,7 +19,7 @@ pub view Summary() {
         <h2>{headline}</h2>
         <p>{detail}</p>
       </div>
-      if @notice is some(notice) { <p class="waiting">{notice}</p> }
+      if drafts.notice is some(notice) { <p class="waiting">{notice}</p> }
     </div>
     if not desk.week.pieces.is_empty() { <Chart/> }
     <Sums/>
@@ -74,6 +73,9 @@ view Sums() {
 
   <dl class="sums">
     <div><dt>"Delivered"</dt><dd class="figure">{kg(totals.delivered)}</dd></div>
+    if totals.brought_forward != 0 {
+      <div><dt>"Brought forward"</dt><dd class="figure">{kg(totals.brought_forward)}</dd></div>
+    }
     <div><dt>"Less trays"</dt><dd class="figure">{kg(totals.trays)}</dd></div>
     <div><dt>"Less bone and fat"</dt><dd class="figure">{kg(totals.waste)}</dd></div>
     if totals.cold_room != 0 {

@@ -29,6 +29,7 @@ header {
 header .letter { font-size: 1.4rem }
 h3 { font-size: 1.25rem; line-height: 1.15 }
 hgroup p { margin: 0; font-size: 0.8rem }
+.origin { font-style: italic }
 
 dl { display: block; margin: 0 }
 

@@ -1,8 +1,9 @@
 // The cutting tickets: a ruled box for each piece, with its unexplained weight at the foot.
 
+import locale
 import widgets/toasts
 import ../desk
-import ../rules/meat { Part, PieceId, letter }
+import ../rules/meat { Origin, Part, PieceId, letter }
 import ../rules/tickets { Ticket }
 import ../rules/verdict { Standing }
 import ../rules/week { Waste }
@@ -12,11 +13,17 @@ import ./controls { RemoveButton }
 import ./new_part { NewPartDialog }
 import ./weight_field { RequiredWeightField, WeightField }
 
-table stamp(standing: Standing) -> Str {
-  :overdrawn  => "More than delivered"
-  :unfinished => "Not finished"
-  :high       => "Over allowance"
-  :fine       => "Within allowance"
+table stamp(standing: Standing, is_delivered: Bool) -> Str {
+  :overdrawn  | true  => "More than delivered"
+  :overdrawn  | false => "More than brought forward"
+  :unfinished | _     => "Not finished"
+  :high       | _     => "Over allowance"
+  :fine       | _     => "Within allowance"
+}
+
+fn came_from(origin: Origin) -> Text {
+  week = if origin.title.is_empty() { "an untitled week" } else { "“{origin.title}”" }
+  "From {letter(origin.piece)} of {week}, closed {locale.date(origin.closed_on)}"
 }
 
 pub view Tickets() {
@@ -48,6 +55,7 @@ view UnplacedTrays() {
 
 view TicketBox(ticket: Ticket) {
   live standing = verdict.standing(desk.week, ticket, desk.form.allowance)
+  live is_delivered = ticket.piece.origin is none
 
   <article
     class="ticket {@standing.name}"
@@ -59,10 +67,13 @@ view TicketBox(ticket: Ticket) {
       <hgroup>
         <h3>{ticket.piece.primal else "Unknown primal"}</h3>
         <p>{ticket.piece.label}</p>
+        if ticket.piece.origin is some(origin) { <p class="origin">{came_from(origin)}</p> }
       </hgroup>
     </header>
     <dl>
-      <Row class="delivered" grams={ticket.piece.weight}>"Delivered, kg"</Row>
+      <Row class="delivered" grams={ticket.piece.weight}>
+        if @is_delivered { "Delivered, kg" } else { "Brought forward, kg" }
+      </Row>
       for line in ticket.lines {
         <Row class="cut" grams={line.grams}>
           <span class="tray figure">"{line.tray + 1} "</span>
@@ -86,7 +97,7 @@ view TicketBox(ticket: Ticket) {
       <Row class="unexplained" grams={ticket.unexplained}>"Unexplained"</Row>
     </dl>
     <footer>
-      <strong class="stamp">{stamp(@standing)}</strong>
+      <strong class="stamp">{stamp(@standing, @is_delivered)}</strong>
       <span class="figure">{percent(ticket.unexplained, ticket.piece.weight)}</span>
     </footer>
   </article>
