@@ -6,6 +6,7 @@ import widgets/tooltips
 import ./desk
 import ./views/docket { Docket }
 import ./views/masthead { Masthead }
+import ./views/past_weeks { PastWeeks }
 import ./views/sheet { Sheet }
 import ./views/steps { Step }
 import ./views/summary { Summary }
@@ -58,6 +59,7 @@ view Work() {
         :docket => <Docket/>
         :sheet => <Sheet/>
         :yields => <YieldTable/>
+        :past => <PastWeeks/>
         :tickets => {}
       }
       // The tickets are what's printed, whichever step is open.

@@ -94,6 +94,10 @@ pub fn close_week() {
   keep(Form { ..@form, title: "", week: closing.next_week(closed), past })
 }
 
+pub fn delete_past(closed: ClosedWeek) {
+  keep(Form { ..@form, past: @form.past.filter(other => other.value != closed) })
+}
+
 pub fn go_back() {
   var shown = copy @form
   if @history.undo(edit shown) { @saved.set(shown) }

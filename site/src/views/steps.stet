@@ -5,6 +5,7 @@ pub table Step | title: Str {
   sheet        | "Cutting sheet"
   tickets      | "Tickets"
   yields       | "Yield table"
+  past         | "Past weeks"
 }
 
 pub var current = Step.tickets
