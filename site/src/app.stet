@@ -4,8 +4,9 @@ import widgets/tabs
 import widgets/toasts
 import widgets/tooltips
 import ./desk
+import ./shown
 import ./views/docket { Docket }
-import ./views/masthead { Masthead }
+import ./views/masthead { ClosedMasthead, Masthead }
 import ./views/past_weeks { PastWeeks }
 import ./views/sheet { Sheet }
 import ./views/steps { Step }
@@ -24,6 +25,9 @@ view Page() {
   var listener = shortcuts.Listener()
 
   fn press(key: KeyEvent) {
+    // Undo would change this week out of sight.
+    if shown.is_closed { return }
+
     shortcut = @listener.press(key, commands) else return
     match shortcut {
       :undo => desk.go_back()
@@ -32,10 +36,10 @@ view Page() {
   }
 
   <div class="page" on.keydown={press(event)}>
-    <Masthead/>
+    if shown.closed is some(closed) { <ClosedMasthead closed={closed}/> } else { <Masthead/> }
     <main>
       <div class="glance"><Summary/></div>
-      <Work/>
+      if shown.is_closed { <div><Tickets/></div> } else { <Work/> }
     </main>
     <toasts.ToastList/>
     <dialog.ConfirmDialog/>

@@ -23,6 +23,10 @@ input {
 
 .alert, .sample { margin-top: 1rem }
 
+.closed-title { margin: 0.5rem 0 0; font-family: var(--font-figures); overflow-wrap: anywhere }
+.closed-note { margin: 1rem 0 0; padding: 0.5rem 1rem; border: 4px double; color: var(--blue) }
+.closed-note strong { letter-spacing: 0.05em; text-transform: uppercase }
+
 .sample {
   padding: 0.5rem 0.5rem 0.5rem 1rem;
   border: 1px dashed var(--blue);

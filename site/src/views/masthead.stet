@@ -1,6 +1,9 @@
 import icons { Icon }
+import locale
 import widgets/dialog
 import ../desk
+import ../rules/closing { ClosedWeek }
+import ../shown
 import ./close_week { CloseWeekDialog }
 import ./steps
 
@@ -66,6 +69,25 @@ pub view Masthead() {
   }
   if desk.form.is_sample { <SampleNote/> }
   <CloseWeekDialog/>
+}
+
+pub view ClosedMasthead(closed: ClosedWeek) {
+  <header class="masthead">
+    <div class="naming">
+      <h1>"Cutting Room Weight Check"</h1>
+      <p class="closed-title">{closed.name()}</p>
+    </div>
+    <div class="row tools screen-only">
+      <button on.click={Window.print()}><Icon name={icons.printer}/>"Print tickets"</button>
+      <button id="back" class="primary" on.click={shown.return_to_this_week()}>
+        "Back to this week"
+      </button>
+    </div>
+  </header>
+  <p class="closed-note">
+    <strong>"Closed {locale.date(closed.closed_on)}. "</strong>
+    "This is a past week as it stood then, and it can't be edited."
+  </p>
 }
 
 // The shared trays stay as they are, since a visitor couldn't know what went into them.

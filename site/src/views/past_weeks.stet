@@ -11,16 +11,17 @@ import ../rules/tickets
 import ../rules/verdict
 import ../rules/weight { kg }
 import ../rules/wording
+import ../shown
 
 data Row { number: Int, title: Text, closed_on: time.Date, missing: Int, headline: Text }
 pub Row is fields.Fields
 
 const columns = [
   data_table.column("title", "Week", cell_class: "wrap"),
-  data_table.column("closed_on", "Closed"),
-  data_table.column("missing", "Missing", numeric: true),
+  data_table.column("closed_on", "Closed", width: 130),
+  data_table.column("missing", "Missing", width: 130, numeric: true),
   data_table.column("headline", "Finding", cell_class: "wrap"),
-  data_table.actions_column("Delete"),
+  data_table.actions_column("Open or delete", width: 160),
 ]
 
 fn row_for(closed: ClosedWeek) -> Row {
@@ -35,6 +36,11 @@ fn row_for(closed: ClosedWeek) -> Row {
 
 fn week_in(row: Row) -> ClosedWeek? {
   desk.form.past.first_where(closed => closed.number == row.number)?.value
+}
+
+fn open(closed: ClosedWeek) {
+  shown.open(closed)
+  Window.focus("back")
 }
 
 action delete(closed: ClosedWeek) {
@@ -66,12 +72,21 @@ view Cell(row: Row, field: Text) {
     "closed_on" => <span class="past-date">{locale.date(row.closed_on)}</span>
     "missing" => <span class="figure past-missing">{kg(row.missing)}</span>
     "headline" => <span class="past-finding">{row.headline}</span>
-    else => <button
-      class="small"
-      aria-label="Delete {row.title}"
-      on.click={if week_in(row) is some(closed) { delete(closed) }}
-    >
-      "Delete"
-    </button>
+    else => <div class="row" style.flex-wrap="nowrap">
+      <button
+        class="small"
+        aria-label="Open {row.title}"
+        on.click={if week_in(row) is some(closed) { open(closed) }}
+      >
+        "Open"
+      </button>
+      <button
+        class="small"
+        aria-label="Delete {row.title}"
+        on.click={if week_in(row) is some(closed) { delete(closed) }}
+      >
+        "Delete"
+      </button>
+    </div>
   }
 }

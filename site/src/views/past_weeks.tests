@@ -1,6 +1,7 @@
 import test_tabs { BrowserTab, css, open_blank_tab, open_tab, wait }
 import ./reading {
-  add_part, close_week, docket_box, open_step, paste_docket, sums, week_with_meat_hanging,
+  add_part, close_week, docket_box, enter, finish_second_week, sheet_box, strike_out, open_step,
+  paste_docket, sums, week_with_meat_hanging,
 }
 
 with test_tabs
@@ -76,4 +77,87 @@ test "a closing that can't be saved leaves the week open, and not half closed" {
   close_week(tab)
   tab.reload()
   expect sums(tab)[0] == "Delivered 6.000" and listed(tab).is_empty()
+}
+
+// All that's on the printout below its heading.
+fn printed(tab: BrowserTab) -> List<Text> {
+  tab.set_printing(true)
+  texts =
+    tab.texts(css(".summary :is(h2, .finding p, .waiting, li, .key .figure, dt, dd), .ticket"))
+  tab.set_printing(false)
+  texts
+}
+
+test "a closed week reads and prints as it stood, whatever is done afterward" {
+  set_time_limit(240s)
+  tab = week_with_meat_hanging()
+  (paper, figures) = (printed(tab), sums(tab))
+  finish_second_week(tab)
+  close_week(tab)
+  enter(tab, "Allowance for drip and saw", "20")
+  strike_out(tab, "Hindquarter", 8)
+  expect tab.count(css(".chip", showing: "Topside joint")) == 0
+  open_step(tab, "Cutting sheet")
+  tab.type(sheet_box, "Shin 3kg")
+  tab.reload()
+  expect tab.is_visible(css(".waiting"))
+    and listed(tab) == [
+      "Untitled week",
+      "0.400 kg",
+      "It's a little everywhere",
+      "Week ending 9 Jan",
+      "1.730 kg",
+      "Most of it is in one rump",
+    ]
+
+  for deletes_newer in [false, true] {
+    if deletes_newer {
+      tab.click("Delete Untitled week")
+      tab.click("Delete the week")
+    }
+
+    tab.click("Open Week ending 9 Jan")
+    expect sums(tab) == figures and printed(tab) == paper and not tab.is_visible(css(".waiting"))
+    expect tab.texts(css("#ticket-1 .stamp, .key .figure")) == ["2.0", "Over allowance"]
+    tab.click("Back to this week")
+  }
+
+  expect listed(tab).size == 3 and sums(tab)[1] == "Brought forward 11.970"
+}
+
+test "a closed week is marked so, keeps its notice, and has nothing to edit it with" {
+  set_time_limit(120s)
+  tab = paste_docket("Loin 12kg\nRump 6kg\nSaturday")
+  open_step(tab, "Tickets")
+  add_part(tab, "A", "Fillet", "2")
+  tab.click("Not cut yet: B")
+  close_week(tab)
+  tab.click("Clear")
+  open_step(tab, "Past weeks")
+  tab.click("Open Untitled week")
+  expect tab.texts(css(".waiting"))
+    == ["1 line waits in the docket's box. The figures leave it out."]
+  expect tab.texts(css(".cold dd")) == ["2.000", "6.000"]
+  expect tab.count(css("input, select, textarea")) == 0
+  expect tab.texts(css("button")) == ["Print tickets", "Back to this week"]
+
+  saved = tab.stored(:unsent, "cutting-room")
+  tab.press("ctrl+z")
+  expect tab.stored(:unsent, "cutting-room") == saved
+  tab.set_printing(true)
+  expect tab.has_text(css(".closed-note"), "can't be edited") and tab.is_visible("Untitled week")
+}
+
+test "a closed week is put away if another tab deletes it" {
+  set_time_limit(120s)
+  tab = paste_docket("Rump 6kg")
+  close_week(tab)
+  open_step(tab, "Past weeks")
+  tab.click("Open Untitled week")
+  other = open_tab("/")
+  open_step(other, "Past weeks")
+  other.click("Delete Untitled week")
+  expect tab.is_visible("Back to this week")
+  other.click("Delete the week")
+  expect not tab.is_visible("Back to this week") and listed(tab).is_empty()
 }

@@ -47,7 +47,7 @@ ul { display: grid; gap: 0.5rem; margin: 0; padding: 0 }
 
 .key { display: flex; align-items: center; gap: 0.4rem; margin: 0.8rem 0 0; font-size: 0.8rem }
 .key .allowed { width: 1.5rem; height: 0.85rem }
-.key label { flex: 1; font: inherit }
+.key .words { flex: 1; font: inherit }
 
 .key input {
   width: 3.2rem;

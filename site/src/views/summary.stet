@@ -1,34 +1,34 @@
 // The week at a glance: where the missing weight went, and how much of it there is.
 
 import ../desk
-import ../drafts
 import ../rules/bars { Bar }
 import ../rules/meat { letter }
 import ../rules/tickets
 import ../rules/verdict
 import ../rules/weight { kg, percent }
 import ../rules/wording
+import ../shown
 
 pub view Summary() {
-  live found = verdict.for_week(desk.week, desk.form.allowance)
+  live found = verdict.for_week(shown.week, shown.allowance)
 
   <aside class="summary" aria-label="Where the weight went">
     <div class="outcome" role="status">
       <div class="finding">
-        (headline, detail) = wording.finding(@found, desk.week)
+        (headline, detail) = wording.finding(@found, shown.week)
         <h2>{headline}</h2>
         <p>{detail}</p>
       </div>
-      if drafts.notice is some(notice) { <p class="waiting">{notice}</p> }
+      if shown.notice is some(notice) { <p class="waiting">{notice}</p> }
     </div>
-    if not desk.week.pieces.is_empty() { <Chart/> }
+    if not shown.week.pieces.is_empty() { <Chart/> }
     <Sums/>
   </aside>
 }
 
 view Chart() {
-  live all = tickets.for_week(desk.week)
-  live allowance = desk.form.allowance
+  live all = tickets.for_week(shown.week)
+  live allowance = shown.allowance
   live scale = bars.scale_for(
     @all.map(it => it.unexplained) + @all.map(it => verdict.allowed_grams(it, @allowance))
   )
@@ -36,7 +36,7 @@ view Chart() {
   <div class="chart">
     <ul aria-label="Unexplained weight in each piece">
       for ticket in @all key ticket.id {
-        <li class="loss {verdict.standing(desk.week, ticket, @allowance).name}">
+        <li class="loss {verdict.standing(shown.week, ticket, @allowance).name}">
           <span class="letter">{letter(ticket.id)}</span>
           <span class="name">{ticket.piece.primal else ticket.piece.label}</span>
           <span class="figure">{kg(ticket.unexplained)}</span>
@@ -50,15 +50,19 @@ view Chart() {
     </ul>
     <p class="key">
       <span class="allowed"></span>
-      <label for="allowance">"Allowance for drip and saw"</label>
-      <input
-        id="allowance"
-        class="figure screen-only"
-        inputmode="decimal"
-        value={@allowance}
-        on.change={desk.set_allowance(value)}
-      />
-      <span class="figure print-only">"{@allowance}"</span>
+      if shown.is_closed {
+        <span class="words">"Allowance for drip and saw"</span>
+      } else {
+        <label class="words" for="allowance">"Allowance for drip and saw"</label>
+        <input
+          id="allowance"
+          class="figure screen-only"
+          inputmode="decimal"
+          value={@allowance}
+          on.change={desk.set_allowance(value)}
+        />
+      }
+      <span class="figure" class.print-only={not shown.is_closed}>"{@allowance}"</span>
       "%"
     </p>
   </div>
@@ -69,7 +73,7 @@ view Stripe(bar: Bar, ...div) {
 }
 
 view Sums() {
-  totals = tickets.totals(desk.week)
+  totals = tickets.totals(shown.week)
 
   <dl class="sums">
     <div><dt>"Delivered"</dt><dd class="figure">{kg(totals.delivered)}</dd></div>

@@ -9,6 +9,7 @@ import ../rules/verdict { Standing }
 import ../rules/week { Waste }
 import ../rules/weight { Grams, Weight, kg, kilos, percent }
 import ../rules/wording
+import ../shown
 import ./controls { RemoveButton }
 import ./new_part { NewPartDialog }
 import ./weight_field { RequiredWeightField, WeightField }
@@ -27,12 +28,12 @@ fn came_from(origin: Origin) -> Text {
 }
 
 pub view Tickets() {
-  if desk.week.pieces.is_empty() {
+  if shown.week.pieces.is_empty() and not shown.is_closed {
     <p class="empty">"Each piece gets a ticket here once you've pasted the docket."</p>
   }
   <UnplacedTrays/>
   <div class="tickets">
-    for ticket in tickets.for_week(desk.week) key ticket.id { <TicketBox ticket={ticket}/> }
+    for ticket in tickets.for_week(shown.week) key ticket.id { <TicketBox ticket={ticket}/> }
   </div>
   <p class="signing print-only">
     <span>"Cut by"</span><span>"Checked by"</span><span>"Date"</span>
@@ -41,20 +42,20 @@ pub view Tickets() {
 }
 
 view UnplacedTrays() {
-  live waiting = desk.week.trays.filter((_, tray) => tray.unplaced() > 0)
+  live waiting = shown.week.trays.filter((_, tray) => tray.unplaced() > 0)
 
   if not @waiting.is_empty() {
     <p class="unplaced">
       <strong>"On no ticket yet: "</strong>
       {@waiting
-        .map((id, tray) => "{wording.tray_name(desk.week, id)} {kg(tray.unplaced())}")
+        .map((id, tray) => "{wording.tray_name(shown.week, id)} {kg(tray.unplaced())}")
         .join(", ")}
     </p>
   }
 }
 
 view TicketBox(ticket: Ticket) {
-  live standing = verdict.standing(desk.week, ticket, desk.form.allowance)
+  live standing = verdict.standing(shown.week, ticket, shown.allowance)
   live is_delivered = ticket.piece.origin is none
 
   <article
@@ -93,7 +94,7 @@ view TicketBox(ticket: Ticket) {
       for at, part in ticket.piece.parts key (at, ticket.piece.parts.size) {
         <PartRow piece={ticket.id} at={at} part={part}/>
       }
-      <ColdRoomTools ticket={ticket}/>
+      if not shown.is_closed { <ColdRoomTools ticket={ticket}/> }
       <Row class="unexplained" grams={ticket.unexplained}>"Unexplained"</Row>
     </dl>
     <footer>
@@ -126,9 +127,11 @@ view PartRow(piece: PieceId, at: Size, part: Part) {
   <div class="cold">
     <dt>
       <span>"Cold room: {part.primal}"</span>
-      <span class="screen-only">
-        <RemoveButton name={name} on.remove={desk.change(week => week.remove_part(piece, at))}/>
-      </span>
+      if not shown.is_closed {
+        <span class="screen-only">
+          <RemoveButton name={name} on.remove={desk.change(week => week.remove_part(piece, at))}/>
+        </span>
+      }
     </dt>
     <dd>
       <RequiredWeightField

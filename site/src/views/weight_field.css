@@ -11,7 +11,5 @@ input {
   input { height: 2.25rem; font-size: 1rem }
 }
 
-/* On paper it's a plain figure, or a space to write one in. */
-@media print {
-  span { min-height: 1.625rem; padding-inline: 0.35rem; line-height: 1.625rem }
-}
+/* On paper or in a closed week it's a plain figure, or a space to write one in. */
+span { min-height: 1.625rem; padding-inline: 0.35rem; line-height: 1.625rem }

@@ -1,8 +1,9 @@
 import widgets/toasts
 import ../rules/weight { Grams, Weight }
+import ../shown
 
 // A field of kilograms, which sends none when it's emptied. Text that isn't a weight is turned
-// down, and the field goes back to `grams`.
+// down, and the field goes back to `grams`. In a closed week it's just the figure.
 pub view WeightField(grams: Int?, label: Str, on.weigh: Grams?) {
   fn enter(typed: Str) {
     if typed.is_blank() { return on.weigh(none) }
@@ -19,17 +20,19 @@ pub view WeightField(grams: Int?, label: Str, on.weigh: Grams?) {
 
   written = grams.map(it => weight.kilos(it)) else ""
 
-  <input
-    class="figure screen-only"
-    inputmode="decimal"
-    autocomplete="off"
-    aria-label={label}
-    value={written}
-    on.change={enter(value)}
-  />
+  if not shown.is_closed {
+    <input
+      class="figure screen-only"
+      inputmode="decimal"
+      autocomplete="off"
+      aria-label={label}
+      value={written}
+      on.change={enter(value)}
+    />
+  }
 
   // The field may hold a figure that's still being typed, which nothing else on paper would count.
-  <span class="figure print-only">{written}</span>
+  <span class="figure" class.print-only={not shown.is_closed}>{written}</span>
 }
 
 // The same for a piece or a tray, which has to weigh something.
