@@ -20,7 +20,7 @@
   .glance { position: sticky; top: 1rem; max-height: calc(100dvh - 2rem); overflow-y: auto }
 }
 
-.work :global([role="tablist"]) { margin-bottom: 1rem }
+.work :global([role="tablist"]) { flex-wrap: wrap; row-gap: 0; margin-bottom: 1rem }
 .work :global([role="tab"]) { font: 600 1.1rem var(--font-heading) }
 .panel { display: grid; grid-template-columns: minmax(0, 1fr); gap: 1rem; padding: 0 }
 

@@ -1,6 +1,7 @@
 import test_tabs { css, open_tab }
 import ./views/reading {
-  docket_box, enter, open_step, paste_week, sample_feet, sheet_box, unexplained,
+  add_part, close_week, docket_box, enter, paste_docket, open_step, paste_week, sample_feet,
+  sheet_box, unexplained,
 }
 
 with test_tabs
@@ -107,6 +108,47 @@ test "every step fits a phone" {
     open_step(tab, step.title)
     expect not tab.overflows_horizontally(css("html"))
   }
+}
+
+test "the cold room and the past weeks fit a phone, with every tab in sight" {
+  set_time_limit(120s)
+  tab = paste_docket("Hindquarter lot 5102 70kg\nFillet 3kg")
+  tab.resize(360, 740)
+  enter(tab, "Week and supplier", "Week_ending_9_January_from_Harrow_Vale_Meats_docket_20417")
+  expect not tab.overflows_horizontally(css("[role=tablist]"))
+  open_step(tab, "Tickets")
+  add_part(tab, "A", "Thick flank", "8")
+  tab.click("Not cut yet: B")
+  expect not tab.overflows_horizontally(css("html"))
+
+  close_week(tab)
+  for step in ["Docket", "Tickets", "Past weeks"] {
+    open_step(tab, step)
+    expect not tab.overflows_horizontally(css("html"))
+  }
+
+  tab.click(css("button", showing: "Open"))
+  expect tab.is_visible("Back to this week") and not tab.overflows_horizontally(css("html"))
+}
+
+test "a week that was saved before there was a cold room opens as it was" {
+  tab = open_tab("/")
+  tab.store(
+    :unsent,
+    "cutting-room",
+    """
+      \{"title":"2 Jan","allowance":2.0,"week":\{"yields":\{
+      "primals":\{"Rump":\{"other_names":[],"cuts":["Rump steak"]}},
+      "cuts":\{"Rump steak":\{"other_names":[],"is_from_trim":false}}},
+      "pieces":[[1,\{"label":"Rump 4471","primal":"Rump","weight":6000,"bone":0,"fat":500}]],
+      "trays":[[0,\{"label":"Steaks","cut":"Rump steak","weight":4500,
+      "shares":[\{"piece":1,"grams":4500}]}]],"next_piece":2,"next_tray":1},"is_sample":false}
+      """,
+  )
+  tab.reload()
+  expect tab.texts(css("#ticket-1 dd.figure")) == ["6.000", "4.500", "4.500", "1.000"]
+  expect tab.texts(css(".sums dd")) == ["6.000 kg", "4.500 kg", "0.500 kg", "1.000 kg"]
+  expect tab.is_visible("All of it is in one rump")
 }
 
 test "random use never panics" {
