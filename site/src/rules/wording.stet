@@ -1,6 +1,6 @@
 // The sentences that the page builds from the week's figures.
 
-import ./meat { PieceId, TrayId, letter }
+import ./meat { Piece, PieceId, TrayId, letter }
 import ./pasting
 import ./verdict { Verdict }
 import ./week { Refusal, Week }
@@ -71,6 +71,15 @@ pub fn nothing_cut(week: Week, piece: PieceId) -> Text {
 
 pub fn piece_name(week: Week, id: PieceId) -> Text {
   "{letter(id)} ({week.pieces.get(id)?.label else "removed"})"
+}
+
+// Names a piece among others to pick from. Those that are brought forward may share one label.
+pub fn choice(id: PieceId, piece: Piece) -> Text {
+  if piece.origin is not none and piece.primal is some(primal) {
+    return "{letter(id)} · {primal}, from {piece.label}"
+  }
+
+  "{letter(id)} · {piece.label}"
 }
 
 pub fn tray_name(week: Week, id: TrayId) -> Text {

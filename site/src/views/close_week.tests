@@ -1,7 +1,7 @@
 import test_tabs { css, open_tab }
 import ./reading {
-  add_part, close_week, docket_box, enter, finish_second_week, open_step, paste_docket, sums,
-  unexplained, was_told, week_with_meat_hanging,
+  add_part, close_week, docket_box, enter, finish_second_week, open_step, paste_docket, pick_source,
+  sheet_box, sums, unexplained, was_told, week_with_meat_hanging,
 }
 
 with test_tabs
@@ -61,6 +61,21 @@ test "carried meat takes next week's trays by its lot, and can be carried again"
   open_step(tab, "Tickets")
   expect tab.texts(css(".ticket h3, .delivered dd")) == ["Striploin", "9.000", "Fillet", "2.970"]
   expect tab.has_text(css("#ticket-1 .origin"), "From C of an untitled week, closed ")
+}
+
+test "two parts of one piece can be told apart when a tray is matched or shared" {
+  set_time_limit(120s)
+  tab = paste_docket("Side 150kg")
+  open_step(tab, "Tickets")
+  for primal in ["Loin", "Rump"] { add_part(tab, "A", primal, "8") }
+  close_week(tab)
+  open_step(tab, "Cutting sheet")
+  tab.paste(sheet_box, "Mince 1kg")
+  tab.click("Add 1 tray")
+  pick_source(tab, 1, "B · Rump, from Side")
+  expect unexplained(tab) == ["8.000", "7.000"]
+  pick_source(tab, 1, "Share among several…")
+  expect tab.texts(css("dialog label")) == ["A · Loin, from Side", "B · Rump, from Side"]
 }
 
 test "an unfinished, overdrawn week closes too, and the question has its waiting lines" {

@@ -6,6 +6,7 @@ import ../desk
 import ../rules/meat { PieceId, Tray, TrayId, letter }
 import ../rules/proposals { Proposal }
 import ../rules/weight { kg }
+import ../rules/wording
 import ./sharing
 import ./steps
 
@@ -65,16 +66,17 @@ view SourceMenu(id: TrayId, tray: Tray, shown: Str) {
       <Icon name={icons.chevron_down}/>
     }
     for piece_id, piece in desk.week.pieces {
+      name = wording.choice(piece_id, piece)
       <menus.RadioItem
         checked={tray.only_source() == piece_id}
         on.click={confirm([(id, piece_id)])}
       >
         if desk.week.can_supply(piece_id, tray) {
-          <strong>"{letter(piece_id)} · {piece.label}"</strong>
+          <strong>{name}</strong>
         } else if piece.uncut is not none {
-          <span class="muted">"{letter(piece_id)} · {piece.label} (not cut yet)"</span>
+          <span class="muted">"{name} (not cut yet)"</span>
         } else {
-          <span class="muted">"{letter(piece_id)} · {piece.label} (can't yield it)"</span>
+          <span class="muted">"{name} (can't yield it)"</span>
         }
       </menus.RadioItem>
     }

@@ -125,7 +125,7 @@ view PartRow(edit part: Part) {
         checked={edit @part.is_ticked}
         on.change={if not checked { @part.typed = "" }}
       />
-      "{letter(@part.ticket.id)} · {@part.ticket.piece.label}"
+      {wording.choice(@part.ticket.id, @part.ticket.piece)}
     </label>
     <input
       class="figure"
