@@ -78,6 +78,17 @@ test "a saved week that breaks a rule isn't believed" {
   expect tab.texts(css(".unexplained dd")) == sample_feet
 }
 
+test "nor is one with an impossible part, or an uncut piece that has been cut" {
+  tab = open_tab("/")
+  add_part(tab, "A", "Shin", "0.4")
+  saved = tab.stored(:unsent, "cutting-room") else panic("it was saved")
+  (right, wrong) =
+    each((`"primal":"Shin"`, `"primal":"Rump"`), (`"fat":580`, `"fat":580,"uncut":{}`))
+  tab.store(:unsent, "cutting-room", saved.replace(right, wrong))
+  tab.reload()
+  expect tab.has_text(css(".alert"), "couldn't be read")
+}
+
 test "matching the sample again ends at the same tickets" {
   set_time_limit(120s)
   tab = open_tab("/")

@@ -1,4 +1,6 @@
+import json
 import test_tabs { BrowserTab, css, open_blank_tab, open_tab, wait }
+import ../rules/sample
 import ./reading {
   add_part, close_week, docket_box, enter, finish_second_week, sheet_box, strike_out, open_step,
   paste_docket, sums, week_with_meat_hanging,
@@ -160,4 +162,32 @@ test "a closed week is put away if another tab deletes it" {
   expect tab.is_visible("Back to this week")
   other.click("Delete the week")
   expect not tab.is_visible("Back to this week") and listed(tab).is_empty()
+}
+
+test "the oldest of five years of weeks can be reached and opened" {
+  set_time_limit(120s)
+  closed_on = time.Date.parse("2027-01-09") else panic("it's a date")
+  week = sample.finished()
+  past = List.filled_by(260, at => {
+    number = 260 - at
+    Frozen.of(ClosedWeek {
+      number,
+      title: "Week {number}",
+      closed_on,
+      allowance: 2.0,
+      week,
+      notice: none,
+    })
+  })
+
+  form = desk.Form { title: "", allowance: 2.0, week, is_sample: false, past }
+  tab = open_tab("/")
+  tab.resize(each(360, 1280), 740)
+  tab.store(:unsent, "cutting-room", json.encode(form))
+  tab.reload()
+  open_step(tab, "Past weeks")
+  expect tab.texts(css(".past-title"))[0] == "Week 260"
+  for _ in 0..3 { tab.scroll_by(css("html"), 0, 100_000) }
+  tab.click("Open Week 1")
+  expect tab.texts(css(".closed-title")) == ["Week 1"] and sums(tab)[3] == "Missing 2.190"
 }
