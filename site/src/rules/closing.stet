@@ -2,7 +2,7 @@
 
 import time
 import ./meat { Origin, Piece, PieceId }
-import ./tickets
+import ./tickets { still_hanging }
 import ./verdict { Allowance }
 import ./week { Week }
 import ./weight { Weight }
@@ -60,11 +60,48 @@ pub fn next_week(closed: ClosedWeek) -> Week {
   claim tickets.totals(result).brought_forward == tickets.totals(closed.week).cold_room
   claim tickets.totals(result).delivered == 0
 
-  carried = closed.week.pieces.keys().flat_map(id => carried_from(closed, id))
-  Week.starting_with(closed.week.yields, carried)
+  Week.starting_with(closed.week.yields, all_carried(closed))
+}
+
+fn all_carried(closed: ClosedWeek) -> List<Piece> {
+  spec pieces = closed.week.pieces
+  claim result == pieces.keys().flat_map(id => as_new_pieces(closed, id))
+  claim every piece in result { is_fresh(piece) }
+  claim result.sum(piece => piece.weight) == pieces.values().sum(piece => still_hanging(piece))
+  claim every id, was in pieces {
+    result.sum(piece => weight_from(id, piece)) == still_hanging(was)
+  }
+
+  var carried = List<Piece>()
+  for at in 0..closed.week.pieces.size {
+    invariant carried == pieces.keys()[..at].flat_map(id => as_new_pieces(closed, id))
+    invariant every piece in carried { is_fresh(piece) }
+    invariant carried.sum(piece => piece.weight)
+      == pieces.values()[..at].sum(piece => still_hanging(piece))
+    invariant every other, id in pieces.keys() {
+      carried.sum(piece => weight_from(id, piece))
+        == if other < at { still_hanging(pieces[id]) } else { 0 }
+    }
+
+    carried.append(carried_from(closed, closed.week.pieces.key_at(at)))
+  }
+
+  carried
+}
+
+spec fn is_fresh(piece: Piece) -> Bool {
+  piece.origin is not none and piece.parts.is_empty() and piece.uncut is none
 }
 
 fn carried_from(closed: ClosedWeek, id: PieceId) -> List<Piece> {
+  spec grams = still_hanging(closed.week.pieces[id])
+  claim result == as_new_pieces(closed, id)
+  claim every piece in result { is_fresh(piece) }
+  claim result.sum(piece => piece.weight) == grams
+  claim every other: PieceId {
+    result.sum(piece => weight_from(other, piece)) == if other == id { grams } else { 0 }
+  }
+
   was = closed.week.pieces[id]
   origin = Origin { title: closed.title, closed_on: closed.closed_on, piece: id }
   fresh = Piece { ..was, bone: none, fat: none, parts: [], uncut: none, origin }

@@ -20,10 +20,14 @@ pub type Ticket {
   claim @cuts + @waste + @cold_room + @unexplained == @piece.weight
   claim @cuts == @lines.sum(line => line.grams)
   claim @waste == (@piece.bone else 0) + (@piece.fat else 0)
-  claim @cold_room == match @piece.uncut {
-    some(uncut) => uncut.weighs_now else @piece.weight
-    none => @piece.parts.sum(part => part.weight)
+  claim @cold_room == still_hanging(@piece)
+
+pub spec fn still_hanging(piece: Piece) -> Int {
+  match piece.uncut {
+    some(uncut) => uncut.weighs_now else piece.weight
+    none => piece.parts.sum(part => part.weight)
   }
+}
 
 // A ticket has one line for each tray that its piece gave to, in the order of the sheet.
 spec fn lists_its_trays(week: Week, ticket: Ticket) -> Bool {
@@ -107,6 +111,7 @@ pub fn totals(week: Week) -> Totals {
   claim result.trays == shown.sum(ticket => ticket.cuts) + unplaced
   claim result.waste == shown.sum(ticket => ticket.waste)
   claim result.cold_room == shown.sum(ticket => ticket.cold_room)
+  claim result.cold_room == week.pieces.values().sum(piece => still_hanging(piece))
   claim result.missing
     == result.delivered + result.brought_forward - result.trays - result.waste - result.cold_room
 
