@@ -13,7 +13,8 @@ It's written in Stet, whose pages are experimental. It has only been tried in Ch
 
 1. **Docket.** Press "Start my own week" and paste the supplier's lines. A preview shows how each will be read. A line that can't be read stays in the box, with the reason.
 2. **Cutting sheet.** Paste the trays. The page proposes a piece for each, and says why. Confirm the sure matches together, and look over the guesses. Share the mince by typing weights, or split it equally or by size of piece.
-3. **Tickets.** Enter each piece's bone and fat. Its unexplained weight is at the foot. Printing gives the summary, the tickets and any unplaced trays.
+3. **Tickets.** Enter each piece's bone and fat. Add any part that's still in the cold room, or tick "Not cut yet". Its unexplained weight is at the foot. Printing gives the summary, the tickets and any unplaced trays.
+4. **New week** closes this one, and brings its cold room forward. Closed weeks are under **Past weeks**.
 
 The **Yield table** says what each primal can yield, and what other names things go by. Every change is saved in the browser, and can be undone until you reload or another tab changes the form. A field counts once you press Enter or leave it. What's in a paste box is saved as you type, and stays until you add or clear it, even into a new week. Undo doesn't touch it. While either box has a line that isn't blank, a notice beside the finding says how many wait in which box, at every step and on the printout. The figures, the stamps and the finding leave those lines out.
 
@@ -23,25 +24,31 @@ These are proved for every input, in site/src/rules. A proof covers the calls th
 
 **The figures**
 
-- **Every ticket adds up.** Cuts, bone, fat and unexplained weight equal the delivered weight. Each piece has a ticket, with one line for each tray that it gave to, which has that tray's label and just the grams put down to the piece. No gram of a tray is on two tickets, and no placed gram is left off them.
-- **The week's "Missing" is the tickets' unexplained weights, less what's on no ticket yet.** Its other three totals agree with the tickets too.
+- **Every ticket adds up.** Cuts, bone, fat, cold room and unexplained weight equal the piece's weight. Each piece has a ticket, with one line for each tray that it gave to, which has that tray's label and just the grams put down to the piece. No gram of a tray is on two tickets, and no placed gram is left off them.
+- **The week's "Missing" is the tickets' unexplained weights, less what's on no ticket yet.** Its other totals agree with the tickets too.
 - **A negative figure is always flagged,** in that its ticket is classed as overdrawn. Any other finished ticket is classed as over the allowance if it's over, and as within it if it isn't. An unfinished one is neither.
-- **A tray's shares never exceed what it weighed,** whatever is corrected afterward. A suggested split adds up to the tray exactly, and each part is within a gram of its exact share.
+- **A tray's shares never exceed what it weighed,** whatever is corrected afterward. A suggested split adds up to the tray exactly, and each share is within a gram of the exact one. By size, that goes by each piece's weight less its parts, and it's refused exactly when one of those isn't above zero.
 
 **Matching and correcting**
 
-- **No tray is ever matched to a piece that the table says can't yield it,** even after the table, a primal or a cut is changed. A match succeeds exactly when the table allows it, and a sharing when its shares also fit in the tray.
+- **No tray is ever matched to a piece that the table says can't yield it,** even after the table, a primal or a cut is changed. A match succeeds exactly when the table allows it and the piece isn't marked "Not cut yet", and a sharing when its shares also fit in the tray.
 - **A refused match, sharing or correction changes nothing.** A match or a sharing that succeeds changes only its tray's shares. Which reason a refusal gives is only tested.
-- **A correction does what it says, and no more.** Entering bone or fat, reweighing, or choosing a primal or a cut changes just that, and the share of a reweighed tray that's all from one piece. It's refused only if its piece or tray has gone, a match would become impossible, or a tray would weigh less than its shares.
-- **Removing a piece or a tray takes away just it and its shares.** The rest keep their letters, numbers and order.
-- **An edit of the yield table keeps every weight and match,** and every primal and cut that's still in the table. The week refuses a new table exactly when it would break a match. Reading the unknown names again, and refusing a blank or repeated name, are only tested.
+- **A correction does what it says, and no more.** Entering bone or fat, reweighing, or choosing a primal or a cut changes just that, and the share of a reweighed tray that's all from one piece. It's refused only if its piece or tray has gone, a match, a part or a "Not cut yet" mark would become impossible, a tray would weigh less than its shares, it gives bone or fat to an uncut piece, or it reweighs a piece that's brought forward.
+- **Removing a piece or a tray takes away just it, its parts and its shares.** The rest keep their letters, numbers and order. It's refused exactly when the piece was brought forward.
+- **An edit of the yield table keeps every weight and match,** and every primal and cut that's still in the table. The week refuses a new table exactly when it would break a match, a part or a mark. Reading the unknown names again, and refusing a blank or repeated name, are only tested.
 - **Reading a paste drops no line.** Each one that isn't blank is either read, or left out word for word. Those that are read are added after what's there, which stays as it was. What counts as blank, which lines are left out, such as one with a loose number, and which weight and name a line is read as, are only tested.
+
+**The cold room**
+
+- **Every part is one that its piece can have,** by the rule below, even after the table or a primal is changed. Adding one succeeds exactly when that rule allows it and the piece isn't marked. Adding, reweighing or removing a part changes just that.
+- **A piece that's "Not cut yet" has a known primal, and never has a share, a part, or bone or fat above zero.** It can be marked exactly when that's so. It's never proposed, and its ticket is always finished.
+- **No gram is lost or counted twice between weeks.** The new week has a piece for each part and each uncut piece, and nothing else. They're lettered from A in the tickets' order, each with its primal, weight, label and origin. What comes from each old piece equals its ticket's cold room, and "Brought forward" equals the closed week's "Less cold room". That "New week" saves this new week, and keeps the old one, is only tested.
 
 **The proposals**
 
 - **Each tray with no shares gets a proposed piece, or a reason why not,** and no other tray does.
 - **Every proposed piece can be confirmed,** alone or with others. That puts each whole tray down to its piece, and changes nothing else.
-- **A proposal is sure exactly when the rule below says so.** A sure match's piece has all of the tray's lot numbers. Any other piece that can yield the cut lacks one of them, and so does any piece of unknown primal. A guess has a lot number in common with the tray, if any piece that can yield it has. Finding the lot numbers in a label and which piece a guess picks are only tested.
+- **A proposal is sure exactly when the rule below says so.** A sure match's piece has all of the tray's lot numbers. Any other piece that can yield the cut, and isn't marked "Not cut yet", lacks one of them, and so does any piece of unknown primal. A guess has a lot number in common with the tray, if any piece that can yield it has. Finding the lot numbers in a label and which piece a guess picks are only tested.
 
 **The finding**
 
@@ -51,9 +58,9 @@ These are proved for every input, in site/src/rules. A proof covers the calls th
 - **When just one piece of such a week is over the allowance, it blames that piece.** It's "several pieces" only when two or more are over.
 - **There's a notice of waiting lines exactly when a paste box has a line that isn't blank.** What counts as blank, the counts in the notice, and that it's shown and printed with the finding are only tested.
 
-**Checked at run time:** a saved week whose shares exceed a tray, or that has an impossible match, is turned down as it's loaded.
+**Checked at run time:** a saved week whose shares exceed a tray, or that has an impossible match, part or mark, is turned down as it's loaded.
 
-**Also only tested:** how weights and percentages are written, all that the page draws and prints, undo, saving, starting a new week, two tabs at once, and that nothing panics. Nobody in the trade has checked the standard yield table.
+**Also only tested:** how weights and percentages are written, all that the page draws and prints, undo, saving, starting a new week, that a closed week never changes, listing and deleting past weeks, two tabs at once, and that nothing panics. Nobody in the trade has checked the standard yield table.
 
 ## Decisions that the brief left open
 
@@ -70,11 +77,11 @@ These are proved for every input, in site/src/rules. A proof covers the calls th
   - A size in ounces, pounds, percent, mm, cm or inches.
 - **Loose names** are found whatever their case, accents, word order, plurals or extra words, and with one slip in a word of five letters or more. The longer name wins, so "rump cap" isn't rump steak, and so does a cut made from trim, so "rump mince" is mince. A label that could still be two things, or that names pork, lamb, mutton, hogget, veal, venison, goat, chicken, turkey or duck, is left for you to choose, and the page offers to remember your choice.
 - **Waste and other foods** are left for you to choose too. That's a label with salmon, cod, haddock, fish, bacon, ham or gammon, or on the cutting sheet with fat, bones, trim, trimmings or waste. A word that's part of the matching name doesn't count, as in "T-bones", "salmon cut" or a name that you've had remembered. One slip is forgiven in salmon, haddock, bacon, gammon and trimmings, so "Paddock Farm rump" is left to choose as well.
-- **A proposal is sure** if the tray has no lot number and only one piece can yield its cut, or if only one of the pieces that can yield it has all the tray's lot numbers. Any other is a guess, and so is one whose tray could be from a piece of unknown primal. So it's a guess even when only one piece can yield the cut, if the tray has a lot number and that piece has another, or none. A cut made from trim isn't guessed at if several pieces can yield it, but left for you to share.
+- **A proposal is sure,** leaving aside pieces that aren't cut yet, if the tray has no lot number and only one piece can yield its cut, or if only one of the pieces that can yield it has all the tray's lot numbers. Any other is a guess, and so is one whose tray could be from a piece of unknown primal. So it's a guess even when only one piece can yield the cut, if the tray has a lot number and that piece has another, or none. A cut made from trim isn't guessed at if several pieces can yield it, but left for you to share.
 - **A lot number** follows #, "lot", "tag" or "batch", as in "lot 7", "lot7", "lot no. 7", "lot number 7" or "batch code 7". In "tag UK 12", both parts count. Any word that's just four or more digits is one too, unless it's the year after a month's name.
 - **A correction that would break a match is refused.** Removing a piece frees its trays. A tray that's all from one piece takes its share with it when it's reweighed, and any other keeps its shares.
 - **The allowance** for drip and the saw starts at 2%. It decides which tickets are stamped, and is never taken off a figure.
-- **A ticket is finished** once its bone and fat are entered, the sheet has a tray, and no tray that's still to place could be its own. While a tray's cut or a piece's primal is unknown, it could be.
+- **A ticket is finished** once its bone and fat are entered, the sheet has a tray, and no tray that's still to place could be its own. While a tray's cut or a piece's primal is unknown, it could be. An uncut piece's ticket is always finished.
 - **The finding** reports any overdrawn ticket first. Otherwise it asks for the docket, the cutting sheet, the trays that are still to place, and then the bone and fat. If something is missing then, it's the first of these that fits:
   - "Most of it", or "all of it", is in the pieces that are over the allowance and lose at least twice as much per kilo as the rest, if they hold over half of all that's missing.
   - "It's a little everywhere" if no piece is over the allowance, even in a week of one piece.
@@ -93,6 +100,15 @@ These are proved for every input, in site/src/rules. A proof covers the calls th
 - **A piece that's brought forward can't be reweighed or removed.** One Undo takes back the closing. **After a reload, a wrong carried weight stays, and shows as unexplained.**
 - **A closed week never changes.** It keeps its own yield table, allowance and notice of waiting lines. It can be read, printed, or deleted after confirming, which changes no other week.
 
+These were left open:
+
+- Unmarking a piece forgets the weight that was typed for it, and so does emptying that field. Its primal can't be removed from the table while it's marked.
+- A week with no trays asks for the cutting sheet, even if every piece is uncut. It can still be closed.
+- A week isn't empty if it has anything brought forward. Such a piece is carried again only if it's marked, or has parts.
+- If a carried piece's primal leaves the table, it's left for you to choose. It isn't read again from its label, which may name the hindquarter that it came from.
+- The sample is never kept, however much of it you've changed.
+- Undo and Redo are off while a closed week is open.
+
 ## Limits
 
 The paste preview shows how each line was read, but doesn't warn of these.
@@ -103,13 +119,15 @@ The paste preview shows how each line was read, but doesn't warn of these.
 - "Lot 12 A" and "lot 12X4" are lot 12. The 4 is then a loose number, so that line needs its weight in kg with decimals.
 - A count that reads as part of a lot or a date isn't noticed, as in "lot A 4 packs of 500g".
 
+Past weeks share about 5 MB of the browser's storage with this one. A week the size of the sample takes 8 KB, so that's about ten years of them. Each change saves them all, which adds about a tenth of a second at 400 weeks. If a save fails, the page says so, and deleting old weeks makes room.
+
 ## The code
 
-site/src/rules has the types and plain functions, site/src/desk.stet has the saved form and its history, site/src/drafts.stet has what's in the paste boxes, and site/src/views draws them.
+site/src/rules has the types and plain functions, site/src/desk.stet has the saved form and its history, site/src/drafts.stet has what's in the paste boxes, site/src/shown.stet says whether this week or a closed one is on show, and site/src/views draws them.
 
 The page uses Stet's look, data_table, undo, icons, dialog, toasts, tabs, menus, tooltips, shortcuts and MultiSelect. It leaves out these:
 
-- data_table for the tickets, the paste preview and the sharing dialog, which are short fixed forms with nothing to sort, and shouldn't turn into cards on a phone.
+- data_table for the tickets, the paste preview and the sharing and closing dialogs, which are short fixed forms with nothing to sort, and shouldn't turn into cards on a phone.
 - data_table's grid, since a tray's row needs a menu and buttons that work with one tap.
 - sortable, since a tray can belong to several pieces at once, which a board can't show.
 - uploads, since both papers are pasted.

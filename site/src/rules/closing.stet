@@ -18,7 +18,9 @@ pub data ClosedWeek {
   notice: Text?,
 }
 
-pub fn ClosedWeek.name(self) -> Text { if @title.is_empty() { "Untitled week" } else { @title } }
+pub fn ClosedWeek.name(self) -> Text {
+  if @title.is_empty() { "Untitled week" } else { @title }
+}
 
 // The primal and weight of each thing that a piece has in the cold room.
 spec fn hanging(piece: Piece) -> [(Text?, Weight)] {
