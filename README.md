@@ -90,6 +90,20 @@ These are proved for every input, in site/src/rules. A proof covers the calls th
 - **Mince is never split by what's unexplained,** since that would hide the loss.
 - **A new week** keeps the yield table and the allowance.
 
+## Beef, rusk and water
+
+- **Each cut has a "Beef, %"** in the yield table. It's a whole number from 1 to 100, typed with or without "%", and starts at 100. A change counts at once, can be undone, and carries over with the table. It never changes a tray's weight, a share or a match.
+- **A tray's beef** is its weight at its cut's percentage, to the nearest gram, with a half going up. A tray with no cut chosen is all beef.
+- **Trays are weighed, matched, shared and split by their full weight,** which is what the cutting sheet and the list of unplaced trays show.
+- **A ticket's line counts just the beef** in its piece's share. Below 100%, it also gives the percentage and the share's full weight. The ticket's cuts, unexplained weight and stamp follow, and so does the finding, whose weight for trays still to place is their beef.
+- **"Rusk and water"** is whatever in the trays isn't beef, placed or not. It's above "Less trays", which is still their full weight. It adds to Missing, and is shown unless it's zero.
+
+These were left open:
+
+- A shared tray's lines add up to its beef exactly, so they can't each be rounded alone. The running total is rounded instead, in the tickets' order, and each line is less than a gram from exact. Two shares of 1.005 at 70% count 0.704 and 0.703. What's still to place has the rest of the beef.
+- A guess goes by full weights, as matching does, so a percentage never changes a proposal either.
+- The sharing dialog's "Unexplained" is what each ticket will show, so it counts just the beef.
+
 ## The cold room, and past weeks
 
 - **A part** that's still hanging has a primal and a weight, and comes off its piece's unexplained weight. Its primal is the piece's own, or one whose cuts the piece can all yield, leaving aside cuts made from trim. Both have to be in the table. A correction or a table edit that would break this is refused. Removing a piece removes its parts.
