@@ -4,8 +4,15 @@ import unicode
 
 pub data Primal { other_names: List<Text> = [], cuts: List<Text> = [] }
 
+// How much of a cut's weight is beef. The rest is rusk and water, which was on no docket.
+pub type BeefPercent = Int where 1 <= it <= 100
+
 // A cut that's made from trim, such as mince, usually comes from several pieces at once.
-pub data Cut { other_names: List<Text> = [], is_from_trim: Bool = false }
+pub data Cut {
+  other_names: List<Text> = [],
+  is_from_trim: Bool = false,
+  beef_percent: BeefPercent = 100,
+}
 
 pub data Yields { primals: Map<Text, Primal> = Map(), cuts: Map<Text, Cut> = Map() }
 
@@ -56,6 +63,13 @@ pub fn Yields.remove_cut(edit self, name: Str) {
 
   @cuts.retain((other, _) => other != name)
   for _, edit primal in @primals { primal.cuts.retain(other => other != name) }
+}
+
+// Reads "70" or "70%".
+pub fn parse_beef_percent(typed: Str) -> BeefPercent? {
+  text = unicode.trim(typed)
+  number = unicode.trim(text.strip_suffix("%") else text)
+  BeefPercent.of(try number.parse_digits(10))
 }
 
 fn new_name(typed: Str, existing: [Text]) -> Text {

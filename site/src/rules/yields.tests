@@ -32,3 +32,21 @@ test "a cut that's removed and added again comes from nowhere" {
   yields.add_cut("Picanha")
   expect yields.sources_of("Picanha").is_empty()
 }
+
+test "every cut starts as all beef, and so does a new one" {
+  var yields = copy standard
+  yields.add_cut("Faggots")
+  expect yields.cuts.all((_, cut) => cut.beef_percent == 100)
+}
+
+test "a percentage of beef is read with or without its sign" {
+  percent = each(1..=100)
+  for typed in ["{percent}", "{percent}%", " {percent} % "] {
+    expect parse_beef_percent(typed) == percent
+  }
+}
+
+test "anything but a whole number from 1 to 100 is refused as a percentage of beef" {
+  expect parse_beef_percent(each("0", "101", "70.5", "most", "", " ", "%", "0%", "-70")) is none
+  expect parse_beef_percent(each("70%%", "%70", "7 0", "70,0", "1e2", "9".repeat(30))) is none
+}

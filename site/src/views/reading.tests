@@ -47,6 +47,16 @@ pub fn strike_out(tab: BrowserTab, primal: Str, position: Int) {
   tab.click(css("{cell} .chip:nth-child({position}) .chip-remove"))
 }
 
+pub fn open_cuts(tab: BrowserTab) {
+  open_step(tab, "Yield table")
+  tab.click("Cuts")
+}
+
+pub fn set_beef(tab: BrowserTab, cut: Str, percent: Str) {
+  open_cuts(tab)
+  enter(tab, "Beef in {cut}, %", percent)
+}
+
 // The summary's lines, such as "Missing 2.190".
 pub fn sums(tab: BrowserTab) -> List<Text> {
   figures = tab.texts(css(".sums dd"))

@@ -6,7 +6,7 @@ import extra/data_table
 import widgets/combobox { Option }
 import widgets/toasts
 import ../desk
-import ../rules/yields { Cut, Primal }
+import ../rules/yields { BeefPercent, Cut, Primal, parse_beef_percent }
 import ./controls { RemoveButton }
 
 data PrimalRow { name: Text, primal: Primal }
@@ -30,6 +30,7 @@ const cut_columns = [
   data_table.column("name", "Cut"),
   chips_column("names", "Also written as", 480),
   data_table.column("cut.is_from_trim", "Made from trim"),
+  data_table.column("cut.beef_percent", "Beef, %", searchable: false),
   data_table.actions_column("Remove"),
 ]
 
@@ -140,11 +141,36 @@ view CutCell(row: CutRow, field: Text) {
       checked={row.cut.is_from_trim}
       on.change={desk.change_yields(it => it.cuts[row.name].is_from_trim = checked)}
     />
+    "cut.beef_percent" => <BeefField
+      cut={row.name}
+      percent={row.cut.beef_percent}
+      on.change={desk.change_yields(it => it.cuts[row.name].beef_percent = value)}
+    />
     else => <RemoveButton
       name="the cut {row.name}"
       on.remove={desk.change_yields(it => it.remove_cut(row.name))}
     />
   }
+}
+
+// Text that isn't a percentage is turned down, and the field goes back to `percent`.
+view BeefField(cut: Str, percent: BeefPercent, on.change: BeefPercent) {
+  fn enter(typed: Str) {
+    entered = parse_beef_percent(typed) else return toasts.show(
+      "The beef in {cut} has to be a whole number from 1 to 100, like 70 or 70%. Nothing was changed.",
+      kind: :error,
+    )
+    on.change(entered)
+  }
+
+  <input
+    class="figure"
+    inputmode="numeric"
+    autocomplete="off"
+    aria-label="Beef in {cut}, %"
+    value="{percent}"
+    on.change={enter(value)}
+  />
 }
 
 view CutChooser(label: Str, chosen: [Text], on.change: List<Text>) {

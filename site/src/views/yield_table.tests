@@ -1,5 +1,7 @@
 import test_tabs { css, open_tab, role }
-import ./reading { docket_box, enter, open_step, paste_week, sample_feet, unexplained, was_told }
+import ./reading {
+  docket_box, enter, open_cuts, open_step, paste_week, sample_feet, set_beef, unexplained, was_told,
+}
 
 with test_tabs
 
@@ -74,4 +76,20 @@ test "a cut can be given another name, and removed unless a match relies on it" 
   open_step(tab, "Cutting sheet")
   expect [1, 2, 3].map(tray => tab.value("Cut in tray {tray}")) == ["Picanha", "", "Rump steak"]
   expect unexplained(tab) == ["5.000"]
+}
+
+test "a cut's beef is a whole percentage, and anything else leaves it as it was" {
+  set_time_limit(120s)
+  field = "Beef in Burgers, %"
+  tab = open_tab("/")
+  set_beef(tab, "Burgers", "80%")
+  expect tab.value(field) == "80" and tab.value("Beef in Sausages, %") == "100"
+  expect tab.count(css(".toast")) == 0
+
+  enter(tab, field, each("0", "101", "70.5", "most", ""))
+  expect was_told(tab, "The beef in Burgers has to be a whole number from 1 to 100")
+  expect tab.value(field) == "80"
+  tab.reload()
+  open_cuts(tab)
+  expect tab.value(field) == "80"
 }
