@@ -28,6 +28,12 @@ pub fn Yields.sources_of(self, cut: Str) -> List<Text> {
 
 pub fn Yields.is_from_trim(self, cut: Str) -> Bool { @cuts.get(cut)?.is_from_trim else false }
 
+// A tray with no cut chosen is all beef.
+pub fn Yields.beef_percent(self, cut: Text?) -> BeefPercent {
+  name = cut else return 100
+  @cuts.get(name)?.beef_percent else 100
+}
+
 // Whether `part` can be left hanging from `whole`. Trim comes off anything, so it doesn't count.
 pub fn Yields.allows_part(self, whole: Str, part: Str) -> Bool {
   @primals.has(whole) and @primals.has(part) and @cut_beyond(whole, part) is none
