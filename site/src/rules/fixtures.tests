@@ -2,7 +2,9 @@
 
 import ./beef
 import ./meat { Piece }
+import ./revising
 import ./week { Week }
+import ./yields { BeefPercent }
 
 pub const rump = 0
 pub const brisket = 1
@@ -19,4 +21,10 @@ pub fn small_week() -> Week {
   week.add_tray("Joints", "Rolled brisket", 2800)
   week.add_tray("Mince", "Mince", 2000)
   week
+}
+
+pub fn set_beef(edit week: Week, cut: Str, percent: BeefPercent) {
+  var yields = copy week.yields
+  yields.cuts[cut].beef_percent = percent
+  revising.revise(edit week, yields)
 }

@@ -3,7 +3,7 @@
 
 import ./lots { lots_in }
 import ./meat { PieceId, Share, Tray, TrayId }
-import ./tickets
+import ./tickets { Ticket }
 import ./week { Week }
 
 pub table Reason | is_sure: Bool | words: Str {
@@ -92,7 +92,7 @@ pub fn for_week(week: Week) -> Map<TrayId, Proposal> {
   claim every id, tray in week.trays { result.has(id) == tray.shares.is_empty() }
   claim every id, proposal in result { is_right(week, id, proposal) }
 
-  var left = Map.of(tickets.for_week(week), ticket => (ticket.id, ticket.unexplained))
+  var left = Map.of(tickets.for_week(week), ticket => (ticket.id, room_in(ticket)))
   var proposals = Map<TrayId, Proposal>()
 
   // The plain cases go first, so that the guesses know how much of each piece is left.
@@ -130,6 +130,11 @@ pub fn for_week(week: Week) -> Map<TrayId, Proposal> {
   }
 
   proposals
+}
+
+// Trays are matched by their full weight, so a cut's percentage of beef never moves a guess.
+fn room_in(ticket: Ticket) -> Int {
+  ticket.unexplained + ticket.cuts - ticket.lines.sum(line => line.weight)
 }
 
 // These are the mistakes that the butcher wouldn't catch, since she confirms sure matches unread.

@@ -1,4 +1,5 @@
 import ./beef
+import ./fixtures { set_beef }
 import ./meat { Piece }
 import ./pasting
 
@@ -179,4 +180,12 @@ test "an uncut piece is no rival, and isn't proposed even for a tray of its own 
   expect in_order(week) == [:from(0, :only_source), :from(0, :only_source), :from(0, :other_lot)]
   week.mark_uncut(0, true)
   expect in_order(week) == [:no_source, :no_source, :no_source]
+}
+
+test "a guess goes by full weights, whatever the trays' beef" {
+  var week =
+    pasted("Rump 5kg\nRump 6kg", "sausages 3kg\nbrisket 1kg\nrump steak 3kg\npicanha 2.5kg")
+  week.match_tray(0, 1)
+  set_beef(edit week, each("Sausages", "Rump steak", "Picanha"), each(1, 50, 100))
+  expect in_order(week) == [:no_source, :from(0, :most_left), :from(1, :most_left)]
 }

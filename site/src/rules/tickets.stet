@@ -2,10 +2,20 @@
 
 import ./counting { counted_once, given_by, placed }
 import ./meat { Piece, PieceId, TrayId }
+import ./rusk { beef_given_by, beef_of, beef_placed, beef_waiting, percent_of }
 import ./week { Week }
+import ./yields { BeefPercent }
 
-// `is_part` says that the tray holds more than this piece gave it.
-pub data CutLine { key tray: TrayId, label: Text, grams: Int, is_part: Bool }
+// `weight` is the piece's share in full, and only its `beef` counts. `is_part` says that the tray
+// holds more than this piece gave it.
+pub data CutLine {
+  key tray: TrayId,
+  label: Text,
+  weight: Int,
+  percent: BeefPercent,
+  beef: Int,
+  is_part: Bool,
+}
 
 pub type Ticket {
   pub readonly id: PieceId,
@@ -18,9 +28,18 @@ pub type Ticket {
   pub readonly unexplained: Int,
 }
   claim @cuts + @waste + @cold_room + @unexplained == @piece.weight
-  claim @cuts == @lines.sum(line => line.grams)
+  claim @cuts == @lines.sum(line => line.beef)
+  claim every line in @lines { is_fair(line) }
   claim @waste == (@piece.bone else 0) + (@piece.fat else 0)
   claim @cold_room == still_hanging(@piece)
+
+// Rounding never hides a whole gram of a piece's loss, or makes one up.
+spec fn is_fair(line: CutLine) -> Bool {
+  0 <= line.beef <= line.weight
+    and (line.beef * 100 - line.weight * line.percent).abs() < 100
+    and (line.is_part or line.beef == beef_of(line.weight, line.percent))
+    and (line.percent < 100 or line.beef == line.weight)
+}
 
 pub spec fn still_hanging(piece: Piece) -> Int {
   match piece.uncut {
@@ -39,8 +58,18 @@ spec fn lists_its_trays(week: Week, ticket: Ticket) -> Bool {
 spec fn describes_its_tray(week: Week, piece: PieceId, line: CutLine) -> Bool {
   week.trays.get(line.tray) is some(tray)
     and line.label == tray.label
-    and line.grams == given_by(piece, tray.shares)
-    and line.is_part == (line.grams < tray.weight)
+    and line.weight == given_by(piece, tray.shares)
+    and line.percent == percent_of(week.yields, tray)
+    and line.beef == beef_given_by(piece, tray.shares, line.percent)
+    and line.is_part == (line.weight < tray.weight)
+}
+
+// Its lines have all that's put down to its piece, and its cuts are the beef in that.
+spec fn counts_its_shares(week: Week, ticket: Ticket) -> Bool {
+  trays = week.trays.values()
+  ticket.lines.sum(line => line.weight) == trays.sum(tray => given_by(ticket.id, tray.shares))
+    and ticket.cuts
+      == trays.sum(tray => beef_given_by(ticket.id, tray.shares, percent_of(week.yields, tray)))
 }
 
 pub fn for_week(week: Week) -> List<Ticket> {
@@ -49,14 +78,16 @@ pub fn for_week(week: Week) -> List<Ticket> {
     ticket.id == week.pieces.key_at(at) and ticket.piece == week.pieces.value_at(at)
   }
 
-  claim every ticket in result {
-    ticket.cuts == week.trays.values().sum(tray => given_by(ticket.id, tray.shares))
-  }
-
+  claim every ticket in result { counts_its_shares(week, ticket) }
   claim every ticket in result { lists_its_trays(week, ticket) }
 
   // No gram of a tray is on two tickets, and none that's been placed is left off them.
-  claim result.sum(ticket => ticket.cuts) == week.trays.values().sum(tray => placed(tray.shares))
+  claim result.sum(ticket => ticket.lines.sum(line => line.weight))
+    == week.trays.values().sum(tray => placed(tray.shares))
+
+  // The same goes for its beef, however it's shared and rounded.
+  claim result.sum(ticket => ticket.cuts)
+    == week.trays.values().sum(tray => beef_placed(week.yields, tray))
 
   proof counted_once(week.pieces.keys(), week.trays.values())
   week.pieces.keys().map(id => for_piece(week, id, week.pieces[id]))
@@ -64,37 +95,41 @@ pub fn for_week(week: Week) -> List<Ticket> {
 
 fn for_piece(week: Week, id: PieceId, piece: Piece) -> Ticket {
   claim result.id == id and result.piece == piece
-  claim result.cuts == week.trays.values().sum(tray => given_by(id, tray.shares))
+  claim counts_its_shares(week, result)
   claim lists_its_trays(week, result)
 
   var lines = List<CutLine>()
   for at in 0..week.trays.size {
-    invariant lines.sum(line => line.grams)
+    invariant lines.sum(line => line.weight)
       == week.trays.values()[..at].sum(tray => given_by(id, tray.shares))
     invariant lines.map(line => line.tray)
       == week.trays.keys()[..at].filter(tray => given_by(id, week.trays[tray].shares) > 0)
     invariant every line in lines { describes_its_tray(week, id, line) }
 
     (tray_id, tray) = (week.trays.key_at(at), week.trays.value_at(at))
-    grams = tray.share_of(id)
-    prove grams == given_by(id, tray.shares) and grams >= 0
+    weight = tray.share_of(id)
+    prove weight == given_by(id, tray.shares) and weight >= 0
     prove week.trays[tray_id] == tray
-    if grams != 0 {
-      lines.push(CutLine { tray: tray_id, label: tray.label, grams, is_part: grams < tray.weight })
+    if weight != 0 {
+      percent = week.yields.beef_percent(tray.cut)
+      beef = rusk.beef_from(id, tray.shares, percent)
+      is_part = weight < tray.weight
+      lines.push(CutLine { tray: tray_id, label: tray.label, weight, percent, beef, is_part })
     }
   }
 
-  cuts = lines.sum(line => line.grams)
+  cuts = lines.sum(line => line.beef)
   waste = (piece.bone else 0) + (piece.fat else 0)
   cold_room = piece.in_cold_room()
   unexplained = piece.weight - cuts - waste - cold_room
   Ticket { id, piece, lines, cuts, waste, cold_room, unexplained }
 }
 
-// These come straight from the scales, so no match can change them.
+// These come straight from the scales and the yield table, so no match can change them.
 pub data Totals {
   delivered: Int,
   brought_forward: Int,
+  rusk_and_water: Int,
   trays: Int,
   waste: Int,
   cold_room: Int,
@@ -104,26 +139,36 @@ pub data Totals {
 pub fn totals(week: Week) -> Totals {
   spec shown = for_week(week)
   spec unplaced = week.trays.values().sum(tray => tray.weight - placed(tray.shares))
+  spec unplaced_beef = week.trays.values().sum(tray => beef_waiting(week.yields, tray))
 
   claim result.delivered + result.brought_forward == shown.sum(ticket => ticket.piece.weight)
   claim result.brought_forward
     == shown.sum(ticket => if ticket.piece.origin is none { 0 } else { ticket.piece.weight })
-  claim result.trays == shown.sum(ticket => ticket.cuts) + unplaced
+  claim result.trays == shown.sum(ticket => ticket.lines.sum(line => line.weight)) + unplaced
+  claim result.rusk_and_water == week.trays.values()
+    .sum(tray => tray.weight - beef_of(tray.weight, percent_of(week.yields, tray)))
+  claim result.trays - result.rusk_and_water == shown.sum(ticket => ticket.cuts) + unplaced_beef
   claim result.waste == shown.sum(ticket => ticket.waste)
   claim result.cold_room == shown.sum(ticket => ticket.cold_room)
   claim result.cold_room == week.pieces.values().sum(piece => still_hanging(piece))
   claim result.missing
-    == result.delivered + result.brought_forward - result.trays - result.waste - result.cold_room
+    == result.delivered
+      + result.brought_forward
+      + result.rusk_and_water
+      - result.trays
+      - result.waste
+      - result.cold_room
 
   // A tray that's on no ticket yet makes the tickets' feet too large, but isn't missing.
-  claim result.missing == shown.sum(ticket => ticket.unexplained) - unplaced
+  claim result.missing == shown.sum(ticket => ticket.unexplained) - unplaced_beef
 
   pieces = week.pieces.values()
   delivered = pieces.sum(piece => if piece.origin is none { piece.weight } else { 0 })
   brought_forward = pieces.sum(piece => if piece.origin is none { 0 } else { piece.weight })
+  rusk_and_water = week.trays.values().sum(tray => rusk.in_tray(week.yields, tray))
   trays = week.trays.values().sum(tray => tray.weight)
   waste = pieces.sum(piece => (piece.bone else 0) + (piece.fat else 0))
   cold_room = pieces.sum(piece => piece.in_cold_room())
-  missing = delivered + brought_forward - trays - waste - cold_room
-  Totals { delivered, brought_forward, trays, waste, cold_room, missing }
+  missing = delivered + brought_forward + rusk_and_water - trays - waste - cold_room
+  Totals { delivered, brought_forward, rusk_and_water, trays, waste, cold_room, missing }
 }

@@ -1,4 +1,4 @@
-import ./fixtures { brisket, joint, mince, rump, small_week, steak }
+import ./fixtures { brisket, joint, mince, rump, set_beef, small_week, steak }
 import ./meat { Part, Share }
 
 test "a ticket lists its own trays and its part of the mince" {
@@ -12,13 +12,21 @@ test "a ticket lists its own trays and its part of the mince" {
 
   tickets = for_week(week)
   expect tickets[0].lines == [
-    CutLine { tray: steak, label: "Steaks", grams: 3500, is_part: false },
-    CutLine { tray: mince, label: "Mince", grams: 1200, is_part: true },
+    CutLine {
+      tray: steak,
+      label: "Steaks",
+      weight: 3500,
+      percent: 100,
+      beef: 3500,
+      is_part: false,
+    },
+    CutLine { tray: mince, label: "Mince", weight: 1200, percent: 100, beef: 1200, is_part: true },
   ]
   expect tickets.map(ticket => ticket.unexplained) == [550, -100]
   expect totals(week) == Totals {
     delivered: 10_000,
     brought_forward: 0,
+    rusk_and_water: 0,
     trays: 8300,
     waste: 1250,
     cold_room: 0,
@@ -51,6 +59,26 @@ test "an uncut piece hangs at its own weight, until it's weighed again" {
   expect for_week(week)[0].cold_room == 6200
 }
 
+test "a line counts the beef in its share, and the rusk is added back, placed or not" {
+  var week = small_week()
+  set_beef(edit week, "Mince", 80)
+  week.share_tray(mince, [Share { piece: rump, grams: 1500 }])
+  expect for_week(week)[0].lines == [
+    CutLine { tray: mince, label: "Mince", weight: 1500, percent: 80, beef: 1200, is_part: true },
+  ]
+  expect for_week(week).map(ticket => (ticket.cuts, ticket.unexplained))
+    == [(1200, 4800), (0, 4000)]
+  sums = totals(week)
+  expect (sums.rusk_and_water, sums.trays, sums.missing) == (400, 8300, 2100)
+}
+
+test "a share whose beef rounds to nothing still has its line" {
+  var week = small_week()
+  set_beef(edit week, "Mince", 1)
+  week.share_tray(mince, [Share { piece: rump, grams: 49 }])
+  expect for_week(week)[0].lines.map(line => (line.weight, line.beef)) == [(49, 0)]
+}
+
 type Id = Int where 0 <= it <= 3
 type Small = Int where 1 <= it <= 3000
 
@@ -68,6 +96,7 @@ type Step =
   | call_it_mince(Id)
   | call_it_shin(Id)
   | strike_out_mince
+  | set_mince_beef(BeefPercent)
   | remove_piece(Id)
   | remove_tray(Id)
 
@@ -91,9 +120,20 @@ fn take_step(edit week: Week, step: Step) {
       yields.remove_cut("Mince")
       week.set_yields(yields)
     }
+    :set_mince_beef(percent) => if week.yields.cuts.has("Mince") {
+      set_beef(edit week, "Mince", percent)
+    }
     :remove_piece(piece) => week.remove_piece(piece)
     :remove_tray(tray) => week.remove_tray(tray)
   }
+}
+
+// The beef in this much of a tray.
+fn plain_beef(week: Week, tray: meat.Tray, grams: Int) -> Int {
+  cut = tray.cut else return grams
+  row = week.yields.cuts.get(cut) else return grams
+  hundredths = grams * row.beef_percent
+  hundredths / 100 + (if hundredths % 100 >= 50 { 1 } else { 0 })
 }
 
 test "after any steps, the tickets agree with the week's totals" (steps: List<Step>) {
@@ -103,7 +143,9 @@ test "after any steps, the tickets agree with the week's totals" (steps: List<St
     take_step(edit week, step) catch _ { expect week == before }
 
     unexplained = for_week(week).sum(ticket => ticket.unexplained)
-    unplaced = week.trays.values().sum(tray => tray.unplaced())
+    unplaced = week.trays.values().sum(
+      tray => plain_beef(week, tray, tray.weight) - plain_beef(week, tray, meat.total(tray.shares))
+    )
     expect unexplained - unplaced == totals(week).missing
   }
 }

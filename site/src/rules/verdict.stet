@@ -2,6 +2,7 @@
 
 import ./counting { placed }
 import ./meat { PieceId, Tray }
+import ./rusk { beef_waiting }
 import ./tickets { Ticket }
 import ./week { Week }
 
@@ -157,7 +158,7 @@ pub fn for_week(week: Week, allowance: Allowance) -> Verdict {
   claim if result is :overdrawn(pieces) { pieces == overdrawn.map(ticket => ticket.id) }
   claim if result is :waste_to_weigh(pieces) { pieces == unweighed.map(ticket => ticket.id) }
   claim if result is :trays_to_place(count, grams) {
-    count == waiting and grams == week.trays.values().sum(tray => tray.weight - placed(tray.shares))
+    count == waiting and grams == week.trays.values().sum(tray => beef_waiting(week.yields, tray))
   }
 
   // A piece is blamed only if its ticket is stamped as over the allowance.
@@ -201,7 +202,7 @@ fn whats_in_the_way(week: Week, all: [Ticket]) -> Verdict? {
   claim (result is none) == is_finished(week, all)
   claim if result is some(:trays_to_place(count, grams)) {
     count == week.trays.values().count(tray => placed(tray.shares) < tray.weight)
-      and grams == week.trays.values().sum(tray => tray.weight - placed(tray.shares))
+      and grams == week.trays.values().sum(tray => beef_waiting(week.yields, tray))
   }
 
   overdrawn = all.filter(ticket => ticket.unexplained < 0)
@@ -211,12 +212,15 @@ fn whats_in_the_way(week: Week, all: [Ticket]) -> Verdict? {
     == week.trays.values().map(tray => tray.weight - placed(tray.shares))
   prove every tray in week.trays.values() { placed(tray.shares) <= tray.weight }
   prove unplaced.size == week.trays.values().count(tray => placed(tray.shares) < tray.weight)
-  prove unplaced.sum() == week.trays.values().sum(tray => tray.weight - placed(tray.shares))
 
   if all.is_empty() { return :no_pieces }
   if not overdrawn.is_empty() { return :overdrawn(ids(overdrawn)) }
   if week.trays.is_empty() { return :no_trays }
-  if not unplaced.is_empty() { return :trays_to_place(unplaced.size, unplaced.sum()) }
+  if not unplaced.is_empty() {
+    beef = week.trays.values().sum(tray => rusk.beef_to_place(week.yields, tray))
+    return :trays_to_place(unplaced.size, beef)
+  }
+
   if not unweighed.is_empty() { return :waste_to_weigh(ids(unweighed)) }
   none
 }

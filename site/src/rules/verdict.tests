@@ -1,4 +1,5 @@
 import ./beef
+import ./fixtures { set_beef }
 import ./meat { Piece, Share, letter }
 import ./wording
 
@@ -158,4 +159,29 @@ test "the allowance and the finding go by a piece's whole weight, and ask no bon
   expect for_week(week, 2.0) == :a_little_everywhere
   week.reweigh_part(0, 0, 25_999)
   expect for_week(week, 2.0) == :mostly_in([0], 1401, 1461)
+}
+
+test "the stamps and the finding follow the beef" {
+  var week = losing([(3000, -1000), (6000, -2000)])
+  expect for_week(week, 2.0) == :overdrawn([0, 1])
+  set_beef(edit week, "Rump steak", 75)
+  expect for_week(week, 2.0) == :nothing_missing
+  set_beef(edit week, "Rump steak", 70)
+  expect for_week(week, 2.0) == :spread([0, 1]) and standings(week) == [:high, :high]
+}
+
+test "the weight of the trays still to place is their beef, and they wait until it's all placed" {
+  var week = losing([(6000, 2000)])
+  set_beef(edit week, "Sausages", 70)
+  week.add_tray("Sausages", "Sausages", 1005)
+  week.add_tray("Sausages", none, 100)
+  expect for_week(week, 2.0) == :trays_to_place(2, 804)
+
+  week.remove_tray(2)
+  week.share_tray(1, [Share { piece: 0, grams: 500 }])
+  expect for_week(week, 2.0) == :trays_to_place(1, 354)
+
+  week.share_tray(1, [Share { piece: 0, grams: 1004 }])
+  set_beef(edit week, "Sausages", 1)
+  expect for_week(week, 2.0) == :trays_to_place(1, 0) and standings(week) == [:unfinished]
 }

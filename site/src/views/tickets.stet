@@ -76,7 +76,7 @@ view TicketBox(ticket: Ticket) {
         if @is_delivered { "Delivered, kg" } else { "Brought forward, kg" }
       </Row>
       for line in ticket.lines {
-        <Row class="cut" grams={line.grams}>
+        <Row class="cut" grams={line.beef}>
           <span class="tray figure">"{line.tray + 1} "</span>
           <span>
             {line.label} if line.is_part { <em>" (share)"</em> }
