@@ -80,6 +80,9 @@ view Sums() {
     if totals.brought_forward != 0 {
       <div><dt>"Brought forward"</dt><dd class="figure">{kg(totals.brought_forward)}</dd></div>
     }
+    if totals.rusk_and_water != 0 {
+      <div><dt>"Rusk and water"</dt><dd class="figure">{kg(totals.rusk_and_water)}</dd></div>
+    }
     <div><dt>"Less trays"</dt><dd class="figure">{kg(totals.trays)}</dd></div>
     <div><dt>"Less bone and fat"</dt><dd class="figure">{kg(totals.waste)}</dd></div>
     if totals.cold_room != 0 {

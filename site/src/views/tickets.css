@@ -51,7 +51,8 @@ dt, dd {
 
 dt { padding-right: 0.25rem }
 dd { justify-content: end; border-left: 1px solid var(--rule) }
-em, .tray { color: var(--muted-foreground) }
+em, .tray, .beef { color: var(--muted-foreground) }
+.beef { display: block; font-size: 0.75rem }
 .tray { flex: none; min-width: 1.4rem; font-size: 0.7rem }
 .cut dt { align-items: baseline; font-size: 0.8125rem }
 :is(.waste, .cold) dd { padding-inline: 0.35rem }

@@ -80,6 +80,9 @@ view TicketBox(ticket: Ticket) {
           <span class="tray figure">"{line.tray + 1} "</span>
           <span>
             {line.label} if line.is_part { <em>" (share)"</em> }
+            if line.percent < 100 {
+              <small class="beef">"{line.percent}% of {kilos(line.weight)}"</small>
+            }
           </span>
         </Row>
       }
