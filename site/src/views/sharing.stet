@@ -4,6 +4,7 @@ import widgets/dialog
 import widgets/toasts
 import ../desk
 import ../rules/meat { Share, Tray, TrayId, letter, total }
+import ../rules/rusk
 import ../rules/splitting { Split }
 import ../rules/tickets { Ticket }
 import ../rules/weight { Weight, kg, kilos }
@@ -21,6 +22,11 @@ fn Part.share(self) -> Share? {
   Share { piece: @ticket.id, grams: try Weight.of(try @grams()) }
 }
 
+// What the ticket would count of this tray, if it were shared like this.
+fn beef_from(ticket: Ticket, tray: Tray, shares: [Share]) -> Int {
+  rusk.beef_from(ticket.id, shares, desk.week.yields.beef_percent(tray.cut))
+}
+
 fn parts_for(tray: Tray) -> List<Part> {
   possible = tickets.for_week(desk.week).filter(ticket => desk.week.can_supply(ticket.id, tray))
   possible.map(ticket => {
@@ -28,7 +34,7 @@ fn parts_for(tray: Tray) -> List<Part> {
     typed = if grams > 0 { kilos(grams) } else { "" }
     Part {
       ticket,
-      before: ticket.unexplained + grams,
+      before: ticket.unexplained + beef_from(ticket, tray, tray.shares),
       is_ticked: grams > 0 or tray.shares.is_empty(),
       typed,
     }
@@ -98,7 +104,9 @@ view SharingForm(id: TrayId, tray: Tray) {
       <li class="heads" aria-hidden="true">
         <span>"From"</span><span>"Share, kg"</span><span>"Unexplained"</span>
       </li>
-      for at in 0..@parts.size { <PartRow part={edit @parts[at]}/> }
+      for at in 0..@parts.size {
+        <PartRow part={edit @parts[at]} beef={beef_from(@parts[at].ticket, tray, @shares)}/>
+      }
     </ul>
     <p class="balance" role="status" class.danger={@left < 0 or @unreadable is not none}>
       if @unreadable is some(part) { "“{part.typed}” isn't a weight." } else { {balance(@left)} }
@@ -115,8 +123,8 @@ fn balance(left: Int) -> Text {
   if left > 0 { "{kg(left)} is left to share." } else { "The whole tray is shared." }
 }
 
-view PartRow(edit part: Part) {
-  live after = @part.before - (@part.grams() else 0)
+view PartRow(edit part: Part, beef: Int) {
+  live after = @part.before - beef
 
   <li>
     <label>

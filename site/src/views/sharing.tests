@@ -1,6 +1,7 @@
 import test_tabs { BrowserTab, css, open_tab }
 import ./reading {
-  add_part, enter, open_step, paste_week, pick_source, sample_feet, unexplained, was_told,
+  add_part, enter, open_step, paste_week, pick_source, sample_feet, set_beef, sums, unexplained,
+  was_told,
 }
 
 with test_tabs
@@ -102,4 +103,38 @@ test "a stray click beside the dialog keeps the shares that were typed" {
   tab.pointer_down()
   tab.pointer_up()
   expect tab.is_visible("Save shares") and tab.value("Share from A") == "1.2"
+}
+
+test "burgers are split by their full weight, and each ticket counts its share's beef" {
+  set_time_limit(120s)
+  tab = paste_week("Chuck 12kg\nBrisket 4kg", "Burgers 20 x 100g")
+  set_beef(tab, "Burgers", "80%")
+  open_step(tab, "Cutting sheet")
+  tab.click("Share tray 1")
+  tab.click("Split by size of piece")
+  expect tab.value("Share from A") == "1.500" and tab.value("Share from B") == "0.500"
+  expect tab.texts(css(".after")) == ["10.800", "3.600"]
+  tab.click("Save shares")
+  expect unexplained(tab) == ["10.800", "3.600"]
+  expect sums(tab)[1] == "Rusk and water 0.400" and sums(tab)[4] == "Missing 14.400"
+  open_step(tab, "Tickets")
+  expect tab.texts(css(".beef, .cut dd")) == ["80% of 1.500", "1.200", "80% of 0.500", "0.400"]
+}
+
+test "the dialog shows what each ticket will, to the gram, however the beef is rounded" {
+  set_time_limit(120s)
+  feet: List<Text> = ["11.296", "3.297"]
+  tab = paste_week("Chuck 12kg\nBrisket 4kg", "Sausages 2.010")
+  set_beef(tab, "Sausages", "70")
+  open_step(tab, "Cutting sheet")
+  tab.click("Share tray 1")
+  tab.click("Split equally")
+  expect tab.texts(css(".after")) == feet
+  tab.click("Save shares")
+  expect unexplained(tab) == feet and sums(tab)[4] == "Missing 14.593"
+
+  pick_source(tab, 1, "Share among several…")
+  expect tab.texts(css(".after")) == feet
+  tab.type("Share from A", "")
+  expect tab.texts(css(".after")) == ["12.000", "3.296"]
 }
