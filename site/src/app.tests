@@ -1,7 +1,7 @@
 import test_tabs { css, open_tab }
 import ./views/reading {
-  add_part, close_week, docket_box, enter, paste_docket, open_step, paste_week, sample_feet,
-  sheet_box, unexplained,
+  add_part, close_week, docket_box, enter, open_cuts, paste_docket, open_step, paste_week,
+  sample_feet, sheet_box, sums, unexplained,
 }
 
 with test_tabs
@@ -160,6 +160,44 @@ test "a week that was saved before there was a cold room opens as it was" {
   expect tab.texts(css("#ticket-1 dd.figure")) == ["6.000", "4.500", "4.500", "1.000"]
   expect tab.texts(css(".sums dd")) == ["6.000 kg", "4.500 kg", "0.500 kg", "1.000 kg"]
   expect tab.is_visible("All of it is in one rump")
+}
+
+test "weeks that were saved before cuts had a percentage of beef open with the same figures" {
+  set_time_limit(120s)
+  week = """
+    \{"yields":\{"primals":\{"Chuck":\{"other_names":[],"cuts":["Sausages"]}},
+    "cuts":\{"Sausages":\{"other_names":["links"],"is_from_trim":true}}},
+    "pieces":[[0,\{"label":"Chuck","primal":"Chuck","weight":6000,"bone":0,"fat":900,"parts":[]}]],
+    "trays":[[0,\{"label":"Links","cut":"Sausages","weight":5005,
+    "shares":[\{"piece":0,"grams":5005}]}]],"next_piece":1,"next_tray":1}
+    """
+  closed = """
+    \{"number":1,"title":"2 Jan","closed_on":"2027-01-02","allowance":2.0,"week":{week}}
+    """
+  tab = open_tab("/")
+  tab.store(
+    :unsent,
+    "cutting-room",
+    """
+      \{"title":"9 Jan","allowance":2.0,"week":{week},"is_sample":false,"past":[{closed}]}
+      """,
+  )
+  tab.reload()
+  figures: List<Text> = [
+    "Delivered 6.000",
+    "Less trays 5.005",
+    "Less bone and fat 0.900",
+    "Missing 0.095",
+  ]
+  expect sums(tab) == figures
+  open_cuts(tab)
+  expect tab.value("Beef in Sausages, %") == "100"
+
+  enter(tab, "Beef in Sausages, %", "70")
+  expect unexplained(tab) == ["1.596"]
+  open_step(tab, "Past weeks")
+  tab.click("Open 2 Jan")
+  expect sums(tab) == figures and tab.texts(css(".cut > *")) == ["1 Links", "5.005"]
 }
 
 test "random use never panics" {
