@@ -28,7 +28,7 @@ const primal_columns = [
 
 const cut_columns = [
   data_table.column("name", "Cut"),
-  chips_column("names", "Also written as", 480),
+  chips_column("names", "Also written as", 380),
   data_table.column("cut.is_from_trim", "Made from trim"),
   data_table.column("cut.beef_percent", "Beef, %", searchable: false),
   data_table.actions_column("Remove"),
@@ -45,7 +45,7 @@ pub view YieldTable() {
   live cuts = data_table.table(@cut_rows, row => row.name, cut_columns, is_paged: false)
 
   <p>
-    "A tray can only be matched to a primal that yields its cut. Pasted lines are recognized by these names, in any order and with a slip of spelling. The table carries over to next week."
+    "A tray can only be matched to a primal that yields its cut. Pasted lines are recognized by these names, in any order and with a slip of spelling. Only the beef in a cut counts on a ticket, so give sausages and burgers their percentage under Cuts. The table carries over to next week."
   </p>
   <div class="row">
     <div class="segmented" role="group" aria-label="Part of the table">

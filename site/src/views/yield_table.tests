@@ -93,3 +93,12 @@ test "a cut's beef is a whole percentage, and anything else leaves it as it was"
   open_cuts(tab)
   expect tab.value(field) == "80"
 }
+
+test "every column of the cuts is in sight on a laptop" {
+  set_time_limit(120s)
+  tab = open_tab("/")
+  tab.resize(1280, 800)
+  open_cuts(tab)
+  (table, last) = (tab.bounding_box(css(".ledger")), tab.bounding_box("Remove the cut Flat iron"))
+  expect last.x + last.width <= table.x + table.width
+}
