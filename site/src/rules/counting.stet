@@ -12,7 +12,7 @@ spec fn part(piece: PieceId, share: Share) -> Int {
   if share.piece == piece { share.grams } else { 0 }
 }
 
-spec fn are_distinct(pieces: [PieceId]) -> Bool {
+pub spec fn are_distinct(pieces: [PieceId]) -> Bool {
   every later in 0..pieces.size {
     every earlier in 0..later { pieces[earlier] != pieces[later] }
   }

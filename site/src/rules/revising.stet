@@ -3,7 +3,7 @@
 import ./meat { Piece, Tray }
 import ./names
 import ./week { Week }
-import ./yields { Yields }
+import ./yields { BeefPercent, Cut, Yields }
 
 // A line whose name was unknown, or has left the table, is read again. The rest stay as they are,
 // since the butcher may have chosen them by hand.
@@ -26,6 +26,18 @@ pub fn revise(edit week: Week, yields: Yields) {
     if tray.cut is some(cut) and yields.cuts.has(cut) { continue }
     week.set_cut(id, names.of_cuts(yields).look_up(tray.label))
   }
+}
+
+// So `revise` never refuses a change of percentage, however the trays are matched.
+pub proof fn any_percentage_fits(week: Week, yields: Yields, cut: Text, beef_percent: BeefPercent) {
+  require identical(yields.primals, week.yields.primals)
+  require week.yields.cuts.get(cut) is some(was)
+    and yields.cuts.get(cut) == Cut { ..was, beef_percent }
+  require every other: Text {
+    other == cut or yields.cuts.get(other) == week.yields.cuts.get(other)
+  }
+
+  claim week.fits(yields)
 }
 
 // Nothing about the docket has changed, but for a primal that isn't in the table.

@@ -90,6 +90,7 @@ pub fn for_week(week: Week) -> List<Ticket> {
     == week.trays.values().sum(tray => beef_placed(week.yields, tray))
 
   proof counted_once(week.pieces.keys(), week.trays.values())
+  proof rusk.beef_counted_once(week.yields, week.pieces.keys(), week.trays.values())
   week.pieces.keys().map(id => for_piece(week, id, week.pieces[id]))
 }
 
@@ -102,14 +103,17 @@ fn for_piece(week: Week, id: PieceId, piece: Piece) -> Ticket {
   for at in 0..week.trays.size {
     invariant lines.sum(line => line.weight)
       == week.trays.values()[..at].sum(tray => given_by(id, tray.shares))
+    invariant lines.sum(line => line.beef) == week.trays.values()[..at]
+      .sum(tray => beef_given_by(id, tray.shares, percent_of(week.yields, tray)))
     invariant lines.map(line => line.tray)
       == week.trays.keys()[..at].filter(tray => given_by(id, week.trays[tray].shares) > 0)
-    invariant every line in lines { describes_its_tray(week, id, line) }
+    invariant every line in lines { describes_its_tray(week, id, line) and is_fair(line) }
 
     (tray_id, tray) = (week.trays.key_at(at), week.trays.value_at(at))
     weight = tray.share_of(id)
     prove weight == given_by(id, tray.shares) and weight >= 0
     prove week.trays[tray_id] == tray
+    prove weight <= placed(tray.shares) <= tray.weight
     if weight != 0 {
       percent = week.yields.beef_percent(tray.cut)
       beef = rusk.beef_from(id, tray.shares, percent)
@@ -148,6 +152,7 @@ pub fn totals(week: Week) -> Totals {
   claim result.rusk_and_water == week.trays.values()
     .sum(tray => tray.weight - beef_of(tray.weight, percent_of(week.yields, tray)))
   claim result.trays - result.rusk_and_water == shown.sum(ticket => ticket.cuts) + unplaced_beef
+  claim 0 <= result.rusk_and_water <= result.trays
   claim result.waste == shown.sum(ticket => ticket.waste)
   claim result.cold_room == shown.sum(ticket => ticket.cold_room)
   claim result.cold_room == week.pieces.values().sum(piece => still_hanging(piece))
@@ -171,4 +176,20 @@ pub fn totals(week: Week) -> Totals {
   cold_room = pieces.sum(piece => piece.in_cold_room())
   missing = delivered + brought_forward + rusk_and_water - trays - waste - cold_room
   Totals { delivered, brought_forward, rusk_and_water, trays, waste, cold_room, missing }
+}
+
+// With every cut at 100%, the percentages make no difference to any figure.
+pub proof fn all_beef_counts_in_full(week: Week) {
+  require every _, cut in week.yields.cuts { cut.beef_percent == 100 }
+  claim if for_week(week) returns shown {
+    every ticket in shown {
+      ticket.cuts == week.trays.values().sum(tray => given_by(ticket.id, tray.shares))
+        and every line in ticket.lines { line.percent == 100 and line.beef == line.weight }
+    }
+  }
+
+  claim if totals(week) returns sums { sums.rusk_and_water == 0 }
+  claim every _, tray in week.trays {
+    beef_waiting(week.yields, tray) == tray.weight - placed(tray.shares)
+  }
 }

@@ -193,6 +193,10 @@ pub fn for_week(week: Week, allowance: Allowance) -> Verdict {
     every j in 0..all.size { i == j or all[i].id != all[j].id }
   }
 
+  prove if is_finished(week, all) {
+    week.trays.values().sum(tray => beef_waiting(week.yields, tray)) == 0
+  }
+
   whats_in_the_way(week, all) else where_it_went(all, allowance)
 }
 
