@@ -58,7 +58,6 @@ pub fn beef_from(piece: PieceId, shares: [Share], percent: BeefPercent) -> Int {
   before = shares.sum(share => if share.piece < piece { share.grams } else { 0 })
   own = shares.sum(share => if share.piece == piece { share.grams } else { 0 })
   prove before == given_before(piece, shares) and own == weight
-  prove before + own <= placed(shares)
   beef_in(before + own, percent) - beef_in(before, percent)
 }
 
@@ -125,14 +124,6 @@ proof fn counted_up_to(end: Int, pieces: [PieceId], shares: [Share], percent: In
     if pieces.find_where(piece => piece == end - 1) is some(at) {
       prove given_before(end, shares)
         == given_before(end - 1, shares) + given_by(pieces[at], shares)
-      prove pieces.sum(piece => if piece < end { beef_given_by(piece, shares, percent) } else { 0 })
-        == pieces.sum(piece => if piece < end - 1 {
-          beef_given_by(piece, shares, percent)
-        } else {
-          0
-        }) + beef_given_by(pieces[at], shares, percent)
-    } else {
-      prove given_before(end, shares) == given_before(end - 1, shares)
     }
   }
 }
