@@ -16,7 +16,7 @@ It's written in Stet, whose pages are experimental. It has only been tried in Ch
 3. **Tickets.** Enter each piece's bone and fat. Add any part that's still in the cold room, or tick "Not cut yet". Its unexplained weight is at the foot. Printing gives the summary, the tickets and any unplaced trays.
 4. **New week** closes this one, and brings its cold room forward. Closed weeks are under **Past weeks**.
 
-The **Yield table** says what each primal can yield, and what other names things go by. Every change is saved in the browser, and can be undone until you reload or another tab changes the form. A field counts once you press Enter or leave it. What's in a paste box is saved as you type, and stays until you add or clear it, even into a new week. Undo doesn't touch it. While either box has a line that isn't blank, a notice beside the finding says how many wait in which box, at every step and on the printout. The figures, the stamps and the finding leave those lines out.
+The **Yield table** says what each primal can yield, what other names things go by, and how much of each cut is beef. Every change is saved in the browser, and can be undone until you reload or another tab changes the form. A field counts once you press Enter or leave it. What's in a paste box is saved as you type, and stays until you add or clear it, even into a new week. Undo doesn't touch it. While either box has a line that isn't blank, a notice beside the finding says how many wait in which box, at every step and on the printout. The figures, the stamps and the finding leave those lines out.
 
 ## The rules, and what's proved
 
@@ -24,8 +24,10 @@ These are proved for every input, in site/src/rules. A proof covers the calls th
 
 **The figures**
 
-- **Every ticket adds up.** Cuts, bone, fat, cold room and unexplained weight equal the piece's weight. Each piece has a ticket, with one line for each tray that it gave to, which has that tray's label and just the grams put down to the piece. No gram of a tray is on two tickets, and no placed gram is left off them.
-- **The week's "Missing" is the tickets' unexplained weights, less what's on no ticket yet.** Its other totals agree with the tickets too.
+- **Every ticket adds up.** Cuts, bone, fat, cold room and unexplained weight equal the piece's weight. Each piece has a ticket, with one line for each tray that it gave to, which has that tray's label, its cut's percentage and just the grams put down to the piece. Its cuts are the beef in those lines. No gram of a tray is on two tickets, and no placed gram is left off them.
+- **Rounding neither makes beef nor loses it.** The tickets' cuts add up to the beef in what's placed of each tray, to the nearest gram with a half going up. A whole tray's line is exactly its beef. A share's line is less than a gram from exact, and never more than the share weighs.
+- **The week's "Missing" is the tickets' unexplained weights, less the beef that's on no ticket yet.** "Less trays" is the trays' full weight, and "Rusk and water" is that less their beef, placed or not. Its other totals agree with the tickets too.
+- **With every cut at 100%, every share counts in full,** as does what's still to place, and there's no rusk and water.
 - **A negative figure is always flagged,** in that its ticket is classed as overdrawn. Any other finished ticket is classed as over the allowance if it's over, and as within it if it isn't. An unfinished one is neither.
 - **A tray's shares never exceed what it weighed,** whatever is corrected afterward. A suggested split adds up to the tray exactly, and each share is within a gram of the exact one. By size, that goes by each piece's weight less its parts, and it's refused exactly when one of those isn't above zero.
 
@@ -35,7 +37,7 @@ These are proved for every input, in site/src/rules. A proof covers the calls th
 - **A refused match, sharing or correction changes nothing.** A match or a sharing that succeeds changes only its tray's shares. Which reason a refusal gives is only tested.
 - **A correction does what it says, and no more.** Entering bone or fat, reweighing, or choosing a primal or a cut changes just that, and the share of a reweighed tray that's all from one piece. It's refused only if its piece or tray has gone, a match, a part or a "Not cut yet" mark would become impossible, a tray would weigh less than its shares, it gives bone or fat to an uncut piece, or it reweighs a piece that's brought forward.
 - **Removing a piece or a tray takes away just it, its parts and its shares.** The rest keep their letters, numbers and order. It's refused exactly when the piece was brought forward.
-- **An edit of the yield table keeps every weight and match,** and every primal and cut that's still in the table. The week refuses a new table exactly when it would break a match, a part or a mark. Reading the unknown names again, and refusing a blank or repeated name, are only tested.
+- **An edit of the yield table keeps every weight and match,** and every primal and cut that's still in the table. The week refuses a new table exactly when it would break a match, a part or a mark, which a change of percentage never does. Reading the unknown names again, reading a typed percentage, and refusing a blank or repeated name are only tested.
 - **Reading a paste drops no line.** Each one that isn't blank is either read, or left out word for word. Those that are read are added after what's there, which stays as it was. What counts as blank, which lines are left out, such as one with a loose number, and which weight and name a line is read as, are only tested.
 
 **The cold room**
@@ -48,7 +50,7 @@ These are proved for every input, in site/src/rules. A proof covers the calls th
 
 - **Each tray with no shares gets a proposed piece, or a reason why not,** and no other tray does.
 - **Every proposed piece can be confirmed,** alone or with others. That puts each whole tray down to its piece, and changes nothing else.
-- **A proposal is sure exactly when the rule below says so.** A sure match's piece has all of the tray's lot numbers. Any other piece that can yield the cut, and isn't marked "Not cut yet", lacks one of them, and so does any piece of unknown primal. A guess has a lot number in common with the tray, if any piece that can yield it has. Finding the lot numbers in a label and which piece a guess picks are only tested.
+- **A proposal is sure exactly when the rule below says so.** A sure match's piece has all of the tray's lot numbers. Any other piece that can yield the cut, and isn't marked "Not cut yet", lacks one of them, and so does any piece of unknown primal. A guess has a lot number in common with the tray, if any piece that can yield it has. Finding the lot numbers in a label, which piece a guess picks, and that a percentage doesn't move it are only tested.
 
 **The finding**
 
@@ -60,7 +62,7 @@ These are proved for every input, in site/src/rules. A proof covers the calls th
 
 **Checked at run time:** a saved week whose shares exceed a tray, or that has an impossible match, part or mark, is turned down as it's loaded.
 
-**Also only tested:** how weights and percentages are written, all that the page draws and prints, undo, saving, starting a new week, that a closed week never changes, listing and deleting past weeks, two tabs at once, and that nothing panics. Nobody in the trade has checked the standard yield table.
+**Also only tested:** how weights and percentages are written, all that the page draws and prints, undo, saving, starting a new week, that a closed week never changes, that older saved weeks open at 100%, the sharing dialog's figures, listing and deleting past weeks, two tabs at once, and that nothing panics. Nobody in the trade has checked the standard yield table.
 
 ## Decisions that the brief left open
 
@@ -133,7 +135,7 @@ The paste preview shows how each line was read, but doesn't warn of these.
 - "Lot 12 A" and "lot 12X4" are lot 12. The 4 is then a loose number, so that line needs its weight in kg with decimals.
 - A count that reads as part of a lot or a date isn't noticed, as in "lot A 4 packs of 500g".
 
-Past weeks share about 5 MB of the browser's storage with this one. A week the size of the sample takes 8 KB, so that's about ten years of them. Each change saves them all, which adds about a tenth of a second at 400 weeks. If a save fails, the page says so, and deleting old weeks makes room.
+Past weeks share about 5 MB of the browser's storage with this one. A week the size of the sample takes 9 KB, so that's about ten years of them. Each change saves them all, which adds about a tenth of a second at 400 weeks. If a save fails, the page says so, and deleting old weeks makes room.
 
 ## The code
 
