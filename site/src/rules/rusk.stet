@@ -108,7 +108,8 @@ proof fn tray_counted_once(pieces: [PieceId], shares: [Share], percent: Int) {
   claim pieces.sum(piece => beef_given_by(piece, shares, percent))
     == beef_of(placed(shares), percent)
 
-  spec end = (pieces.max() else 0) + 1
+  // No piece's number is this high.
+  spec end = (1 << 56) + 1
   counted_up_to(end, pieces, shares, percent)
   prove given_before(end, shares) == placed(shares)
 }
