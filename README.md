@@ -20,49 +20,62 @@ The **Yield table** says what each primal can yield, what other names things go 
 
 ## The rules, and what's proved
 
-These are proved for every input, in site/src/rules. A proof covers the calls that end without a panic, and stops at the rules' answers. That the page calls the right rule with the right row, and draws its answer, is only tested.
+These rules are proved for every input, in site/src/rules. They share three gaps, which are only tested:
+
+- **Reading what you paste or type.** The proofs start from the weights, percentages, cuts, primals and lot numbers as they were read. A misread line gives a wrong figure that still adds up, or a wrong match that's still called sure, so check the paste preview.
+- **The page around the rules:** that each control acts on the right row, and that the answer is shown, printed and saved.
+- **That a step never stops with an internal error.**
 
 **The figures**
 
-- **Every ticket adds up.** Cuts, bone, fat, cold room and unexplained weight equal the piece's weight. Each piece has a ticket, with one line for each tray that it gave to, which has that tray's label, its cut's percentage and just the grams put down to the piece. Its cuts are the beef in those lines. No gram of a tray is on two tickets, and no placed gram is left off them.
-- **Rounding neither makes beef nor loses it.** The tickets' cuts add up to the beef in what's placed of each tray, to the nearest gram with a half going up. A whole tray's line is exactly its beef. A share's line is less than a gram from exact, and never more than the share weighs.
+- **Every ticket adds up.** Cuts, bone, fat, cold room and unexplained weight equal the piece's weight. Its cuts are the beef in its lines.
+- **Every placed gram is on exactly one ticket.** Each piece has a ticket, with a line for each tray that it went into. The line has the tray's label, its cut's percentage and that piece's share.
+- **Rounding neither makes beef nor loses it.** The beef in the placed part of each tray is rounded to the nearest gram, with a half going up. The tickets' cuts add up to exactly that beef. A whole tray's line is exactly its beef. A share's line is less than a gram from exact, and never more than the share weighs.
 - **The week's "Missing" is the tickets' unexplained weights, less the beef that's on no ticket yet.** "Less trays" is the trays' full weight, and "Rusk and water" is that less their beef, placed or not. Its other totals agree with the tickets too.
 - **With every cut at 100%, every share counts in full,** as does what's still to place, and there's no rusk and water.
-- **A negative figure is always flagged,** in that its ticket is classed as overdrawn. Any other finished ticket is classed as over the allowance if it's over, and as within it if it isn't. An unfinished one is neither.
-- **A tray's shares never exceed what it weighed,** whatever is corrected afterward. A suggested split adds up to the tray exactly, and each share is within a gram of the exact one. By size, that goes by each piece's weight less its parts, and it's refused exactly when one of those isn't above zero.
+- **A ticket that goes negative is always flagged** as overdrawn. Any other ticket is over or within the allowance once it's finished, as its figure says, and neither until then. The week's "Missing" has no flag of its own, and can be negative while trays are still to place.
+- **A tray's shares never exceed what it weighed,** whatever is corrected afterward.
+- **A suggested split adds up to the tray,** and each share is within a gram of exact. A split by size goes by each piece's weight less its parts, and is refused exactly when that isn't above zero for one of them.
 
 **Matching and correcting**
 
-- **No tray is ever matched to a piece that the table says can't yield it,** even after the table, a primal or a cut is changed. A match succeeds exactly when the table allows it and the piece isn't marked "Not cut yet", and a sharing when its shares also fit in the tray.
-- **A refused match, sharing or correction changes nothing.** A match or a sharing that succeeds changes only its tray's shares. Which reason a refusal gives is only tested.
-- **A correction does what it says, and no more.** Entering bone or fat, reweighing, or choosing a primal or a cut changes just that, and the share of a reweighed tray that's all from one piece. It's refused only if its piece or tray has gone, a match, a part or a "Not cut yet" mark would become impossible, a tray would weigh less than its shares, it gives bone or fat to an uncut piece, or it reweighs a piece that's brought forward.
+- **No tray is ever matched to a piece that the table says can't yield it,** even after the table, a primal or a cut is changed. A match is accepted exactly when the table allows it and the piece isn't marked "Not cut yet". The same goes for shares, which also have to fit in the tray.
+- **A refused match, sharing or correction changes nothing.** For a match, it's proved that the pieces and the table stay as they were, and only tested that the earlier matches do. The reason that's given is only tested too.
+- **A match or a sharing that's accepted changes only that tray's shares.**
+- **A correction does what it says, and no more.** Entering bone or fat, reweighing, or choosing a primal or a cut changes just that. If a reweighed tray is all from one piece, its share follows. A correction is refused only if:
+  - Its piece or tray has been removed.
+  - It would make a match, a part or a "Not cut yet" mark impossible.
+  - A shared tray would weigh less than its shares.
+  - It gives bone or fat to an uncut piece, or reweighs one that's brought forward.
 - **Removing a piece or a tray takes away just it, its parts and its shares.** The rest keep their letters, numbers and order. It's refused exactly when the piece was brought forward.
-- **An edit of the yield table keeps every weight and match,** and every primal and cut that's still in the table. The week refuses a new table exactly when it would break a match, a part or a mark, which a change of percentage never does. Reading the unknown names again, reading a typed percentage, and refusing a blank or repeated name are only tested.
-- **Reading a paste drops no line.** Each one that isn't blank is either read, or left out word for word. Those that are read are added after what's there, which stays as it was. What counts as blank, which lines are left out, such as one with a loose number, and which weight and name a line is read as, are only tested.
+- **An edit of the yield table keeps every weight and match.** Each piece keeps its primal and each tray its cut, if that's still in the table. An edit is refused exactly when it would break a match, a part or a "Not cut yet" mark, which a change of percentage never does. A blank or repeated name is refused too, but that's only tested.
+- **Reading a paste drops no line.** Each one that isn't blank is either read, or left out word for word. Those that are read are added after what's there, which stays as it was. Which lines count as blank, and which are left out, is only tested.
 
 **The cold room**
 
-- **Every part is one that its piece can have,** by the rule below, even after the table or a primal is changed. Adding one succeeds exactly when that rule allows it and the piece isn't marked. Adding, reweighing or removing a part changes just that.
+- **Every part is one that its piece can have,** by the rule under "The cold room, and past weeks", even after the table or a primal is changed. A part is accepted exactly when that rule allows it and the piece isn't marked "Not cut yet". Adding, reweighing or removing a part changes just that.
 - **A piece that's "Not cut yet" has a known primal, and never has a share, a part, or bone or fat above zero.** It can be marked exactly when that's so. It's never proposed, and its ticket is always finished.
-- **No gram is lost or counted twice between weeks.** The new week has a piece for each part and each uncut piece, and nothing else. They're lettered from A in the tickets' order, each with its primal, weight, label and origin. What comes from each old piece equals its ticket's cold room, and "Brought forward" equals the closed week's "Less cold room". That "New week" saves this new week, and keeps the old one, is only tested.
+- **A new week brings forward exactly what's on the closed week's tickets as cold room.** It has a piece for each part and each piece that's marked "Not cut yet", and nothing else, so meat that hangs a second week has to be entered again. The pieces are lettered from A in the tickets' order, each with its primal, weight, label and origin. "Brought forward" equals the closed week's "Less cold room".
 
 **The proposals**
 
 - **Each tray with no shares gets a proposed piece, or a reason why not,** and no other tray does.
 - **Every proposed piece can be confirmed,** alone or with others. That puts each whole tray down to its piece, and changes nothing else.
-- **A proposal is sure exactly when the rule below says so.** A sure match's piece has all of the tray's lot numbers. Any other piece that can yield the cut, and isn't marked "Not cut yet", lacks one of them, and so does any piece of unknown primal. A guess has a lot number in common with the tray, if any piece that can yield it has. Finding the lot numbers in a label, which piece a guess picks, and that a percentage doesn't move it are only tested.
+- **A proposal is sure exactly when just one piece fits the tray.** A piece fits if it can yield the cut, isn't marked "Not cut yet", and has all of the tray's lot numbers, if there are any. It's never sure while a piece of unknown primal could fit too.
+- **A guess has a lot number in common with the tray,** if any piece that could supply it has. Which piece it picks among those, and that a percentage doesn't move it, is only tested.
 
 **The finding**
 
-- **It's always the one that the rule below gives, with the right pieces and figures.** That covers empty, overdrawn and unfinished weeks, and when it's "most of it". Turning it into a sentence, including "all" for "most", is only tested.
-- **The whole that it quotes is the week's "Missing",** and the part that it blames is never more. "Nothing is missing" means that every ticket comes to zero.
-- **It blames only pieces that are classed as over the allowance,** and none until the week is finished, with no ticket overdrawn. Such a week is "a little everywhere" exactly when something is missing and every piece is within the allowance.
-- **When just one piece of such a week is over the allowance, it blames that piece.** It's "several pieces" only when two or more are over.
-- **There's a notice of waiting lines exactly when a paste box has a line that isn't blank.** What counts as blank, the counts in the notice, and that it's shown and printed with the finding are only tested.
+- **It always follows its rule under "Decisions that the brief left open",** with the right pieces and figures, even for an empty, overdrawn or unfinished week. Its wording, such as "all" or "most", is only tested.
+- **The total that it quotes is the week's "Missing",** and it never blames more than that. "Nothing is missing" means that every ticket comes to zero.
+- **It blames no piece until the week is finished.** That's when every tray is placed, all bone and fat is entered, and no ticket is overdrawn. Lines that wait in a paste box don't hold it back.
+- **It blames only pieces that are over the allowance.** A finished week is "a little everywhere" exactly when something is missing and no piece is over.
+- **When just one piece of a finished week is over the allowance, it blames that piece.** It's "several pieces" only when two or more are over.
+- **There's a notice of waiting lines exactly when a paste box has a line that isn't blank.** The counts in it are only tested.
 
-**Checked at run time:** a saved week whose shares exceed a tray, or that has an impossible match, part or mark, is turned down as it's loaded.
+**Checked at run time:** a saved week whose shares exceed a tray, or that has an impossible match, part or mark, is turned down as it's loaded. This week and the past weeks are saved together, so all of them are turned down with it.
 
-**Also only tested:** how weights and percentages are written, all that the page draws and prints, undo, saving, starting a new week, that a closed week never changes, that older saved weeks open at 100%, the sharing dialog's figures, listing and deleting past weeks, two tabs at once, and that nothing panics. Nobody in the trade has checked the standard yield table.
+**Also only tested:** undo, keeping, listing and deleting past weeks, that a closed week never changes, that older saved weeks open at 100%, the sharing dialog's figures, and two tabs at once. Nobody in the trade has checked the standard yield table.
 
 ## Decisions that the brief left open
 
