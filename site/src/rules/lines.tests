@@ -381,3 +381,12 @@ test "spaced dots are read as a row of dots is" (grams: Weight, dots: Dots) {
   name = each("Rump ", "Rump.{gap}")
   expect weight_read("{name}{row}{size}") == weight_read("Rump{".".repeat(dots)}{size}")
 }
+
+test "CR or a minus sign on either end of a price makes a credit" {
+  price = each("75.76CR", "£75.76CR", "@ -11.80", "-£11.80/kg", "75.76-")
+  expect parse(each("Rump 6.42kg {price}", "Rump 6.42- 11.80 75.76-")) fails Unread.credit
+}
+
+test "a dash with spaces on both sides, or inside a lot, isn't a minus sign" {
+  expect parse(each("Rump - 6.42kg - 75.76", "Rump lot 44-71 6.42kg")).weight == 6420
+}
