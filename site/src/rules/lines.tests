@@ -390,3 +390,86 @@ test "CR or a minus sign on either end of a price makes a credit" {
 test "a dash with spaces on both sides, or inside a lot, isn't a minus sign" {
   expect parse(each("Rump - 6.42kg - 75.76", "Rump lot 44-71 6.42kg")).weight == 6420
 }
+
+type Pence = Int where 1 <= it <= 99_999
+
+const minus_signs: List<Text> = ["-", "−", "–", "—"]
+
+// The ways to write a price of N.
+const prices: List<Text> = [
+  "N", "£N", "£ N", "$N", "€N", "€ N", "N€", "N €", "N £", "@N", "@ N", "@ £N", "@ £ N", "N/kg",
+  "N / kg", "N per kg", "£N/kg", "£N per kg", "N/lb", "N each", "£N each", "£N per 100g",
+  "£N per tray", "GBPN", "Nea",
+]
+
+test "a line is a credit once either end of its price is marked, however the price is written" (
+  pence: Pence,
+  pick: Pick,
+) {
+  figure = "{pence / 100}{each(".", ",")}{(pence % 100).zero_pad(2)}"
+  form = each(prices)
+  line = each("Rump 6.42kg P", "P\tRump\t6.42kg", "Rump lot 44-71 - P - 6.42 kg 09-Jan-27")
+  expect weight_read(line.replace("P", form.replace("N", figure))) == 6420
+
+  mark = each(minus_signs[pick % minus_signs.size], ["CR", "cr", "Cr"][pick % 3])
+  for marked in [
+    "{mark}{form}",
+    "{form}{mark}",
+    form.replace("N", "{mark}N"),
+    form.replace("N", "N{mark}"),
+  ] {
+    // Between a figure and letters, CR is just part of a word.
+    if marked.lower_ascii().contains("crea") { continue }
+    expect parse(line.replace("P", marked.replace("N", figure))) fails Unread.credit
+  }
+}
+
+test "a line is a credit once either end of its weight, or of a round price, is marked" (
+  grams: Weight,
+  pounds: LooseNumber,
+) {
+  mark = each(minus_signs + ["CR"])
+  (line, figure) = each(
+    ("Rump F £75.76", weight.kg(grams)),
+    ("Rump F", weight.kilos(grams)),
+    ("F rump", "{grams}g"),
+    ("Rump {weight.kg(grams)} F", "{pounds}"),
+    ("Rump @ F {weight.kg(grams)}", "{pounds}"),
+    ("Rump {weight.kg(grams)} F", "£1,{pounds.zero_pad(3)}.00"),
+  )
+  expect weight_read(line.replace("F", figure)) == grams
+  expect parse(line.replace("F", each("{mark}{figure}", "{figure}{mark}"))) fails Unread.credit
+}
+
+test "no other dash or CR makes a credit" (grams: Weight) {
+  other = each(
+    "- 75.76",
+    "@ - 11.80",
+    "£ - 75.76",
+    "lot 44-71",
+    "lot 7-",
+    "4471-",
+    "batch 2.1-7",
+    "#12G-3",
+    "lot 12CR",
+    "tag UK 12-",
+    "2027-01-08",
+    "09-Jan-27",
+    "8.1-27",
+    "Jan 9-",
+    "T-bone",
+    "tri-tip@8.50",
+    "4-pack",
+    "8-oz",
+    "1.25-inch",
+    "2.5-3cm",
+    "200-250g",
+    "PO-12",
+    "-1.5°C",
+    "4crates",
+    "---",
+  )
+  size = weight.kg(grams)
+  expect weight_read(each("Rump {other} {size}", "Rump {size} {other}")) == grams
+  expect weight_read("12- Rump {size}") == grams
+}
