@@ -9,11 +9,12 @@ const joining_marks = ascii_set("/-.")
 const letters = ascii_set_where(byte => byte is 'a'..='z')
 const not_letters = ascii_set_where(byte => byte is not 'a'..='z')
 
-pub fn words_beside_dates(words: [Text]) -> List<Text> {
-  var others = List<Text>(), at = 0
+// The places of the words that aren't part of a date.
+pub fn places_beside_dates(words: [Text]) -> List<Int> {
+  var others = List<Int>(), at = 0
   while at < words.size {
     length = date_length(words[at..])
-    if length is none { others.push(words[at]) }
+    if length is none { others.push(at) }
     at += length else 1
   }
 
@@ -38,7 +39,7 @@ fn date_length(words: [Text]) -> Int? {
 }
 
 // This is true of "08/01/2027", "2027-01-08", "9jan27", "jan-27" and "bb15/01".
-fn is_joined_date(word: Str) -> Bool {
+pub fn is_joined_date(word: Str) -> Bool {
   numbers = word.split_in(joining_marks)
     .flat_map(field => field.split_in(letters))
     .filter(number => not number.is_empty())

@@ -27,6 +27,7 @@ pub table Unread  | reason: Str {
 const cell_borders = ascii_set("\t;|")
 const separators: List<Text> = ["\"", "(", ")", "=", ":", ".."]
 const dashes: List<Text> = ["-", "−", "–", "—"]
+const credit_marks: List<Text> = dashes + ["cr"]
 const price_signs: List<Text> = ["@", "£", "$"]
 
 const credit_words: List<Text> = [
@@ -35,6 +36,7 @@ const credit_words: List<Text> = [
 
 const imperial_units: List<Text> = ["lb", "lbs", "oz", "ounce", "ounces", "pound", "pounds"]
 const other_units: List<Text> = imperial_units + ["€", "%", "per", "/kg", "each"]
+const price_words: List<Text> = other_units + ["ea", "gbp", "eur", "usd"]
 const size_units: List<Text> = imperial_units + ["percent", "mm", "cm", "inch", "inches"]
 const fractions: List<Text> = ["1/2", "1/3", "2/3", "1/4", "3/4", "½", "⅓", "⅔", "¼", "¾"]
 
@@ -43,7 +45,10 @@ pub fn parse(text: Str, is_piece: Bool = false) -> Line {
   if words.of(text).any(word => word is "total" | "subtotal") { fail Unread.total }
   if words.of(text).any(word => credit_words.has(word)) { fail Unread.credit }
 
-  var parts = parts_of(text)
+  written = words_in(text)
+  if has_credit_mark(written, text) { fail Unread.credit }
+
+  var parts = parts_of(written)
   at = find_weight(parts, text)
   grams = weight.parse(parts[at]) else fail Unread.bad_weight
   count = count_packs(parts, at) catch why {
@@ -133,14 +138,14 @@ fn could_be_pack_size(parts: [Text], at: Int, is_multiplied: Bool, text: Str) ->
   if is_grams and has_bare_decimal(parts) { return true }
 
   used: List<Int> = if is_multiplied { [at, place_of_count(parts, at)] } else { [at] }
-  has_loose_number(parts, used, text)
+  not loose_places(parts, used, text).is_empty()
 }
 
 // A number is loose unless it's at one of the `used` places, or is a lot number, a date, a marked
 // price or a size.
-fn has_loose_number(parts: [Text], used: [Int], text: Str) -> Bool {
+fn loose_places(parts: [Text], used: [Int], text: Str) -> List<Int> {
   cells = text.split_in(cell_borders).map(cell => unicode.trim(cell))
-  var rest = List<Text>()
+  var loose = List<Int>(), rest = List<Text>()
   for at, part in parts {
     is_count_cell = is_whole(part) and read_count(part) is not none and cells.has(part)
     is_explained = has_number(part)
@@ -150,11 +155,12 @@ fn has_loose_number(parts: [Text], used: [Int], text: Str) -> Bool {
         or is_lot(parts, at, is_count_cell))
 
     // A count in a cell of its own isn't the day of a month in the next, and 1/2 isn't a date.
-    if not is_explained and (is_count_cell or fractions.has(part)) { return true }
-    rest.push(if is_explained { "" } else { part.lower_ascii() })
+    is_loose = not is_explained and (is_count_cell or fractions.has(part))
+    if is_loose { loose.push(at) }
+    rest.push(if is_explained or is_loose { "" } else { part.lower_ascii() })
   }
 
-  dates.words_beside_dates(rest).any(word => has_number(word))
+  loose + dates.places_beside_dates(rest).filter(at => has_number(rest[at]))
 }
 
 fn is_price(parts: [Text], at: Int, text: Str) -> Bool {
@@ -295,17 +301,18 @@ fn is_price_mark(following: Str) -> Bool {
   }
 }
 
-// Splits a line into words, but keeps a number together with its unit or its price sign.
-fn parts_of(text: Str) -> List<Text> {
+fn words_in(text: Str) -> List<Text> {
   var spaced = cells_joined(text).replace("×", " x ").replace("…", "..")
 
   // A row of dots goes as a whole, or its last could be taken for a decimal point.
   while spaced.contains("...") { spaced = spaced.replace("...", "..") }
   for separator in separators { spaced = spaced.replace(separator, " ") }
   spaced = unicode.words(spaced).map(word => pulled_apart(word)).join(" ")
-  spaced = with_weights_freed(spaced.words().list())
+  with_weights_freed(spaced.words().list()).words().list().map(word => "{word}")
+}
 
-  written = spaced.words().list()
+// Puts a number together with its unit or its price sign.
+fn parts_of(written: [Text]) -> List<Text> {
   var parts = List<Text>()
   for at, word in written {
     if parts.last() is some(last)
@@ -397,7 +404,7 @@ fn belong_together(first: Str, second: Str) -> Bool {
 }
 
 // In "500g x 8 € 4.50", the sign goes with the price and not with the count.
-fn is_count_then_price(parts: [Text], following: [Str]) -> Bool {
+fn is_count_then_price(parts: [Text], following: [Text]) -> Bool {
   [.., size, "x" | "X", count] = parts else return false
   has_unit(size) and is_whole(count) and following is ["€", price, ..] and is_number(price)
 }
@@ -426,4 +433,88 @@ fn is_negative(part: Str) -> Bool {
     dash => figure.strip_prefix(dash) is some(rest)
       and (has_unit(rest) or is_decimal(rest) or is_whole(rest))
   )
+}
+
+// Whether CR or a minus sign touches either end of a weight or a price.
+fn has_credit_mark(written: [Text], text: Str) -> Bool {
+  lower = written.map(word => word.lower_ascii())
+  for at, word in lower {
+    for mark in credit_marks {
+      sides = word.split_text(mark)
+      for cut in 1..sides.size {
+        (left, right) = (sides[cut - 1], sides[cut])
+        if not could_mark_credit(left, mark, right) or dates.is_joined_date(word) { continue }
+        if has_number(word) and is_lot(lower, at, false) { continue }
+        if touches_amount(lower[..at], left, mark, right, lower[at + 1..], text) { return true }
+      }
+    }
+  }
+
+  false
+}
+
+// This is false of a dash alone, "T-bone", "4crates" and a range of sizes, such as "200-250g".
+fn could_mark_credit(left: Str, mark: Str, right: Str) -> Bool {
+  if mark == "cr" and right.bytes is ['a'..='z', ..] { return false }
+  if has_number(left) and (has_unit(right) or is_size([right], 0)) { return false }
+  if right.is_empty() { return not left.is_empty() }
+  [left, right].any(side => has_number(side) or is_price_word(side))
+}
+
+// Reads the line as if the mark were a space, and looks at the parts on each side of it.
+fn touches_amount(
+  before: [Text],
+  left: Str,
+  mark: Str,
+  right: Str,
+  after: [Text],
+  text: Str,
+) -> Bool {
+  var written = before.list(), touched = List<Int>()
+  for side in [left, right] {
+    if side.is_empty() { continue }
+    written.push(side)
+    touched.push(parts_of(written).size - 1)
+  }
+
+  // The dash in "tri-tip@8.50" touches the name.
+  if not left.is_empty() and right.bytes is ['a'..='z', ..] { _ = touched.pop() }
+
+  parts = parts_of(written + after)
+  is_at_end = left.is_empty() or right.is_empty()
+  touched.any(
+    at => is_amount(parts, at, text) or (is_at_end and is_round_price(parts, at, mark, text))
+  )
+}
+
+// Whether it's a weight or a price, or a word that marks a price, as the kg in "8.50 per kg" does.
+fn is_amount(parts: [Text], at: Int, text: Str) -> Bool {
+  part = parts[at]
+  if not has_number(part) {
+    near = List.filled_by(4, step => at - 2 + step).filter(other => 0 <= other < parts.size)
+    is_mark = is_price_word(part) or is_rate(parts, at)
+    return is_mark and near.any(other => is_decimal(parts[other]) or is_price(parts, other, text))
+  }
+
+  // A figure with pence is a price however it's marked, as in "GBP8.50" or "80p".
+  (_, figure, suffix) = split_figure(part)
+  has_pence =
+    (is_decimal(figure) and figure.bytes is [.., '.' | ',', _, _]) or suffix.cut('/').0 == "p"
+  has_unit(part)
+    or is_price(parts, at, text)
+    or ((is_decimal(part) or has_pence) and not is_size(parts, at))
+}
+
+fn is_price_word(word: Str) -> Bool {
+  unit = word.trim_prefix("/")
+  price_signs.any(sign => word.starts_with(sign))
+    or price_words.has(unit)
+    or weight.unit_named(unit) is not none
+}
+
+// Before the weight, a whole number with a dash is likelier to number the line, as in "1- Rump".
+fn is_round_price(parts: [Text], at: Int, mark: Str, text: Str) -> Bool {
+  if not is_whole(parts[at]) { return false }
+  follows_weight = parts[..at].any(part => has_unit(part) or is_decimal(part))
+  mark == "cr" or (follows_weight and loose_places(parts, [], text).has(at))
 }

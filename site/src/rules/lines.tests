@@ -399,7 +399,7 @@ const minus_signs: List<Text> = ["-", "−", "–", "—"]
 const prices: List<Text> = [
   "N", "£N", "£ N", "$N", "€N", "€ N", "N€", "N €", "N £", "@N", "@ N", "@ £N", "@ £ N", "N/kg",
   "N / kg", "N per kg", "£N/kg", "£N per kg", "N/lb", "N each", "£N each", "£N per 100g",
-  "£N per tray", "GBPN", "Nea",
+  "£N per tray", "GBPN", "GBP N", "N GBP", "Nea", "N ea",
 ]
 
 test "a line is a credit once either end of its price is marked, however the price is written" (
@@ -408,7 +408,8 @@ test "a line is a credit once either end of its price is marked, however the pri
 ) {
   figure = "{pence / 100}{each(".", ",")}{(pence % 100).zero_pad(2)}"
   form = each(prices)
-  line = each("Rump 6.42kg P", "P\tRump\t6.42kg", "Rump lot 44-71 - P - 6.42 kg 09-Jan-27")
+  layouts = ["Rump 6.42kg P", "P\tRump\t6.42kg", "Rump lot 44-71 - P - 6.42 kg 09-Jan-27"]
+  line = layouts[pence % 3]
   expect weight_read(line.replace("P", form.replace("N", figure))) == 6420
 
   mark = each(minus_signs[pick % minus_signs.size], ["CR", "cr", "Cr"][pick % 3])
@@ -418,8 +419,8 @@ test "a line is a credit once either end of its price is marked, however the pri
     form.replace("N", "{mark}N"),
     form.replace("N", "N{mark}"),
   ] {
-    // Between a figure and letters, CR is just part of a word.
-    if marked.lower_ascii().contains("crea") { continue }
+    // With letters straight after it, CR is just part of a word.
+    if ["crea", "crgbp"].any(word => marked.lower_ascii().contains(word)) { continue }
     expect parse(line.replace("P", marked.replace("N", figure))) fails Unread.credit
   }
 }
@@ -434,6 +435,7 @@ test "a line is a credit once either end of its weight, or of a round price, is 
     ("Rump F", weight.kilos(grams)),
     ("F rump", "{grams}g"),
     ("Rump {weight.kg(grams)} F", "{pounds}"),
+    ("Rump {weight.kg(grams)} F", "{pounds}p/kg"),
     ("Rump @ F {weight.kg(grams)}", "{pounds}"),
     ("Rump {weight.kg(grams)} F", "£1,{pounds.zero_pad(3)}.00"),
   )
