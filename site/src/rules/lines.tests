@@ -475,3 +475,8 @@ test "no other dash or CR makes a credit" (grams: Weight) {
   expect weight_read(each("Rump {other} {size}", "Rump {size} {other}")) == grams
   expect weight_read("12- Rump {size}") == grams
 }
+
+test "a net, gross or tare weight isn't a piece" {
+  expect parse(each("Net weight 16.42kg", "Tare 1.5kg", "Gross 17.92kg")) fails Unread.total
+  expect parse("Rump net weight 6.42kg") == Line { label: "Rump net weight", weight: 6420 }
+}
