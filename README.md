@@ -79,7 +79,8 @@ These rules are proved for every input, in site/src/rules. They share three gaps
 
 ## Decisions that the brief left open
 
-- **Weights** are metric, in whole grams, up to 500 kg. On a pasted line, the weight is the number with kg, g or gr after it. Failing that, it's the only number with decimals, or else a whole number under 100 in a spreadsheet's last cell. So a lone price with no currency sign is read as kilograms, as the preview shows. A row of dots counts as a space, even if they're spaced. Totals, pounds and ounces are left out. So is a line whose only weight with a unit touches another mark, as in "Rump*6.42kg", or that has no unit and a € that could go with either number.
+- **Weights** are metric, in whole grams, up to 500 kg. On a pasted line, the weight is the number with kg, g or gr after it. Failing that, it's the only number with decimals, or else a whole number under 100 in a spreadsheet's last cell. So a lone price with no currency sign is read as kilograms, as the preview shows. A row of dots counts as a space, even if they're spaced. Pounds and ounces are left out. So is a line whose only weight with a unit touches another mark, as in "Rump*6.42kg", or that has no unit and a € that could go with either number.
+- **Totals** are left out, on either paper. That's a line with "total" or "subtotal", or whose only words are net, gross, tare or weight, leaving aside its figures, units and prices. "Rump net weight 6.42kg" is still a rump.
 - **Credits** are left out. That's a line with the word "credit", "CR", "refund" or "return", or a minus sign before a count. It's also one where CR or a minus sign touches either end of a weight or a price, however that price is marked, as in "75.76CR", "@ -11.80", "-£11.80/kg" or "6.42-". A dash isn't a minus sign if it has spaces on both sides, or is inside a lot, a date or a range of sizes, such as "200-250g". After a plain whole number, it's one only if that number is loose and follows the weight, so "1- Rump 6.42kg" is added.
 - **Packs** in grams are multiplied by a count just before or just after their size, with x, X or × and any spacing. So "4 x 500g" and "500g x 4" are each one tray of 2 kg, and the label keeps both figures. "850g x 4" always means four packs, even if you meant four steaks in one.
 - **On the docket, each piece needs its own line.** One whose weight would be multiplied by two or more, as in "Rump 2 x 6.42kg", stays in the box.

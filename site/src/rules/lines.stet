@@ -34,6 +34,8 @@ const credit_words: List<Text> = [
   "credit", "credited", "cr", "refund", "refunded", "return", "returned",
 ]
 
+const weighing_words: List<Text> = ["net", "gross", "tare", "weight", "weights"]
+
 const imperial_units: List<Text> = ["lb", "lbs", "oz", "ounce", "ounces", "pound", "pounds"]
 const other_units: List<Text> = imperial_units + ["€", "%", "per", "/kg", "each"]
 const price_words: List<Text> = other_units + ["ea", "gbp", "eur", "usd"]
@@ -44,6 +46,7 @@ const fractions: List<Text> = ["1/2", "1/3", "2/3", "1/4", "3/4", "½", "⅓", "
 pub fn parse(text: Str, is_piece: Bool = false) -> Line {
   if words.of(text).any(word => word is "total" | "subtotal") { fail Unread.total }
   if words.of(text).any(word => credit_words.has(word)) { fail Unread.credit }
+  if is_just_a_weighing(text) { fail Unread.total }
 
   written = words_in(text)
   if has_credit_mark(written, text) { fail Unread.credit }
@@ -67,6 +70,15 @@ pub fn parse(text: Str, is_piece: Bool = false) -> Line {
 
   whole = Weight.of(grams * (count else 1)) else fail Unread.bad_weight
   Line { label: parts.join(" "), weight: whole }
+}
+
+// This is true of "Net weight 16.42kg". A unit, an x or a price's mark isn't one of its words.
+fn is_just_a_weighing(text: Str) -> Bool {
+  named = unicode
+    .split_where(text, character => not unicode.is_letter(character))
+    .map(word => word.lower_ascii())
+    .filter(word => not (word is "" | "x" or is_price_word(word)))
+  not named.is_empty() and named.all(word => weighing_words.has(word))
 }
 
 // A number with a unit is the weight. Failing that, it's a number with decimals, and failing that,
