@@ -58,3 +58,21 @@ test "a count that isn't multiplied leaves one piece" {
   expect weights_on(:docket, "2 x Rump 13.2kg") == [13_200]
   expect weights_on(:docket, "Rump 7.00kg 11.80 82.60") == [7000]
 }
+
+test "packs that are sized in kilograms aren't added as one pack" {
+  line = each(
+    "Mince 4 packs 0.5kg each",
+    "Mince 4 packs of 0.5kg",
+    "4 x Mince 0.5kg",
+    "Mince 4 bags x 2.5kg",
+    "Mince 2 x 4 x 0.5kg",
+    "Mince 0.5kg bags x 8",
+  )
+  expect weights_on(:sheet, line).is_empty()
+}
+
+test "kilograms are still read if they're multiplied, or nothing says that they're a pack's" {
+  expect weights_on(:sheet, each("Mince 4 x 0.5kg", "Mince 4 packs 2.000kg")) == [2000]
+  expect weights_on(:sheet, each("Mince 0.5kg each", "Mince 4 packs 0.5kg")) == [500]
+  expect weights_on(:sheet, "8oz sirloin x6 1.4kg") == [1400]
+}
