@@ -76,3 +76,29 @@ test "kilograms are still read if they're multiplied, or nothing says that they'
   expect weights_on(:sheet, each("Mince 0.5kg each", "Mince 4 packs 0.5kg")) == [500]
   expect weights_on(:sheet, "8oz sirloin x6 1.4kg") == [1400]
 }
+
+type PackGrams = Int where 1 <= it <= 40_000
+
+// Each of these says that there are N packs of K.
+const counted_packs: List<Text> = [
+  "N x Mince K", "Nx Mince K", "N × Mince K", "Mince N packs of K", "Mince N-pack OF K",
+  "Mince N bags x K", "Mince N bags × K", "Mince N x 3 x K", "Mince N K pack", "Mince K Packs (N)",
+  "Mince K bags xN", "Mince\tN\tK bag", "Mince lot 7 N tubs of K", "Mince 9 Jan, N tubs of K",
+]
+
+test "the size of a pack is never added as the weight of several" (grams: PackGrams, count: Count) {
+  kilos = weight.kilos(grams)
+  size = each("{kilos}kg", "{kilos} KG", "{kilos.replace(".", ",")} kilos", kilos)
+  form = each(counted_packs + ["Mince N packs K each", "Mince N tubs, K (each)"])
+  line = form.replace("K", size).replace("N", "{count}")
+  expect weights_on(:sheet, line).is_empty()
+}
+
+test "a pack's words don't hold back a line with no count to miss, or a piece" (grams: PackGrams) {
+  size = "{weight.kilos(grams)}kg"
+  other = each("", "lot 7", "4471", "9 Jan 2027", "£8.50", "11.80", "11,80", "5%", "8oz")
+  form = each("Mince {other} pack of K", "Mince K each {other}", "{other} Mince K bags")
+  expect weights_on(:sheet, form.replace("K", size)) == [grams]
+  expect weights_on(:sheet, form.replace("K", "4 x {size}")) == [grams * 4]
+  expect weights_on(:docket, "2 x Rump {other} {size} each") == [grams]
+}
