@@ -91,6 +91,10 @@ These rules are proved for every input, in site/src/rules. They share three gaps
   - A date, such as "9 Jan 2027", "January 9th", "08/01/2027" or "15/1". A short year after a month's name and a space has to be from 26 to 39, so the 16 in "9 Jan 16" is loose. So is a day in a cell of its own, and a fraction such as 1/2.
   - A marked price, such as "£8.50", "@ 8", "8.50/kg" or "0.80 each".
   - A size in ounces, pounds, percent, mm, cm or inches.
+- **On the cutting sheet, kilograms with decimals can be a pack's size too.** The line stays in the box if it has a loose whole number, and any of these is so. Write it as "Mince 4 x 0.5kg" or "Mince 2.000kg".
+  - An x follows that number, as in "4 x Mince 0.5kg".
+  - "Of" or an x comes just before the weight, as in "4 packs of 0.5kg".
+  - "Each", "pack" or "bag", or a plural, comes just after the weight, as in "4 packs 0.5kg each".
 - **Loose names** are found whatever their case, accents, word order, plurals or extra words, and with one slip in a word of five letters or more. The longer name wins, so "rump cap" isn't rump steak, and so does a cut made from trim, so "rump mince" is mince. A label that could still be two things, or that names pork, lamb, mutton, hogget, veal, venison, goat, chicken, turkey or duck, is left for you to choose, and the page offers to remember your choice.
 - **Waste and other foods** are left for you to choose too. That's a label with salmon, cod, haddock, fish, bacon, ham or gammon, or on the cutting sheet with fat, bones, trim, trimmings or waste. A word that's part of the matching name doesn't count, as in "T-bones", "salmon cut" or a name that you've had remembered. One slip is forgiven in salmon, haddock, bacon, gammon and trimmings, so "Paddock Farm rump" is left to choose as well.
 - **A proposal is sure,** leaving aside pieces that aren't cut yet, if the tray has no lot number and only one piece can yield its cut, or if only one of the pieces that can yield it has all the tray's lot numbers. Any other is a guess, and so is one whose tray could be from a piece of unknown primal. So it's a guess even when only one piece can yield the cut, if the tray has a lot number and that piece has another, or none. A cut made from trim isn't guessed at if several pieces can yield it, but left for you to share.
@@ -144,6 +148,7 @@ These were left open:
 The paste preview shows how each line was read, but doesn't warn of these.
 
 - Brackets don't make a credit, so "Rump (6.42kg) (£75.76)" is a delivered rump.
+- "Mince 4 packs 0.5kg" is 0.500 kg, since it has the same shape as "Mince 4 packs 2.000kg". So is "Mince 4 packs 0.5kg per pack".
 - "Rump 7 11.80" is 11.800 kg, and "2 x Rump 13.2kg" is one piece.
 - Other unknown words are passed over, so "Cumberland sausages" are beef. That includes a number in words, so "four packs of 500g" is 0.500 kg.
 - A loss within the allowance is "a little everywhere", even if it's all in one side.

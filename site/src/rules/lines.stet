@@ -15,6 +15,7 @@ pub table Unread  | reason: Str {
   unclear_weight  | "Its weight isn't clear. Write it with kg or g, and keep other marks away from it."
   size_or_weight  | "Another number on it could be a count, a price or the weight. Give the whole weight in kg with decimals, as in 0.850kg."
   each_or_all     | "Is that each tray's weight, or the whole? For several trays, put the count first, as in 8 x 2.140kg. For one, leave the count out."
+  packs_or_all    | "That could be the weight of one pack. Put a single count just before it, as in Mince 4 x 0.5kg, or give the whole weight and no count, as in Mince 2.000kg."
   two_counts      | "It has a count on both sides of its weight. Give just one, as in 16 x 500g."
   unclear_count   | "Write a count as a plain number under 1000, as in 500g x 8, and put # before a lot number."
   several_pieces  | "Each piece gets its own ticket, so write a line for each piece, with its weight and no count."
@@ -34,6 +35,7 @@ const credit_words: List<Text> = [
   "credit", "credited", "cr", "refund", "refunded", "return", "returned",
 ]
 
+const pack_words: List<Text> = ["pack", "packs", "bag", "bags"]
 const weighing_words: List<Text> = ["net", "gross", "tare", "weight", "weights"]
 
 const imperial_units: List<Text> = ["lb", "lbs", "oz", "ounce", "ounces", "pound", "pounds"]
@@ -61,7 +63,9 @@ pub fn parse(text: Str, is_piece: Bool = false) -> Line {
   }
 
   if is_piece and (count else 1) >= 2 { fail Unread.several_pieces }
-  if could_be_pack_size(parts, at, count is not none, text) { fail Unread.size_or_weight }
+  used: List<Int> = if count is none { [at] } else { [at, place_of_count(parts, at)] }
+  if could_be_pack_size(parts, at, used, text) { fail Unread.size_or_weight }
+  if not is_piece and has_uncounted_packs(parts, at, used, text) { fail Unread.packs_or_all }
 
   // In "4 x 500g" or "500g x 4" the label keeps both, to show how its weight came about.
   if count is none { _ = parts.remove(at) }
@@ -142,16 +146,31 @@ fn has_doubtful_price(text: Str) -> Bool {
 }
 
 // Packs are sized in grams or whole kilograms, and any other number could say how many there are.
-fn could_be_pack_size(parts: [Text], at: Int, is_multiplied: Bool, text: Str) -> Bool {
+fn could_be_pack_size(parts: [Text], at: Int, used: [Int], text: Str) -> Bool {
   is_grams = is_in_grams(parts[at])
   if not is_grams and is_decimal(weight.split_number(parts[at]).0) { return false }
 
   // The 2.400 in "Burgers 150g batch 2.400" reads as a lot number, but could be the weight.
   if is_grams and has_bare_decimal(parts) { return true }
 
-  used: List<Int> = if is_multiplied { [at, place_of_count(parts, at)] } else { [at] }
   not loose_places(parts, used, text).is_empty()
 }
+
+// Kilograms with decimals are usually the whole weight, but not in "4 packs of 0.5kg".
+fn has_uncounted_packs(parts: [Text], at: Int, used: [Int], text: Str) -> Bool {
+  before = words.of(parts[..at].last() else "").last() else ""
+  after = words.of(parts.get(at + 1) else "").first() else ""
+  is_per_pack = before is "of" | "x" or after == "each" or pack_words.has(after)
+  if not is_per_pack and not parts.any(part => is_times(part)) { return false }
+
+  loose_places(parts, used, text).any(
+    place => is_whole(split_figure(parts[place]).1)
+      and (is_per_pack or is_times(parts.get(place + 1) else ""))
+  )
+}
+
+// This is true of "x" and "x8oz", but not of "XL".
+fn is_times(part: Str) -> Bool { split_figure(part).0 is "x" | "X" }
 
 // A number is loose unless it's at one of the `used` places, or is a lot number, a date, a marked
 // price or a size.

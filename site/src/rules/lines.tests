@@ -293,8 +293,14 @@ test "grams or whole kilograms are read just when every other number says what i
   cells.insert(picks.3 % 4, loose)
   expect weight_read(cells.join(gap)) is none
 
-  // She's told to give the weight with decimals, and then it's read.
-  expect weight_read("{loose} Mince {weight.kg(whole)}") == whole
+  // She's told to give the weight with decimals, and then it's read, unless an x says it's a
+  // pack's.
+  rewritten = "{loose} Mince {weight.kg(whole)}"
+  if loose.ends_with(" x bags") {
+    expect parse(rewritten) fails Unread.packs_or_all
+  } else {
+    expect weight_read(rewritten) == whole
+  }
 }
 
 test "every kind of number is told from a loose one, on either side of the weight" {

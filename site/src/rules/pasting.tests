@@ -69,6 +69,12 @@ test "packs that are sized in kilograms aren't added as one pack" {
     "Mince 0.5kg bags x 8",
   )
   expect weights_on(:sheet, line).is_empty()
+  expect scan(:sheet, line, small_week().yields).skipped[0].why == :packs_or_all
+}
+
+test "the reason's two examples are added, and weigh the same" {
+  example = each("Mince 4 x 0.5kg", "Mince 2.000kg")
+  expect Unread.packs_or_all.reason.contains(example) and weights_on(:sheet, example) == [2000]
 }
 
 test "kilograms are still read if they're multiplied, or nothing says that they're a pack's" {
