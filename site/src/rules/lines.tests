@@ -507,3 +507,23 @@ test "a line that only says how something was weighed is a total, until it names
   expect parse(line, is_piece: each(true, false)) fails Unread.total
   expect weight_read("{each("Rump", "Côte", "netted", "Rump#7")} {line}") == grams
 }
+
+test "a price isn't the weight beside pounds, or a number that ends in something unknown" {
+  line = each(
+    "Skirt 620grs 8.50",
+    "Rump 6.42k 11.80",
+    "Rump 14lb2oz 75.76",
+    "Rump 14½lb 75.76",
+    "Rump 14 1/2lb 75.76",
+    "Rump 6½kg 75.76",
+    "Rump 6.42* 75.76",
+    "Rump steak 28day 2.140",
+  )
+  expect weight_read(line) is none
+}
+
+test "a weight needs no unit beside a lot, a date or a size, and with one it needs nothing" {
+  rest = each("28day 2.140kg", "4471 2.140", "lot 12A 2.140", "25mm 9th Jan 2.140")
+  expect parse("Rump steak {rest}").weight == 2140
+  expect parse("Skirt 620 grs 8.50").weight == 8500
+}
