@@ -527,3 +527,51 @@ test "a weight needs no unit beside a lot, a date or a size, and with one it nee
   expect parse("Rump steak {rest}").weight == 2140
   expect parse("Skirt 620 grs 8.50").weight == 8500
 }
+
+type Letter = u8 where 97 <= it <= 122
+
+test "whatever is stuck to the end of a weight, the price isn't read in its place" (
+  grams: Weight,
+  pence: Pence,
+  letters: (Letter, Letter),
+  byte: Printable,
+) {
+  word = "{Char(letters.0)}{Char(letters.1)}"
+
+  // The page knows these, as part of a number, a size, a price, a count or a gap between words.
+  if word is "mm" | "cm" or word.starts_with("x") or "0123456789.,%$xX \"()=:;|".has(byte) {
+    return
+  }
+
+  ending = each(word, "k{word}", word.upper_ascii(), "{Char(byte)}", "†", "кг")
+  figure = each(weight.kilos(grams), "{grams / 1000 + 1}", "{grams / 1000 + 1}½")
+  price = "{pence / 100}.{(pence % 100).zero_pad(2)}"
+  line = each("Rump {figure}{ending} {price}", "{price}\tRump\t{figure}{ending}")
+  read = parse(line) catch _ { return }
+  expect read.label.contains(price)
+}
+
+test "a number with no unit is never the weight beside pounds or ounces" (
+  pounds: Kilos,
+  grams: Weight,
+) {
+  figure = each("N", "N.5", "N½", "N ½", "N 1/2", "3/8", "xN", "~N").replace("N", "{pounds}")
+  unit = each("lb", "LBS", "oz", "ozs", "pounds", "Ounce", "lb2oz", "lb2", "lb 2 oz", "lb*")
+  imperial = "{figure}{each("", " ", "-")}{unit}"
+  expect weight_read("Rump {imperial}{each(" {weight.kilos(grams)}", "\t{pounds}")}") is none
+}
+
+test "a number with no unit is the weight beside any number that's known" (grams: Weight) {
+  // A line that mentions any other weight, even in a price, needs a unit on its own.
+  metric = explained.filter(it => not ["oz", "OZ", "lb", "100g"].any(unit => it.contains(unit)))
+  other = each(
+    metric + [
+      "lot 12A", "#7b", "9th Jan", "9jan", "steaks x6", "6 x6", "6 each", "6 per tray", "6packs",
+      "6-pack", "25mm", "20-25mm", "1½inch", "2-inch", "5%fat", "£5.35/lb", "5.35 /lb", "£8.50ea",
+      "A12",
+    ]
+  )
+  kilos = weight.kilos(grams)
+  expect parse(each("Rump\t{other}\t{kilos}", "Rump\t{kilos}\t{other}"), is_piece: true).weight
+    == grams
+}
