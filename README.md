@@ -80,6 +80,7 @@ These rules are proved for every input, in site/src/rules. They share three gaps
 ## Decisions that the brief left open
 
 - **Weights** are metric, in whole grams, up to 500 kg. On a pasted line, the weight is the number with kg, g or gr after it. Failing that, it's the only number with decimals, or else a whole number under 100 in a spreadsheet's last cell. So a lone price with no currency sign is read as kilograms, as the preview shows. A row of dots counts as a space, even if they're spaced. Pounds and ounces are left out. So is a line whose only weight with a unit touches another mark, as in "Rump*6.42kg", or that has no unit and a € that could go with either number.
+- **A number with no unit isn't the weight** if another number on the line is in pounds or ounces, however written, or ends in letters or marks that the page doesn't know. So "Skirt 620grs 8.50", "Rump 14lb2oz 75.76" and "Rump steak 28day 2.140" stay in the box, until the weight has kg or g. It knows lots, dates, counts such as "x6" or "6-pack", marked prices, and sizes in mm, cm, inches or percent, but not the short forms "6pk" and "2in".
 - **Totals** are left out, on either paper. That's a line with "total" or "subtotal", or whose only words are net, gross, tare or weight, leaving aside its figures, units and prices. "Rump net weight 6.42kg" is still a rump.
 - **Credits** are left out. That's a line with the word "credit", "CR", "refund" or "return", or a minus sign before a count. It's also one where CR or a minus sign touches either end of a weight or a price, however that price is marked, as in "75.76CR", "@ -11.80", "-£11.80/kg" or "6.42-". A dash isn't a minus sign if it has spaces on both sides, or is inside a lot, a date or a range of sizes, such as "200-250g". After a plain whole number, it's one only if that number is loose and follows the weight, so "1- Rump 6.42kg" is added.
 - **Packs** in grams are multiplied by a count just before or just after their size, with x, X or × and any spacing. So "4 x 500g" and "500g x 4" are each one tray of 2 kg, and the label keeps both figures. "850g x 4" always means four packs, even if you meant four steaks in one.
@@ -149,6 +150,7 @@ The paste preview shows how each line was read, but doesn't warn of these.
 
 - Brackets don't make a credit, so "Rump (6.42kg) (£75.76)" is a delivered rump.
 - "Mince 4 packs 0.5kg" is 0.500 kg, since it has the same shape as "Mince 4 packs 2.000kg". So is "Mince 4 packs 0.5kg per pack".
+- "Skirt 620 grs 8.50" is 8.500 kg, since an unknown unit is noticed only if it touches its number.
 - "Rump 7 11.80" is 11.800 kg, and "2 x Rump 13.2kg" is one piece.
 - Other unknown words are passed over, so "Cumberland sausages" are beef. That includes a number in words, so "four packs of 500g" is 0.500 kg.
 - A loss within the allowance is "a little everywhere", even if it's all in one side.

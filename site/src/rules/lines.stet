@@ -29,6 +29,7 @@ const cell_borders = ascii_set("\t;|")
 const separators: List<Text> = ["\"", "(", ")", "=", ":", ".."]
 const dashes: List<Text> = ["-", "−", "–", "—"]
 const credit_marks: List<Text> = dashes + ["cr"]
+const number_joiners: List<Text> = dashes + [".", ",", "/", "&", "+"]
 const price_signs: List<Text> = ["@", "£", "$"]
 
 const credit_words: List<Text> = [
@@ -78,10 +79,7 @@ pub fn parse(text: Str, is_piece: Bool = false) -> Line {
 
 // This is true of "Net weight 16.42kg". A unit, an x or a price's mark isn't one of its words.
 fn is_just_a_weighing(text: Str) -> Bool {
-  named = unicode
-    .split_where(text, character => not unicode.is_letter(character))
-    .map(word => word.lower_ascii())
-    .filter(word => not (word is "" | "x" or is_price_word(word)))
+  named = letter_runs(text).filter(word => word != "x" and not is_price_word(word))
   not named.is_empty() and named.all(word => weighing_words.has(word))
 }
 
@@ -98,6 +96,12 @@ fn find_weight(parts: [Text], text: Str) -> Int {
   if parts.any(part => imperial_units.has(weight.split_number(part).1)) { fail Unread.no_weight }
   if has_doubtful_price(text) { fail Unread.several_weights }
 
+  at = find_bare_weight(parts, text)
+  check_other_numbers(parts, text)
+  at
+}
+
+fn find_bare_weight(parts: [Text], text: Str) -> Int {
   if find_only(parts, at => is_decimal(parts[at]) and not is_marked_price(parts, at)) is some(at) {
     return at
   }
@@ -108,14 +112,47 @@ fn find_weight(parts: [Text], text: Str) -> Int {
   fail Unread.no_weight
 }
 
+// A number in pounds, or with an ending such as "grs" or "*", could be the real weight.
+fn check_other_numbers(parts: [Text], text: Str) {
+  var rest = List<Text>()
+  for at, part in parts {
+    is_known = has_number(part) and (is_price(parts, at, text) or is_lot(parts, at, false))
+    if not is_known and is_imperial(parts, at) { fail Unread.no_weight }
+    rest.push(if is_known { "" } else { part.lower_ascii() })
+  }
+
+  for at in dates.places_beside_dates(rest) {
+    // Each numeral has an ending, so the * in "6.42*11.80" is one too.
+    endings = unicode.split_where(rest[at], is_numeral)
+    for place in 1..endings.size {
+      joins_two = place + 1 < endings.size and number_joiners.has(endings[place])
+      if not joins_two and not is_known_ending(endings[place]) { fail Unread.unclear_weight }
+    }
+  }
+}
+
+// This is true of "14lb2oz", "14½-lb" and "8 ozs".
+fn is_imperial(parts: [Text], at: Int) -> Bool {
+  if not has_number(parts[at]) { return false }
+  next = parts.get(at + 1) else ""
+  units =
+    letter_runs(parts[at]) + letter_runs(if has_number(next) { "" } else { next }).first_items(1)
+  units.any(unit => imperial_units.has(unit.trim_suffix("s")))
+}
+
+fn is_known_ending(ending: Str) -> Bool {
+  ending is "" | "€" | "per" | "each"
+    or pack_words.has(ending.trim_prefix("-"))
+    or is_size_unit(ending)
+}
+
 const letters = ascii_set_where(byte => byte is 'a'..='z')
 
-// Whether a unit follows a digit anywhere, as in "Rump-6.42kg" or "[620 g]".
+// Whether a unit follows a numeral anywhere, as in "Rump*6.42kg", "[620 g]" or "6½ kg".
 fn mentions_a_weight(text: Str) -> Bool {
   lower = text.lower_ascii()
-  for at, byte in lower.bytes {
-    if not byte.is_digit() { continue }
-    rest = lower[at + 1..].trim_start()
+  for following in unicode.split_where(lower, is_numeral)[1..] {
+    rest = following.trim_start()
     if weight.unit_named(rest[..rest.bytes.skip(0, letters)]) is not none { return true }
   }
 
@@ -230,8 +267,11 @@ fn ends_large_price(parts: [Text], text: Str) -> Bool {
 fn is_size(parts: [Text], at: Int) -> Bool {
   (_, figure, suffix) = split_figure(parts[at])
   unit = if suffix.is_empty() { (parts.get(at + 1) else "").lower_ascii() } else { suffix }
-  is_unit = size_units.has(unit.strip_prefix("-") else unit) or unit.starts_with("%")
-  is_unit and (is_number(figure) or fractions.has(figure))
+  is_size_unit(unit) and (is_number(figure) or fractions.has(figure))
+}
+
+fn is_size_unit(unit: Str) -> Bool {
+  size_units.has(unit.trim_prefix("-")) or unit.starts_with("%")
 }
 
 fn is_lot(parts: [Text], at: Int, is_count_cell: Bool) -> Bool {
@@ -250,6 +290,12 @@ fn split_figure(part: Str) -> (Text, Text, Text) {
   (lead, rest) = unicode.split_prefix_where(part, character => not is_numeral(character))
   (figure, suffix) = unicode.split_suffix_where(rest, character => not is_numeral(character))
   (lead, figure, suffix.lower_ascii())
+}
+
+// "14LB2oz" has "lb" and "oz".
+fn letter_runs(text: Str) -> List<Text> {
+  runs = unicode.split_where(text, character => not unicode.is_letter(character))
+  runs.filter(run => not run.is_empty()).map(run => run.lower_ascii())
 }
 
 fn has_number(part: Str) -> Bool { not split_figure(part).1.is_empty() }

@@ -543,7 +543,7 @@ test "whatever is stuck to the end of a weight, the price isn't read in its plac
     return
   }
 
-  ending = each(word, "k{word}", word.upper_ascii(), "{Char(byte)}", "†", "кг")
+  ending = each(word, "k{word}", word.upper_ascii(), "{Char(byte)}", "†", "кг", "*11.80", "k@11")
   figure = each(weight.kilos(grams), "{grams / 1000 + 1}", "{grams / 1000 + 1}½")
   price = "{pence / 100}.{(pence % 100).zero_pad(2)}"
   line = each("Rump {figure}{ending} {price}", "{price}\tRump\t{figure}{ending}")
@@ -568,7 +568,7 @@ test "a number with no unit is the weight beside any number that's known" (grams
     metric + [
       "lot 12A", "#7b", "9th Jan", "9jan", "steaks x6", "6 x6", "6 each", "6 per tray", "6packs",
       "6-pack", "25mm", "20-25mm", "1½inch", "2-inch", "5%fat", "£5.35/lb", "5.35 /lb", "£8.50ea",
-      "A12",
+      "A12", "44-71", "12/345", "4471+4472",
     ]
   )
   kilos = weight.kilos(grams)
