@@ -189,3 +189,19 @@ test "a guess goes by full weights, whatever the trays' beef" {
   set_beef(edit week, each("Sausages", "Rump steak", "Picanha"), each(1, 50, 100))
   expect in_order(week) == [:no_source, :from(0, :most_left), :from(1, :most_left)]
 }
+
+const two_chucks = "Chuck lot 7 10kg\nChuck lot 8 10kg"
+
+test "mince that lists two lots is left to share" {
+  week = pasted(two_chucks, "Mince lot 7{each(" and", ",", " &", " +")} 8 4.000")
+  expect in_order(week) == [:share_it] and week.trays[0].weight == 4000
+}
+
+test "the weight, a count that's multiplied or a date isn't another lot" {
+  week = pasted(two_chucks, "Mince lot 7, {each("8 x 500g", "9 Jan 4.000", "4kg")}")
+  expect in_order(week) == [:from(0, :same_lot)] and week.trays[0].weight == 4000
+}
+
+test "a number that's listed after a lot could still be a count of packs" {
+  expect pasted(two_chucks, "Mince lot 7, 4 packs of {each("500g", "0.5kg")}").trays.is_empty()
+}
