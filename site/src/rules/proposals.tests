@@ -205,3 +205,71 @@ test "the weight, a count that's multiplied or a date isn't another lot" {
 test "a number that's listed after a lot could still be a count of packs" {
   expect pasted(two_chucks, "Mince lot 7, 4 packs of {each("500g", "0.5kg")}").trays.is_empty()
 }
+
+type Joiner = Int where 0 <= it < 12
+type ShortLot = Int where 1 <= it <= 40
+type FurtherLots = List<(Joiner, ShortLot)> where 1 <= it.size <= 3
+
+const joiners: List<Text> = [
+  " and ", " AND ", ", ", ",", " , ", ", and ", " & ", "&", " &", " + ", "+", "+ ",
+]
+
+test "a tray is sure for a piece just when that has every lot that the tray lists" (
+  first: ShortLot,
+  further: FurtherLots,
+) {
+  (announced, lot) =
+    each(("lot ", first), ("#", first), ("batch no. ", first), ("tag ", first + 4400))
+  listed =
+    "{announced}{lot}" + further.map(((joiner, other)) => "{joiners[joiner]}{other}").join("")
+  line = each(
+    "Mince L 4.000kg",
+    "4.000 kg\tMince (L)",
+    "L, mince, 4.000kg",
+    "Mince L Jan 9th 4.000kg",
+    "Mince L, Jan 27, 4.000kg",
+    "Mince L 4.000kg Jan 2027",
+    "Mince L 4.000kg x 11.80",
+    "Mince L each 4.000kg",
+  )
+  lots: List<Int> = [lot] + further.map(((_, other)) => Int(other))
+  for lacking in [0] + lots {
+    on_piece = lots.filter(it => it != lacking).map(it => "#{it}").join(" ")
+    week = pasted("Chuck {on_piece} 10.5kg\nChuck #99 10.5kg", line.replace("L", listed))
+    expect week.trays[0].weight == 4000
+    expect matches(for_week(week), true) == if lacking == 0 { [(0, 0)] } else { [] }
+  }
+
+  // A piece's lots are read in the same way.
+  week = pasted("Chuck {listed} 10.5kg\nChuck #99 10.5kg", "Mince lot {each(lots)} 4.000")
+  expect matches(for_week(week), true) == [(0, 0)]
+}
+
+test "no other number after a lot costs a tray its sure match" (number: Digit) {
+  between = each(" and ", ", ", " & ", " + ")
+  rest = each(
+    " N packs 4.000",
+    "&N x 500g",
+    "&Nx0.5kg",
+    "&N Jan 4.000",
+    "&N of January 2027 4.000",
+    "&N Jan N x 500g",
+    "&N Jan, N packs 4.000",
+    "&N/1/27 4.000",
+    "&N.000",
+    "&Nkg",
+    "&\tN",
+    "&N% mix 4.000",
+    "&4.000kg N packs",
+    " 4.000kg&N packs",
+    " @ 8.50&N packs 4.000",
+    " Hereford&N packs 4.000",
+  )
+  line = "Mince lot 7" + rest.replace("N", "{number}").replace("&", between)
+  expect in_order(pasted(two_chucks, line)) == [:from(0, :same_lot)]
+}
+
+test "a listed lot is a loose number, however it's joined on" (joiner: Joiner, count: ShortLot) {
+  packs = each("packs of 500g", "packs of 0.5kg", "tubs 0.5kg each", "4kg")
+  expect pasted(two_chucks, "Mince lot 7{joiners[joiner]}{count} {packs}").trays.is_empty()
+}
