@@ -88,7 +88,7 @@ These rules are proved for every input, in site/src/rules. They share three gaps
 - **A doubtful count keeps its line in the box.** With kilograms the count has to come first, since "2.140 x 8" could be eight trays, or eight steaks on one. A count on both sides of the weight is refused too, and so is a count of packs in grams that could be a lot number, or isn't a plain number.
 - **A weight in grams or whole kilograms is never added from a line that has a loose number,** since it could be the size of a pack. So "4 packs of 500g", "4 steaks 850g" and "Rump 7kg 11.80" stay in the box, until the whole weight is given in kg with decimals. That goes for a whole number in a spreadsheet's last cell too. Any number in figures is loose, but for these:
   - The count that's multiplied.
-  - A lot number. Beside grams it can't have decimals, as "batch 2.400" does. A short one doesn't run on into the next cell, as a count after "lot A" would.
+  - A lot number, unless it's a short one that's only listed after another. Beside grams it can't have decimals, as "batch 2.400" does. A short one doesn't run on into the next cell, as a count after "lot A" would.
   - A date, such as "9 Jan 2027", "January 9th", "08/01/2027" or "15/1". A short year after a month's name and a space has to be from 26 to 39, so the 16 in "9 Jan 16" is loose. So is a day in a cell of its own, and a fraction such as 1/2.
   - A marked price, such as "£8.50", "@ 8", "8.50/kg" or "0.80 each".
   - A size in ounces, pounds, percent, mm, cm or inches.
@@ -100,6 +100,7 @@ These rules are proved for every input, in site/src/rules. They share three gaps
 - **Waste and other foods** are left for you to choose too. That's a label with salmon, cod, haddock, fish, bacon, ham or gammon, or on the cutting sheet with fat, bones, trim, trimmings or waste. A word that's part of the matching name doesn't count, as in "T-bones", "salmon cut" or a name that you've had remembered. One slip is forgiven in salmon, haddock, bacon, gammon and trimmings, so "Paddock Farm rump" is left to choose as well.
 - **A proposal is sure,** leaving aside pieces that aren't cut yet, if the tray has no lot number and only one piece can yield its cut, or if only one of the pieces that can yield it has all the tray's lot numbers. Any other is a guess, and so is one whose tray could be from a piece of unknown primal. So it's a guess even when only one piece can yield the cut, if the tray has a lot number and that piece has another, or none. A cut made from trim isn't guessed at if several pieces can yield it, but left for you to share.
 - **A lot number** follows #, "lot", "tag" or "batch", as in "lot 7", "lot7", "lot no. 7", "lot number 7" or "batch code 7". In "tag UK 12", both parts count. Any word that's just four or more digits is one too, unless it's the year after a month's name.
+- **A list of lots** counts in full, on either paper. A whole number that follows a lot number, with only "and", "&", "+" or a comma between, is another lot, so "lot 7 and 8" is lots 7 and 8. That's unless it's the weight, a count that's multiplied, or part of a date, as in "lot 7, 8 x 500g" or "lot 7, 9 Jan". In "lot 7 and 8 Jan 9" either number could be the day, so the 8 counts as a lot. A listed lot under four digits could still be a count of packs, so it's a loose number too. A label keeps its commas, or even its weight, if its lots would read differently without.
 - **A correction that would break a match is refused.** Removing a piece frees its trays. A tray that's all from one piece takes its share with it when it's reweighed, and any other keeps its shares.
 - **The allowance** for drip and the saw starts at 2%. It decides which tickets are stamped, and is never taken off a figure.
 - **A ticket is finished** once its bone and fat are entered, the sheet has a tray, and no tray that's still to place could be its own. While a tray's cut or a piece's primal is unknown, it could be. An uncut piece's ticket is always finished.
@@ -154,6 +155,7 @@ The paste preview shows how each line was read, but doesn't warn of these.
 - "Rump 7 11.80" is 11.800 kg, and "2 x Rump 13.2kg" is one piece.
 - Other unknown words are passed over, so "Cumberland sausages" are beef. That includes a number in words, so "four packs of 500g" is 0.500 kg.
 - A loss within the allowance is "a little everywhere", even if it's all in one side.
+- "Lot 7 8", "lot 7 or 8" and "lot 7 and 8A" are just lot 7, and "lots 7 and 8" has no lot. A label that was saved as "lot 7 8", without the comma that was pasted, stays so.
 - "Lot 12 A" and "lot 12X4" are lot 12. The 4 is then a loose number, so that line needs its weight in kg with decimals.
 - A count that reads as part of a lot or a date isn't noticed, as in "lot A 4 packs of 500g".
 

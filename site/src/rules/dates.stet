@@ -21,6 +21,12 @@ pub fn places_beside_dates(words: [Text]) -> List<Int> {
   others
 }
 
+// Whether the first word is part of a date. In "8 Jan 9", the day could just as well be the 9.
+pub fn surely_starts_date(words: [Text]) -> Bool {
+  length = date_length(words) else return false
+  length != 2 or date_length(words[1..]) is none
+}
+
 pub fn is_month(word: Str) -> Bool {
   word.size >= 3 and months.any(month => month.starts_with(word))
 }

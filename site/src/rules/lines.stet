@@ -3,7 +3,7 @@
 
 import unicode
 import ./dates
-import ./lots { lots_in, words_beside_lots }
+import ./lots { listed_lots_in, plain_lots_in, words_beside_lots }
 import ./weight { Weight }
 import ./words
 
@@ -54,7 +54,7 @@ pub fn parse(text: Str, is_piece: Bool = false) -> Line {
   written = words_in(text)
   if has_credit_mark(written, text) { fail Unread.credit }
 
-  var parts = parts_of(written)
+  parts = parts_of(written)
   at = find_weight(parts, text)
   grams = weight.parse(parts[at]) else fail Unread.bad_weight
   count = count_packs(parts, at) catch why {
@@ -69,12 +69,52 @@ pub fn parse(text: Str, is_piece: Bool = false) -> Line {
   if not is_piece and has_uncounted_packs(parts, at, used, text) { fail Unread.packs_or_all }
 
   // In "4 x 500g" or "500g x 4" the label keeps both, to show how its weight came about.
-  if count is none { _ = parts.remove(at) }
-  parts.retain(part => not dashes.has(part) and not price_signs.any(sign => part.starts_with(sign)))
-  if parts.is_empty() { fail Unread.no_name }
-
+  label = label_of(parts, if count is none { some((at, grams)) } else { none }, text)
   whole = Weight.of(grams * (count else 1)) else fail Unread.bad_weight
-  Line { label: parts.join(" "), weight: whole }
+  Line { label, weight: whole }
+}
+
+// Leaves out the weight that's `taken` from its place, and the commas, dashes and signed prices.
+// Lots are read from the label, so it keeps its commas, or everything, if its lots need them.
+fn label_of(parts: [Text], taken: (Int, Int)?, text: Str) -> Text {
+  var kept = List<Int>()
+  for at, part in parts {
+    is_mark = dashes.has(part) or price_signs.any(sign => part.starts_with(sign))
+    if not is_mark and at != taken?.0 { kept.push(at) }
+  }
+
+  if kept.is_empty() { fail Unread.no_name }
+
+  var full = with_commas(parts, text)
+  if taken is some((at, grams)) { full[at] = "{weight.kilos(grams)}kg" }
+  listed = listed_lots_in(full.join(" "))
+  for shown in [parts, full[..]] {
+    label = kept.map(at => shown[at]).join(" ").trim_suffix(",")
+    if listed_lots_in(label) == listed { return label }
+  }
+
+  full.join(" ")
+}
+
+const alphanumerics = ascii_set_where(byte => byte is '0'..='9' | 'a'..='z' | 'A'..='Z')
+const date_breaks = ascii_set("\t;|():")
+
+// Puts back the commas between words. The parts have all the line's letters and digits in order, so
+// counting those finds the gap that came before each part.
+fn with_commas(parts: [Text], text: Str) -> List<Text> {
+  plain = text.replace("×", "x")
+  gaps = plain.split_in(alphanumerics)
+  var marked = parts.list(), passed = 0
+  for at, part in parts {
+    gap = if at > 0 and alphanumerics.has(part[0]) { gaps[passed] } else { "" }
+
+    // A comma also shows that the 8 in "lot 7 and 8 (Jan 2027)" isn't the day.
+    parts_a_date = gap.bytes.find_in(date_breaks) is not none and dates.is_month(part.lower_ascii())
+    if unicode.trim(gap).ends_with(",") or parts_a_date { marked[at - 1].add(",") }
+    passed += part.bytes.count(byte => alphanumerics.has(byte))
+  }
+
+  marked
 }
 
 // This is true of "Net weight 16.42kg". A unit, an x or a price's mark isn't one of its words.
@@ -201,7 +241,7 @@ fn has_uncounted_packs(parts: [Text], at: Int, used: [Int], text: Str) -> Bool {
   if not is_per_pack and not parts.any(part => is_times(part)) { return false }
 
   loose_places(parts, used, text).any(
-    place => is_whole(split_figure(parts[place]).1)
+    place => (is_whole(split_figure(parts[place]).1) or lists_a_lot(parts, place))
       and (is_per_pack or is_times(parts.get(place + 1) else ""))
   )
 }
@@ -220,7 +260,7 @@ fn loose_places(parts: [Text], used: [Int], text: Str) -> List<Int> {
       and (used.has(at)
         or is_price(parts, at, text)
         or is_size(parts, at)
-        or is_lot(parts, at, is_count_cell))
+        or (is_lot(parts, at, is_count_cell) and not lists_a_lot(parts, at)))
 
     // A count in a cell of its own isn't the day of a month in the next, and 1/2 isn't a date.
     is_loose = not is_explained and (is_count_cell or fractions.has(part))
@@ -276,9 +316,14 @@ fn is_size_unit(unit: Str) -> Bool {
 
 fn is_lot(parts: [Text], at: Int, is_count_cell: Bool) -> Bool {
   // The lot in "lot A 16" goes on after its letter, but not into the next cell.
-  if is_count_cell and not lots_in(parts[..at].join(" ")).is_empty() { return false }
+  if is_count_cell and not plain_lots_in(parts[..at].join(" ")).is_empty() { return false }
 
   numbers_beside_lots(parts[..at + 1]) == numbers_beside_lots(parts[..at])
+}
+
+// The 4 in "lot 7+4" is as loose as the one in "lot 7 + 4".
+fn lists_a_lot(parts: [Text], at: Int) -> Bool {
+  listed_lots_in(parts[..at + 1].join(" ")).size > listed_lots_in(parts[..at].join(" ")).size
 }
 
 fn numbers_beside_lots(parts: [Text]) -> Int {
@@ -351,7 +396,7 @@ fn count_before(parts: [Text]) -> Text? {
   if not is_whole(count) { return none }
 
   // The 12 in "lot 12 x 500g" can't be both the lot and the count.
-  is_lot = lots_in(parts.join(" ")) != lots_in(parts[..parts.size - 2].join(" "))
+  is_lot = plain_lots_in(parts.join(" ")) != plain_lots_in(parts[..parts.size - 2].join(" "))
   if is_lot and read_count(count) is not none { fail Unread.unclear_count }
   count
 }

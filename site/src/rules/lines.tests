@@ -575,3 +575,13 @@ test "a number with no unit is the weight beside any number that's known" (grams
   expect parse(each("Rump\t{other}\t{kilos}", "Rump\t{kilos}\t{other}"), is_piece: true).weight
     == grams
 }
+
+test "a label keeps its commas, or its weight, only if its lots need them" {
+  (line, label) = each(
+    ("Mince, lean, lot 7, 4kg", "Mince lean lot 7"),
+    ("Mince lot 7, 8 x 500g", "Mince lot 7 8 x 500g"),
+    ("Mince lot 7, 8, 4.000", "Mince lot 7, 8"),
+    ("Mince lot 7 4.000 + 8 bones", "Mince lot 7 4.000kg + 8 bones"),
+  )
+  expect parse(line).label == label
+}

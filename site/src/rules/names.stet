@@ -68,7 +68,8 @@ pub fn Glossary.look_up(self, label: Str) -> Text? {
 
 // Leaves out the lot numbers and the counts, which will be different next week.
 pub fn lasting_part(label: Str) -> Text {
-  lots.words_beside_lots(label.replace("%", "% ")).filter(word => not is_passing(word)).join(" ")
+  spelled = lots.spelled_out(label.replace("%", "% "))
+  lots.words_beside_lots(spelled).filter(word => not is_passing(word)).join(" ")
 }
 
 fn is_passing(word: Str) -> Bool {

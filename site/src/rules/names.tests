@@ -112,6 +112,11 @@ test "a remembered name leaves out its lot, however that's written" {
     == "jacobs ladder"
 }
 
+test "a remembered name leaves out a list of lots" {
+  expect lasting_part("Salt and pepper mix lot 7{each(" and ", ", ", " & ", "+")}8")
+    == "salt and pepper mix"
+}
+
 test "waste and other foods aren't read as beef" {
   label =
     each("Rump fat", "Sirloin bones", "Rump trim", "Salmon fillet", "Bacon chunks", "Mince 5% fat")

@@ -218,8 +218,8 @@ test "a tray is sure for a piece just when that has every lot that the tray list
   first: ShortLot,
   further: FurtherLots,
 ) {
-  (announced, lot) =
-    each(("lot ", first), ("#", first), ("batch no. ", first), ("tag ", first + 4400))
+  announced = ["lot ", "#", "batch no. ", ""][first % 4]
+  lot = if announced.is_empty() { first + 4400 } else { first }
   listed =
     "{announced}{lot}" + further.map(((joiner, other)) => "{joiners[joiner]}{other}").join("")
   line = each(
@@ -231,6 +231,8 @@ test "a tray is sure for a piece just when that has every lot that the tray list
     "Mince L 4.000kg Jan 2027",
     "Mince L 4.000kg x 11.80",
     "Mince L each 4.000kg",
+    "Mince L € 30.00 4.000kg",
+    "Mince L\tJan 2027\t4.000kg",
   )
   lots: List<Int> = [lot] + further.map(((_, other)) => Int(other))
   for lacking in [0] + lots {
@@ -241,7 +243,8 @@ test "a tray is sure for a piece just when that has every lot that the tray list
   }
 
   // A piece's lots are read in the same way.
-  week = pasted("Chuck {listed} 10.5kg\nChuck #99 10.5kg", "Mince lot {each(lots)} 4.000")
+  week =
+    pasted("Chuck {listed} 10.5kg\nChuck #99 10.5kg", "Mince lot {lots[first % lots.size]} 4.000")
   expect matches(for_week(week), true) == [(0, 0)]
 }
 
