@@ -177,3 +177,22 @@ test "whatever word left a label to choose, it's read once it's remembered" {
   expect cut_in(label, yields) == "Burgers"
   expect cut_in("Mince", yields) == "Mince"
 }
+
+test "a label that names one thing as it's spelled, and another with a slip, is left to choose" {
+  label = each(
+    "Skirt for pasties",
+    "Chunky sirloin steaks",
+    "Rump steak hung since Monday",
+    "Rump steak for Burgess",
+    "rump mnce",
+  )
+  expect cut_in(label, standard) is none
+  expect primal_in("Shirt rib", standard) is none
+}
+
+test "a slip is still forgiven where the label names nothing else" {
+  expect cut_in("Briskit, rolled", standard) == "Rolled brisket"
+  expect cut_in("Rump steek", standard) == "Rump steak"
+  expect cut_in("Pasties", standard) == "Burgers"
+  expect cut_in("Silverside, round of beef", standard) == "Silverside joint"
+}
