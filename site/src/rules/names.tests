@@ -196,3 +196,34 @@ test "a slip is still forgiven where the label names nothing else" {
   expect cut_in("Pasties", standard) == "Burgers"
   expect cut_in("Silverside, round of beef", standard) == "Silverside joint"
 }
+
+type Pick = Int where 0 <= it < 1000
+
+fn with_slip(word: Str, pick: Pick) -> Text {
+  at = pick % word.size
+  "{word[..at]}z{word[at + 1..]}"
+}
+
+test "no word that's only near a name turns one thing into another" (pick: Pick) {
+  glossary = each(of_cuts(standard), of_primals(standard))
+  name = glossary.names[pick % glossary.names.size]
+  for near in glossary.vocabulary {
+    label = "{name.words.join(" ")} {with_slip(near, pick)}"
+    expect (glossary.look_up(label) else name.row) == name.row
+  }
+}
+
+test "a label with a slip is read as she chose, and the slip is still doubted in others" (
+  picks: (Pick, Pick),
+) {
+  (meant, trim) = each(("mince", "Mince"), ("patties", "Burgers"), ("sausages", "Sausages"))
+  slip = with_slip(meant[..meant.size - 1], picks.0) + meant[meant.size - 1..]
+  label = "Skirt for {slip} lot 7"
+  if cut_in(slip, standard) is none { return }
+
+  chosen = each("Skirt", trim, standard.cuts.keys()[picks.1 % standard.cuts.size])
+  var yields = copy standard
+  yields.cuts[chosen].other_names.push(lasting_part(label))
+  expect cut_in(label, standard) is none and cut_in(label, yields) == chosen
+  expect cut_in("Chuck {slip}", yields) is none
+}
