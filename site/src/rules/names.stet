@@ -51,19 +51,41 @@ fn glossary(names: [Name], trim_rows: [Text], warning_words: [Text]) -> Glossary
 }
 
 pub fn Glossary.look_up(self, label: Str) -> Text? {
-  written = words.of(label)
-    .map(word => if @warning_words.has(word) { word } else { corrected(word, @vocabulary) })
+  spelled = words.of(label)
+  written =
+    spelled.map(word => if @warning_words.has(word) { word } else { corrected(word, @vocabulary) })
   found = @names_in(written)
-  rows = distinct(found.map(name => name.row))
+  row = try @row_of(found)
 
-  // "Rump steak mince" names two cuts, and is mince.
-  row = try only(if rows.size > 1 { rows.filter(it => @trim_rows.has(it)) } else { rows })
+  // What looks like a slip may be an ordinary word, as in "Skirt for pasties", so it never decides.
+  for reading in [spelled, written.map(word => @without_remembered_slip(word, found))] {
+    if reading == written { continue }
+    named = @names_in(reading)
+    if not named.is_empty() and @row_of(named) != row { return none }
+  }
 
   // "Bones" are waste, but meat "on the bone" isn't.
   has_bones = words.with_plurals(label).has("bones")
   warnings = written.filter(word => @warning_words.has(word) and (word != "bone" or has_bones))
   matching = found.filter(name => name.row == row).flat_map(name => name.words)
   if has_all(matching, warnings) { row } else { none }
+}
+
+fn Glossary.row_of(self, found: [Name]) -> Text? {
+  rows = distinct(found.map(name => name.row))
+
+  // "Rump steak mince" names two cuts, and is mince.
+  only(if rows.size > 1 { rows.filter(row => @trim_rows.has(row)) } else { rows })
+}
+
+// Remembering "rump mnce" makes "mnce" a known word, but it's still a slip in "chuck mnce". Such a
+// word is only in names that include a shorter one, and none of those was `found`.
+fn Glossary.without_remembered_slip(self, word: Str, found: [Name]) -> Text {
+  if found.any(name => name.words.has(word)) { return word }
+  having = @names.filter(name => name.words.has(word))
+  is_doubted =
+    not having.is_empty() and having.all(name => @names.any(other => name.extends(other)))
+  if is_doubted { corrected(word, @vocabulary.filter(known => known != word)) } else { word }
 }
 
 // Leaves out the lot numbers and the counts, which will be different next week.
