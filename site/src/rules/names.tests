@@ -227,3 +227,9 @@ test "a label with a slip is read as she chose, and the slip is still doubted in
   expect cut_in(label, standard) is none and cut_in(label, yields) == chosen
   expect cut_in("Chuck {slip}", yields) is none
 }
+
+test "what a label says it hasn't got doesn't name it" {
+  expect cut_in(each("Rump no cap", "Rump without cap"), standard) == "Rump steak"
+  expect cut_in("Rump cap lot no. 7", standard) == "Picanha"
+  expect lasting_part("Jacobs ladder no bones") == "jacobs ladder"
+}
