@@ -233,3 +233,24 @@ test "what a label says it hasn't got doesn't name it" {
   expect cut_in("Rump cap lot no. 7", standard) == "Picanha"
   expect lasting_part("Jacobs ladder no bones") == "jacobs ladder"
 }
+
+test "a label is read and remembered as if it had no word after no or without" (pick: Pick) {
+  glossary = each(of_cuts(standard), of_primals(standard))
+  name = glossary.names[pick % glossary.names.size]
+  plain = name.words.join(" ")
+  denial = ["no ", "NO-", "without ", "Without  "][pick % 4]
+  for word in glossary.vocabulary + ["bones", "pasties"] {
+    if name.words.has(word) { continue }
+    for label in ["{plain} {denial}{word}", "{denial}{word} {plain} lot no. 7"] {
+      expect glossary.look_up(label) == name.row and lasting_part(label) == plain
+    }
+  }
+}
+
+test "a name of her own that says no is found, and leaves the plain name alone" {
+  var yields = copy standard
+  for name in ["Rump no cap", "No 10 mix", "No 11 mix"] { yields.add_cut(name) }
+  expect cut_in(each("Rump no cap", "rump without caps"), yields) == "Rump no cap"
+  expect cut_in("Rump", yields) == "Rump steak" and cut_in("Rump cap", yields) == "Picanha"
+  expect cut_in("Mix no. 11", yields) == "No 11 mix" and cut_in("No 12 mix", yields) is none
+}
