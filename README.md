@@ -98,6 +98,7 @@ These rules are proved for every input, in site/src/rules. They share three gaps
   - "Each", "pack" or "bag", or a plural, comes just after the weight, as in "4 packs 0.5kg each".
 - **Loose names** are found whatever their case, accents, word order, plurals or extra words, and with one slip in a word of five letters or more. The longer name wins, so "rump cap" isn't rump steak, and so does a cut made from trim, so "rump mince" is mince. A label that could still be two things, or that names pork, lamb, mutton, hogget, veal, venison, goat, chicken, turkey or duck, is left for you to choose, and the page offers to remember your choice.
 - **A slip never decides between two things.** On either paper, a label that names one thing as it's spelled, and another once a slip is forgiven, is left for you to choose, as "Skirt for pasties" and "rump mnce" are. The page offers to remember your choice. That settles just that name, so "chuck mnce" is still left to choose.
+- **A word just after "no" or "without" is passed over** when a name is looked for or remembered, so "Rump no cap" and "Rump no fat" are Rump steak. If you put a name such as "Rump no cap" in the table yourself, labels that say so find it.
 - **Waste and other foods** are left for you to choose too. That's a label with salmon, cod, haddock, fish, bacon, ham or gammon, or on the cutting sheet with fat, bones, trim, trimmings or waste. A word that's part of the matching name doesn't count, as in "T-bones", "salmon cut" or a name that you've had remembered. One slip is forgiven in salmon, haddock, bacon, gammon and trimmings, so "Paddock Farm rump" is left to choose as well.
 - **A proposal is sure,** leaving aside pieces that aren't cut yet, if the tray has no lot number and only one piece can yield its cut, or if only one of the pieces that can yield it has all the tray's lot numbers. Any other is a guess, and so is one whose tray could be from a piece of unknown primal. So it's a guess even when only one piece can yield the cut, if the tray has a lot number and that piece has another, or none. A cut made from trim isn't guessed at if several pieces can yield it, but left for you to share.
 - **A lot number** follows #, "lot", "tag" or "batch", as in "lot 7", "lot7", "lot no. 7", "lot number 7" or "batch code 7". In "tag UK 12", both parts count. Any word that's just four or more digits is one too, unless it's the year after a month's name.
@@ -155,6 +156,7 @@ The paste preview shows how each line was read, but doesn't warn of these.
 - "Skirt 620 grs 8.50" is 8.500 kg, since an unknown unit is noticed only if it touches its number.
 - "Rump 7 11.80" is 11.800 kg, and "2 x Rump 13.2kg" is one piece.
 - "Pasties" alone are Burgers, since that's one slip from "patties" and the label names nothing else.
+- "No" covers just one word, so "Rump no tail or cap" and "Rump cap off" are Picanha.
 - Other unknown words are passed over, so "Cumberland sausages" are beef. That includes a number in words, so "four packs of 500g" is 0.500 kg.
 - A loss within the allowance is "a little everywhere", even if it's all in one side.
 - "Lot 7 8", "lot 7 or 8" and "lot 7 and 8A" are just lot 7, and "lots 7 and 8" has no lot. A label that was saved as "lot 7 8", without the comma that was pasted, stays so.

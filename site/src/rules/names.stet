@@ -18,6 +18,9 @@ const waste_words: List<Text> = ["fat", "bone", "trim", "trimming", "waste"]
 // Shorter words are too easily one slip from another, as "skin" is from "shin".
 const shortest_corrected_word = 5
 
+// What a word begins with once it's joined to the "no" or "without" before it.
+const denied = "no "
+
 // One of the names that a row of the table goes by.
 data Name { row: Text, words: List<Text> }
 
@@ -46,12 +49,13 @@ pub fn of_cuts(yields: Yields) -> Glossary {
 fn glossary(names: [Name], trim_rows: [Text], warning_words: [Text]) -> Glossary {
   // "Taste" and "paste" aren't slips.
   corrected_warnings = warning_words.filter(word => word != "waste")
-  vocabulary = distinct(names.flat_map(name => name.words) + other_meats + corrected_warnings)
+  name_words = names.flat_map(name => name.words).filter(word => not word.starts_with(denied))
+  vocabulary = distinct(name_words + other_meats + corrected_warnings)
   Glossary { names, vocabulary, trim_rows, warning_words }
 }
 
 pub fn Glossary.look_up(self, label: Str) -> Text? {
-  spelled = words.of(label)
+  spelled = words_of(label)
   written =
     spelled.map(word => if @warning_words.has(word) { word } else { corrected(word, @vocabulary) })
   found = @names_in(written)
@@ -65,7 +69,7 @@ pub fn Glossary.look_up(self, label: Str) -> Text? {
   }
 
   // "Bones" are waste, but meat "on the bone" isn't.
-  has_bones = words.with_plurals(label).has("bones")
+  has_bones = with_denials_joined(words.with_plurals(label)).has("bones")
   warnings = written.filter(word => @warning_words.has(word) and (word != "bone" or has_bones))
   matching = found.filter(name => name.row == row).flat_map(name => name.words)
   if has_all(matching, warnings) { row } else { none }
@@ -88,19 +92,52 @@ fn Glossary.without_remembered_slip(self, word: Str, found: [Name]) -> Text {
   if is_doubted { corrected(word, @vocabulary.filter(known => known != word)) } else { word }
 }
 
-// Leaves out the lot numbers and the counts, which will be different next week.
+// Leaves out the lot numbers and the counts, which will be different next week, and what's denied.
 pub fn lasting_part(label: Str) -> Text {
   spelled = lots.spelled_out(label.replace("%", "% "))
-  lots.words_beside_lots(spelled).filter(word => not is_passing(word)).join(" ")
+  looked_for = words_of(label)
+  var lasting = List<Text>(), previous = ""
+  for written in lots.words_beside_lots(spelled) {
+    pieces = words.with_plurals(written)
+    var kept = List<Text>()
+    for piece in pieces {
+      // In "order no 4471 oxtail", it's the lot that follows "no".
+      is_denied = is_denial(previous) and has_all(looked_for, words_of("no {piece}"))
+      if not is_denied and not is_denial(piece) { kept.push(piece) }
+      previous = piece
+    }
+
+    if is_passing(written) { continue }
+    if kept == pieces { lasting.push(written) } else { lasting.append(kept) }
+  }
+
+  lasting.join(" ")
 }
 
-fn is_passing(word: Str) -> Bool {
-  word is "no" | "x" or word.bytes.any(byte => byte.is_digit())
+fn is_passing(word: Str) -> Bool { word == "x" or word.bytes.any(byte => byte.is_digit()) }
+
+fn words_of(text: Str) -> List<Text> { with_denials_joined(words.of(text)) }
+
+// "Rump without cap" becomes "rump" and "no cap". So the cap is passed over, unless a name in the
+// table says "no cap" too.
+fn with_denials_joined(written: [Text]) -> List<Text> {
+  var joined = List<Text>(), is_denied = false
+  for word in written {
+    if not is_denial(word) {
+      joined.push(if is_denied { "{denied}{word}" } else { word })
+    }
+
+    is_denied = is_denial(word)
+  }
+
+  joined
 }
+
+fn is_denial(word: Str) -> Bool { word is "no" | "without" }
 
 fn names_of(row: Text, other_names: [Text]) -> List<Name> {
-  var names = other_names.map(name => Name { row, words: words.of(name) })
-  names.push(Name { row, words: words.of(row) })
+  var names = other_names.map(name => Name { row, words: words_of(name) })
+  names.push(Name { row, words: words_of(row) })
   names.filter(name => not name.words.is_empty())
 }
 

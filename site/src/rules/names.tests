@@ -231,7 +231,8 @@ test "a label with a slip is read as she chose, and the slip is still doubted in
 test "what a label says it hasn't got doesn't name it" {
   expect cut_in(each("Rump no cap", "Rump without cap"), standard) == "Rump steak"
   expect cut_in("Rump cap lot no. 7", standard) == "Picanha"
-  expect lasting_part("Jacobs ladder no bones") == "jacobs ladder"
+  expect lasting_part(each("Jacobs ladder no bones", "No 4471 Jacobs ladder")) == "jacobs ladder"
+  expect lasting_part("Sirloin on bone, no bones") == "sirloin on bone"
 }
 
 test "a label is read and remembered as if it had no word after no or without" (pick: Pick) {
