@@ -16,7 +16,7 @@ It's written in Stet, whose pages are experimental. It has only been tried in Ch
 3. **Tickets.** Enter each piece's bone and fat. Add any part that's still in the cold room, or tick "Not cut yet". Its unexplained weight is at the foot. Printing gives the summary, the tickets and any unplaced trays.
 4. **New week** closes this one, and brings its cold room forward. Closed weeks are under **Past weeks**.
 
-The **Yield table** says what each primal can yield, what other names things go by, and how much of each cut is beef. Every change is saved in the browser, and can be undone until you reload or another tab changes the form. A field counts once you press Enter or leave it. What's in a paste box is saved as you type, and stays until you add or clear it, even into a new week. Undo doesn't touch it. While either box has a line that isn't blank, a notice beside the finding says how many wait in which box, at every step and on the printout. The figures, the stamps and the finding leave those lines out.
+The **Yield table** says what each primal can yield, what other names things go by, and how much of each cut is beef. Every change is saved in the browser, and the last 200 can be undone until you reload or another tab changes the form. A field counts once you press Enter or leave it. What's in a paste box is saved as you type, and stays until you add or clear it, even into a new week. Undo doesn't touch it. While either box has a line that isn't blank, a notice beside the finding says how many wait in which box, at every step and on the printout. The figures, the stamps and the finding leave those lines out.
 
 ## The rules, and what's proved
 
@@ -75,7 +75,7 @@ These rules are proved for every input, in site/src/rules. They share three gaps
 
 **Checked at run time:** a saved week whose shares exceed a tray, or that has an impossible match, part or mark, is turned down as it's loaded. This week and the past weeks are saved together, so all of them are turned down with it.
 
-**Also only tested:** undo, keeping, listing and deleting past weeks, that a closed week never changes, that older saved weeks open at 100%, the sharing dialog's figures, and two tabs at once. Nobody in the trade has checked the standard yield table.
+**Also only tested:** undo, keeping, listing and deleting past weeks, that a closed week never changes, that older saved weeks open at 100%, that a saved week keeps its weights, chosen names and matches when the rules for reading change, the sharing dialog's figures, and two tabs at once. Nobody in the trade has checked the standard yield table.
 
 ## Decisions that the brief left open
 
@@ -102,7 +102,7 @@ These rules are proved for every input, in site/src/rules. They share three gaps
 - **Waste and other foods** are left for you to choose too. That's a label with salmon, cod, haddock, fish, bacon, ham or gammon, or on the cutting sheet with fat, bones, trim, trimmings or waste. A word that's part of the matching name doesn't count, as in "T-bones", "salmon cut" or a name that you've had remembered. One slip is forgiven in salmon, haddock, bacon, gammon and trimmings, so "Paddock Farm rump" is left to choose as well.
 - **A proposal is sure,** leaving aside pieces that aren't cut yet, if the tray has no lot number and only one piece can yield its cut, or if only one of the pieces that can yield it has all the tray's lot numbers. Any other is a guess, and so is one whose tray could be from a piece of unknown primal. So it's a guess even when only one piece can yield the cut, if the tray has a lot number and that piece has another, or none. A cut made from trim isn't guessed at if several pieces can yield it, but left for you to share.
 - **A lot number** follows #, "lot", "tag" or "batch", as in "lot 7", "lot7", "lot no. 7", "lot number 7" or "batch code 7". In "tag UK 12", both parts count. Any word that's just four or more digits is one too, unless it's the year after a month's name.
-- **A list of lots** counts in full, on either paper. A whole number that follows a lot number, with only "and", "&", "+" or a comma between, is another lot, so "lot 7 and 8" is lots 7 and 8. That's unless it's the weight, a count that's multiplied, or part of a date, as in "lot 7, 8 x 500g" or "lot 7, 9 Jan". In "lot 7 and 8 Jan 9" either number could be the day, so the 8 counts as a lot. A listed lot under four digits could still be a count of packs, so it's a loose number too. A label keeps its commas, or even its weight, if its lots would read differently without.
+- **A list of lots** counts in full, on either paper. A whole number that follows a lot number, with only "and", "&", "+" or a comma between, is another lot, so "lot 7 and 8" is lots 7 and 8. That's unless it's the weight, a count that's multiplied, or part of a date, as in "lot 7, 8 x 500g" or "lot 7, 9 Jan". In "lot 7 and 8 Jan 9" either number could be the day, so the 8 counts as a lot. A comma needs no space, so "lot 7,8" is two lots, even if you meant a decimal comma. A listed lot under four digits could still be a count of packs, so it's a loose number too. A label keeps its commas, or even its weight, if its lots would read differently without.
 - **A correction that would break a match is refused.** Removing a piece frees its trays. A tray that's all from one piece takes its share with it when it's reweighed, and any other keeps its shares.
 - **The allowance** for drip and the saw starts at 2%. It decides which tickets are stamped, and is never taken off a figure.
 - **A ticket is finished** once its bone and fat are entered, the sheet has a tray, and no tray that's still to place could be its own. While a tray's cut or a piece's primal is unknown, it could be. An uncut piece's ticket is always finished.
@@ -152,6 +152,7 @@ These were left open:
 The paste preview shows how each line was read, but doesn't warn of these.
 
 - Brackets don't make a credit, so "Rump (6.42kg) (£75.76)" is a delivered rump.
+- "Net wt 16.42kg" and "Net weight 16.42kg 9 Jan" have another word, so each is a piece whose primal is left to choose.
 - "Mince 4 packs 0.5kg" is 0.500 kg, since it has the same shape as "Mince 4 packs 2.000kg". So is "Mince 4 packs 0.5kg per pack".
 - "Skirt 620 grs 8.50" is 8.500 kg, since an unknown unit is noticed only if it touches its number.
 - "Rump 7 11.80" is 11.800 kg, and "2 x Rump 13.2kg" is one piece.
