@@ -1,10 +1,34 @@
 import test_tabs { css, open_tab }
 import ./views/reading {
-  add_part, close_week, docket_box, enter, open_cuts, paste_docket, open_step, paste_week,
-  sample_feet, sheet_box, sums, unexplained,
+  add_part, close_week, docket_box, enter, enter_waste, open_cuts, paste_docket, open_step,
+  paste_week, sample_feet, sheet_box, sums, unexplained,
 }
 
 with test_tabs
+
+test "the week in README.md runs as it's shown" {
+  set_time_limit(120s)
+  tab = paste_week(
+    "Rump lot 4471 6.42kg\nRump lot 4472 6.10kg\nChuck lot 4480 10.00kg",
+    "Rump steak 4471 5.300\nRump steak 4472 4.100\nBraising steak 8.200\nMince 4 x 500g",
+  )
+  tab.click("Confirm 3 sure matches")
+  tab.click("Share tray 4")
+  tab.click("Split by size of piece")
+  expect ["A", "B", "C"].map(piece => tab.value("Share from {piece}"))
+    == ["0.570", "0.542", "0.888"]
+  tab.click("Save shares")
+  tab.click("On to the tickets")
+  for (piece, fat) in [("A", "0.500"), ("B", "0.450"), ("C", "0.800")] {
+    enter_waste(tab, piece, "0", fat)
+  }
+
+  expect tab.texts(css(".unexplained dd")) == ["0.050", "1.008", "0.112"]
+  expect tab.texts(css(".finding > *")) == [
+    "Most of it is in one rump",
+    "1.008 kg of the missing 1.170 kg went from B (Rump lot 4472).",
+  ]
+}
 
 test "changes are undone and redone, by button or by key" {
   tab = open_tab("/")
@@ -18,6 +42,14 @@ test "changes are undone and redone, by button or by key" {
   if each(true, false) { tab.click("Redo") } else { tab.press("ctrl+shift+z") }
   tab.reload()
   expect tab.value("Fat from C") == "1.000"
+}
+
+test "only the last 200 changes can be undone" {
+  set_time_limit(240s)
+  tab = open_tab("/")
+  for grams in 1..=201 { enter(tab, "Fat from B", "{grams}g") }
+  for _ in 0..200 { tab.click("Undo") }
+  expect tab.is_disabled("Undo") and tab.value("Fat from B") == "0.001"
 }
 
 test "the untouched sample gives way to an empty form without a question" {

@@ -585,3 +585,35 @@ test "a label keeps its commas, or its weight, only if its lots need them" {
   )
   expect parse(line).label == label
 }
+
+test "a line with two things wrong gets one reason" {
+  is_piece = each(true, false)
+  expect parse(each("Total credit 6.42kg", "Net weight -16.42kg"), is_piece) fails Unread.total
+  expect parse(each("Net weight CR 16.42kg", "Rump 14lb -£75.76"), is_piece) fails Unread.credit
+  expect parse("Rump 6.42* 11.80 75.76", is_piece) fails Unread.several_weights
+  expect parse("Rump 14lb 6.42 11.80", is_piece) fails Unread.no_weight
+  expect parse("Rump 14lb2oz 6.42 11.80", is_piece) fails Unread.several_weights
+}
+
+test "a piece that's too heavy is told so, before it's told to drop its count" {
+  expect parse("Rump 2 x 600kg", is_piece: true) fails Unread.bad_weight
+}
+
+test "brackets don't make a credit" {
+  expect parse("Rump (6.42kg) (£75.76)", is_piece: true) == Line { label: "Rump", weight: 6420 }
+}
+
+test "the number with a unit is the weight, even if it's a tare or a grade" {
+  expect parse("Rump 6.42 tare 0.2kg", is_piece: true)
+    == Line { label: "Rump 6.42 tare", weight: 200 }
+  expect parse("Fillet 1.8kg up 2.100").weight == 1800
+}
+
+test "a comma between digits is a decimal point, even among commas that part cells" {
+  expect parse("Burgers,16,150g").weight == 16_150
+}
+
+test "inch is a known ending, but in and pk aren't" {
+  expect parse(each("Mince 6pk 2.400", "Rump steak 2in 2.140")) fails Unread.unclear_weight
+  expect parse("Rump steak 2inch 2.140").weight == 2140
+}

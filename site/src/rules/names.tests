@@ -255,3 +255,19 @@ test "a name of her own that says no is found, and leaves the plain name alone" 
   expect cut_in("Rump", yields) == "Rump steak" and cut_in("Rump cap", yields) == "Picanha"
   expect cut_in("Mix no. 11", yields) == "No 11 mix" and cut_in("No 12 mix", yields) is none
 }
+
+test "a word that the table doesn't know is passed over, even if it changes the meaning" {
+  expect primal_in("Hind flank", standard) == "Hindquarter"
+  expect primal_in("Rump top quality", standard) == "Thick flank"
+  expect cut_in(each("Rump cap off", "Rump no tail or cap"), standard) == "Picanha"
+  expect cut_in("Rump suet", standard) == "Rump steak"
+  expect cut_in("Shin bone", standard) == "Shin"
+}
+
+test "a new cut loses to another cut's other name, until that name is struck out" {
+  var yields = copy standard
+  yields.add_cut("Stroganoff")
+  expect cut_in("Stroganoff", yields) == "Stir-fry strips"
+  yields.cuts["Stir-fry strips"].other_names.retain(name => name != "stroganoff")
+  expect cut_in("Stroganoff", yields) == "Stroganoff"
+}

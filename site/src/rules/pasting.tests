@@ -108,3 +108,14 @@ test "a pack's words don't hold back a line with no count to miss, or a piece" (
   expect weights_on(:sheet, form.replace("K", "4 x {size}")) == [grams * 4]
   expect weights_on(:docket, "2 x Rump {other} {size} each") == [grams]
 }
+
+test "per pack isn't among the words that hold a line back" {
+  expect weights_on(:sheet, "Mince 4 packs 0.5kg per pack") == [500]
+}
+
+test "a docket's line that isn't meat can be a piece, whose primal is left to choose" {
+  docket = "Net wt 16.42kg\nDelivery charge 5.00\nRump (6.42kg) (£75.76)\nRump 6.42 tare 0.2kg"
+  entries = scan(:docket, docket, small_week().yields).entries
+  expect entries.map(entry => "{entry.row else "?"} {entry.line.weight}")
+    == ["? 16420", "? 5000", "Rump 6420", "Rump 200"]
+}

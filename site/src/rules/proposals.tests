@@ -276,3 +276,14 @@ test "a listed lot is a loose number, however it's joined on" (joiner: Joiner, c
   packs = each("packs of 500g", "packs of 0.5kg", "tubs 0.5kg each", "4kg")
   expect pasted(two_chucks, "Mince lot 7{joiners[joiner]}{count} {packs}").trays.is_empty()
 }
+
+test "only a whole number that's joined on with and, &, + or a comma is another lot" {
+  sheet = "Mince lot 7 {each("or 8", "8", "and 8A")} 1.000kg"
+  expect in_order(pasted(two_chucks, sheet)) == [:from(0, :same_lot)]
+  expect pasted(two_chucks, "Mince lot 7 and 8A 1.000").trays.is_empty()
+}
+
+test "mince is left to share if it says lots, or if its second lot could be a day" {
+  sheet = "Mince {each("lots 7 and 8", "lot 7 and 8 Jan 9")} 1.000kg"
+  expect in_order(pasted(two_chucks, sheet)) == [:share_it]
+}

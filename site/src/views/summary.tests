@@ -1,7 +1,7 @@
 import test_tabs { BrowserTab, css, open_tab }
 import ../rules/meat { letter }
 import ./reading {
-  docket_box, enter, open_step, paste_week, pick_source, sample_feet, sheet_box, unexplained,
+  docket_box, enter, open_step, paste_week, pick_source, sample_feet, sheet_box, sums, unexplained,
 }
 
 with test_tabs
@@ -119,6 +119,20 @@ test "two bad rumps are several pieces" {
     "It's spread over several pieces",
     "More than the allowance went from A (Rump #1) and B (Rump #2).",
   ]
+}
+
+test "a loss is spread if no piece lost twice as much per kilo, though one holds nearly all" {
+  set_time_limit(120s)
+  tab = finish_week("Hindquarter 70kg\nRump 6kg", "Topside joints 63.000\nRump steak 5.650")
+  expect unexplained(tab) == ["7.000", "0.350"]
+  expect tab.texts(css(".finding h2")) == ["It's spread over several pieces"]
+}
+
+test "Missing can be negative while a tray is still to place" {
+  set_time_limit(120s)
+  tab = paste_week("Chuck 10kg", "Mince 12.000")
+  expect sums(tab)[3] == "Missing −2.000"
+  expect tab.texts(css(".finding h2")) == ["1 tray still to place"]
 }
 
 test "the allowance carries over to a new week" {
