@@ -1,12 +1,13 @@
 // Finds the dates among a line's words, which are in lower case.
 
+import ./figures { letters }
+
 const months: List<Text> = [
   "january", "february", "march", "april", "may", "june", "july", "august", "september", "october",
   "november", "december",
 ]
 
 const joining_marks = ascii_set("/-.")
-const letters = ascii_set_where(byte => byte is 'a'..='z')
 const not_letters = ascii_set_where(byte => byte is not 'a'..='z')
 
 // The places of the words that aren't part of a date.

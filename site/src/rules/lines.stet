@@ -3,6 +3,10 @@
 
 import unicode
 import ./dates
+import ./figures {
+  has_number, has_unit, is_decimal, is_in_grams, is_number, is_numeral, is_whole, letter_runs,
+  split_figure,
+}
 import ./lots { listed_lots_in, plain_lots_in, words_beside_lots }
 import ./weight { Weight }
 import ./words
@@ -186,14 +190,12 @@ fn is_known_ending(ending: Str) -> Bool {
     or is_size_unit(ending)
 }
 
-const letters = ascii_set_where(byte => byte is 'a'..='z')
-
 // Whether a unit follows a numeral anywhere, as in "Rump*6.42kg", "[620 g]" or "6½ kg".
 fn mentions_a_weight(text: Str) -> Bool {
   lower = text.lower_ascii()
   for following in unicode.split_where(lower, is_numeral)[1..] {
     rest = following.trim_start()
-    if weight.unit_named(rest[..rest.bytes.skip(0, letters)]) is not none { return true }
+    if weight.unit_named(rest[..rest.bytes.skip(0, figures.letters)]) is not none { return true }
   }
 
   false
@@ -328,25 +330,6 @@ fn lists_a_lot(parts: [Text], at: Int) -> Bool {
 
 fn numbers_beside_lots(parts: [Text]) -> Int {
   words_beside_lots(parts.join(" ")).count(word => has_number(word))
-}
-
-// Splits a part at its first numeral and its last, so that "@£8.50/KG" is "@£", "8.50" and "/kg".
-fn split_figure(part: Str) -> (Text, Text, Text) {
-  (lead, rest) = unicode.split_prefix_where(part, character => not is_numeral(character))
-  (figure, suffix) = unicode.split_suffix_where(rest, character => not is_numeral(character))
-  (lead, figure, suffix.lower_ascii())
-}
-
-// "14LB2oz" has "lb" and "oz".
-fn letter_runs(text: Str) -> List<Text> {
-  runs = unicode.split_where(text, character => not unicode.is_letter(character))
-  runs.filter(run => not run.is_empty()).map(run => run.lower_ascii())
-}
-
-fn has_number(part: Str) -> Bool { not split_figure(part).1.is_empty() }
-
-fn is_numeral(character: Char) -> Bool {
-  unicode.category(character) is :decimal_number | :other_number
 }
 
 // Whether some number with decimals has nothing to say what it is. An x doesn't say.
@@ -530,23 +513,6 @@ fn is_count_then_price(parts: [Text], following: [Text]) -> Bool {
   [.., size, "x" | "X", count] = parts else return false
   has_unit(size) and is_whole(count) and following is ["€", price, ..] and is_number(price)
 }
-
-fn is_number(part: Str) -> Bool { weight.split_number(part).0 == part }
-
-fn is_whole(part: Str) -> Bool {
-  not part.is_empty() and part.bytes.all(byte => byte.is_digit())
-}
-
-fn is_decimal(part: Str) -> Bool {
-  is_number(part) and part.bytes.count(byte => not byte.is_digit()) == 1
-}
-
-fn has_unit(part: Str) -> Bool {
-  (number, suffix) = weight.split_number(part)
-  not number.is_empty() and weight.unit_named(suffix) is not none
-}
-
-fn is_in_grams(part: Str) -> Bool { weight.unit_named(weight.split_number(part).1) == :grams }
 
 // Whether it's a weight, a count or a price with a minus sign.
 fn is_negative(part: Str) -> Bool {

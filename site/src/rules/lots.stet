@@ -1,6 +1,7 @@
 // Finds the lot numbers in a label.
 
 import ./dates { is_month }
+import ./figures { is_whole }
 
 const lot_words: List<Text> = ["#", "lot", "tag", "batch"]
 const joining_marks = ascii_set("-.")
@@ -113,7 +114,7 @@ fn listed_number(words: [Text]) -> Text? {
 // A label has "each", "per" or "€" joined to the number before it.
 fn whole_number(word: Str) -> Text? {
   number = word.trim_suffix("each").trim_suffix("per").trim_suffix("€")
-  if not number.is_empty() and is_whole(number) { number } else { none }
+  if is_whole(number) { number } else { none }
 }
 
 fn is_multiplied(words: [Text]) -> Bool {
@@ -131,7 +132,5 @@ fn ends_with_year(words: [Str]) -> Bool {
   follows_day = words is [.., month, _, _] and is_month(month) and previous[0].is_digit()
   year.size == 4 and year.starts_with("20") and (is_month(previous) or follows_day)
 }
-
-fn is_whole(word: Str) -> Bool { word.bytes.all(byte => byte.is_digit()) }
 
 fn has_digit(word: Str) -> Bool { word.bytes.any(byte => byte.is_digit()) }
