@@ -1,7 +1,9 @@
-// A small week for the rules' tests, in which nothing is matched yet.
+// The weeks that the rules' tests start from, in which nothing is matched yet.
 
 import ./beef
 import ./meat { Piece }
+import ./pasting
+import ./proposals { Proposal }
 import ./revising
 import ./week { Week }
 import ./yields { BeefPercent }
@@ -27,4 +29,17 @@ pub fn set_beef(edit week: Week, cut: Str, percent: BeefPercent) {
   var yields = copy week.yields
   yields.cuts[cut].beef_percent = percent
   revising.revise(edit week, yields)
+}
+
+pub fn pasted(docket: Str, sheet: Str) -> Week {
+  var week = Week(beef.standard)
+  pasting.add(edit week, :docket, pasting.scan(:docket, docket, beef.standard).entries)
+  pasting.add(edit week, :sheet, pasting.scan(:sheet, sheet, beef.standard).entries)
+  week
+}
+
+// The proposals, in the order of the sheet.
+pub fn in_order(week: Week) -> List<Proposal> {
+  proposed = proposals.for_week(week)
+  week.trays.keys().filter_map(tray => proposed.get(tray))
 }

@@ -7,7 +7,7 @@ import ./figures {
   has_number, has_unit, is_decimal, is_in_grams, is_number, is_numeral, is_whole, letter_runs,
   split_figure,
 }
-import ./lots { listed_lots_in, plain_lots_in, words_beside_lots }
+import ./lots
 import ./weight { Weight }
 import ./words
 
@@ -91,10 +91,10 @@ fn label_of(parts: [Text], taken: (Int, Int)?, text: Str) -> Text {
 
   var full = with_commas(parts, text)
   if taken is some((at, grams)) { full[at] = "{weight.kilos(grams)}kg" }
-  listed = listed_lots_in(full.join(" "))
+  listed = lots.read(full.join(" ")).listed
   for shown in [parts, full[..]] {
     label = kept.map(at => shown[at]).join(" ").trim_suffix(",")
-    if listed_lots_in(label) == listed { return label }
+    if lots.read(label).listed == listed { return label }
   }
 
   full.join(" ")
@@ -158,9 +158,10 @@ fn find_bare_weight(parts: [Text], text: Str) -> Int {
 
 // A number in pounds, or with an ending such as "grs" or "*", could be the real weight.
 fn check_other_numbers(parts: [Text], text: Str) {
+  roles = lots.roles_of(parts)
   var rest = List<Text>()
   for at, part in parts {
-    is_known = has_number(part) and (is_price(parts, at, text) or is_lot(parts, at, false))
+    is_known = has_number(part) and (is_price(parts, at, text) or roles[at].is_lot)
     if not is_known and is_imperial(parts, at) { fail Unread.no_weight }
     rest.push(if is_known { "" } else { part.lower_ascii() })
   }
@@ -242,8 +243,9 @@ fn has_uncounted_packs(parts: [Text], at: Int, used: [Int], text: Str) -> Bool {
   is_per_pack = before is "of" | "x" or after == "each" or pack_words.has(after)
   if not is_per_pack and not parts.any(part => is_times(part)) { return false }
 
+  roles = lots.roles_of(parts)
   loose_places(parts, used, text).any(
-    place => (is_whole(split_figure(parts[place]).1) or lists_a_lot(parts, place))
+    place => (is_whole(split_figure(parts[place]).1) or roles[place].lists_a_lot)
       and (is_per_pack or is_times(parts.get(place + 1) else ""))
   )
 }
@@ -255,14 +257,16 @@ fn is_times(part: Str) -> Bool { split_figure(part).0 is "x" | "X" }
 // price or a size.
 fn loose_places(parts: [Text], used: [Int], text: Str) -> List<Int> {
   cells = text.split_in(cell_borders).map(cell => unicode.trim(cell))
+  roles = lots.roles_of(parts)
   var loose = List<Int>(), rest = List<Text>()
   for at, part in parts {
     is_count_cell = is_whole(part) and read_count(part) is not none and cells.has(part)
+
+    // The lot in "lot A 16" goes on after its letter, but not into the next cell.
+    role = roles[at]
+    is_lot = role.is_lot and not role.lists_a_lot and not (is_count_cell and role.comes_after_a_lot)
     is_explained = has_number(part)
-      and (used.has(at)
-        or is_price(parts, at, text)
-        or is_size(parts, at)
-        or (is_lot(parts, at, is_count_cell) and not lists_a_lot(parts, at)))
+      and (used.has(at) or is_price(parts, at, text) or is_size(parts, at) or is_lot)
 
     // A count in a cell of its own isn't the day of a month in the next, and 1/2 isn't a date.
     is_loose = not is_explained and (is_count_cell or fractions.has(part))
@@ -316,22 +320,6 @@ fn is_size_unit(unit: Str) -> Bool {
   size_units.has(unit.trim_prefix("-")) or unit.starts_with("%")
 }
 
-fn is_lot(parts: [Text], at: Int, is_count_cell: Bool) -> Bool {
-  // The lot in "lot A 16" goes on after its letter, but not into the next cell.
-  if is_count_cell and not plain_lots_in(parts[..at].join(" ")).is_empty() { return false }
-
-  numbers_beside_lots(parts[..at + 1]) == numbers_beside_lots(parts[..at])
-}
-
-// The 4 in "lot 7+4" is as loose as the one in "lot 7 + 4".
-fn lists_a_lot(parts: [Text], at: Int) -> Bool {
-  listed_lots_in(parts[..at + 1].join(" ")).size > listed_lots_in(parts[..at].join(" ")).size
-}
-
-fn numbers_beside_lots(parts: [Text]) -> Int {
-  words_beside_lots(parts.join(" ")).count(word => has_number(word))
-}
-
 // Whether some number with decimals has nothing to say what it is. An x doesn't say.
 fn has_bare_decimal(parts: [Text]) -> Bool {
   for at, part in parts {
@@ -379,7 +367,7 @@ fn count_before(parts: [Text]) -> Text? {
   if not is_whole(count) { return none }
 
   // The 12 in "lot 12 x 500g" can't be both the lot and the count.
-  is_lot = plain_lots_in(parts.join(" ")) != plain_lots_in(parts[..parts.size - 2].join(" "))
+  is_lot = lots.roles_of(parts)[parts.size - 2].is_lot
   if is_lot and read_count(count) is not none { fail Unread.unclear_count }
   count
 }
@@ -526,13 +514,16 @@ fn is_negative(part: Str) -> Bool {
 // Whether CR or a minus sign touches either end of a weight or a price.
 fn has_credit_mark(written: [Text], text: Str) -> Bool {
   lower = written.map(word => word.lower_ascii())
+  if not lower.any(word => credit_marks.any(mark => word.contains(mark))) { return false }
+
+  roles = lots.roles_of(lower)
   for at, word in lower {
+    if roles[at].is_lot { continue }
     for mark in credit_marks {
       sides = word.split_text(mark)
       for cut in 1..sides.size {
         (left, right) = (sides[cut - 1], sides[cut])
         if not could_mark_credit(left, mark, right) or dates.is_joined_date(word) { continue }
-        if has_number(word) and is_lot(lower, at, false) { continue }
         if touches_amount(lower[..at], left, mark, right, lower[at + 1..], text) { return true }
       }
     }

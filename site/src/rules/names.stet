@@ -94,10 +94,9 @@ fn Glossary.without_remembered_slip(self, word: Str, found: [Name]) -> Text {
 
 // Leaves out the lot numbers and the counts, which will be different next week, and what's denied.
 pub fn lasting_part(label: Str) -> Text {
-  spelled = lots.spelled_out(label.replace("%", "% "))
   looked_for = words_of(label)
   var lasting = List<Text>(), previous = ""
-  for written in lots.words_beside_lots(spelled) {
+  for written in lots.read(label.replace("%", "% ")).other_words {
     pieces = words.with_plurals(written)
     var kept = List<Text>()
     for piece in pieces {
