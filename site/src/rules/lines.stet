@@ -7,6 +7,9 @@ import ./figures {
   has_number, has_unit, is_decimal, is_in_grams, is_number, is_numeral, is_whole, letter_runs,
   split_figure,
 }
+import ./lines/labels { Taken }
+import ./lines/tokens { SplitLine }
+import ./lines/vocabulary { dashes, imperial_units, number_endings, pack_words, price_signs }
 import ./lots
 import ./weight { Weight }
 import ./words
@@ -29,23 +32,16 @@ pub table Unread  | reason: Str {
   total           | "It looks like a total, which would count the meat twice."
 }
 
-const cell_borders = ascii_set("\t;|")
-const separators: List<Text> = ["\"", "(", ")", "=", ":", ".."]
-const dashes: List<Text> = ["-", "−", "–", "—"]
 const credit_marks: List<Text> = dashes + ["cr"]
 const number_joiners: List<Text> = dashes + [".", ",", "/", "&", "+"]
-const price_signs: List<Text> = ["@", "£", "$"]
 
 const credit_words: List<Text> = [
   "credit", "credited", "cr", "refund", "refunded", "return", "returned",
 ]
 
-const pack_words: List<Text> = ["pack", "packs", "bag", "bags"]
 const weighing_words: List<Text> = ["net", "gross", "tare", "weight", "weights"]
 
-const imperial_units: List<Text> = ["lb", "lbs", "oz", "ounce", "ounces", "pound", "pounds"]
-const other_units: List<Text> = imperial_units + ["€", "%", "per", "/kg", "each"]
-const price_words: List<Text> = other_units + ["ea", "gbp", "eur", "usd"]
+const price_words: List<Text> = number_endings + ["ea", "gbp", "eur", "usd"]
 const size_units: List<Text> = imperial_units + ["percent", "mm", "cm", "inch", "inches"]
 const fractions: List<Text> = ["1/2", "1/3", "2/3", "1/4", "3/4", "½", "⅓", "⅔", "¼", "¾"]
 
@@ -55,10 +51,10 @@ pub fn parse(text: Str, is_piece: Bool = false) -> Line {
   if words.of(text).any(word => credit_words.has(word)) { fail Unread.credit }
   if is_just_a_weighing(text) { fail Unread.total }
 
-  written = words_in(text)
-  if has_credit_mark(written, text) { fail Unread.credit }
+  line = tokens.split(text)
+  if has_credit_mark(line) { fail Unread.credit }
 
-  parts = parts_of(written)
+  parts = line.tokens
   at = find_weight(parts, text)
   grams = weight.parse(parts[at]) else fail Unread.bad_weight
   count = count_packs(parts, at) catch why {
@@ -73,52 +69,10 @@ pub fn parse(text: Str, is_piece: Bool = false) -> Line {
   if not is_piece and has_uncounted_packs(parts, at, used, text) { fail Unread.packs_or_all }
 
   // In "4 x 500g" or "500g x 4" the label keeps both, to show how its weight came about.
-  label = label_of(parts, if count is none { some((at, grams)) } else { none }, text)
+  taken = if count is none { some(Taken { at, grams }) } else { none }
+  label = labels.of(line, taken) else fail Unread.no_name
   whole = Weight.of(grams * (count else 1)) else fail Unread.bad_weight
   Line { label, weight: whole }
-}
-
-// Leaves out the weight that's `taken` from its place, and the commas, dashes and signed prices.
-// Lots are read from the label, so it keeps its commas, or everything, if its lots need them.
-fn label_of(parts: [Text], taken: (Int, Int)?, text: Str) -> Text {
-  var kept = List<Int>()
-  for at, part in parts {
-    is_mark = dashes.has(part) or price_signs.any(sign => part.starts_with(sign))
-    if not is_mark and at != taken?.0 { kept.push(at) }
-  }
-
-  if kept.is_empty() { fail Unread.no_name }
-
-  var full = with_commas(parts, text)
-  if taken is some((at, grams)) { full[at] = "{weight.kilos(grams)}kg" }
-  listed = lots.read(full.join(" ")).listed
-  for shown in [parts, full[..]] {
-    label = kept.map(at => shown[at]).join(" ").trim_suffix(",")
-    if lots.read(label).listed == listed { return label }
-  }
-
-  full.join(" ")
-}
-
-const alphanumerics = ascii_set_where(byte => byte is '0'..='9' | 'a'..='z' | 'A'..='Z')
-const date_breaks = ascii_set("\t;|():")
-
-// Puts back the commas between words. The parts have all the line's letters and digits in order, so
-// counting those finds the gap that came before each part.
-fn with_commas(parts: [Text], text: Str) -> List<Text> {
-  plain = text.replace("×", "x")
-  gaps = plain.split_in(alphanumerics)
-  var marked = parts.list(), passed = 0
-  for at, part in parts {
-    gap = if at > 0 and alphanumerics.has(part[0]) { gaps[passed] } else { "" }
-
-    // A comma also shows that the 8 in "lot 7 and 8 (Jan 2027)" isn't the day.
-    parts_a_date = gap.bytes.find_in(date_breaks) is not none and dates.is_month(part.lower_ascii())
-    if unicode.trim(gap).ends_with(",") or parts_a_date { marked[at - 1].add(",") }
-    passed += part.bytes.count(byte => alphanumerics.has(byte))
-  }
-
-  marked
 }
 
 // This is true of "Net weight 16.42kg". A unit, an x or a price's mark isn't one of its words.
@@ -215,7 +169,8 @@ fn is_rate(parts: [Text], at: Int) -> Bool {
 
 // The sign in "6.42 € 75.76" could belong to either number.
 fn has_doubtful_price(text: Str) -> Bool {
-  written = unicode.words(cells_joined(text))
+  closed = tokens.cells_in(text).map(cell => tokens.closed_up(cell)).join(" ")
+  written = unicode.words(closed)
   for at in 0..written.size {
     if written[at..] is [left, "€", right, ..] and is_decimal(left) and is_number(right) {
       return true
@@ -256,7 +211,7 @@ fn is_times(part: Str) -> Bool { split_figure(part).0 is "x" | "X" }
 // A number is loose unless it's at one of the `used` places, or is a lot number, a date, a marked
 // price or a size.
 fn loose_places(parts: [Text], used: [Int], text: Str) -> List<Int> {
-  cells = text.split_in(cell_borders).map(cell => unicode.trim(cell))
+  cells = tokens.cells_in(text).map(cell => unicode.trim(cell))
   roles = lots.roles_of(parts)
   var loose = List<Int>(), rest = List<Text>()
   for at, part in parts {
@@ -380,7 +335,7 @@ fn count_after(parts: [Text]) -> Text? {
 
   // "x 8 per tray" is a count, and "x 8oz" isn't.
   if suffix is "per" | "each" { return number }
-  if other_units.has(suffix) { none } else { count }
+  if number_endings.has(suffix) { none } else { count }
 }
 
 // Whether what follows a number makes it a price, as "€" or "per kg" does.
@@ -394,114 +349,6 @@ fn is_price_mark(following: Str) -> Bool {
   }
 }
 
-fn words_in(text: Str) -> List<Text> {
-  var spaced = cells_joined(text).replace("×", " x ").replace("…", "..")
-
-  // A row of dots goes as a whole, or its last could be taken for a decimal point.
-  while spaced.contains("...") { spaced = spaced.replace("...", "..") }
-  for separator in separators { spaced = spaced.replace(separator, " ") }
-  spaced = unicode.words(spaced).map(word => pulled_apart(word)).join(" ")
-  with_weights_freed(spaced.words().list()).words().list().map(word => "{word}")
-}
-
-// Puts a number together with its unit or its price sign.
-fn parts_of(written: [Text]) -> List<Text> {
-  var parts = List<Text>()
-  for at, word in written {
-    if parts.last() is some(last)
-        and belong_together(last, word)
-        and not is_count_then_price(parts, written[at..]) {
-      parts[parts.size - 1].add(word)
-    } else {
-      parts.push(word)
-    }
-  }
-
-  parts
-}
-
-fn cells_joined(text: Str) -> Text {
-  text.split_in(cell_borders).map(cell => with_price_joined(with_dots_joined(cell))).join(" ")
-}
-
-// Closes up ". . .6kg", but not "stk. .6kg", whose first dot ends a word.
-fn with_dots_joined(cell: Str) -> Text {
-  written = unicode.words(cell)
-  var joined = ""
-  for at, word in written {
-    is_in_row = at > 0 and written[at - 1] == "." and word.starts_with(".")
-    joined.add(if at == 0 or is_in_row { "{word}" } else { " {word}" })
-  }
-
-  joined
-}
-
-// A sign belongs to the number in its own cell, and not to one in the next.
-fn with_price_joined(cell: Str) -> Text {
-  match unicode.words(cell) {
-    [sign, amount] if sign is "£" | "$" | "€" and is_number(amount) => "{sign}{amount}"
-    [amount, sign] if sign is "£" | "$" | "€" and is_number(amount) => "{amount}{sign}"
-    else => cell
-  }
-}
-
-// Opens up "Rump,6.42" and "4x500g", but not "6,42".
-fn pulled_apart(written: Str) -> Text {
-  word = written.strip_suffix(".") else written
-  var opened = List<u8>()
-  for at, byte in word.bytes {
-    follows_digit = at > 0 and word[at - 1].is_digit()
-    is_among_digits = follows_digit and at + 1 < word.size and word[at + 1].is_digit()
-    match byte {
-      ',' if word.has('.') or not is_among_digits => opened.push(' ')
-      'x' | 'X' if follows_digit => opened.extend(" x ")
-      else => opened.push(byte)
-    }
-  }
-
-  opened.utf8_lossy()
-}
-
-// Parts a weight from an x that touches it, as in "500gx8", "500 gx8" or "8 x500g".
-fn with_weights_freed(written: [Str]) -> Text {
-  var freed = List<Text>()
-  for at, word in written {
-    (previous, next) = (written[..at].last() else "", written.get(at + 1) else "")
-    freed.push(freed_from_times(previous, word, next) else word)
-  }
-
-  freed.join(" ")
-}
-
-fn freed_from_times(previous: Str, word: Str, next: Str) -> Text? {
-  times = try word.lower_ascii().find('x')
-  (left, right) = (word[..times], word[times + 1..])
-  ends_weight = (has_unit(left) or spell_a_weight(previous, left)) and is_number(right)
-  starts_weight =
-    left.is_empty() and is_whole(previous) and (has_unit(right) or spell_a_weight(right, next))
-  if ends_weight or starts_weight { "{left} {Char(word[times])} {right}" } else { none }
-}
-
-fn spell_a_weight(number: Str, unit: Str) -> Bool {
-  is_number(number) and has_unit("{number} {unit}")
-}
-
-fn belong_together(first: Str, second: Str) -> Bool {
-  unit = second.lower_ascii()
-
-  // In "8.50 $ Skirt" the sign ends a price, and mustn't take the name or a lot number with it.
-  if first is "£" | "$" and unit.bytes is ['a'..='z' | '#', ..] { return false }
-
-  is_unit = weight.unit_named(unit) is not none or other_units.has(unit)
-  price_signs.has(first) or (is_number(first) and is_unit)
-}
-
-// In "500g x 8 € 4.50", the sign goes with the price and not with the count.
-fn is_count_then_price(parts: [Text], following: [Text]) -> Bool {
-  [.., size, "x" | "X", count] = parts else return false
-  has_unit(size) and is_whole(count) and following is ["€", price, ..] and is_number(price)
-}
-
 // Whether it's a weight, a count or a price with a minus sign.
 fn is_negative(part: Str) -> Bool {
   figure = part.replace("£", "").replace("$", "").replace("€", "")
@@ -512,8 +359,8 @@ fn is_negative(part: Str) -> Bool {
 }
 
 // Whether CR or a minus sign touches either end of a weight or a price.
-fn has_credit_mark(written: [Text], text: Str) -> Bool {
-  lower = written.map(word => word.lower_ascii())
+fn has_credit_mark(line: SplitLine) -> Bool {
+  lower = line.words.map(word => word.lower_ascii())
   if not lower.any(word => credit_marks.any(mark => word.contains(mark))) { return false }
 
   roles = lots.roles_of(lower)
@@ -524,7 +371,7 @@ fn has_credit_mark(written: [Text], text: Str) -> Bool {
       for cut in 1..sides.size {
         (left, right) = (sides[cut - 1], sides[cut])
         if not could_mark_credit(left, mark, right) or dates.is_joined_date(word) { continue }
-        if touches_amount(lower[..at], left, mark, right, lower[at + 1..], text) { return true }
+        if touches_amount(lower[..at], left, mark, right, lower[at + 1..], line) { return true }
       }
     }
   }
@@ -547,19 +394,19 @@ fn touches_amount(
   mark: Str,
   right: Str,
   after: [Text],
-  text: Str,
+  line: SplitLine,
 ) -> Bool {
   var written = before.list(), touched = List<Int>()
   for side in [left, right] {
     if side.is_empty() { continue }
     written.push(side)
-    touched.push(parts_of(written).size - 1)
+    touched.push(line.with_words(written).tokens.size - 1)
   }
 
   // The dash in "tri-tip@8.50" touches the name.
   if not left.is_empty() and right.bytes is ['a'..='z', ..] { _ = touched.pop() }
 
-  parts = parts_of(written + after)
+  (parts, text) = (line.with_words(written + after).tokens, line.text)
   is_at_end = left.is_empty() or right.is_empty()
   touched.any(
     at => is_amount(parts, at, text) or (is_at_end and is_round_price(parts, at, mark, text))

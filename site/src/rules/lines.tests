@@ -1,3 +1,7 @@
+import ./lines/fixtures {
+  Kilos, LooseNumber, PackSize, Pence, Pick, Printable, explained, weight_read,
+}
+
 test "the weight is found wherever it's written" {
   expect parse(
     each(
@@ -99,13 +103,7 @@ test "any weight is read back from a line" (grams: Weight) {
   expect parse(line) == Line { label: "Rump #2", weight: grams }
 }
 
-type PackSize = Int where 1 <= it <= 2000
 type PackCount = Int where 0 <= it <= 1200
-
-fn weight_read(text: Str) -> Weight? {
-  line = parse(text) catch _ { return none }
-  line.weight
-}
 
 test "packs weigh their size times their count, whichever is written first" (
   grams: PackSize,
@@ -146,8 +144,6 @@ test "a price isn't taken in place of a weight that touches something" {
   expect weight_read(each("Rump 6.42kg@11.80 75.76", "Rump-6.42kg 11.80")) is none
 }
 
-type Printable = u8 where 32 <= it <= 126
-
 test "whatever mark touches a weight with a unit, the line gives that weight or none" (
   grams: Weight,
   price: Weight,
@@ -182,18 +178,6 @@ test "a marked price is never the weight, and doesn't hide one in another cell" 
   expect weight_read("Rump{gap}{price}{gap}{bare}") == grams
   expect (weight_read("Rump {bare} {price}") else grams) == grams
   expect (weight_read("Rump {bare} {price}".replace(" ", gap)) else grams) == grams
-}
-
-test "the last of a row of dots isn't a decimal point" {
-  expect parse("Rump....6kg") == Line { label: "Rump", weight: 6000 }
-}
-
-type Dots = Int where 2 <= it <= 60
-
-test "a row of dots of any length is read as a space is" (grams: Weight, dots: Dots) {
-  row = each(".".repeat(dots), "…".repeat(dots / 3) + ".".repeat(dots % 3))
-  size = each("{grams / 1000}kg", "{grams} g", weight.kilos(grams))
-  expect weight_read("Rump{each("", " ")}{row}{size}") == weight_read("Rump {size}")
 }
 
 test "a credit isn't added as meat, even with no minus sign on its weight" {
@@ -253,24 +237,11 @@ test "a count that's multiplied, a lot, a date, a marked price or a size leaves 
   expect parse(line).weight == grams
 }
 
-// Each of these says what its numbers are.
-const explained: List<Text> = [
-  "lot 7", "Lot7", "#4471", "# 12", "4471", "batch no. 12", "tag UK 12", "lot 44-71", "9 Jan 2027",
-  "9 Jan 27", "January 9th, 2027", "9th of January", "cut Jan 9", "cut Jan 2027", "08/01/2027",
-  "8.1.27", "2027-01-08", "09-Jan-27", "BB15/01", "@ 8", "@ £ 8.50", "£8.50/kg", "€8,50", "8.50€",
-  "8.50 / kg", "12 per lb", "0.80 each", "£1.50 per 100g", "1.50/100g", "8oz", "8 OZ", "1/4 lb",
-  "¼lb", "5%", "<20 %", "2cm", "8-oz", "20 percent",
-]
-
 // None of these says what N is.
 const unexplained: List<Text> = [
   "N", "N packs of", "packs x N", "packs xN", "N x bags", "(N)", "Npk", "N-pack", "qty:N", "*N",
   "N each", "N per tray", "N.250", "N,5", "N off", "N½", "½", "N@8.50", "£8.50*N", "N#7", "N*8oz",
 ]
-
-type Pick = Int where 0 <= it < 1000
-type Kilos = Int where 1 <= it <= 60
-type LooseNumber = Int where 1 <= it <= 999
 
 test "grams or whole kilograms are read just when every other number says what it is" (
   grams: PackSize,
@@ -346,12 +317,6 @@ test "gr is grams, and ounces aren't kilograms" {
   expect parse(each("Skirt 620gr", "Skirt 620 gr @ 8.50")) == Line { label: "Skirt", weight: 620 }
 }
 
-test "the last of some spaced dots isn't a decimal point" {
-  expect parse("Rump . . .6kg") == Line { label: "Rump", weight: 6000 }
-  expect weight_read(each("Skirt .6kg", "Skirt stk. .6kg", "Skirt.... .6kg", "Skirt\t.\t.6kg"))
-    == 600
-}
-
 test "a line weighs the same however its unit is spelled" (grams: PackSize, other: Weight) {
   (usual, spelled) = each(
     ("g", "gr"),
@@ -378,16 +343,6 @@ test "a line weighs the same however its unit is spelled" (grams: PackSize, othe
   expect weight_read(line.replace("U", spelled)) == weight_read(line.replace("U", usual))
 }
 
-test "spaced dots are read as a row of dots is" (grams: Weight, dots: Dots) {
-  gap = each(" ", "  ", "\u{a0}")
-  row = "{".{gap}".repeat(dots - 1)}.{each("", " ")}"
-  size = each("{grams / 1000}kg", "{grams} g", weight.kilos(grams))
-
-  // One dot that touches the name may end an abbreviation.
-  name = each("Rump ", "Rump.{gap}")
-  expect weight_read("{name}{row}{size}") == weight_read("Rump{".".repeat(dots)}{size}")
-}
-
 test "CR or a minus sign on either end of a price makes a credit" {
   price = each("75.76CR", "£75.76CR", "@ -11.80", "-£11.80/kg", "75.76-")
   expect parse(each("Rump 6.42kg {price}", "Rump 6.42- 11.80 75.76-")) fails Unread.credit
@@ -396,8 +351,6 @@ test "CR or a minus sign on either end of a price makes a credit" {
 test "a dash with spaces on both sides, or inside a lot, isn't a minus sign" {
   expect parse(each("Rump - 6.42kg - 75.76", "Rump lot 44-71 6.42kg")).weight == 6420
 }
-
-type Pence = Int where 1 <= it <= 99_999
 
 const minus_signs: List<Text> = ["-", "−", "–", "—"]
 
@@ -576,16 +529,6 @@ test "a number with no unit is the weight beside any number that's known" (grams
     == grams
 }
 
-test "a label keeps its commas, or its weight, only if its lots need them" {
-  (line, label) = each(
-    ("Mince, lean, lot 7, 4kg", "Mince lean lot 7"),
-    ("Mince lot 7, 8 x 500g", "Mince lot 7 8 x 500g"),
-    ("Mince lot 7, 8, 4.000", "Mince lot 7, 8"),
-    ("Mince lot 7 4.000 + 8 bones", "Mince lot 7 4.000kg + 8 bones"),
-  )
-  expect parse(line).label == label
-}
-
 test "a line with two things wrong gets one reason" {
   is_piece = each(true, false)
   expect parse(each("Total credit 6.42kg", "Net weight -16.42kg"), is_piece) fails Unread.total
@@ -607,10 +550,6 @@ test "the number with a unit is the weight, even if it's a tare or a grade" {
   expect parse("Rump 6.42 tare 0.2kg", is_piece: true)
     == Line { label: "Rump 6.42 tare", weight: 200 }
   expect parse("Fillet 1.8kg up 2.100").weight == 1800
-}
-
-test "a comma between digits is a decimal point, even among commas that part cells" {
-  expect parse("Burgers,16,150g").weight == 16_150
 }
 
 test "inch is a known ending, but in and pk aren't" {
