@@ -16,6 +16,11 @@ pub fn is_decimal(word: Str) -> Bool {
 // This is true of anything that has just digits, points and commas, such as "1,250.00".
 pub fn is_number(word: Str) -> Bool { weight.split_number(word).0 == word }
 
+// Four digits or more could be a lot number.
+pub fn read_count(word: Str) -> Int? {
+  if word.size <= 3 { word.parse_digits(10) } else { none }
+}
+
 pub fn has_unit(word: Str) -> Bool {
   (number, suffix) = weight.split_number(word)
   not number.is_empty() and weight.unit_named(suffix) is not none

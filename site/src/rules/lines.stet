@@ -5,11 +5,14 @@ import unicode
 import ./dates
 import ./figures {
   has_number, has_unit, is_decimal, is_in_grams, is_number, is_numeral, is_whole, letter_runs,
-  split_figure,
+  read_count, split_figure,
 }
 import ./lines/labels { Taken }
+import ./lines/loose
+import ./lines/prices { follows_per, is_price, is_priced_by_neighbors, is_sign_or_unit }
+import ./lines/sizes { is_size, is_size_unit }
 import ./lines/tokens { SplitLine }
-import ./lines/vocabulary { dashes, imperial_units, number_endings, pack_words, price_signs }
+import ./lines/vocabulary { dashes, imperial_units, number_endings, pack_words }
 import ./lots
 import ./weight { Weight }
 import ./words
@@ -41,10 +44,6 @@ const credit_words: List<Text> = [
 
 const weighing_words: List<Text> = ["net", "gross", "tare", "weight", "weights"]
 
-const price_words: List<Text> = number_endings + ["ea", "gbp", "eur", "usd"]
-const size_units: List<Text> = imperial_units + ["percent", "mm", "cm", "inch", "inches"]
-const fractions: List<Text> = ["1/2", "1/3", "2/3", "1/4", "3/4", "½", "⅓", "⅔", "¼", "¾"]
-
 // A tray can hold several packs, but a delivered piece is just one.
 pub fn parse(text: Str, is_piece: Bool = false) -> Line {
   if words.of(text).any(word => word is "total" | "subtotal") { fail Unread.total }
@@ -55,7 +54,7 @@ pub fn parse(text: Str, is_piece: Bool = false) -> Line {
   if has_credit_mark(line) { fail Unread.credit }
 
   parts = line.tokens
-  at = find_weight(parts, text)
+  at = find_weight(line)
   grams = weight.parse(parts[at]) else fail Unread.bad_weight
   count = count_packs(parts, at) catch why {
     // These reasons say how to write a count, which a piece can't have.
@@ -65,8 +64,8 @@ pub fn parse(text: Str, is_piece: Bool = false) -> Line {
 
   if is_piece and (count else 1) >= 2 { fail Unread.several_pieces }
   used: List<Int> = if count is none { [at] } else { [at, place_of_count(parts, at)] }
-  if could_be_pack_size(parts, at, used, text) { fail Unread.size_or_weight }
-  if not is_piece and has_uncounted_packs(parts, at, used, text) { fail Unread.packs_or_all }
+  if could_be_pack_size(line, at, used) { fail Unread.size_or_weight }
+  if not is_piece and has_uncounted_packs(line, at, used) { fail Unread.packs_or_all }
 
   // In "4 x 500g" or "500g x 4" the label keeps both, to show how its weight came about.
   taken = if count is none { some(Taken { at, grams }) } else { none }
@@ -77,45 +76,49 @@ pub fn parse(text: Str, is_piece: Bool = false) -> Line {
 
 // This is true of "Net weight 16.42kg". A unit, an x or a price's mark isn't one of its words.
 fn is_just_a_weighing(text: Str) -> Bool {
-  named = letter_runs(text).filter(word => word != "x" and not is_price_word(word))
+  named = letter_runs(text).filter(word => word != "x" and not is_sign_or_unit(word))
   not named.is_empty() and named.all(word => weighing_words.has(word))
 }
 
 // A number with a unit is the weight. Failing that, it's a number with decimals, and failing that,
 // a small whole number in a spreadsheet's last cell.
-fn find_weight(parts: [Text], text: Str) -> Int {
+fn find_weight(line: SplitLine) -> Int {
+  parts = line.tokens
   if parts.any(part => is_negative(part)) { fail Unread.credit }
-  if find_only(parts, at => has_unit(parts[at]) and not is_rate(parts, at)) is some(at) {
+  if find_only(parts, at => has_unit(parts[at]) and not follows_per(line, at)) is some(at) {
     return at
   }
 
   // Beside a weight that can't be read, or one in pounds, a bare number is probably the price.
   if mentions_a_weight(parts.join(" ")) { fail Unread.unclear_weight }
   if parts.any(part => imperial_units.has(weight.split_number(part).1)) { fail Unread.no_weight }
-  if has_doubtful_price(text) { fail Unread.several_weights }
+  if prices.has_sign_between_numbers(line) { fail Unread.several_weights }
 
-  at = find_bare_weight(parts, text)
-  check_other_numbers(parts, text)
+  at = find_bare_weight(line)
+  check_other_numbers(line)
   at
 }
 
-fn find_bare_weight(parts: [Text], text: Str) -> Int {
-  if find_only(parts, at => is_decimal(parts[at]) and not is_marked_price(parts, at)) is some(at) {
+fn find_bare_weight(line: SplitLine) -> Int {
+  parts = line.tokens
+  if find_only(parts, at => is_decimal(parts[at]) and not is_priced_by_neighbors(line, at))
+      is some(at) {
     return at
   }
 
   last = parts.last() else fail Unread.no_weight
-  is_own_cell = ["\t", ",", ";"].any(separator => text.trim().ends_with("{separator}{last}"))
+  is_own_cell = ["\t", ",", ";"].any(separator => line.text.trim().ends_with("{separator}{last}"))
   if is_own_cell and last.size <= 2 and is_number(last) { return parts.size - 1 }
   fail Unread.no_weight
 }
 
 // A number in pounds, or with an ending such as "grs" or "*", could be the real weight.
-fn check_other_numbers(parts: [Text], text: Str) {
+fn check_other_numbers(line: SplitLine) {
+  parts = line.tokens
   roles = lots.roles_of(parts)
   var rest = List<Text>()
   for at, part in parts {
-    is_known = has_number(part) and (is_price(parts, at, text) or roles[at].is_lot)
+    is_known = has_number(part) and (is_price(line, at) or roles[at].is_lot)
     if not is_known and is_imperial(parts, at) { fail Unread.no_weight }
     rest.push(if is_known { "" } else { part.lower_ascii() })
   }
@@ -162,135 +165,43 @@ fn find_only(parts: [Text], is_wanted: fn(Int) -> Bool) -> Int? {
   found.first()
 }
 
-// The weight in "£1.50 per 100g" is part of the price.
-fn is_rate(parts: [Text], at: Int) -> Bool {
-  at > 0 and weight.split_number(parts[at - 1]).1 == "per"
-}
-
-// The sign in "6.42 € 75.76" could belong to either number.
-fn has_doubtful_price(text: Str) -> Bool {
-  closed = tokens.cells_in(text).map(cell => tokens.closed_up(cell)).join(" ")
-  written = unicode.words(closed)
-  for at in 0..written.size {
-    if written[at..] is [left, "€", right, ..] and is_decimal(left) and is_number(right) {
-      return true
-    }
-  }
-
-  false
-}
-
 // Packs are sized in grams or whole kilograms, and any other number could say how many there are.
-fn could_be_pack_size(parts: [Text], at: Int, used: [Int], text: Str) -> Bool {
+fn could_be_pack_size(line: SplitLine, at: Int, used: [Int]) -> Bool {
+  parts = line.tokens
   is_grams = is_in_grams(parts[at])
   if not is_grams and is_decimal(weight.split_number(parts[at]).0) { return false }
 
   // The 2.400 in "Burgers 150g batch 2.400" reads as a lot number, but could be the weight.
-  if is_grams and has_bare_decimal(parts) { return true }
+  if is_grams and has_bare_decimal(line) { return true }
 
-  not loose_places(parts, used, text).is_empty()
+  not loose.numbers_on(line, used).is_empty()
 }
 
 // Kilograms with decimals are usually the whole weight, but not in "4 packs of 0.5kg".
-fn has_uncounted_packs(parts: [Text], at: Int, used: [Int], text: Str) -> Bool {
+fn has_uncounted_packs(line: SplitLine, at: Int, used: [Int]) -> Bool {
+  parts = line.tokens
   before = words.of(parts[..at].last() else "").last() else ""
   after = words.of(parts.get(at + 1) else "").first() else ""
   is_per_pack = before is "of" | "x" or after == "each" or pack_words.has(after)
   if not is_per_pack and not parts.any(part => is_times(part)) { return false }
 
-  roles = lots.roles_of(parts)
-  loose_places(parts, used, text).any(
-    place => (is_whole(split_figure(parts[place]).1) or roles[place].lists_a_lot)
-      and (is_per_pack or is_times(parts.get(place + 1) else ""))
-  )
+  loose.numbers_on(line, used)
+    .any(number => number.could_be_count and (is_per_pack or is_times(line.token_after(number.at))))
 }
 
 // This is true of "x" and "x8oz", but not of "XL".
 fn is_times(part: Str) -> Bool { split_figure(part).0 is "x" | "X" }
 
-// A number is loose unless it's at one of the `used` places, or is a lot number, a date, a marked
-// price or a size.
-fn loose_places(parts: [Text], used: [Int], text: Str) -> List<Int> {
-  cells = tokens.cells_in(text).map(cell => unicode.trim(cell))
-  roles = lots.roles_of(parts)
-  var loose = List<Int>(), rest = List<Text>()
-  for at, part in parts {
-    is_count_cell = is_whole(part) and read_count(part) is not none and cells.has(part)
-
-    // The lot in "lot A 16" goes on after its letter, but not into the next cell.
-    role = roles[at]
-    is_lot = role.is_lot and not role.lists_a_lot and not (is_count_cell and role.comes_after_a_lot)
-    is_explained = has_number(part)
-      and (used.has(at) or is_price(parts, at, text) or is_size(parts, at) or is_lot)
-
-    // A count in a cell of its own isn't the day of a month in the next, and 1/2 isn't a date.
-    is_loose = not is_explained and (is_count_cell or fractions.has(part))
-    if is_loose { loose.push(at) }
-    rest.push(if is_explained or is_loose { "" } else { part.lower_ascii() })
-  }
-
-  loose + dates.places_beside_dates(rest).filter(at => has_number(rest[at]))
-}
-
-fn is_price(parts: [Text], at: Int, text: Str) -> Bool {
-  (lead, figure, suffix) = split_figure(parts[at])
-  next = parts.get(at + 1) else ""
-  is_signed = lead.ends_with("€") or price_signs.any(sign => lead.ends_with(sign))
-
-  // These are "1.50/100g" and "1.50 per 100g".
-  if figure.cut('/') is (amount, some(per)) {
-    return has_unit("{per}{suffix}") and (is_signed or is_decimal(amount))
-  }
-
-  if suffix == "per" and has_unit(next) { return is_signed or is_decimal(figure) }
-  if is_rate(parts, at) and has_unit(parts[at]) { return true }
-  if not is_number(figure) { return false }
-
-  // The sign in "16 € 0.80 each" may go with the 0.80.
-  is_doubtful = suffix == "€" and is_whole(figure) and is_decimal(weight.split_number(next).0)
-  is_signed
-    or is_marked_price(parts, at)
-    or (is_price_mark(if suffix == "per" { "per {next}" } else { suffix }) and not is_doubtful)
-    or (suffix == "each" and is_decimal(figure))
-    or ends_large_price(parts[..at + 1], text)
-}
-
-// "£1,250.00" is split at its comma, as two cells would be.
-fn ends_large_price(parts: [Text], text: Str) -> Bool {
-  [.., thousands, rest] = parts else return false
-  (sign, figure, _) = split_figure(thousands)
-  sign is "£" | "$" | "€"
-    and is_whole(figure)
-    and rest.bytes is [_, _, _, '.', _, _]
-    and text.contains("{figure},{rest}")
-}
-
-fn is_size(parts: [Text], at: Int) -> Bool {
-  (_, figure, suffix) = split_figure(parts[at])
-  unit = if suffix.is_empty() { (parts.get(at + 1) else "").lower_ascii() } else { suffix }
-  is_size_unit(unit) and (is_number(figure) or fractions.has(figure))
-}
-
-fn is_size_unit(unit: Str) -> Bool {
-  size_units.has(unit.trim_prefix("-")) or unit.starts_with("%")
-}
-
 // Whether some number with decimals has nothing to say what it is. An x doesn't say.
-fn has_bare_decimal(parts: [Text]) -> Bool {
-  for at, part in parts {
+fn has_bare_decimal(line: SplitLine) -> Bool {
+  for at, part in line.tokens {
     lower = part.lower_ascii()
-    if is_decimal(lower.strip_prefix("x") else lower) and not is_marked_price(parts, at) {
+    if is_decimal(lower.strip_prefix("x") else lower) and not is_priced_by_neighbors(line, at) {
       return true
     }
   }
 
   false
-}
-
-// Whether a number's neighbors make it a price, as in "€ 8.50" or "8.50 / kg".
-fn is_marked_price(parts: [Text], at: Int) -> Bool {
-  parts[..at] is [.., "€" | "@€" | "@£" | "@$"]
-    or is_price_mark(parts[at + 1..min(at + 3, parts.size)].join(" "))
 }
 
 // Finds the count that the weight at `at` is multiplied by, if it has one.
@@ -312,11 +223,6 @@ fn place_of_count(parts: [Text], at: Int) -> Int {
   if has_number(parts[at + 1]) { at + 1 } else { at + 2 }
 }
 
-// Four digits or more could be a lot number.
-fn read_count(count: Str) -> Int? {
-  if count.size <= 3 { count.parse_digits(10) } else { none }
-}
-
 fn count_before(parts: [Text]) -> Text? {
   [.., count, "x" | "X"] = parts else return none
   if not is_whole(count) { return none }
@@ -331,22 +237,13 @@ fn count_after(parts: [Text]) -> Text? {
   following = parts.join(" ").lower_ascii()
   (count, rest) = (try following.strip_prefix("x")).trim().cut(' ')
   (number, suffix) = weight.split_number(count)
-  if not is_whole(number) or is_price_mark("{suffix} {rest else ""}") { return none }
+  if not is_whole(number) or prices.starts_with_price_ending("{suffix} {rest else ""}") {
+    return none
+  }
 
   // "x 8 per tray" is a count, and "x 8oz" isn't.
   if suffix is "per" | "each" { return number }
   if number_endings.has(suffix) { none } else { count }
-}
-
-// Whether what follows a number makes it a price, as "€" or "per kg" does.
-fn is_price_mark(following: Str) -> Bool {
-  spelled = following.lower_ascii().replace("/", " per ")
-  match spelled.words().list() {
-    ["per", unit, ..] => weight.unit_named(unit) is not none or imperial_units.has(unit)
-    ["€", price, ..] if is_number(price) => false
-    ["£" | "$" | "€", ..] => true
-    else => false
-  }
 }
 
 // Whether it's a weight, a count or a price with a minus sign.
@@ -382,9 +279,9 @@ fn has_credit_mark(line: SplitLine) -> Bool {
 // This is false of a dash alone, "T-bone", "4crates" and a range of sizes, such as "200-250g".
 fn could_mark_credit(left: Str, mark: Str, right: Str) -> Bool {
   if mark == "cr" and right.bytes is ['a'..='z', ..] { return false }
-  if has_number(left) and (has_unit(right) or is_size([right], 0)) { return false }
+  if has_number(left) and (has_unit(right) or is_size(right)) { return false }
   if right.is_empty() { return not left.is_empty() }
-  [left, right].any(side => has_number(side) or is_price_word(side))
+  [left, right].any(side => has_number(side) or is_sign_or_unit(side))
 }
 
 // Reads the line as if the mark were a space, and looks at the parts on each side of it.
@@ -406,20 +303,21 @@ fn touches_amount(
   // The dash in "tri-tip@8.50" touches the name.
   if not left.is_empty() and right.bytes is ['a'..='z', ..] { _ = touched.pop() }
 
-  (parts, text) = (line.with_words(written + after).tokens, line.text)
+  opened = line.with_words(written + after)
   is_at_end = left.is_empty() or right.is_empty()
   touched.any(
-    at => is_amount(parts, at, text) or (is_at_end and is_round_price(parts, at, mark, text))
+    at => is_weight_or_price(opened, at) or (is_at_end and is_round_price(opened, at, mark))
   )
 }
 
 // Whether it's a weight or a price, or a word that marks a price, as the kg in "8.50 per kg" does.
-fn is_amount(parts: [Text], at: Int, text: Str) -> Bool {
+fn is_weight_or_price(line: SplitLine, at: Int) -> Bool {
+  parts = line.tokens
   part = parts[at]
   if not has_number(part) {
     near = List.filled_by(4, step => at - 2 + step).filter(other => 0 <= other < parts.size)
-    is_mark = is_price_word(part) or is_rate(parts, at)
-    return is_mark and near.any(other => is_decimal(parts[other]) or is_price(parts, other, text))
+    is_mark = is_sign_or_unit(part) or follows_per(line, at)
+    return is_mark and near.any(other => is_decimal(parts[other]) or is_price(line, other))
   }
 
   // A figure with pence is a price however it's marked, as in "GBP8.50" or "80p".
@@ -427,20 +325,14 @@ fn is_amount(parts: [Text], at: Int, text: Str) -> Bool {
   has_pence =
     (is_decimal(figure) and figure.bytes is [.., '.' | ',', _, _]) or suffix.cut('/').0 == "p"
   has_unit(part)
-    or is_price(parts, at, text)
-    or ((is_decimal(part) or has_pence) and not is_size(parts, at))
-}
-
-fn is_price_word(word: Str) -> Bool {
-  unit = word.trim_prefix("/")
-  price_signs.any(sign => word.starts_with(sign))
-    or price_words.has(unit)
-    or weight.unit_named(unit) is not none
+    or is_price(line, at)
+    or ((is_decimal(part) or has_pence) and not is_size(part, next: line.token_after(at)))
 }
 
 // Before the weight, a whole number with a dash is likelier to number the line, as in "1- Rump".
-fn is_round_price(parts: [Text], at: Int, mark: Str, text: Str) -> Bool {
+fn is_round_price(line: SplitLine, at: Int, mark: Str) -> Bool {
+  parts = line.tokens
   if not is_whole(parts[at]) { return false }
   follows_weight = parts[..at].any(part => has_unit(part) or is_decimal(part))
-  mark == "cr" or (follows_weight and loose_places(parts, [], text).has(at))
+  mark == "cr" or (follows_weight and loose.numbers_on(line).any(number => number.at == at))
 }

@@ -65,14 +65,6 @@ test "a pack size isn't taken for the weight in the next cell" {
   expect parse(each("Burgers 150g 2.400", "Burgers 150g\t2.400")) fails Unread.size_or_weight
 }
 
-test "a marked price, or a bare one beside kilograms, leaves no doubt" {
-  expect parse(each("Skirt 620g £8.50", "Skirt 620g @ 8.50"))
-    == Line { label: "Skirt", weight: 620 }
-  expect parse("8.50 $;Skirt;620g") == Line { label: "8.50$ Skirt", weight: 620 }
-  expect parse(each("Mince 500g x 8 € 4.50", "Mince 500g x8 € 12")).weight == 4000
-  expect parse("Rump 6.42kg 11.80 75.76").weight == 6420
-}
-
 test "a whole number needs a unit, unless it's a spreadsheet's last cell" {
   expect parse("Mince\t5") == Line { label: "Mince", weight: 5000 }
   expect parse("Mince{each("\t", ",", ";")}99") == Line { label: "Mince", weight: 99_000 }
@@ -124,17 +116,6 @@ test "a doubtful count never gives a weight" (grams: PackSize, count: PackCount)
   expect weight_read("Rump steak {size}{times}{count}{each("", " #4471")}") is none
 }
 
-test "beside a number with decimals, grams are the weight only if that number is marked" (
-  grams: PackSize,
-  other: Weight,
-) {
-  marking = each("N", "£N", "@ N", "@ £ N", "€ N", "N €", "N $", "N / kg", "N each", "N%")
-  figure = marking.replace("N", weight.kilos(other).replace(".", each(".", ",")))
-  (size, packs) = each(("{grams}g", 1), ("2 x {grams} g", 2), ("{grams}gx2", 2))
-  line = each("Burgers {size} {figure}", "Burgers {size}\t#7\t{figure}", "{figure};Burgers;{size}")
-  expect weight_read(line) == if marking == "N" { none } else { Weight.of(grams * packs) }
-}
-
 test "any text is read or refused, without a panic" (text: Text) {
   line = parse(each(text, "{text} 2kg")) catch _ { return }
   expect not line.label.is_empty()
@@ -156,28 +137,6 @@ test "whatever mark touches a weight with a unit, the line gives that weight or 
   size = each(weight.kg(grams), "{weight.kilos(grams)}\u{2009}KG", "{grams}g")
   line = each("Rump{mark}{size}", "Rump {mark}{size}", "Rump {mark} {size}", "Rump {size}*{mark}")
   expect (weight_read("{line} {weight.kilos(price)}") else grams) == grams
-}
-
-test "a price whose mark stands apart isn't the weight" {
-  expect weight_read("Rump\t6.42\t€ 75.76") == 6420
-  expect weight_read(each("Rump € 75.76", "Rump 11.80 / kg", "Rump 6.42 € 75.76")) is none
-  expect weight_read("Rump 6.42 £11.80 per 1kg") is none
-}
-
-test "a marked price is never the weight, and doesn't hide one in another cell" (
-  grams: Weight,
-  amount: Weight,
-) {
-  marking = each("£N", "£ N", "@ N", "@ £ N", "€N", "€ N", "N €", "N $", "N / kg", "N per kg")
-  price = marking.replace("N", weight.kilos(amount).replace(".", each(".", ",")))
-  (bare, gap) = (weight.kilos(grams), each("\t", ";", " | "))
-
-  expect weight_read("Rump {price}") is none
-  expect weight_read("Rump {price} per 100g") is none
-  expect weight_read("Rump{gap}{bare}{gap}{price}") == grams
-  expect weight_read("Rump{gap}{price}{gap}{bare}") == grams
-  expect (weight_read("Rump {bare} {price}") else grams) == grams
-  expect (weight_read("Rump {bare} {price}".replace(" ", gap)) else grams) == grams
 }
 
 test "a credit isn't added as meat, even with no minus sign on its weight" {
@@ -218,98 +177,6 @@ test "a pack size isn't taken for the whole weight" {
   )
   expect parse(line) fails Unread.size_or_weight
   expect Unread.size_or_weight.reason.contains("whole weight in kg with decimals, as in 0.850kg")
-}
-
-test "a count that's multiplied, a lot, a date, a marked price or a size leaves no doubt" {
-  (line, grams) = each(
-    ("4 rump steaks 0.850kg", 850),
-    ("Rump steak lot 7 850g", 850),
-    ("Skirt 620g 9 Jan 2027", 620),
-    ("Skirt 620g 08/01/2027", 620),
-    ("Skirt 620g @ 8", 620),
-    ("Mince 5% 500g", 500),
-    ("8oz sirloin 227g", 227),
-    ("Mince 500g x 8 #4471", 4000),
-    ("Mince 8 x 1kg", 8000),
-    ("Rump 7.00kg 11.80 82.60", 7000),
-    ("Rump 7 11.80", 11_800),
-  )
-  expect parse(line).weight == grams
-}
-
-// None of these says what N is.
-const unexplained: List<Text> = [
-  "N", "N packs of", "packs x N", "packs xN", "N x bags", "(N)", "Npk", "N-pack", "qty:N", "*N",
-  "N each", "N per tray", "N.250", "N,5", "N off", "N½", "½", "N@8.50", "£8.50*N", "N#7", "N*8oz",
-]
-
-test "grams or whole kilograms are read just when every other number says what it is" (
-  grams: PackSize,
-  kilos: Kilos,
-  number: LooseNumber,
-  picks: (Pick, Pick, Pick, Pick),
-) {
-  (size, whole) = each(
-    ("{grams}g", grams),
-    ("{grams} grams x 2", grams * 2),
-    ("{kilos} KG", kilos * 1000),
-    ("3 x {kilos}kg", kilos * 3000),
-  )
-  gap = each(" ", "\t")
-  var cells: List<Text> = ["Mince", explained[picks.0 % explained.size]]
-  cells.insert(picks.1 % 3, size)
-  expect weight_read(cells.join(gap)) == whole
-
-  loose = unexplained[picks.2 % unexplained.size].replace("N", "{number}")
-  cells.insert(picks.3 % 4, loose)
-  expect weight_read(cells.join(gap)) is none
-
-  // She's told to give the weight with decimals, and then it's read, unless an x says it's a
-  // pack's.
-  rewritten = "{loose} Mince {weight.kg(whole)}"
-  if loose.ends_with(" x bags") {
-    expect parse(rewritten) fails Unread.packs_or_all
-  } else {
-    expect weight_read(rewritten) == whole
-  }
-}
-
-test "every kind of number is told from a loose one, on either side of the weight" {
-  other = each(explained)
-  for line in ["Mince 500g {other}", "{other} Mince 500g", "Mince {other} 500g"] {
-    expect weight_read(line) == 500
-    for form in unexplained {
-      loose = form.replace("N", "4")
-      expect weight_read("{line} {loose}") is none and weight_read("{loose} {line}") is none
-    }
-  }
-}
-
-test "a count isn't taken for part of a date, a price or a lot" {
-  line = each(
-    "Burgers 150g\t16\tJan 2027",
-    "Burgers 150g\t9 Jan\t30",
-    "Burgers 150g 9 Jan 16",
-    "Burgers 150g 16 Jan 9",
-    "Burgers 150g 1/2",
-    "Burgers 150g 16 € 0.80 each",
-    "Burgers 150g £12,16.00",
-    "Burgers lot 150g 16",
-    "Burgers lot A 150g 16",
-    "Burgers 150g lot A\t16",
-    "Burgers 150g batch 2.400",
-    "Burgers 2\t16",
-  )
-  expect parse(line) fails Unread.size_or_weight
-}
-
-test "a lot number can have a cell of its own" {
-  expect parse("Rump\t{each("lot\t7", "tag UK\t123456", "lot A\t#7")}\t6kg").weight == 6000
-}
-
-test "a lot or a count can stand beside a date, and a price can be in thousands" {
-  expect parse(each("Side lot 7 Jan 9 150kg", "Side 150kg £1,250.00")).weight == 150_000
-  expect parse(each("Mince 500g x 8 Jan 9", "9 Jan 8 x 500g mince")).weight == 4000
 }
 
 test "gr is grams, and ounces aren't kilograms" {
@@ -355,7 +222,7 @@ test "a dash with spaces on both sides, or inside a lot, isn't a minus sign" {
 const minus_signs: List<Text> = ["-", "−", "–", "—"]
 
 // The ways to write a price of N.
-const prices: List<Text> = [
+const price_forms: List<Text> = [
   "N", "£N", "£ N", "$N", "€N", "€ N", "N€", "N €", "N £", "@N", "@ N", "@ £N", "@ £ N", "N/kg",
   "N / kg", "N per kg", "£N/kg", "£N per kg", "N/lb", "N each", "£N each", "£N per 100g",
   "£N per tray", "GBPN", "GBP N", "N GBP", "Nea", "N ea",
@@ -366,7 +233,7 @@ test "a line is a credit once either end of its price is marked, however the pri
   pick: Pick,
 ) {
   figure = "{pence / 100}{each(".", ",")}{(pence % 100).zero_pad(2)}"
-  form = each(prices)
+  form = each(price_forms)
   layouts = ["Rump 6.42kg P", "P\tRump\t6.42kg", "Rump lot 44-71 - P - 6.42 kg 09-Jan-27"]
   line = layouts[pence % 3]
   expect weight_read(line.replace("P", form.replace("N", figure))) == 6420

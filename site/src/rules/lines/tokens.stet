@@ -19,6 +19,9 @@ pub fn SplitLine.with_words(self, words: [Text]) -> SplitLine {
   joined(@text, words.map(text => Word { text }))
 }
 
+// This is empty past the last token.
+pub fn SplitLine.token_after(self, at: Int) -> Str { @tokens.get(at + 1) else "" }
+
 // Cells
 
 const cell_borders = ascii_set("\t;|")
