@@ -7,11 +7,13 @@ import ./figures {
   has_number, has_unit, is_decimal, is_in_grams, is_number, is_numeral, is_whole, letter_runs,
   read_count, split_figure,
 }
+import ./lines/credits
 import ./lines/labels { Taken }
 import ./lines/loose
-import ./lines/prices { follows_per, is_price, is_priced_by_neighbors, is_sign_or_unit }
-import ./lines/sizes { is_size, is_size_unit }
+import ./lines/prices { follows_per, is_price, is_priced_by_neighbors }
+import ./lines/sizes { is_size_unit }
 import ./lines/tokens { SplitLine }
+import ./lines/totals
 import ./lines/vocabulary { dashes, imperial_units, number_endings, pack_words }
 import ./lots
 import ./weight { Weight }
@@ -35,23 +37,14 @@ pub table Unread  | reason: Str {
   total           | "It looks like a total, which would count the meat twice."
 }
 
-const credit_marks: List<Text> = dashes + ["cr"]
 const number_joiners: List<Text> = dashes + [".", ",", "/", "&", "+"]
-
-const credit_words: List<Text> = [
-  "credit", "credited", "cr", "refund", "refunded", "return", "returned",
-]
-
-const weighing_words: List<Text> = ["net", "gross", "tare", "weight", "weights"]
 
 // A tray can hold several packs, but a delivered piece is just one.
 pub fn parse(text: Str, is_piece: Bool = false) -> Line {
-  if words.of(text).any(word => word is "total" | "subtotal") { fail Unread.total }
-  if words.of(text).any(word => credit_words.has(word)) { fail Unread.credit }
-  if is_just_a_weighing(text) { fail Unread.total }
+  if totals.is_total(text) { fail Unread.total }
 
   line = tokens.split(text)
-  if has_credit_mark(line) { fail Unread.credit }
+  if credits.is_credit(line) { fail Unread.credit }
 
   parts = line.tokens
   at = find_weight(line)
@@ -74,17 +67,10 @@ pub fn parse(text: Str, is_piece: Bool = false) -> Line {
   Line { label, weight: whole }
 }
 
-// This is true of "Net weight 16.42kg". A unit, an x or a price's mark isn't one of its words.
-fn is_just_a_weighing(text: Str) -> Bool {
-  named = letter_runs(text).filter(word => word != "x" and not is_sign_or_unit(word))
-  not named.is_empty() and named.all(word => weighing_words.has(word))
-}
-
 // A number with a unit is the weight. Failing that, it's a number with decimals, and failing that,
 // a small whole number in a spreadsheet's last cell.
 fn find_weight(line: SplitLine) -> Int {
   parts = line.tokens
-  if parts.any(part => is_negative(part)) { fail Unread.credit }
   if find_only(parts, at => has_unit(parts[at]) and not follows_per(line, at)) is some(at) {
     return at
   }
@@ -244,95 +230,4 @@ fn count_after(parts: [Text]) -> Text? {
   // "x 8 per tray" is a count, and "x 8oz" isn't.
   if suffix is "per" | "each" { return number }
   if number_endings.has(suffix) { none } else { count }
-}
-
-// Whether it's a weight, a count or a price with a minus sign.
-fn is_negative(part: Str) -> Bool {
-  figure = part.replace("£", "").replace("$", "").replace("€", "")
-  dashes.any(
-    dash => figure.strip_prefix(dash) is some(rest)
-      and (has_unit(rest) or is_decimal(rest) or is_whole(rest))
-  )
-}
-
-// Whether CR or a minus sign touches either end of a weight or a price.
-fn has_credit_mark(line: SplitLine) -> Bool {
-  lower = line.words.map(word => word.lower_ascii())
-  if not lower.any(word => credit_marks.any(mark => word.contains(mark))) { return false }
-
-  roles = lots.roles_of(lower)
-  for at, word in lower {
-    if roles[at].is_lot { continue }
-    for mark in credit_marks {
-      sides = word.split_text(mark)
-      for cut in 1..sides.size {
-        (left, right) = (sides[cut - 1], sides[cut])
-        if not could_mark_credit(left, mark, right) or dates.is_joined_date(word) { continue }
-        if touches_amount(lower[..at], left, mark, right, lower[at + 1..], line) { return true }
-      }
-    }
-  }
-
-  false
-}
-
-// This is false of a dash alone, "T-bone", "4crates" and a range of sizes, such as "200-250g".
-fn could_mark_credit(left: Str, mark: Str, right: Str) -> Bool {
-  if mark == "cr" and right.bytes is ['a'..='z', ..] { return false }
-  if has_number(left) and (has_unit(right) or is_size(right)) { return false }
-  if right.is_empty() { return not left.is_empty() }
-  [left, right].any(side => has_number(side) or is_sign_or_unit(side))
-}
-
-// Reads the line as if the mark were a space, and looks at the parts on each side of it.
-fn touches_amount(
-  before: [Text],
-  left: Str,
-  mark: Str,
-  right: Str,
-  after: [Text],
-  line: SplitLine,
-) -> Bool {
-  var written = before.list(), touched = List<Int>()
-  for side in [left, right] {
-    if side.is_empty() { continue }
-    written.push(side)
-    touched.push(line.with_words(written).tokens.size - 1)
-  }
-
-  // The dash in "tri-tip@8.50" touches the name.
-  if not left.is_empty() and right.bytes is ['a'..='z', ..] { _ = touched.pop() }
-
-  opened = line.with_words(written + after)
-  is_at_end = left.is_empty() or right.is_empty()
-  touched.any(
-    at => is_weight_or_price(opened, at) or (is_at_end and is_round_price(opened, at, mark))
-  )
-}
-
-// Whether it's a weight or a price, or a word that marks a price, as the kg in "8.50 per kg" does.
-fn is_weight_or_price(line: SplitLine, at: Int) -> Bool {
-  parts = line.tokens
-  part = parts[at]
-  if not has_number(part) {
-    near = List.filled_by(4, step => at - 2 + step).filter(other => 0 <= other < parts.size)
-    is_mark = is_sign_or_unit(part) or follows_per(line, at)
-    return is_mark and near.any(other => is_decimal(parts[other]) or is_price(line, other))
-  }
-
-  // A figure with pence is a price however it's marked, as in "GBP8.50" or "80p".
-  (_, figure, suffix) = split_figure(part)
-  has_pence =
-    (is_decimal(figure) and figure.bytes is [.., '.' | ',', _, _]) or suffix.cut('/').0 == "p"
-  has_unit(part)
-    or is_price(line, at)
-    or ((is_decimal(part) or has_pence) and not is_size(part, next: line.token_after(at)))
-}
-
-// Before the weight, a whole number with a dash is likelier to number the line, as in "1- Rump".
-fn is_round_price(line: SplitLine, at: Int, mark: Str) -> Bool {
-  parts = line.tokens
-  if not is_whole(parts[at]) { return false }
-  follows_weight = parts[..at].any(part => has_unit(part) or is_decimal(part))
-  mark == "cr" or (follows_weight and loose.numbers_on(line).any(number => number.at == at))
 }

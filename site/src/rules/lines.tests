@@ -80,16 +80,6 @@ test "a doubtful line is refused with its reason" {
   expect parse("TOTAL: 94.02 kg") fails Unread.total
 }
 
-test "a total, a credit or pounds are left out, however they're written" {
-  expect parse("{each("Subtotal", "Sub-total", "Beef totals")} 94.02 kg") fails Unread.total
-  expect parse(
-    "Rump {each("-", "−", "–", "—")}{each("6.42", "6.42 kg", "850g")}"
-  ) fails Unread.credit
-  expect parse(
-    "Rump 14{each("", " ")}{each("lb", "LBS", "oz", "pound", "pounds")} 80.25"
-  ) fails Unread.no_weight
-}
-
 test "any weight is read back from a line" (grams: Weight) {
   line = each("Rump #2 {weight.kg(grams)}", "Rump #2\t{weight.kilos(grams)}", "{grams}g Rump #2")
   expect parse(line) == Line { label: "Rump #2", weight: grams }
@@ -137,21 +127,6 @@ test "whatever mark touches a weight with a unit, the line gives that weight or 
   size = each(weight.kg(grams), "{weight.kilos(grams)}\u{2009}KG", "{grams}g")
   line = each("Rump{mark}{size}", "Rump {mark}{size}", "Rump {mark} {size}", "Rump {size}*{mark}")
   expect (weight_read("{line} {weight.kilos(price)}") else grams) == grams
-}
-
-test "a credit isn't added as meat, even with no minus sign on its weight" {
-  expect parse(
-    each("Credit rump 6.42kg", "Rump 6.42kg -£75.76", "Rump -1 x 6.42kg")
-  ) fails Unread.credit
-}
-
-test "a line that's read is left out once it's marked as a credit" (grams: Weight, amount: Weight) {
-  line = "Accredited rump - lot 44-71 - {each(weight.kg(grams), weight.kilos(grams), "{grams}g")}"
-  expect weight_read(line) == grams
-
-  marking = each("CREDIT:", "credited", "(returned)", "Returns", "refund", "CR", "-£N", "€−N", "-1")
-  sign = marking.replace("N", weight.kilos(amount))
-  expect parse(each("{sign} {line}", "{line}\t{sign}")) fails Unread.credit
 }
 
 test "a lot number isn't taken for a count of packs" {
@@ -210,122 +185,10 @@ test "a line weighs the same however its unit is spelled" (grams: PackSize, othe
   expect weight_read(line.replace("U", spelled)) == weight_read(line.replace("U", usual))
 }
 
-test "CR or a minus sign on either end of a price makes a credit" {
-  price = each("75.76CR", "£75.76CR", "@ -11.80", "-£11.80/kg", "75.76-")
-  expect parse(each("Rump 6.42kg {price}", "Rump 6.42- 11.80 75.76-")) fails Unread.credit
-}
-
-test "a dash with spaces on both sides, or inside a lot, isn't a minus sign" {
-  expect parse(each("Rump - 6.42kg - 75.76", "Rump lot 44-71 6.42kg")).weight == 6420
-}
-
-const minus_signs: List<Text> = ["-", "−", "–", "—"]
-
-// The ways to write a price of N.
-const price_forms: List<Text> = [
-  "N", "£N", "£ N", "$N", "€N", "€ N", "N€", "N €", "N £", "@N", "@ N", "@ £N", "@ £ N", "N/kg",
-  "N / kg", "N per kg", "£N/kg", "£N per kg", "N/lb", "N each", "£N each", "£N per 100g",
-  "£N per tray", "GBPN", "GBP N", "N GBP", "Nea", "N ea",
-]
-
-test "a line is a credit once either end of its price is marked, however the price is written" (
-  pence: Pence,
-  pick: Pick,
-) {
-  figure = "{pence / 100}{each(".", ",")}{(pence % 100).zero_pad(2)}"
-  form = each(price_forms)
-  layouts = ["Rump 6.42kg P", "P\tRump\t6.42kg", "Rump lot 44-71 - P - 6.42 kg 09-Jan-27"]
-  line = layouts[pence % 3]
-  expect weight_read(line.replace("P", form.replace("N", figure))) == 6420
-
-  mark = each(minus_signs[pick % minus_signs.size], ["CR", "cr", "Cr"][pick % 3])
-  for marked in [
-    "{mark}{form}",
-    "{form}{mark}",
-    form.replace("N", "{mark}N"),
-    form.replace("N", "N{mark}"),
-  ] {
-    // With letters straight after it, CR is just part of a word.
-    if ["crea", "crgbp"].any(word => marked.lower_ascii().contains(word)) { continue }
-    expect parse(line.replace("P", marked.replace("N", figure))) fails Unread.credit
-  }
-}
-
-test "a line is a credit once either end of its weight, or of a round price, is marked" (
-  grams: Weight,
-  pounds: LooseNumber,
-) {
-  mark = each(minus_signs + ["CR"])
-  (line, figure) = each(
-    ("Rump F £75.76", weight.kg(grams)),
-    ("Rump F", weight.kilos(grams)),
-    ("F rump", "{grams}g"),
-    ("Rump {weight.kg(grams)} F", "{pounds}"),
-    ("Rump {weight.kg(grams)} F", "{pounds}p/kg"),
-    ("Rump @ F {weight.kg(grams)}", "{pounds}"),
-    ("Rump {weight.kg(grams)} F", "£1,{pounds.zero_pad(3)}.00"),
-  )
-  expect weight_read(line.replace("F", figure)) == grams
-  expect parse(line.replace("F", each("{mark}{figure}", "{figure}{mark}"))) fails Unread.credit
-}
-
-test "no other dash or CR makes a credit" (grams: Weight) {
-  other = each(
-    "- 75.76",
-    "@ - 11.80",
-    "£ - 75.76",
-    "lot 44-71",
-    "lot 7-",
-    "4471-",
-    "batch 2.1-7",
-    "#12G-3",
-    "lot 12CR",
-    "tag UK 12-",
-    "2027-01-08",
-    "09-Jan-27",
-    "8.1-27",
-    "Jan 9-",
-    "T-bone",
-    "tri-tip@8.50",
-    "4-pack",
-    "8-oz",
-    "1.25-inch",
-    "2.5-3cm",
-    "200-250g",
-    "PO-12",
-    "-1.5°C",
-    "4crates",
-    "---",
-  )
-  size = weight.kg(grams)
-  expect weight_read(each("Rump {other} {size}", "Rump {size} {other}")) == grams
-  expect weight_read("12- Rump {size}") == grams
-}
-
-test "a net, gross or tare weight isn't a piece" {
-  expect parse(each("Net weight 16.42kg", "Tare 1.5kg", "Gross 17.92kg")) fails Unread.total
-  expect parse("Rump net weight 6.42kg") == Line { label: "Rump net weight", weight: 6420 }
-}
-
-type WeighingWord = net | gross | tare | weight
-
-test "a line that only says how something was weighed is a total, until it names something" (
-  first: WeighingWord,
-  second: WeighingWord?,
-  grams: Weight,
-) {
-  joined = "{first.name}{second.map(word => "{each(" ", "-", "/")}{word.name}") else ""}"
-  heading = each(joined, joined.upper_ascii())
-  kilos = weight.kilos(grams)
-  line = each(
-    "{heading}: {kilos} kg",
-    "{kilos}KG {heading}",
-    "{heading} (kg)\t{kilos}",
-    "{heading} {grams}g £5.90 per kg",
-    "{heading} 1 x {kilos}kg @ 5.90",
-  )
-  expect parse(line, is_piece: each(true, false)) fails Unread.total
-  expect weight_read("{each("Rump", "Côte", "netted", "Rump#7")} {line}") == grams
+test "pounds are left out, however they're written" {
+  expect parse(
+    "Rump 14{each("", " ")}{each("lb", "LBS", "oz", "pound", "pounds")} 80.25"
+  ) fails Unread.no_weight
 }
 
 test "a price isn't the weight beside pounds, or a number that ends in something unknown" {
@@ -407,10 +270,6 @@ test "a line with two things wrong gets one reason" {
 
 test "a piece that's too heavy is told so, before it's told to drop its count" {
   expect parse("Rump 2 x 600kg", is_piece: true) fails Unread.bad_weight
-}
-
-test "brackets don't make a credit" {
-  expect parse("Rump (6.42kg) (£75.76)", is_piece: true) == Line { label: "Rump", weight: 6420 }
 }
 
 test "the number with a unit is the weight, even if it's a tare or a grade" {
