@@ -1,20 +1,15 @@
 // Reads a pasted line of a docket or a cutting sheet as a label and a weight. It doesn't choose
 // between two likely numbers, since a price taken for a weight would look just like missing meat.
 
-import unicode
-import ./dates
-import ./figures {
-  has_number, has_unit, is_decimal, is_in_grams, is_number, is_numeral, is_whole, letter_runs,
-  read_count, split_figure,
-}
+import ./figures { has_number, is_decimal, is_in_grams, is_whole, read_count, split_figure }
 import ./lines/credits
 import ./lines/labels { Taken }
 import ./lines/loose
-import ./lines/prices { follows_per, is_price, is_priced_by_neighbors }
-import ./lines/sizes { is_size_unit }
+import ./lines/prices { is_priced_by_neighbors }
 import ./lines/tokens { SplitLine }
 import ./lines/totals
-import ./lines/vocabulary { dashes, imperial_units, number_endings, pack_words }
+import ./lines/vocabulary { number_endings, pack_words }
+import ./lines/weighing
 import ./lots
 import ./weight { Weight }
 import ./words
@@ -36,8 +31,6 @@ pub table Unread  | reason: Str {
   credit          | "It looks like a credit or a return, which can't be added."
   total           | "It looks like a total, which would count the meat twice."
 }
-
-const number_joiners: List<Text> = dashes + [".", ",", "/", "&", "+"]
 
 // A tray can hold several packs, but a delivered piece is just one.
 pub fn parse(text: Str, is_piece: Bool = false) -> Line {
@@ -67,88 +60,20 @@ pub fn parse(text: Str, is_piece: Bool = false) -> Line {
   Line { label, weight: whole }
 }
 
-// A number with a unit is the weight. Failing that, it's a number with decimals, and failing that,
-// a small whole number in a spreadsheet's last cell.
+// Returns its place among the tokens.
 fn find_weight(line: SplitLine) -> Int {
-  parts = line.tokens
-  if find_only(parts, at => has_unit(parts[at]) and not follows_per(line, at)) is some(at) {
-    return at
-  }
+  with_unit = weighing.places_with_unit(line)
+  if with_unit.size > 1 { fail Unread.several_weights }
+  if with_unit is [at] { return at }
 
-  // Beside a weight that can't be read, or one in pounds, a bare number is probably the price.
-  if mentions_a_weight(parts.join(" ")) { fail Unread.unclear_weight }
-  if parts.any(part => imperial_units.has(weight.split_number(part).1)) { fail Unread.no_weight }
-  if prices.has_sign_between_numbers(line) { fail Unread.several_weights }
-
-  at = find_bare_weight(line)
-  check_other_numbers(line)
-  at
-}
-
-fn find_bare_weight(line: SplitLine) -> Int {
-  parts = line.tokens
-  if find_only(parts, at => is_decimal(parts[at]) and not is_priced_by_neighbors(line, at))
-      is some(at) {
-    return at
-  }
-
-  last = parts.last() else fail Unread.no_weight
-  is_own_cell = ["\t", ",", ";"].any(separator => line.text.trim().ends_with("{separator}{last}"))
-  if is_own_cell and last.size <= 2 and is_number(last) { return parts.size - 1 }
-  fail Unread.no_weight
-}
-
-// A number in pounds, or with an ending such as "grs" or "*", could be the real weight.
-fn check_other_numbers(line: SplitLine) {
-  parts = line.tokens
-  roles = lots.roles_of(parts)
-  var rest = List<Text>()
-  for at, part in parts {
-    is_known = has_number(part) and (is_price(line, at) or roles[at].is_lot)
-    if not is_known and is_imperial(parts, at) { fail Unread.no_weight }
-    rest.push(if is_known { "" } else { part.lower_ascii() })
-  }
-
-  for at in dates.places_beside_dates(rest) {
-    // Each numeral has an ending, so the * in "6.42*11.80" is one too.
-    endings = unicode.split_where(rest[at], is_numeral)
-    for place in 1..endings.size {
-      joins_two = place + 1 < endings.size and number_joiners.has(endings[place])
-      if not joins_two and not is_known_ending(endings[place]) { fail Unread.unclear_weight }
-    }
-  }
-}
-
-// This is true of "14lb2oz", "14½-lb" and "8 ozs".
-fn is_imperial(parts: [Text], at: Int) -> Bool {
-  if not has_number(parts[at]) { return false }
-  next = parts.get(at + 1) else ""
-  units =
-    letter_runs(parts[at]) + letter_runs(if has_number(next) { "" } else { next }).first_items(1)
-  units.any(unit => imperial_units.has(unit.trim_suffix("s")))
-}
-
-fn is_known_ending(ending: Str) -> Bool {
-  ending is "" | "€" | "per" | "each"
-    or pack_words.has(ending.trim_prefix("-"))
-    or is_size_unit(ending)
-}
-
-// Whether a unit follows a numeral anywhere, as in "Rump*6.42kg", "[620 g]" or "6½ kg".
-fn mentions_a_weight(text: Str) -> Bool {
-  lower = text.lower_ascii()
-  for following in unicode.split_where(lower, is_numeral)[1..] {
-    rest = following.trim_start()
-    if weight.unit_named(rest[..rest.bytes.skip(0, figures.letters)]) is not none { return true }
-  }
-
-  false
-}
-
-fn find_only(parts: [Text], is_wanted: fn(Int) -> Bool) -> Int? {
-  found = List.filled_by(parts.size, at => at).filter(at => is_wanted(at))
-  if found.size > 1 { fail Unread.several_weights }
-  found.first()
+  // A bare number is probably the price, if anything else on the line could be the weight.
+  if weighing.mentions_a_weight(line) { fail Unread.unclear_weight }
+  (bare, pounds) = (weighing.bare_places(line), weighing.pounds_on(line))
+  if pounds == :plain { fail Unread.no_weight }
+  if bare.size > 1 or prices.has_sign_between_numbers(line) { fail Unread.several_weights }
+  if bare.is_empty() or pounds == :irregular { fail Unread.no_weight }
+  if weighing.has_unknown_ending(line) { fail Unread.unclear_weight }
+  bare[0]
 }
 
 // Packs are sized in grams or whole kilograms, and any other number could say how many there are.

@@ -11,9 +11,7 @@ pub data Taken { at: Int, grams: Grams }
 // A label is the line without its weight, dashes, signed prices and commas, and is none if that
 // leaves nothing. But lots are read from the label, so it keeps whatever its lists of lots need.
 pub fn of(line: SplitLine, taken: Taken?) -> Text? {
-  kept = List
-    .filled_by(line.tokens.size, at => at)
-    .filter(at => at != taken?.at and is_naming(line.tokens[at]))
+  kept = line.places().filter(at => at != taken?.at and is_naming(line.tokens[at]))
   if kept.is_empty() { return none }
 
   punctuated = with_commas(line, taken)

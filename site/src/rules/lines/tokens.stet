@@ -19,6 +19,8 @@ pub fn SplitLine.with_words(self, words: [Text]) -> SplitLine {
   joined(@text, words.map(text => Word { text }))
 }
 
+pub fn SplitLine.places(self) -> List<Int> { List.filled_by(@tokens.size, at => at) }
+
 // This is empty past the last token.
 pub fn SplitLine.token_after(self, at: Int) -> Str { @tokens.get(at + 1) else "" }
 
