@@ -1,6 +1,6 @@
 import ../lines { Line, Unread, parse }
 import ../weight { Weight }
-import ./fixtures { LooseNumber, Pence, Pick, weight_read }
+import ./helpers { LooseNumber, Pence, Pick, weight_read }
 
 const minus_signs: List<Text> = ["-", "−", "–", "—"]
 

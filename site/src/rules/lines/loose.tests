@@ -1,6 +1,6 @@
 import ../lines { Unread, parse }
 import ../weight
-import ./fixtures { Kilos, LooseNumber, PackSize, Pick, explained, weight_read }
+import ./helpers { Kilos, LooseNumber, PackSize, Pick, explained, weight_read }
 
 // None of these says what N is.
 const unexplained: List<Text> = [

@@ -1,6 +1,6 @@
 import ../lines { Line, parse }
 import ../weight { Weight }
-import ./fixtures { PackSize, weight_read }
+import ./helpers { PackSize, weight_read }
 
 test "a marked price, or a bare one beside kilograms, leaves no doubt" {
   expect parse(each("Skirt 620g £8.50", "Skirt 620g @ 8.50"))

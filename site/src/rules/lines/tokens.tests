@@ -1,6 +1,6 @@
 import ../lines { Line, parse }
 import ../weight { Weight }
-import ./fixtures { weight_read }
+import ./helpers { weight_read }
 
 type Dots = Int where 2 <= it <= 60
 

@@ -1,6 +1,6 @@
 import ../lines { Line, Unread, parse }
 import ../weight { Weight }
-import ./fixtures { weight_read }
+import ./helpers { weight_read }
 
 type WeighingWord = net | gross | tare | weight
 

@@ -1,6 +1,6 @@
 import ../lines { Line, Unread, parse }
 import ../weight { Weight }
-import ./fixtures { Kilos, PackSize, Pence, Printable, explained, weight_read }
+import ./helpers { Kilos, PackSize, Pence, Printable, explained, weight_read }
 
 type Letter = u8 where 97 <= it <= 122
 
