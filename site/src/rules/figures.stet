@@ -14,7 +14,7 @@ pub fn is_decimal(word: Str) -> Bool {
 }
 
 // This is true of anything that has just digits, points and commas, such as "1,250.00".
-pub fn is_number(word: Str) -> Bool { weight.split_number(word).0 == word }
+pub fn is_number(word: Str) -> Bool { word.bytes.all(byte => byte is '0'..='9' | '.' | ',') }
 
 // Four digits or more could be a lot number.
 pub fn read_count(word: Str) -> Int? {
@@ -28,7 +28,13 @@ pub fn has_unit(word: Str) -> Bool {
 
 pub fn is_in_grams(word: Str) -> Bool { weight.unit_named(weight.split_number(word).1) == :grams }
 
-pub fn has_number(word: Str) -> Bool { not split_figure(word).1.is_empty() }
+pub fn has_number(word: Str) -> Bool {
+  for character in word.chars {
+    if is_numeral(character) { return true }
+  }
+
+  false
+}
 
 pub fn is_numeral(character: Char) -> Bool {
   unicode.category(character) is :decimal_number | :other_number

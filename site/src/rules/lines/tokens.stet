@@ -35,6 +35,8 @@ pub fn closed_up(cell: Str) -> Text { with_price_joined(with_dots_joined(cell)) 
 
 // Closes up ". . .6kg", but not "stk. .6kg", whose first dot ends a word.
 fn with_dots_joined(cell: Str) -> Text {
+  if cell.bytes.count(byte => byte == '.') < 2 { return cell }
+
   written = unicode.words(cell)
   var joined = ""
   for at, word in written {
@@ -56,9 +58,6 @@ fn with_price_joined(cell: Str) -> Text {
 
 // Words
 
-// These part words, as a space does, and so do most commas. "…" stands for any row of dots.
-const separators: List<Text> = ["\"", "(", ")", "=", ":", "…"]
-
 const alphanumerics = ascii_set_where(byte => byte is '0'..='9' | 'a'..='z' | 'A'..='Z')
 const date_breaks = ascii_set("\t;|():")
 
@@ -70,7 +69,7 @@ fn words_in(text: Str) -> List<Word> {
   for at, cell in cells_in(text) {
     if at > 0 { gap.push(borders[at - 1]) }
     for piece in with_marks_apart(closed_up(cell)).words() {
-      if piece != "," and not separators.has(piece) {
+      if piece != "," and not piece.chars.any(is_separator) {
         follows_comma = not words.is_empty() and counts_as_comma(gap, piece)
         words.push(Word { text: piece, follows_comma })
       }
@@ -91,17 +90,29 @@ fn counts_as_comma(gap: Str, word: Str) -> Bool {
 
 // Puts spaces around each separator, and each comma or x that isn't part of a word.
 fn with_marks_apart(cell: Str) -> Text {
-  var spaced = cell.replace("×", " x ").replace("…", "..")
-
-  // A row of dots goes as a whole, or its last could be taken for a decimal point.
-  while spaced.contains("...") { spaced = spaced.replace("...", "..") }
-  spaced = spaced.replace("..", "…")
-  for separator in separators {
-    if spaced.contains(separator) { spaced = spaced.replace(separator, " {separator} ") }
+  var spaced = ""
+  for character in with_rows_of_dots_shortened(cell).chars {
+    match character {
+      '×' => spaced.add(" x ")
+      _ if is_separator(character) => spaced.add(" {character} ")
+      else => spaced.push_char(character)
+    }
   }
 
   unicode.words(spaced).map(word => pulled_apart(word)).join(" ")
 }
+
+// A row of dots becomes one "…", or its last could be taken for a decimal point.
+fn with_rows_of_dots_shortened(cell: Str) -> Text {
+  if not cell.contains("..") and not cell.contains("…") { return cell }
+
+  var dotted = cell.replace("…", "..")
+  while dotted.contains("...") { dotted = dotted.replace("...", "..") }
+  dotted.replace("..", "…")
+}
+
+// These part words, as a space does, and so do most commas.
+fn is_separator(character: Char) -> Bool { character is '"' | '(' | ')' | '=' | ':' | '…' }
 
 // Opens up "Rump,6.42", "4x500g" and "kg.", but not "6,42".
 fn pulled_apart(written: Str) -> Text {
