@@ -10,26 +10,34 @@ const other_meats: List<Text> = [
   "pork", "lamb", "mutton", "hogget", "veal", "venison", "goat", "chicken", "turkey", "duck",
 ]
 
-// A label with one of these is left to choose, unless it's in the name that matches, as in "salmon
-// cut" or "T-bones". Waste counts only on the cutting sheet, since a piece may come "fat on".
-const other_foods: List<Text> = ["salmon", "cod", "haddock", "fish", "bacon", "ham", "gammon"]
-const waste_words: List<Text> = ["fat", "bone", "trim", "trimming", "waste"]
+// A label with such a word is left to choose, unless it's in the name that matches, as in "salmon
+// cut" or "T-bones".
+data Warning { word: Text, forgives_a_slip: Bool = true, needs_plural: Bool = false }
 
-// Shorter words are too easily one slip from another, as "skin" is from "shin".
-const shortest_corrected_word = 5
+const other_foods: List<Warning> =
+  ["salmon", "cod", "haddock", "fish", "bacon", "ham", "gammon"].map(word => Warning { word })
 
-// What a word begins with once it's joined to the "no" or "without" before it.
-const denied = "no "
+// These count only on the cutting sheet, since a piece may come "fat on".
+const kinds_of_waste: List<Warning> = [
+  Warning { word: "fat" },
+  Warning { word: "trim" },
+  Warning { word: "trimming" },
+  // "Bones" are waste, but meat "on the bone" isn't.
+  Warning { word: "bone", needs_plural: true },
+  // "Taste" and "paste" aren't slips.
+  Warning { word: "waste", forgives_a_slip: false },
+]
 
 // One of the names that a row of the table goes by.
 data Name { row: Text, words: List<Text> }
 
-// The names of the table's primals, or of its cuts, made ready to look up many labels.
+// The names of the table's primals, or of its cuts, made ready to look up many labels. A slip is
+// corrected to a word of the vocabulary.
 pub type Glossary {
   names: List<Name>,
   vocabulary: List<Text>,
   trim_rows: List<Text>,
-  warning_words: List<Text>,
+  warnings: List<Warning>,
 }
 
 pub fn of_primals(yields: Yields) -> Glossary {
@@ -43,36 +51,45 @@ pub fn of_primals(yields: Yields) -> Glossary {
 pub fn of_cuts(yields: Yields) -> Glossary {
   rows = yields.cuts.keys()
   names = rows.flat_map(row => names_of(row, yields.cuts[row].other_names))
-  glossary(names, rows.filter(row => yields.is_from_trim(row)), other_foods + waste_words)
+  glossary(names, rows.filter(row => yields.is_from_trim(row)), other_foods + kinds_of_waste)
 }
 
-fn glossary(names: [Name], trim_rows: [Text], warning_words: [Text]) -> Glossary {
-  // "Taste" and "paste" aren't slips.
-  corrected_warnings = warning_words.filter(word => word != "waste")
+fn glossary(names: [Name], trim_rows: [Text], warnings: [Warning]) -> Glossary {
   name_words = names.flat_map(name => name.words).filter(word => not word.starts_with(denied))
-  vocabulary = distinct(name_words + other_meats + corrected_warnings)
-  Glossary { names, vocabulary, trim_rows, warning_words }
+  warning_words = warnings.filter(warning => warning.forgives_a_slip).map(warning => warning.word)
+  vocabulary = distinct(name_words + other_meats + warning_words)
+  Glossary { names, vocabulary, trim_rows, warnings }
+}
+
+fn names_of(row: Text, other_names: [Text]) -> List<Name> {
+  var names = other_names.map(name => Name { row, words: words_of(name) })
+  names.push(Name { row, words: words_of(row) })
+  names.filter(name => not name.words.is_empty())
 }
 
 pub fn Glossary.look_up(self, label: Str) -> Text? {
-  spelled = words_of(label)
-  written =
-    spelled.map(word => if @warning_words.has(word) { word } else { corrected(word, @vocabulary) })
-  found = @names_in(written)
+  as_typed = words_of(label)
+  corrected = as_typed.map(word => @correct(word))
+  found = @names_in(corrected)
   row = try @row_of(found)
 
-  // What looks like a slip may be an ordinary word, as in "Skirt for pasties", so it never decides.
-  for reading in [spelled, written.map(word => @without_remembered_slip(word, found))] {
-    if reading == written { continue }
-    named = @names_in(reading)
-    if not named.is_empty() and @row_of(named) != row { return none }
-  }
+  if @turns_on_a_slip(row, as_typed, corrected, found) { return none }
+  if @is_warned_against(row, label, corrected, found) { return none }
+  row
+}
 
-  // "Bones" are waste, but meat "on the bone" isn't.
-  has_bones = with_denials_joined(words.with_plurals(label)).has("bones")
-  warnings = written.filter(word => @warning_words.has(word) and (word != "bone" or has_bones))
-  matching = found.filter(name => name.row == row).flat_map(name => name.words)
-  if has_all(matching, warnings) { row } else { none }
+// Finding names
+
+// A name is found if the label has all its words, in any order. It gives way to a longer name that
+// includes it, as "rump" does to "rump cap".
+fn Glossary.names_in(self, reading: [Text]) -> List<Name> {
+  meats = reading.filter(word => other_meats.has(word))
+  found = @names.filter(name => has_all(reading, name.words) and has_all(name.words, meats))
+  found.filter(name => not found.any(other => other.extends(name)))
+}
+
+fn Name.extends(self, other: Name) -> Bool {
+  @words.size > other.words.size and has_all(@words, other.words)
 }
 
 fn Glossary.row_of(self, found: [Name]) -> Text? {
@@ -82,6 +99,44 @@ fn Glossary.row_of(self, found: [Name]) -> Text? {
   only(if rows.size > 1 { rows.filter(row => @trim_rows.has(row)) } else { rows })
 }
 
+// Slips
+
+// Shorter words are too easily one slip from another, as "skin" is from "shin".
+const shortest_corrected_word = 5
+
+fn Glossary.correct(self, word: Str) -> Text {
+  if @warning_for(word) is none { nearest(word, @vocabulary) } else { word }
+}
+
+// This is the word itself, unless it's unknown and one slip from just one known word.
+fn nearest(word: Str, vocabulary: [Text]) -> Text {
+  if vocabulary.has(word) { return word }
+
+  near = vocabulary.filter(
+    known => known.size >= shortest_corrected_word and words.is_one_slip_from(word, known)
+  )
+  only(near) else word
+}
+
+// What looks like a slip may be an ordinary word, as in "Skirt for pasties", so it never decides.
+// The label mustn't name another row with no slip corrected, or with remembered ones corrected too.
+fn Glossary.turns_on_a_slip(
+  self,
+  row: Str,
+  as_typed: [Text],
+  corrected: [Text],
+  found: [Name],
+) -> Bool {
+  fully_corrected = corrected.map(word => @without_remembered_slip(word, found))
+  (as_typed != corrected and @names_other_than(row, as_typed))
+    or (fully_corrected != corrected and @names_other_than(row, fully_corrected))
+}
+
+fn Glossary.names_other_than(self, row: Str, reading: [Text]) -> Bool {
+  named = @names_in(reading)
+  not named.is_empty() and @row_of(named) != row
+}
+
 // Remembering "rump mnce" makes "mnce" a known word, but it's still a slip in "chuck mnce". Such a
 // word is only in names that include a shorter one, and none of those was `found`.
 fn Glossary.without_remembered_slip(self, word: Str, found: [Name]) -> Text {
@@ -89,8 +144,58 @@ fn Glossary.without_remembered_slip(self, word: Str, found: [Name]) -> Text {
   having = @names.filter(name => name.words.has(word))
   is_doubted =
     not having.is_empty() and having.all(name => @names.any(other => name.extends(other)))
-  if is_doubted { corrected(word, @vocabulary.filter(known => known != word)) } else { word }
+  if is_doubted { nearest(word, @vocabulary.filter(known => known != word)) } else { word }
 }
+
+// Warnings
+
+fn Glossary.warning_for(self, word: Str) -> read Warning? {
+  @warnings.first_where(warning => warning.word == word)
+}
+
+// Whether the label has a warning's word that isn't in one of the row's names that were found.
+fn Glossary.is_warned_against(
+  self,
+  row: Str,
+  label: Str,
+  corrected: [Text],
+  found: [Name],
+) -> Bool {
+  plurals = with_denials_joined(words.with_plurals(label))
+  corrected.any(
+    word => @warning_for(word) is some(warning)
+      and (not warning.needs_plural or plurals.has("{word}s"))
+      and not found.any(name => name.row == row and name.words.has(word))
+  )
+}
+
+// "No" and "without"
+
+// What a word begins with once it's joined to the "no" or "without" before it.
+const denied = "no "
+
+// In "Rump without cap", "without" is no word of its own, and "cap" is "no cap". So the cap is
+// passed over, unless a name in the table says "no cap" too.
+fn meaning_of(word: Str, previous: Str) -> Text? {
+  match (previous, word) {
+    (_, "no" | "without") => none
+    ("no" | "without", _) => "{denied}{word}"
+    else => word
+  }
+}
+
+fn with_denials_joined(written: [Text]) -> List<Text> {
+  var joined = List<Text>()
+  for at, word in written {
+    if meaning_of(word, written[..at].last() else "") is some(meaning) { joined.push(meaning) }
+  }
+
+  joined
+}
+
+fn words_of(text: Str) -> List<Text> { with_denials_joined(words.of(text)) }
+
+// Remembering a name
 
 // Leaves out the lot numbers and the counts, which will be different next week, and what's denied.
 pub fn lasting_part(label: Str) -> Text {
@@ -100,9 +205,7 @@ pub fn lasting_part(label: Str) -> Text {
     pieces = words.with_plurals(written)
     var kept = List<Text>()
     for piece in pieces {
-      // In "order no 4471 oxtail", it's the lot that follows "no".
-      is_denied = is_denial(previous) and has_all(looked_for, words_of("no {piece}"))
-      if not is_denied and not is_denial(piece) { kept.push(piece) }
+      if is_lasting(piece, previous, looked_for) { kept.push(piece) }
       previous = piece
     }
 
@@ -113,53 +216,16 @@ pub fn lasting_part(label: Str) -> Text {
   lasting.join(" ")
 }
 
+// Without its lot, "order no 4471 oxtail" seems to deny the oxtail. The whole label's words, which
+// are `looked_for`, show that it doesn't.
+fn is_lasting(word: Str, previous: Str, looked_for: [Text]) -> Bool {
+  meaning = meaning_of(word, previous) else return false
+  meaning == word or not has_all(looked_for, words_of(meaning))
+}
+
 fn is_passing(word: Str) -> Bool { word == "x" or word.bytes.any(byte => byte.is_digit()) }
 
-fn words_of(text: Str) -> List<Text> { with_denials_joined(words.of(text)) }
-
-// "Rump without cap" becomes "rump" and "no cap". So the cap is passed over, unless a name in the
-// table says "no cap" too.
-fn with_denials_joined(written: [Text]) -> List<Text> {
-  var joined = List<Text>(), is_denied = false
-  for word in written {
-    if not is_denial(word) {
-      joined.push(if is_denied { "{denied}{word}" } else { word })
-    }
-
-    is_denied = is_denial(word)
-  }
-
-  joined
-}
-
-fn is_denial(word: Str) -> Bool { word is "no" | "without" }
-
-fn names_of(row: Text, other_names: [Text]) -> List<Name> {
-  var names = other_names.map(name => Name { row, words: words_of(name) })
-  names.push(Name { row, words: words_of(row) })
-  names.filter(name => not name.words.is_empty())
-}
-
-// A name is found if the label has all its words, in any order. It gives way to a longer name that
-// includes it, as "rump" does to "rump cap".
-fn Glossary.names_in(self, written: [Text]) -> List<Name> {
-  meats = written.filter(word => other_meats.has(word))
-  found = @names.filter(name => has_all(written, name.words) and has_all(name.words, meats))
-  found.filter(name => not found.any(other => other.extends(name)))
-}
-
-fn Name.extends(self, other: Name) -> Bool {
-  @words.size > other.words.size and has_all(@words, other.words)
-}
-
-fn corrected(word: Str, vocabulary: [Text]) -> Text {
-  if vocabulary.has(word) { return word }
-
-  near = vocabulary.filter(
-    known => known.size >= shortest_corrected_word and words.is_one_slip_from(word, known)
-  )
-  only(near) else word
-}
+// Lists of text
 
 fn has_all(texts: [Text], wanted: [Text]) -> Bool { wanted.all(text => texts.has(text)) }
 
