@@ -1,6 +1,6 @@
-import ./beef
 import ./meat { Part, letter }
 import ./revising
+import ./standard_table { standard }
 import ./week { Refusal }
 
 fn close(week: Week, title: Str) -> Week {
@@ -17,7 +17,7 @@ fn described(week: Week) -> List<Text> {
 
 // Its first piece has been removed, and its hindquarter is overdrawn.
 fn first_week() -> Week {
-  var week = Week(beef.standard)
+  var week = Week(standard)
   for primal in ["Shin", "Fillet", "Rump", "Hindquarter"] {
     week.add_piece(Piece { label: "{primal} 5102", primal, weight: 20_000, bone: 0 })
   }

@@ -1,10 +1,10 @@
 // The weeks that the rules' tests start from, in which nothing is matched yet.
 
-import ./beef
 import ./meat { Piece }
 import ./pasting
 import ./proposals { Proposal }
 import ./revising
+import ./standard_table { standard }
 import ./week { Week }
 import ./yields { BeefPercent }
 
@@ -16,7 +16,7 @@ pub const joint = 1
 pub const mince = 2
 
 pub fn small_week() -> Week {
-  var week = Week(beef.standard)
+  var week = Week(standard)
   week.add_piece(Piece { label: "Rump", primal: "Rump", weight: 6000 })
   week.add_piece(Piece { label: "Brisket", primal: "Brisket", weight: 4000 })
   week.add_tray("Steaks", "Rump steak", 3500)
@@ -32,9 +32,9 @@ pub fn set_beef(edit week: Week, cut: Str, percent: BeefPercent) {
 }
 
 pub fn pasted(docket: Str, sheet: Str) -> Week {
-  var week = Week(beef.standard)
-  pasting.add(edit week, :docket, pasting.scan(:docket, docket, beef.standard).entries)
-  pasting.add(edit week, :sheet, pasting.scan(:sheet, sheet, beef.standard).entries)
+  var week = Week(standard)
+  pasting.add(edit week, :docket, pasting.scan(:docket, docket, standard).entries)
+  pasting.add(edit week, :sheet, pasting.scan(:sheet, sheet, standard).entries)
   week
 }
 

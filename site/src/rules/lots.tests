@@ -1,9 +1,9 @@
 // How lots are read, and how that decides which matches are sure.
 
-import ./beef
 import ./fixtures { in_order, pasted }
 import ./meat { Piece }
 import ./proposals { for_week, matches }
+import ./standard_table { standard }
 import ./week { Week }
 
 type Digit = Int where 1 <= it <= 3
@@ -67,7 +67,7 @@ test "a tray is sure for just the piece with its number, whatever else the label
 ) {
   form = each("lot N", "tag UK N", "lot n° N", "batch 0 lot N", "tag UK 1234567 700N")
   date = each("", "9 Jan 2027", "January 9th 2027", "09/01/2027")
-  var week = Week(beef.standard)
+  var week = Week(standard)
   for at in 0..3 {
     marks = "{form.replace("N", "{first + at * step}")} cut {date}"
     if at < 2 {

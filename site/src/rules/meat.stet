@@ -37,7 +37,7 @@ pub fn Piece.in_cold_room(self) -> Int {
   uncut.weighs_now else @weight
 }
 
-// The part of a tray that came from one piece.
+// How much of a tray came from one piece.
 pub data Share { piece: PieceId, grams: Weight }
 
 pub data Tray { label: Text, cut: Text?, weight: Weight, shares: List<Share> = [] }

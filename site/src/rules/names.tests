@@ -1,4 +1,4 @@
-import ./beef { standard }
+import ./standard_table { standard }
 
 type Pick = Int where 0 <= it < 1000
 

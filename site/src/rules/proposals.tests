@@ -1,5 +1,5 @@
-import ./beef
 import ./fixtures { in_order, pasted, set_beef }
+import ./standard_table { standard }
 
 test "a tray with one source, several or none" {
   week = pasted("Rump 6kg\nBrisket 4kg", "brisket 3kg\nmince 1kg\nfillet 1kg\nspecial 1kg")
@@ -87,7 +87,7 @@ test "a match that's sure is still sure, whichever primal an unknown piece turns
   lots: List<Text> = ["", "#1", "#2", "#1 #2"]
   (known, unknown, tray) = (each(lots), each(lots), each(lots))
   week = pasted("Rump {known} 6kg\nBox {unknown} 6kg", "rump steak {tray} 2kg\nmince {tray} 1kg")
-  for primal, _ in beef.standard.primals {
+  for primal, _ in standard.primals {
     var chosen = copy week
     chosen.set_primal(1, primal)
     later = matches(for_week(chosen), true)

@@ -1,8 +1,8 @@
-import ./beef
+import ./standard_table { standard }
 import ./weight { Weight }
 
 fn with_sausages_at(percent: BeefPercent) -> Yields {
-  var yields = copy beef.standard
+  var yields = copy standard
   yields.cuts["Sausages"].beef_percent = percent
   yields
 }

@@ -3,7 +3,7 @@
 import ./meat { Share }
 import ./pasting
 import ./proposals
-import ./beef
+import ./standard_table { standard }
 import ./week { Week }
 
 pub const title = "Harrow Vale Meats, docket 20417"
@@ -60,9 +60,9 @@ const by_hand = [
 
 // It's put together by the steps that the butcher would take.
 pub fn finished() -> Week {
-  var week = Week(beef.standard)
-  pasting.add(edit week, :docket, pasting.scan(:docket, docket, beef.standard).entries)
-  pasting.add(edit week, :sheet, pasting.scan(:sheet, sheet, beef.standard).entries)
+  var week = Week(standard)
+  pasting.add(edit week, :docket, pasting.scan(:docket, docket, standard).entries)
+  pasting.add(edit week, :sheet, pasting.scan(:sheet, sheet, standard).entries)
   fill_in(edit week) catch _ { panic("the sample week keeps the rules") }
   week
 }

@@ -6,7 +6,7 @@ import ./rusk { beef_given_by, beef_of, beef_placed, beef_waiting, percent_of }
 import ./week { Week }
 import ./yields { BeefPercent }
 
-// `weight` is the piece's share in full, and only its `beef` counts. `is_part` says that the tray
+// `weight` is the piece's share in full, and only its `beef` counts. `is_share` says that the tray
 // holds more than this piece gave it.
 pub data CutLine {
   key tray: TrayId,
@@ -14,7 +14,7 @@ pub data CutLine {
   weight: Int,
   percent: BeefPercent,
   beef: Int,
-  is_part: Bool,
+  is_share: Bool,
 }
 
 pub type Ticket {
@@ -37,7 +37,7 @@ pub type Ticket {
 spec fn is_fair(line: CutLine) -> Bool {
   0 <= line.beef <= line.weight
     and (line.beef * 100 - line.weight * line.percent).abs() < 100
-    and (line.is_part or line.beef == beef_of(line.weight, line.percent))
+    and (line.is_share or line.beef == beef_of(line.weight, line.percent))
     and (line.percent < 100 or line.beef == line.weight)
 }
 
@@ -61,7 +61,7 @@ spec fn describes_its_tray(week: Week, piece: PieceId, line: CutLine) -> Bool {
     and line.weight == given_by(piece, tray.shares)
     and line.percent == percent_of(week.yields, tray)
     and line.beef == beef_given_by(piece, tray.shares, line.percent)
-    and line.is_part == (line.weight < tray.weight)
+    and line.is_share == (line.weight < tray.weight)
 }
 
 // Its lines have all that's put down to its piece, and its cuts are the beef in that.
@@ -117,8 +117,8 @@ fn for_piece(week: Week, id: PieceId, piece: Piece) -> Ticket {
     if weight != 0 {
       percent = week.yields.beef_percent(tray.cut)
       beef = rusk.beef_from(id, tray.shares, percent)
-      is_part = weight < tray.weight
-      lines.push(CutLine { tray: tray_id, label: tray.label, weight, percent, beef, is_part })
+      is_share = weight < tray.weight
+      lines.push(CutLine { tray: tray_id, label: tray.label, weight, percent, beef, is_share })
     }
   }
 

@@ -18,9 +18,9 @@ test "a ticket lists its own trays and its part of the mince" {
       weight: 3500,
       percent: 100,
       beef: 3500,
-      is_part: false,
+      is_share: false,
     },
-    CutLine { tray: mince, label: "Mince", weight: 1200, percent: 100, beef: 1200, is_part: true },
+    CutLine { tray: mince, label: "Mince", weight: 1200, percent: 100, beef: 1200, is_share: true },
   ]
   expect tickets.map(ticket => ticket.unexplained) == [550, -100]
   expect totals(week) == Totals {
@@ -64,7 +64,7 @@ test "a line counts the beef in its share, and the rusk is added back, placed or
   set_beef(edit week, "Mince", 80)
   week.share_tray(mince, [Share { piece: rump, grams: 1500 }])
   expect for_week(week)[0].lines == [
-    CutLine { tray: mince, label: "Mince", weight: 1500, percent: 80, beef: 1200, is_part: true },
+    CutLine { tray: mince, label: "Mince", weight: 1500, percent: 80, beef: 1200, is_share: true },
   ]
   expect for_week(week).map(ticket => (ticket.cuts, ticket.unexplained))
     == [(1200, 4800), (0, 4000)]

@@ -1,11 +1,11 @@
-import ./beef
 import ./fixtures { set_beef }
 import ./meat { Piece, Share, letter }
+import ./standard_table { standard }
 import ./wording
 
 // A finished week, from each piece's delivered and unexplained grams.
 fn losing(pieces: [(Int, Int)]) -> Week {
-  var week = Week(beef.standard)
+  var week = Week(standard)
   for id, (weight, lost) in pieces {
     week.add_piece(Piece { label: "Rump", primal: "Rump", weight, bone: 0, fat: 0 })
     week.add_tray("Steaks", "Rump steak", weight - lost)

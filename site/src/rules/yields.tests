@@ -1,4 +1,4 @@
-import ./beef { standard }
+import ./standard_table { standard }
 
 test "a primal yields only the cuts in its row" {
   expect standard.allows("Rump", "Picanha")

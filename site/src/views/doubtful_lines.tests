@@ -4,9 +4,9 @@ import json
 import test_tabs { BrowserTab, css, open_tab }
 import time
 import ../desk
-import ../rules/beef
 import ../rules/closing { ClosedWeek }
 import ../rules/meat { Piece }
+import ../rules/standard_table { standard }
 import ../rules/week { Week }
 import ./reading {
   docket_box, enter_waste, open_step, paste_docket, paste_week, set_beef, sheet_box, sums,
@@ -84,7 +84,7 @@ test "skirt for pasties is left to choose, and is skirt once that's remembered" 
 
 // No paste would give these weights or cuts, and the mince wouldn't be proposed for one chuck.
 fn week_read_otherwise() -> Week {
-  var week = Week(beef.standard)
+  var week = Week(standard)
   week.add_piece(Piece { label: "Chuck lot 7", primal: "Chuck", weight: 10_000 })
   week.add_piece(Piece { label: "Rump 75.76CR", primal: "Rump", weight: 6420 })
   week.add_tray("Mince lot 7 and 8", "Mince", 4000)

@@ -10,15 +10,16 @@ import ../rules/tickets { Ticket }
 import ../rules/weight { Weight, kg, kilos }
 import ../rules/wording
 
-// One piece's row. `before` is its unexplained weight without this tray, and `typed` is its share.
-data Part { ticket: Ticket, before: Int, is_ticked: Bool, typed: Text }
+// A piece that the tray could be from. `before` is its unexplained weight without this tray, and
+// `typed` is its share.
+data Source { ticket: Ticket, before: Int, is_ticked: Bool, typed: Text }
 
 // This is none if what's typed isn't a weight.
-fn Part.grams(self) -> Int? {
+fn Source.grams(self) -> Int? {
   if @typed.is_blank() { 0 } else { try weight.parse(@typed) }
 }
 
-fn Part.share(self) -> Share? {
+fn Source.share(self) -> Share? {
   Share { piece: @ticket.id, grams: try Weight.of(try @grams()) }
 }
 
@@ -27,12 +28,12 @@ fn beef_from(ticket: Ticket, tray: Tray, shares: [Share]) -> Int {
   rusk.beef_from(ticket.id, shares, desk.week.yields.beef_percent(tray.cut))
 }
 
-fn parts_for(tray: Tray) -> List<Part> {
+fn sources_for(tray: Tray) -> List<Source> {
   possible = tickets.for_week(desk.week).filter(ticket => desk.week.can_supply(ticket.id, tray))
   possible.map(ticket => {
     grams = tray.share_of(ticket.id)
     typed = if grams > 0 { kilos(grams) } else { "" }
-    Part {
+    Source {
       ticket,
       before: ticket.unexplained + beef_from(ticket, tray, tray.shares),
       is_ticked: grams > 0 or tray.shares.is_empty(),
@@ -62,22 +63,22 @@ pub view SharingDialog() {
 }
 
 view SharingForm(id: TrayId, tray: Tray) {
-  var parts = parts_for(tray)
+  var sources = sources_for(tray)
 
-  live shares = @parts.filter_map(part => part.share())
+  live shares = @sources.filter_map(source => source.share())
   live left = tray.weight - total(@shares)
-  live unreadable = @parts.first_where(part => part.grams() is none)
-  live none_ticked = @parts.all(part => not part.is_ticked)
+  live unreadable = @sources.first_where(source => source.grams() is none)
+  live none_ticked = @sources.all(source => not source.is_ticked)
 
   fn split(how: Split) {
-    ticked = @parts.filter(part => part.is_ticked).map(part => part.ticket)
+    ticked = @sources.filter(source => source.is_ticked).map(source => source.ticket)
     var amounts = splitting.split(tray.weight, ticked.map(it => it.piece), how) catch refused {
       reason = wording.nothing_cut(desk.week, ticked[refused.at].id)
       return toasts.show(reason, kind: :error, duration: 12s)
     }
 
-    for edit part in @parts {
-      part.typed = if part.is_ticked { kilos(amounts.remove(0)) } else { "" }
+    for edit source in @sources {
+      source.typed = if source.is_ticked { kilos(amounts.remove(0)) } else { "" }
     }
   }
 
@@ -104,12 +105,16 @@ view SharingForm(id: TrayId, tray: Tray) {
       <li class="heads" aria-hidden="true">
         <span>"From"</span><span>"Share, kg"</span><span>"Unexplained"</span>
       </li>
-      for at in 0..@parts.size {
-        <PartRow part={edit @parts[at]} beef={beef_from(@parts[at].ticket, tray, @shares)}/>
+      for at in 0..@sources.size {
+        <SourceRow source={edit @sources[at]} beef={beef_from(@sources[at].ticket, tray, @shares)}/>
       }
     </ul>
     <p class="balance" role="status" class.danger={@left < 0 or @unreadable is not none}>
-      if @unreadable is some(part) { "“{part.typed}” isn't a weight." } else { {balance(@left)} }
+      if @unreadable is some(source) {
+        "“{source.typed}” isn't a weight."
+      } else {
+        {balance(@left)}
+      }
     </p>
     <footer>
       <button type="button" on.click={@opened = none}>"Cancel"</button>
@@ -123,25 +128,25 @@ fn balance(left: Int) -> Text {
   if left > 0 { "{kg(left)} is left to share." } else { "The whole tray is shared." }
 }
 
-view PartRow(edit part: Part, beef: Int) {
-  live after = @part.before - beef
+view SourceRow(edit source: Source, beef: Int) {
+  live after = @source.before - beef
 
   <li>
     <label>
       <input
         type="checkbox"
-        checked={edit @part.is_ticked}
-        on.change={if not checked { @part.typed = "" }}
+        checked={edit @source.is_ticked}
+        on.change={if not checked { @source.typed = "" }}
       />
-      {wording.choice(@part.ticket.id, @part.ticket.piece)}
+      {wording.choice(@source.ticket.id, @source.ticket.piece)}
     </label>
     <input
       class="figure"
       inputmode="decimal"
       autocomplete="off"
-      aria-label="Share from {letter(@part.ticket.id)}"
-      value={edit @part.typed}
-      on.input={@part.is_ticked = true}
+      aria-label="Share from {letter(@source.ticket.id)}"
+      value={edit @source.typed}
+      on.input={@source.is_ticked = true}
     />
     <span class="figure after" class.danger={@after < 0}>{kilos(@after)}</span>
   </li>

@@ -79,7 +79,7 @@ view TicketBox(ticket: Ticket) {
         <Row class="cut" grams={line.beef}>
           <span class="tray figure">"{line.tray + 1} "</span>
           <span>
-            {line.label} if line.is_part { <em>" (share)"</em> }
+            {line.label} if line.is_share { <em>" (share)"</em> }
             if line.percent < 100 {
               <small class="beef">"{line.percent}% of {kilos(line.weight)}"</small>
             }

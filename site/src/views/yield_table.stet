@@ -34,10 +34,11 @@ const cut_columns = [
   data_table.actions_column("Remove"),
 ]
 
-type Part = primal | cut
+// The table shows either its primals or its cuts.
+type Half = primal | cut
 
 pub view YieldTable() {
-  var part = Part.primal
+  var half = Half.primal
 
   live primal_rows = desk.week.yields.primals.map((name, primal) => PrimalRow { name, primal })
   live cut_rows = desk.week.yields.cuts.map((name, cut) => CutRow { name, cut })
@@ -49,16 +50,16 @@ pub view YieldTable() {
   </p>
   <div class="row">
     <div class="segmented" role="group" aria-label="Part of the table">
-      <button aria-pressed={@part == :primal} on.click={@part = :primal}>"Primals"</button>
-      <button aria-pressed={@part == :cut} on.click={@part = :cut}>"Cuts"</button>
+      <button aria-pressed={@half == :primal} on.click={@half = :primal}>"Primals"</button>
+      <button aria-pressed={@half == :cut} on.click={@half = :cut}>"Cuts"</button>
     </div>
-    match @part {
+    match @half {
       :primal => <data_table.Search table={@primals} label="Find a primal"/>
       :cut => <data_table.Search table={@cuts} label="Find a cut"/>
     }
-    <AddForm key={@part} part={@part}/>
+    <AddForm key={@half} half={@half}/>
   </div>
-  match @part {
+  match @half {
     :primal => <data_table.Table
       table={@primals}
       label="What each primal yields"
@@ -74,12 +75,12 @@ pub view YieldTable() {
   }
 }
 
-view AddForm(part: Part) {
+view AddForm(half: Half) {
   var name = ""
 
   fn add() {
     var yields = copy desk.week.yields
-    (if part == :primal { yields.add_primal(@name) } else { yields.add_cut(@name) }) catch bad {
+    (if half == :primal { yields.add_primal(@name) } else { yields.add_cut(@name) }) catch bad {
       return toasts.show(
         if bad is :taken(other) {
           "The table already has {other}."
@@ -91,7 +92,7 @@ view AddForm(part: Part) {
     }
 
     desk.change_yields(it => it = copy yields)
-    next = if part == :primal {
+    next = if half == :primal {
       "say what it can yield"
     } else {
       "add it to the primals that yield it"
@@ -102,7 +103,7 @@ view AddForm(part: Part) {
   }
 
   <form class="row end" on.submit={add()}>
-    <input aria-label="New {part.name}" placeholder="New {part.name}" value={edit @name}/>
+    <input aria-label="New {half.name}" placeholder="New {half.name}" value={edit @name}/>
     <button>"Add"</button>
   </form>
 }
