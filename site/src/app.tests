@@ -1,10 +1,31 @@
+import json
 import test_tabs { css, open_tab }
-import ./views/reading {
-  add_part, close_week, docket_box, enter, enter_waste, open_cuts, paste_docket, open_step,
-  paste_week, sample_feet, sheet_box, sums, unexplained,
+import time
+import ./rules/closing { ClosedWeek }
+import ./rules/meat { Piece }
+import ./rules/standard_table { standard }
+import ./rules/week { Week }
+import ./views/helpers {
+  add_part, close_week, docket_box, enter, enter_waste, open_cuts, open_step, paste_docket,
+  paste_week, sample_feet, set_beef, sheet_box, sums, unexplained,
 }
 
 with test_tabs
+
+// No paste would give these weights or cuts, and the mince wouldn't be proposed for one chuck.
+fn week_read_otherwise() -> Week {
+  var week = Week(standard)
+  week.add_piece(Piece { label: "Chuck lot 7", primal: "Chuck", weight: 10_000 })
+  week.add_piece(Piece { label: "Rump 75.76CR", primal: "Rump", weight: 6420 })
+  week.add_tray("Mince lot 7 and 8", "Mince", 4000)
+  week.add_tray("Skirt for pasties", "Burgers", 2000)
+  week.add_tray("Rump no cap", "Picanha", 1000)
+  week.add_tray("Mince 4 packs each", "Mince", 500)
+  for tray, piece in [0, 0, 1, 1] { week.match_tray(tray, piece) }
+  week
+}
+
+// A week from start to finish
 
 test "the week in README.md runs as it's shown" {
   set_time_limit(120s)
@@ -29,6 +50,36 @@ test "the week in README.md runs as it's shown" {
     "1.008 kg of the missing 1.170 kg went from B (Rump lot 4472).",
   ]
 }
+
+test "matching the sample again ends at the same tickets" {
+  set_time_limit(120s)
+  tab = open_tab("/")
+  tab.click("Match it yourself")
+  expect tab.is_visible("26 trays still to place")
+  tab.click("Confirm 24 sure matches")
+  tab.click("Accept 2 guesses")
+  tab.click("On to the tickets")
+  expect tab.texts(css(".unexplained dd")) == sample_feet
+}
+
+test "a Christmas week of 400 trays adds up" {
+  set_time_limit(120s)
+  tab = paste_week(
+    "Side #1 160kg\nSide #2 150kg",
+    "briskit #1 500g\nrump stks #2 0.6\n".repeat(200),
+  )
+  tab.click("Confirm 400 sure matches")
+  expect unexplained(tab) == ["60.000", "30.000"]
+}
+
+test "random use never panics" {
+  set_time_limit(120s)
+  tab = open_tab("/")
+  open_step(tab, each("Docket", "Cutting sheet", "Yield table"))
+  tab.run_random_steps(30)
+}
+
+// Undo, new weeks and two tabs
 
 test "changes are undone and redone, by button or by key" {
   tab = open_tab("/")
@@ -99,6 +150,8 @@ test "two tabs keep each other's work, and neither can undo it" {
   expect second.is_disabled("Undo")
 }
 
+// Saved weeks
+
 test "a saved week that breaks a rule isn't believed" {
   tab = open_tab("/")
   enter(tab, "Fat from C", "1")
@@ -119,59 +172,6 @@ test "nor is one with an impossible part, or an uncut piece that has been cut" {
   tab.store(:unsent, "cutting-room", saved.replace(right, wrong))
   tab.reload()
   expect tab.has_text(css(".alert"), "couldn't be read")
-}
-
-test "matching the sample again ends at the same tickets" {
-  set_time_limit(120s)
-  tab = open_tab("/")
-  tab.click("Match it yourself")
-  expect tab.is_visible("26 trays still to place")
-  tab.click("Confirm 24 sure matches")
-  tab.click("Accept 2 guesses")
-  tab.click("On to the tickets")
-  expect tab.texts(css(".unexplained dd")) == sample_feet
-}
-
-test "a Christmas week of 400 trays adds up" {
-  set_time_limit(120s)
-  tab = paste_week(
-    "Side #1 160kg\nSide #2 150kg",
-    "briskit #1 500g\nrump stks #2 0.6\n".repeat(200),
-  )
-  tab.click("Confirm 400 sure matches")
-  expect unexplained(tab) == ["60.000", "30.000"]
-}
-
-test "every step fits a phone" {
-  set_time_limit(120s)
-  tab = open_tab("/")
-  tab.resize(360, 740)
-  tab.click("Match it yourself")
-  for step in Step.all {
-    open_step(tab, step.title)
-    expect not tab.overflows_horizontally(css("html"))
-  }
-}
-
-test "the cold room and the past weeks fit a phone, with every tab in sight" {
-  set_time_limit(120s)
-  tab = paste_docket("Hindquarter lot 5102 70kg\nFillet 3kg")
-  tab.resize(360, 740)
-  enter(tab, "Week and supplier", "Week_ending_9_January_from_Harrow_Vale_Meats_docket_20417")
-  expect not tab.overflows_horizontally(css("[role=tablist]"))
-  open_step(tab, "Tickets")
-  add_part(tab, "A", "Thick flank", "8")
-  tab.click("Not cut yet: B")
-  expect not tab.overflows_horizontally(css("html"))
-
-  close_week(tab)
-  for step in ["Docket", "Tickets", "Past weeks"] {
-    open_step(tab, step)
-    expect not tab.overflows_horizontally(css("html"))
-  }
-
-  tab.click(css("button", showing: "Open"))
-  expect tab.is_visible("Back to this week") and not tab.overflows_horizontally(css("html"))
 }
 
 test "a week that was saved before there was a cold room opens as it was" {
@@ -232,9 +232,58 @@ test "weeks that were saved before cuts had a percentage of beef open with the s
   expect sums(tab) == figures and tab.texts(css(".cut > *")) == ["1 Links", "5.005"]
 }
 
-test "random use never panics" {
+test "a saved week isn't read again, whether it's open or closed" {
+  set_time_limit(120s)
+  week = week_read_otherwise()
+  closed_on = time.Date.parse("2027-01-02") else panic("it's a date")
+  closed = ClosedWeek { number: 1, title: "Old", closed_on, allowance: 2.0, week, notice: none }
+  form = desk.Form { title: "", allowance: 2.0, week, is_sample: false, past: [Frozen.of(closed)] }
+  tab = open_tab("/")
+  tab.store(:unsent, "cutting-room", json.encode(form))
+  tab.reload()
+
+  // An edit of the table reads just the unknown names again.
+  set_beef(tab, "Sausages", "70")
+  open_step(tab, "Cutting sheet")
+  expect [1, 2, 3, 4].map(tray => tab.value("Cut in tray {tray}"))
+    == ["Mince", "Burgers", "Picanha", "Mince"]
+  expect unexplained(tab) == ["4.000", "4.920"]
+
+  open_step(tab, "Past weeks")
+  tab.click("Open Old")
+  expect tab.texts(css(".unexplained dd")) == ["4.000", "4.920"]
+}
+
+// Phones
+
+test "every step fits a phone" {
   set_time_limit(120s)
   tab = open_tab("/")
-  open_step(tab, each("Docket", "Cutting sheet", "Yield table"))
-  tab.run_random_steps(30)
+  tab.resize(360, 740)
+  tab.click("Match it yourself")
+  for step in Step.all {
+    open_step(tab, step.title)
+    expect not tab.overflows_horizontally(css("html"))
+  }
+}
+
+test "the cold room and the past weeks fit a phone, with every tab in sight" {
+  set_time_limit(120s)
+  tab = paste_docket("Hindquarter lot 5102 70kg\nFillet 3kg")
+  tab.resize(360, 740)
+  enter(tab, "Week and supplier", "Week_ending_9_January_from_Harrow_Vale_Meats_docket_20417")
+  expect not tab.overflows_horizontally(css("[role=tablist]"))
+  open_step(tab, "Tickets")
+  add_part(tab, "A", "Thick flank", "8")
+  tab.click("Not cut yet: B")
+  expect not tab.overflows_horizontally(css("html"))
+
+  close_week(tab)
+  for step in ["Docket", "Tickets", "Past weeks"] {
+    open_step(tab, step)
+    expect not tab.overflows_horizontally(css("html"))
+  }
+
+  tab.click(css("button", showing: "Open"))
+  expect tab.is_visible("Back to this week") and not tab.overflows_horizontally(css("html"))
 }

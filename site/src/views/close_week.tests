@@ -1,5 +1,5 @@
 import test_tabs { css, open_tab }
-import ./reading {
+import ./helpers {
   add_part, close_week, docket_box, enter, finish_second_week, open_step, paste_docket, pick_source,
   sheet_box, sums, unexplained, was_told, week_with_meat_hanging,
 }

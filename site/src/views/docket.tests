@@ -1,6 +1,7 @@
 import test_tabs { css, open_tab }
-import ./reading {
-  docket_box, enter, open_step, paste_week, sample_feet, sheet_box, unexplained, was_told,
+import ./helpers {
+  docket_box, enter, enter_waste, open_step, paste_week, sample_feet, sheet_box, sums, unexplained,
+  was_told,
 }
 
 with test_tabs
@@ -21,6 +22,29 @@ test "a docket is previewed and added, and what couldn't be read stays in the bo
   expect tab.is_visible("Now the cutting sheet")
   tab.click("Clear")
   expect tab.value(docket_box) == "" and unexplained(tab).size == 2
+}
+
+test "a credit and a net weight wait in the box, and take no blame" {
+  set_time_limit(120s)
+  waiting = "Rump 6.42kg 75.76CR\nNet weight 16.42kg"
+  tab = paste_week("Chuck 10.00kg 59.00\n{waiting}", "Braising steak 9.900")
+  tab.click("Confirm 1 sure match")
+  open_step(tab, "Tickets")
+  enter_waste(tab, "A", "0", "0")
+  expect sums(tab)[0] == "Delivered 10.000" and sums(tab)[3] == "Missing 0.100"
+  expect tab.is_visible("It's a little everywhere")
+  expect tab.has_text(css(".waiting"), "2 lines wait in the docket's box")
+  open_step(tab, "Docket")
+  expect tab.value(docket_box) == waiting
+}
+
+test "two rumps on one line stay in the box, but two packs on the sheet are one tray" {
+  set_time_limit(120s)
+  tab = paste_week("Rump 2 x 6.42kg\nFillet 900g x 2\nRump 1 x 6.42kg", "Rump steak 2 x 1.2kg")
+  expect tab.value("Weight of tray 1") == "2.400" and unexplained(tab) == ["6.420"]
+  open_step(tab, "Docket")
+  expect tab.value(docket_box) == "Rump 2 x 6.42kg\nFillet 900g x 2"
+  expect tab.texts(css(".skipped")).count(it => it.contains("a line for each piece")) == 2
 }
 
 test "a line that's pasted twice is pointed out, and a draft outlasts a look at the tickets" {
@@ -68,8 +92,7 @@ test "once a piece is removed, each control still acts on its own piece" {
   tab.click("Share tray 1")
   enter(tab, "Share from C", "0.4")
   open_step(tab, "Tickets")
-  enter(tab, "Bone from D", "0.7")
-  enter(tab, "Fat from D", "0.2")
+  enter_waste(tab, "D", "0.7", "0.2")
 
   expect tab.texts(css(".loss .name")) == ["Rump", "Silverside", "Chuck"]
   expect tab.texts(css(".unexplained dd")) == ["6.500", "8.600", "7.100"]
@@ -127,13 +150,4 @@ test "two tabs share one box, so its lines are added just once" {
   for tab in [first, second] {
     expect tab.value(docket_box) == "" and unexplained(tab) == sample_feet + ["3.000"]
   }
-}
-
-test "two rumps on one line stay in the box, but two packs on the sheet are one tray" {
-  set_time_limit(120s)
-  tab = paste_week("Rump 2 x 6.42kg\nFillet 900g x 2\nRump 1 x 6.42kg", "Rump steak 2 x 1.2kg")
-  expect tab.value("Weight of tray 1") == "2.400" and unexplained(tab) == ["6.420"]
-  open_step(tab, "Docket")
-  expect tab.value(docket_box) == "Rump 2 x 6.42kg\nFillet 900g x 2"
-  expect tab.texts(css(".skipped")).count(it => it.contains("a line for each piece")) == 2
 }

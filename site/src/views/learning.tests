@@ -1,5 +1,7 @@
 import test_tabs { css, wait }
-import ./reading { docket_box, open_step, paste_week, sheet_box }
+import ./helpers {
+  docket_box, enter_waste, open_step, paste_docket, paste_week, set_beef, sheet_box, sums,
+}
 
 with test_tabs
 
@@ -39,4 +41,24 @@ test "a label with a word for waste is left to choose, until it's remembered" {
   tab.click("Remember")
   tab.type(sheet_box, "Mince 5% fat 0.5kg\nRump fat 0.5kg")
   expect tab.texts(css(".entry .muted")) == ["Mince", "Unknown name, to choose later"]
+}
+
+test "skirt for pasties is left to choose, and is skirt once that's remembered" {
+  set_time_limit(120s)
+  tab = paste_docket("Short rib 6kg")
+  set_beef(tab, "Burgers", "80")
+  open_step(tab, "Cutting sheet")
+  tab.paste(sheet_box, "Skirt for pasties 2.000\nShort ribs 3.900")
+  tab.click("Add 2 trays")
+  expect tab.value("Cut in tray 1") == ""
+  tab.type("Cut in tray 1", "Skirt")
+  tab.click("Remember")
+  tab.click("Confirm 2 sure matches")
+  open_step(tab, "Tickets")
+  enter_waste(tab, "A", "0", "0")
+  expect sums(tab)[3] == "Missing 0.100" and not tab.is_visible("Rusk and water")
+
+  open_step(tab, "Cutting sheet")
+  tab.type(sheet_box, "Skirt for pasties 2.000")
+  expect tab.texts(css(".entry .muted")) == ["Skirt"]
 }

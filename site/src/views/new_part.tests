@@ -1,5 +1,5 @@
 import test_tabs { css, open_tab }
-import ./reading {
+import ./helpers {
   add_part, enter, open_step, paste_docket, strike_out, sums, unexplained, was_told,
 }
 

@@ -1,7 +1,7 @@
 import json
 import test_tabs { BrowserTab, css, open_blank_tab, open_tab, wait }
 import ../rules/sample
-import ./reading {
+import ./helpers {
   add_part, close_week, docket_box, enter, finish_second_week, sheet_box, strike_out, open_step,
   paste_docket, sums, week_with_meat_hanging,
 }

@@ -1,7 +1,7 @@
 // Only the beef in a tray is counted, from the yield table to the tickets and the summary.
 
 import test_tabs { BrowserTab, css, open_tab }
-import ./reading {
+import ./helpers {
   close_week, enter, enter_waste, open_cuts, open_step, paste_week, set_beef, sums, unexplained,
 }
 

@@ -1,5 +1,5 @@
 import test_tabs { BrowserTab, css, open_tab }
-import ./reading {
+import ./helpers {
   add_part, enter, open_step, paste_week, pick_source, sample_feet, set_beef, sums, unexplained,
   was_told,
 }

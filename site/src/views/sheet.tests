@@ -1,6 +1,7 @@
 import test_tabs { css, open_tab }
-import ./reading {
-  enter, open_step, paste_week, pick_source, sample_feet, sheet_box, unexplained, was_told,
+import ./helpers {
+  enter, enter_waste, open_step, paste_week, pick_source, sample_feet, sheet_box, unexplained,
+  was_told,
 }
 
 with test_tabs
@@ -56,6 +57,17 @@ test "a line whose weight is in doubt stays in the box with its reason, and adds
   ]
 }
 
+test "packs in kilograms wait in the box, until they're written as the reason says" {
+  set_time_limit(120s)
+  tab = paste_week("Chuck 10kg", "Braising steak 7.900\nMince 4 packs 0.5kg each")
+  expect tab.value(sheet_box) == "Mince 4 packs 0.5kg each"
+  expect tab.has_text(css(".skipped"), "as in Mince 4 x 0.5kg")
+  tab.type(sheet_box, "Mince 4 x 0.5kg")
+  tab.click("Add 1 tray")
+  tab.click("Confirm 2 sure matches")
+  expect unexplained(tab) == ["0.100"]
+}
+
 test "a tray can be moved to the other rump, or unmatched" {
   tab = open_tab("/")
   open_step(tab, "Cutting sheet")
@@ -106,4 +118,26 @@ test "a tray from another lot isn't confirmed with the sure matches, though one 
   expect tab.texts(css(".note.doubtful")) == ["a guess, as the lot number differs"]
   tab.click("Confirm 1 sure match")
   expect unexplained(tab) == ["5.000"]
+}
+
+test "mince from two lots is left to share, even after a reload" {
+  set_time_limit(240s)
+  mince = "Mince lot 7{each(" and", ",", " &", " +")} 8 4.000"
+  tab = paste_week(
+    "Chuck lot 7 10kg\nChuck lot 8 10kg",
+    "Braising steak lot 7 7.900\nBraising steak lot 8 7.900\n{mince}",
+  )
+  notes: List<Text> = ["same lot number", "same lot number", "made from trim, so yours to share"]
+  expect tab.texts(css(".note")) == notes
+  tab.reload()
+  open_step(tab, "Cutting sheet")
+  expect tab.texts(css(".note")) == notes
+
+  tab.click("Confirm 2 sure matches")
+  tab.click("Share tray 3")
+  tab.click("Split equally")
+  tab.click("Save shares")
+  open_step(tab, "Tickets")
+  for piece in ["A", "B"] { enter_waste(tab, piece, "0", "0") }
+  expect unexplained(tab) == ["0.100", "0.100"] and tab.is_visible("It's a little everywhere")
 }

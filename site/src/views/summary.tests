@@ -1,10 +1,24 @@
 import test_tabs { BrowserTab, css, open_tab }
 import ../rules/meat { letter }
-import ./reading {
-  docket_box, enter, open_step, paste_week, pick_source, sample_feet, sheet_box, sums, unexplained,
+import ./helpers {
+  docket_box, enter, enter_waste, open_step, paste_week, pick_source, sample_feet, sheet_box, sums,
+  unexplained,
 }
 
 with test_tabs
+
+// Puts each tray down to the piece on the same line of the docket, with no bone or fat.
+fn finish_week(docket: Str, sheet: Str) -> BrowserTab {
+  tab = paste_week(docket, sheet)
+  pieces = docket.lines()
+  for at, piece in pieces {
+    pick_source(tab, at + 1, "{letter(at)} · {piece.cut_last(' ').0}")
+  }
+
+  tab.click("On to the tickets")
+  for piece in 0..pieces.size { enter_waste(tab, letter(piece), "0", "0") }
+  tab
+}
 
 test "the summary points at the rump, and gives the week's sums" {
   tab = open_tab("/")
@@ -55,7 +69,8 @@ test "a week of one's own gets its finding once the bone and fat are in" {
   tab = paste_week("Rump 6kg\nBrisket 4kg", "rump steak 5kg\nbrisket 3kg")
   tab.click("Confirm 2 sure matches")
   tab.click("On to the tickets")
-  for field in ["Bone from A", "Fat from A", "Bone from B"] { enter(tab, field, "0.5") }
+  enter_waste(tab, "A", "0.5", "0.5")
+  enter(tab, "Bone from B", "0.5")
   expect tab.is_visible("Fill in the tickets for B, with 0 where there was none.")
   enter(tab, "Fat from B", "0")
   expect tab.is_visible("All of it is in one brisket")
@@ -68,27 +83,10 @@ test "packs with their count after their size don't leave a chuck over the allow
   tab = paste_week("Chuck 10kg", "Braising steak 3.4kg\nMince 500g x 8\nBurgers 150g x 16")
   tab.click("Confirm 3 sure matches")
   tab.click("On to the tickets")
-  enter(tab, "Bone from A", "0")
-  enter(tab, "Fat from A", "0.1")
+  enter_waste(tab, "A", "0", "0.1")
   expect tab.texts(css(".cuts dd, .unexplained dd, .stamp"))
     == ["9.800", "0.100", "Within allowance"]
   expect tab.texts(css(".finding h2")) == ["It's a little everywhere"]
-}
-
-// Puts each tray down to the piece on the same line of the docket, with no bone or fat.
-fn finish_week(docket: Str, sheet: Str) -> BrowserTab {
-  tab = paste_week(docket, sheet)
-  pieces = docket.lines()
-  for at, piece in pieces {
-    pick_source(tab, at + 1, "{letter(at)} · {piece.cut_last(' ').0}")
-  }
-
-  tab.click("On to the tickets")
-  for piece in 0..pieces.size {
-    for waste in ["Bone", "Fat"] { enter(tab, "{waste} from {letter(piece)}", "0") }
-  }
-
-  tab
 }
 
 test "a topside within the allowance isn't named beside a bad rump" {
@@ -150,7 +148,7 @@ test "a tray that's still in the box is pointed out beside the finding, until it
   tab = paste_week("Rump 6kg", "Rump steak 3.8kg\nRump steak 2.140 x 2")
   tab.click("Confirm 1 sure match")
   open_step(tab, "Tickets")
-  for field in ["Bone from A", "Fat from A"] { enter(tab, field, "0") }
+  enter_waste(tab, "A", "0", "0")
   expect tab.is_visible("All of it is in one rump") and tab.is_visible(notice)
   expect tab.texts(css(".unexplained dd, .stamp")) == ["2.200", "Over allowance"]
 

@@ -1,5 +1,5 @@
 import test_tabs { css, open_tab }
-import ./reading {
+import ./helpers {
   enter, open_step, paste_docket, paste_week, pick_source, sample_feet, sums, unexplained, was_told,
   week_with_meat_hanging,
 }

@@ -1,5 +1,5 @@
 import test_tabs { css, open_tab, role }
-import ./reading {
+import ./helpers {
   docket_box, enter, open_cuts, open_step, paste_week, sample_feet, set_beef, unexplained, was_told,
 }
 
