@@ -167,9 +167,6 @@ pub fn Week.share_tray(edit self, id: TrayId, shares: [Share]) {
       and total(shares) <= tray.weight
       and shares.all(share => (old self).can_supply(share.piece, tray)))
   claim if fails { identical(self, old self) }
-  claim if succeeds { @trays.get(id) is some(tray) and tray.shares == shares }
-  claim identical(@pieces, old @pieces)
-  claim every other: TrayId { other == id or @trays.get(other) == (old @trays).get(other) }
   claim if succeeds {
     only_tray_changed(old self, self, id, Tray { ..old @trays[id], shares })
   }
@@ -188,9 +185,6 @@ pub fn Week.share_tray(edit self, id: TrayId, shares: [Share]) {
 pub fn Week.match_tray(edit self, id: TrayId, piece: PieceId) {
   claim succeeds == ((old @trays).get(id) is some(tray) and (old self).can_supply(piece, tray))
   claim if fails { identical(self, old self) }
-  claim if succeeds { @trays.get(id) is some(tray) and tray.only_source() == piece }
-  claim identical(@pieces, old @pieces)
-  claim every other: TrayId { other == id or @trays.get(other) == (old @trays).get(other) }
   claim if succeeds and (old @trays).get(id) is some(tray) {
     whole = Share { piece, grams: tray.weight }
     only_tray_changed(old self, self, id, Tray { ..tray, shares: [whole] })
