@@ -74,15 +74,15 @@ type Reader {
 fn Reader.add(edit self, written: Str) {
   lots_before = @reading.lots.size
   for at, word in written.split('#') {
-    if at > 0 { @sort("#") }
-    if not word.is_empty() { @sort(word) }
+    if at > 0 { @classify("#") }
+    if not word.is_empty() { @classify(word) }
   }
 
   @ends_with_lot = @reading.lots.size > lots_before
 }
 
 // A lot number follows "#", "lot", "tag" or "batch", or else it's four or more digits.
-fn Reader.sort(edit self, word: Str) {
+fn Reader.classify(edit self, word: Str) {
   // The number may touch the word before it, as in "lot7" or "lot no.7".
   digits_at = word.bytes.find_where(byte => byte.is_digit()) else word.size
   (letters, number) = (word[..digits_at].trim_chars(joining_marks), word[digits_at..])
